@@ -1,0 +1,50 @@
+# Notes
+
+A *rulebook* is a game that an organizer has invented. A *game* is two members playing one. A *reply* is a move that a player stores for one *answer* by their opponent.
+
+## Open questions
+- **May the club watch a game that's still going?** The brief only opens finished games to the club, so for now nobody but the two players can see one, not even an organizer.
+- **How does a game end if nobody can win it?** The brief has one ending, but two lone protected pieces could walk about for ever, and an opponent may vanish. So players can also resign, agree to a draw, or call off a game after 30 days of silence.
+- **May a reply have replies of its own?** For now it's one move deep. Once it has been played, its author can leave more.
+- **Who is in the club?** For now, anyone who confirms an email address. share/joining.stet makes it by invitation only.
+
+## Rules that must always hold
+### Playing
+- No move leaves the mover's protected piece open to capture. That goes for a stored reply too.
+- Every move is one that the rulebook allows, and is made by the player whose turn it is.
+- A player with no legal move loses, whether or not their protected piece is under attack.
+- The board changes only by the moves on record. A recorded move or a finished game never changes.
+- Nobody is put in a game that they didn't ask for or accept.
+- Nobody resigns for someone else, and a draw takes both players.
+
+### Stored replies
+- A reply stays hidden from everyone but its author until it's played. Nobody else can even tell that there is one.
+- A reply is played only in exactly the position that it was written for: the same game, pieces, squares and move number.
+- Only its author can write a reply.
+
+### Rulebooks
+- Only an organizer can write, publish or retire a rulebook.
+- A published rulebook can be played, and its rules never change.
+
+### Who may see and do what
+| Who | Sees | Does |
+|-|-|-|
+| A visitor | The sign-in page | Joins, signs in, resets a password |
+| A member | Members' names, published rulebooks, finished games, the standings, open challenges, and their own challenges, games and replies | Challenges, accepts, moves, leaves replies, ends their own games |
+| An organizer | Drafts and email addresses too, but nobody else's replies or unfinished games | Also invents games, and invites or disables members |
+| An admin | The same as an organizer | Also gives out roles |
+
+## Other rules
+- A board has 3 to 8 files and 3 to 8 ranks. A rulebook has up to 8 kinds of piece, each with its own name and emblem.
+- A step goes up to 3 squares each way. A leap takes it once, over anything between. A slide repeats it until it meets a piece or the edge. Either may be only for moving, or only for capturing.
+- White moves first. Black's steps are White's, seen from the other side of the table.
+- A piece may turn into another when it moves to the far rank. The protected piece never does, and nothing turns into it.
+- To be published, a rulebook needs one protected piece on each side, neither under attack, and a first move for each side.
+- Retiring a rulebook removes its challenges and stops new ones. Its games go on.
+- A member may have 10 challenges waiting at once.
+- A player may have 5 replies in a game at once, each for a different answer. They're sent with the move, and can be added or taken back until the opponent answers.
+- Replies that weren't played are thrown away when the opponent answers or the game ends, and are never shown. One that was played is marked as a reply.
+- A move may carry a note of up to 200 characters, which the club can read once the game is over.
+- An offer of a draw lapses at the next move.
+- Only the player who has been kept waiting for 30 days can call a game off. It then counts for nobody.
+- A win is worth one point in the standings, and a draw half.
