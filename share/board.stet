@@ -1,0 +1,46 @@
+// Squares, pieces and positions, whatever the game.
+
+// The most files or ranks that a board can have.
+pub const max_length = 8
+
+pub table Side | label: Str { white | "White"; black | "Black" }
+
+pub table Side.other(self) -> Side {
+  :white => :black
+  :black => :white
+}
+
+// The picture on a piece. Each kind of piece in a game has its own, so it also identifies the kind.
+pub type Emblem = crown | castle | shield | sword | mail | bike | ship | anchor | bird | rabbit | turtle | cat | dog | fish | snail | squirrel | feather | flame | gem | star | moon | bell | sprout | ghost
+
+pub data Piece { side: Side, emblem: Emblem }
+
+pub type Coordinate = Int where 0 <= it < max_length
+
+// Both count from 0, at White's near left corner.
+pub data Square { file: Coordinate, rank: Coordinate }
+
+pub fn Square.letter(self) -> Text { "{Char(u8('a') + u8(@file))}" }
+pub fn Square.name(self) -> Text { "{@letter()}{@rank + 1}" }
+
+pub data Move { from: Square, to: Square }
+
+pub type Cells = List<Piece?> where it.size == max_length * max_length
+
+// Every board has the largest size, and a smaller game uses one corner of it.
+pub data Board { cells: Cells }
+
+pub fn Board.empty() -> Board { Board { cells: List.filled(max_length * max_length, none) } }
+
+pub fn Board.at(self, square: Square) -> Piece? { @cells[square.rank * max_length + square.file] }
+
+pub fn Board.put(edit self, square: Square, piece: Piece?) {
+  claim @at(square) == piece
+  claim every other: Square { other == square or @at(other) == (old self).at(other) }
+
+  @cells[square.rank * max_length + square.file] = piece
+}
+
+// `ply` counts both sides' moves so far, so a game never has the same position twice, even if its
+// pieces return to the same squares.
+pub data Position { board: Board, turn: Side, ply: Int }

@@ -1,0 +1,123 @@
+// Which moves are legal, and what they do. The page lists moves with this, and the server judges
+// them with it.
+import ./board { Board, Move, Piece, Position, Side, Square, max_length }
+import ./rules { Purpose, Rules, Step }
+
+// Lists them by the square that they start from.
+pub fn legal(rules: Rules, position: Position) -> List<Move> {
+  claim every move: Move { result.has(move) == is_legal(rules, position, move) }
+
+  squares = rules.squares()
+  var found = List<Move>()
+  for from in squares {
+    if position.board.at(from)?.side != position.turn { continue }
+    for to in squares {
+      move = Move { from, to }
+      if is_legal(rules, position, move) { found.push(move) }
+    }
+  }
+
+  found
+}
+
+pub fn is_legal(rules: Rules, position: Position, move: Move) -> Bool {
+  // After a legal move, nothing that any piece could do would take the mover's protected piece.
+  spec next = after(rules, position, move).board
+  spec ward = Piece { side: position.turn, emblem: rules.protected }
+  claim if result {
+    every answer: Move {
+      not (can_reach(rules, next, answer) and next.at(answer.to) == ward)
+    }
+  }
+
+  position.board.at(move.from)?.side == position.turn
+    and can_reach(rules, position.board, move)
+    and not is_exposed(rules, after(rules, position, move).board, position.turn)
+}
+
+// Whether this side's protected piece is open to capture. An attacker counts even if capturing
+// would expose its own side's.
+pub fn is_exposed(rules: Rules, board: Board, side: Side) -> Bool {
+  squares = rules.squares()
+  squares.any(to => {
+    board.at(to) == Piece { side, emblem: rules.protected }
+      and squares.any(from => can_reach(rules, board, Move { from, to }))
+  })
+}
+
+pub fn after(rules: Rules, position: Position, move: Move) -> Position {
+  claim result.turn != position.turn and result.ply == position.ply + 1
+  claim result.board.at(move.to)?.side == position.board.at(move.from)?.side
+  claim move.from == move.to or result.board.at(move.from) is none
+  claim every other: Square {
+    other == move.from or other == move.to or result.board.at(other) == position.board.at(other)
+  }
+
+  var board = copy position.board
+  arrival = board.at(move.from).map(piece => on_arrival(rules, piece, move.to))
+  board.put(move.from, none)
+  board.put(move.to, arrival)
+  Position { board, turn: position.turn.other(), ply: position.ply + 1 }
+}
+
+// What a piece is once it has moved to this square.
+pub fn on_arrival(rules: Rules, piece: Piece, square: Square) -> Piece {
+  if square.rank != rules.far_rank(piece.side) { return piece }
+  Piece { side: piece.side, emblem: rules.kind(piece.emblem)?.becomes else piece.emblem }
+}
+
+// Whether the piece's steps allow the move, whoever's turn it is and whatever it exposes.
+fn can_reach(rules: Rules, board: Board, move: Move) -> Bool {
+  // No piece leaves the board, or captures one of its own side.
+  claim if result {
+    rules.has_square(move.to) and board.at(move.to)?.side != board.at(move.from)?.side
+  }
+
+  if not (rules.has_square(move.from) and rules.has_square(move.to)) { return false }
+  piece = board.at(move.from) else return false
+  kind = rules.kind(piece.emblem) else return false
+  target = board.at(move.to)
+  if target?.side == piece.side { return false }
+  kind.steps.any(step => {
+    suits(step.purpose, is_capture: target is not none) and leads(step, piece.side, board, move)
+  })
+}
+
+table suits(purpose: Purpose, is_capture: Bool) -> Bool {
+  :moving    | true  => false
+  :capturing | false => false
+  _          | _     => true
+}
+
+// Whether the step takes a piece of this side all the way.
+fn leads(step: Step, side: Side, board: Board, move: Move) -> Bool {
+  var square = move.from
+  for _ in 1..max_length {
+    square = step_from(square, step, side) else return false
+    if square == move.to { return true }
+    if step.gait is :leap or board.at(square) is not none { return false }
+  }
+
+  false
+}
+
+fn step_from(square: Square, step: Step, side: Side) -> Square? {
+  facing = if side is :white { 1 } else { -1 }
+  Square {
+    file: try board.Coordinate.of(square.file + facing * step.right),
+    rank: try board.Coordinate.of(square.rank + facing * step.forward),
+  }
+}
+
+// Writes a move as in "Rider b1–c3", "Rider c3×d5" or "Letter a5–a6, becomes Express".
+pub fn describe(rules: Rules, board: Board, move: Move) -> Text {
+  piece = board.at(move.from) else return route(board, move)
+  arrived = on_arrival(rules, piece, move.to)
+  ending = if arrived == piece { "" } else { ", becomes {rules.name_of(arrived.emblem)}" }
+  "{rules.name_of(piece.emblem)} {route(board, move)}{ending}"
+}
+
+fn route(board: Board, move: Move) -> Text {
+  sign = if board.at(move.to) is none { "–" } else { "×" }
+  "{move.from.name()}{sign}{move.to.name()}"
+}
