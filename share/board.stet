@@ -3,7 +3,10 @@
 // The most files or ranks that a board can have.
 pub const max_length = 8
 
-pub table Side | label: Str { white | "White"; black | "Black" }
+pub table Side | label: Str {
+  white        | "White"
+  black        | "Black"
+}
 
 pub table Side.other(self) -> Side {
   :white => :black
@@ -11,7 +14,31 @@ pub table Side.other(self) -> Side {
 }
 
 // The picture on a piece. Each kind of piece in a game has its own, so it also identifies the kind.
-pub type Emblem = crown | castle | shield | sword | mail | bike | ship | anchor | bird | rabbit | turtle | cat | dog | fish | snail | squirrel | feather | flame | gem | star | moon | bell | sprout | ghost
+pub type Emblem =
+  | crown
+  | castle
+  | shield
+  | sword
+  | mail
+  | bike
+  | ship
+  | anchor
+  | bird
+  | rabbit
+  | turtle
+  | cat
+  | dog
+  | fish
+  | snail
+  | squirrel
+  | feather
+  | flame
+  | gem
+  | star
+  | moon
+  | bell
+  | sprout
+  | ghost
 
 pub data Piece { side: Side, emblem: Emblem }
 

@@ -9,15 +9,23 @@ pub fn legal(rules: Rules, position: Position) -> List<Move> {
 
   squares = rules.squares()
   var found = List<Move>()
-  for from in squares {
-    if position.board.at(from)?.side != position.turn { continue }
-    for to in squares {
-      move = Move { from, to }
-      if is_legal(rules, position, move) { found.push(move) }
+  for done, from in squares {
+    invariant every move: Move {
+      found.has(move) == (squares[..done].has(move.from) and is_legal(rules, position, move))
     }
+
+    if position.board.at(from)?.side == position.turn { found += legal_from(rules, position, from) }
   }
 
   found
+}
+
+fn legal_from(rules: Rules, position: Position, from: Square) -> List<Move> {
+  claim every move: Move {
+    result.has(move) == (move.from == from and is_legal(rules, position, move))
+  }
+
+  rules.squares().map(to => Move { from, to }).filter(move => is_legal(rules, position, move))
 }
 
 pub fn is_legal(rules: Rules, position: Position, move: Move) -> Bool {

@@ -1,5 +1,7 @@
+import random
 import ./board { Emblem, move, square }
 import ./rules { Gait, Kind }
+import ./samples
 
 fn step(right: Int, forward: Int, gait: Gait = :leap, purpose: Purpose = :either) -> Step {
   Step { right, forward, gait, purpose }
@@ -85,4 +87,104 @@ test "a move is written with its piece, its capture and what it becomes" {
   laid = position("Ka1 Pa4 rb5").board
   expect describe(game(), laid, move("a1a2")) == "King a1–a2"
   expect describe(game(), laid, move("a4b5")) == "Pawn a4×b5, becomes Rook"
+}
+
+// ## Against other answers
+
+fn count_lines(rules: Rules, start: Position, depth: Int) -> Int {
+  if depth == 0 { return 1 }
+  legal(rules, start).sum(it => count_lines(rules, after(rules, start, it), depth - 1))
+}
+
+// Chess programs are checked by counting every line of play, and this 6 by 6 game is a usual case.
+test "Los Alamos chess has its known numbers of openings" {
+  (straight, diagonal) = (samples.slides(0, 1), samples.slides(1, 1))
+  kinds: List<Kind> = [
+    Kind { emblem: :crown, name: "K", steps: samples.leaps(0, 1) + samples.leaps(1, 1) },
+    Kind { emblem: :gem, name: "Q", steps: straight + diagonal },
+    Kind { emblem: :castle, name: "R", steps: straight },
+    Kind { emblem: :cat, name: "N", steps: samples.leaps(1, 2) },
+    Kind {
+      emblem: :mail,
+      name: "P",
+      steps: samples.ahead(0, :moving) + samples.ahead(1, :capturing),
+    },
+  ]
+  var chess = samples.lay_out(kinds, ranks: 6, ["RNQKNR", "PPPPPP"])
+
+  // Here the queens face each other.
+  chess.setup.put(square("c6"), Piece { side: :black, emblem: :gem })
+  chess.setup.put(square("d6"), Piece { side: :black, emblem: :crown })
+  expect [1, 2, 3, 4].map(depth => count_lines(chess, chess.start(), depth))
+    == [10, 100, 1212, 14332]
+}
+
+// A second way to find moves, which goes outward from each piece and shares no code with the first.
+fn model_reach(rules: Rules, pieces: Map<(Int, Int), Piece>, from: (Int, Int)) -> List<(Int, Int)> {
+  piece = pieces.get(from) else never
+  sign = if piece.side is :black { -1 } else { 1 }
+  var reached = List<(Int, Int)>()
+  for it in rules.kinds.filter(kind => kind.emblem == piece.emblem)[0].steps {
+    for count in 1..=(if it.gait is :leap { 1 } else { 9 }) {
+      to = (from.0 + sign * count * it.right, from.1 + sign * count * it.forward)
+      if not (0 <= to.0 < rules.files and 0 <= to.1 < rules.ranks) { break }
+      if pieces.get(to) is some(met) {
+        if met.side != piece.side and it.purpose != :moving { reached.push(to) }
+        break
+      }
+
+      if it.purpose != :capturing { reached.push(to) }
+    }
+  }
+
+  reached
+}
+
+fn model_legal(rules: Rules, pieces: Map<(Int, Int), Piece>, turn: Side) -> Set<Move> {
+  var found = Set<Move>()
+  for from, piece in pieces {
+    if piece.side != turn { continue }
+    for to in model_reach(rules, pieces, from) {
+      var next = copy pieces
+      _ = next.swap_remove(from)
+      next[to] = piece
+      attacked = next.keys().flat_map(at => model_reach(rules, next, at))
+      if attacked.any(at => next.get(at) == Piece { side: turn, emblem: :crown }) { continue }
+      found.add(Move {
+        from: Square { file: from.0, rank: from.1 },
+        to: Square { file: to.0, rank: to.1 },
+      })
+    }
+  }
+
+  found
+}
+
+test "any invented pieces move as the model says" (seed: u32, turn: Side) {
+  var rng = random.new(seed), invented = game(), pieces = Map<(Int, Int), Piece>()
+  (invented.files, invented.ranks) = (3 + rng.below(6), 3 + rng.below(6))
+  for edit kind in invented.kinds {
+    kind.steps = []
+    for _ in 0..rng.below(16) {
+      (right, forward) = (rng.below(7) - 3, rng.below(7) - 3)
+      if (right, forward) == (0, 0) { continue }
+      kind.steps.push(step(right, forward, Gait.all[rng.below(2)], Purpose.all[rng.below(3)]))
+    }
+  }
+
+  for place in invented.squares() {
+    if rng.below(4) > 0 { continue }
+    piece = Piece { side: Side.all[rng.below(2)], emblem: invented.kinds[rng.below(4)].emblem }
+    invented.setup.put(place, piece)
+    pieces[(place.file, place.rank)] = piece
+  }
+
+  found = legal(invented, Position { ..invented.start(), turn })
+  expect Set.of(found) == model_legal(invented, pieces, turn)
+  expect Set.of(found).size == found.size
+}
+
+test "a slide crosses the largest board" {
+  largest = Rules { ..game(), files: 8, ranks: 8 }
+  expect is_legal(largest, position("Ra1"), move(each("a1a8", "a1h1")))
 }

@@ -17,6 +17,26 @@ pub type Purpose = either | moving | capturing
 pub data Step { right: Offset, forward: Offset, gait: Gait, purpose: Purpose }
   where right != 0 or forward != 0
 
+pub table Symmetry | label: Str {
+  all_round        | "All round"
+  both_sides       | "Left and right"
+  single           | "One square"
+}
+
+// Gives the step and its mirror images.
+pub fn Step.mirrored(self, symmetry: Symmetry) -> List<Step> {
+  (x, y) = (@right, @forward)
+  offsets: List<(Offset, Offset)> = match symmetry {
+    :single => [(x, y)]
+    :both_sides => [(x, y), (-x, y)]
+    :all_round => [(x, y), (-x, y), (x, -y), (-x, -y), (y, x), (-y, x), (y, -x), (-y, -x)]
+  }
+
+  var images = List<Step>()
+  for (right, forward) in Set.of(offsets) { images.push(Step { ..self, right, forward }) }
+  images
+}
+
 // That's one for each square within `max_step` of the piece.
 pub type Steps = List<Step> where it.size <= 48, "That piece has too many steps."
 
@@ -41,7 +61,9 @@ pub fn Rules.has_square(self, square: Square) -> Bool {
   square.file < @files and square.rank < @ranks
 }
 
-pub fn Rules.far_rank(self, side: Side) -> Int { if side is :white { @ranks - 1 } else { 0 } }
+pub fn Rules.far_rank(self, side: Side) -> Int {
+  if side is :white { @ranks - 1 } else { 0 }
+}
 
 // Goes along each rank in turn, from a1.
 pub fn Rules.squares(self) -> List<Square> {
@@ -53,4 +75,11 @@ pub fn Rules.squares(self) -> List<Square> {
   }
 
   found
+}
+
+// The square that is to Black what this one is to White.
+pub fn Rules.opposite(self, square: Square) -> Square {
+  require @has_square(square)
+
+  Square { file: @files - 1 - square.file, rank: @ranks - 1 - square.rank }
 }

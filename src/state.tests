@@ -1,5 +1,6 @@
 // These tests break each rule in `State.rules` on purpose. The mutations never do, so nothing else
 // would notice if a rule were weakened or removed.
+import ../share/samples
 
 // Returns whether the rules let `user_id` make this edit.
 fn is_allowed(user_id: Str, role: Int = 0, make_edit: fn(edit State)) -> Bool {
@@ -17,7 +18,7 @@ test "only an organizer can set someone else's name" {
 }
 
 test "only an organizer can change a rulebook" {
-  draft = Rulebook { design: Design { name: "Siege", story: "" }, inventor_id: "ann" }
+  draft = Rulebook { design: samples.last_post(), inventor_id: "ann" }
   expect is_allowed("ann", Role.organizer.rank(), current => current.rulebooks.put("1", draft))
   expect not is_allowed("ann", current => current.rulebooks.put("1", draft))
 }
