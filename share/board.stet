@@ -52,12 +52,42 @@ pub fn Square.name(self) -> Text { "{@letter()}{@rank + 1}" }
 
 pub data Move { from: Square, to: Square }
 
-pub type Cells = List<Piece?> where it.size == max_length * max_length
+type Cells = List<Piece?> where it.size == max_length * max_length
 
 // Every board has the largest size, and a smaller game uses one corner of it.
-pub data Board { cells: Cells }
+pub type Board { cells: Cells }
+
+pub data Placed { square: Square, piece: Piece }
+
+// A board is saved and sent as just its pieces.
+pub Board is StandIn {
+  is_lossless = true
+
+  fn stand_in(self) -> List<Placed> { @pieces() }
+
+  fn from_stand_in(take pieces: List<Placed>) -> Board? { Board.of(pieces) }
+}
 
 pub fn Board.empty() -> Board { Board { cells: List.filled(max_length * max_length, none) } }
+
+pub fn Board.of(pieces: [Placed]) -> Board {
+  var board = Board.empty()
+  for placed in pieces { board.put(placed.square, placed.piece) }
+  board
+}
+
+pub fn Board.pieces(self) -> List<Placed> {
+  var found = List<Placed>()
+  for index, cell in @cells {
+    piece = cell else continue
+    found.push(Placed {
+      square: Square { file: index % max_length, rank: index / max_length },
+      piece,
+    })
+  }
+
+  found
+}
 
 pub fn Board.at(self, square: Square) -> Piece? { @cells[square.rank * max_length + square.file] }
 

@@ -44,11 +44,11 @@ fn promotion_problem(rules: Rules, kind: Kind) -> Text? {
 }
 
 fn setup_problems(rules: Rules) -> List<Text> {
-  in_play = rules.squares().count(square => {
-    rules.setup.at(square) is some(piece) and rules.kind(piece.emblem) is not none
+  has_stray = rules.setup.pieces().any(placed => {
+    not rules.has_square(placed.square) or rules.kind(placed.piece.emblem) is none
   })
 
-  if in_play != rules.setup.cells.count(cell => cell is not none) {
+  if has_stray {
     return ["The setup has a piece that is off the board or isn't in the game."]
   }
 
@@ -57,7 +57,7 @@ fn setup_problems(rules: Rules) -> List<Text> {
 
 fn start_problem(rules: Rules, side: Side) -> Text? {
   (ward, name) = (Piece { side, emblem: rules.protected }, rules.name_of(rules.protected))
-  if rules.setup.cells.count(cell => cell == ward) != 1 {
+  if rules.setup.pieces().count(placed => placed.piece == ward) != 1 {
     "{side.label} needs exactly one {name} on the board."
   } else if moves.is_exposed(rules, rules.setup, side) {
     "{side.label}'s {name} is under attack at the start."

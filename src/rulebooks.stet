@@ -1,5 +1,6 @@
 // The club's library of invented games.
-import server/backend { User }
+import calls { Edit, Seen }
+import server/backend { Staff, Tx, User }
 import ../share/design { Design }
 import ./access
 import ./account
@@ -17,4 +18,48 @@ fn shown(db: State, id: Str, saved: state.Rulebook) -> Rulebook {
 // Gives the newest first.
 export query list(user: User, db: State) -> List<Rulebook> {
   access.rulebooks(db, user).reversed().map(((id, saved)) => shown(db, id, saved))
+}
+
+export query get(user: User, db: State, id: Text) -> Rulebook {
+  shown(db, id, access.rulebook(db, user, id))
+}
+
+export query get_draft(staff: Staff, db: State, id: Text) -> Design {
+  access.draft(db, staff, id).design
+}
+
+// Returns the new draft's id.
+export mutation add(staff: Staff, edit db: State, edit tx: Tx, design: Design) -> Text {
+  id = tx.new_id()
+  db.rulebooks.insert(id, state.Rulebook { design, inventor_id: staff.id })
+  id
+}
+
+// A draft may be saved while it still has problems.
+export mutation save(staff: Staff, edit db: State, id: Text, change: Edit<Design>) -> Design {
+  var draft = access.draft(db, staff, id)
+  draft.design = change.over(draft.design)
+  db.rulebooks.put(id, draft)
+  draft.design
+}
+
+export mutation delete(staff: Staff, edit db: State, seen: Seen<Rulebook>) {
+  id = seen.value.id
+  seen.check_unchanged(shown(db, id, access.draft(db, staff, id)))
+  db.rulebooks.remove(id)
+}
+
+// This also brings back a rulebook that was retired.
+export mutation publish(staff: Staff, edit db: State, seen: Seen<Rulebook>) {
+  id = seen.value.id
+  saved = access.rulebook_to_manage(db, staff, id)
+  seen.check_unchanged(shown(db, id, saved))
+  if design.problems(saved.design.rules).first() is some(problem) { fail calls.invalid(problem) }
+  db.rulebooks.put(id, state.Rulebook { ..saved, stage: :published })
+}
+
+export mutation retire(staff: Staff, edit db: State, id: Text) {
+  saved = access.rulebook_to_manage(db, staff, id)
+  if saved.stage is :draft { fail calls.invalid("This rulebook hasn't been published.") }
+  db.rulebooks.put(id, state.Rulebook { ..saved, stage: :retired })
 }

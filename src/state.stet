@@ -4,6 +4,7 @@ import server/members
 import server/saved_state
 import server/store
 import ../share/design { Design }
+import ./club_rules
 import ./roles { Role }
 
 // A form shows the message that follows each `where`.
@@ -44,8 +45,8 @@ pub State is saved_state.Stored {
   // This runs after every change, whichever mutation, job or sign-up made it. If a rule is broken,
   // nothing is saved.
   fn rules(before: State, after: State, edit tx: saved_state.Tx) {
-    // A new table won't compile until it's listed here. Give it a rule, or write `name: _`.
-    State { names, rulebooks } = after
+    // A new table won't compile until it's listed here. Give it rules in club_rules.stet.
+    State { names, rulebooks: _ } = after
 
     only_own_name = names.all_changes(before.names, (member_id, _, _) => member_id == tx.user_id)
     tx.guard_rule(
@@ -53,8 +54,22 @@ pub State is saved_state.Stored {
       only_own_name or tx.role >= Role.organizer.rank(),
     )
 
-    by_organizer =
-      rulebooks.all_changes(before.rulebooks, (_, _, _) => tx.role >= Role.organizer.rank())
-    tx.guard_rule("only an organizer can change a rulebook", by_organizer)
+    by_organizer = tx.keeps_rule(
+      "only an organizer can change a rulebook",
+      club_rules.organizers_write_rulebooks(before, after, tx.role),
+    )
+    proved require by_organizer
+
+    is_fixed = tx.keeps_rule(
+      "a published rulebook never changes",
+      club_rules.rulebooks_are_fixed(before, after),
+    )
+    proved require is_fixed
+
+    is_playable = tx.keeps_rule(
+      "a published rulebook can be played",
+      club_rules.rulebooks_are_playable(before, after),
+    )
+    proved require is_playable
   }
 }
