@@ -45,6 +45,10 @@ pub type KindName = Text where it.char_count() <= 20, "Keep a piece's name to 20
 // `becomes` is what it turns into when it moves to the far rank.
 pub data Kind { emblem: Emblem, name: KindName, steps: Steps, becomes: Emblem? = none }
 
+pub fn Kind.step_to(self, right: Int, forward: Int) -> Step? {
+  @steps.first_where(step => step.right == right and step.forward == forward)
+}
+
 pub type Kinds = List<Kind> where it.size <= max_kinds, "A game can have 8 kinds of piece."
 
 pub data Rules { files: Length, ranks: Length, kinds: Kinds, protected: Emblem, setup: Board }

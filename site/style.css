@@ -23,6 +23,18 @@ h1, h2, h3 { overflow-wrap: anywhere }
 .account .wide-only { max-width: 10rem; overflow: hidden; text-overflow: ellipsis; white-space: nowrap }
 .narrow-screen { --gap: 1.5rem; width: 100%; max-width: 42rem; margin-inline: auto }
 
+.story { max-width: 46rem; font-family: var(--font-heading); font-size: 1.15rem; font-style: italic; overflow-wrap: anywhere }
+
+/* A tile is a card with a small board on it, and its heading's link covers all of it. */
+.tiles { display: grid; grid-template-columns: repeat(auto-fill, minmax(min(100%, 21rem), 1fr)); gap: 1rem; padding: 0 }
+.tiles:empty { display: none }
+.tile { position: relative; display: flex; align-items: center; gap: 1rem; margin: 0; padding: 1rem }
+.tile:hover { border-color: var(--primary) }
+.tile > :last-child { display: grid; justify-items: start; gap: .35rem; min-width: 0; overflow-wrap: anywhere }
+.tile a { color: inherit; text-decoration: none }
+.tile a::after { content: ""; position: absolute; inset: 0 }
+.excerpt { display: -webkit-box; -webkit-box-orient: vertical; -webkit-line-clamp: 3; overflow: hidden; font-size: .9rem }
+
 /* Signing in */
 .sign-in { width: 100%; max-width: 24rem; margin-inline: auto }
 .signed-out { visibility: hidden }

@@ -1,0 +1,41 @@
+import test_tabs { css }
+import server/scenarios
+import ../../share/samples
+import ../account { joined, signed_in }
+import ../main { play }
+import ../rulebooks { published }
+
+with scenarios, test_tabs
+
+test "a member reads how a game is set up and how its pieces move" {
+  play(() => {
+    _ = published(samples.last_post())
+    tab = joined("ann").open_tab("/")
+    expect tab.is_visible("5 × 6 board, 5 kinds of piece") and not tab.is_visible("Invent a game")
+    tab.click("Last Post")
+    expect tab.texts(css(".occupant"))[..3]
+      == ["a6 Black Steamer", "b6 Black Courier", "c6 Black Postmaster"]
+    expect tab.texts(css(".guide li:last-child p")) == [
+      "Steps one square forward, without capturing.",
+      "Steps one square diagonally forward, only to capture.",
+      "On the far rank, it's promoted to Steamer.",
+    ]
+
+    // The piece is the 25th of the diagram's 49 squares, so the 18th is straight ahead.
+    expect tab.count(css(".guide li:last-child .mark")) == 3
+    expect tab.count(css(".guide li:last-child .spot:nth-child(18) .leap.moving")) == 1
+    expect tab.texts(css(".guide li:first-child .badge")) == ["Protected"]
+    expect not tab.is_visible("Retire")
+  })
+}
+
+test "an organizer publishes a sample, retires it, brings it back, and deletes a copy" {
+  play(() => {
+    admin = signed_in("admin")
+    tab = admin.open_tab("/library/{admin.send(Server.rulebooks.add(samples.hedgerow()))}")
+    for label in ["Publish", "Publish it", "Retire", "Retire it"] { tab.click(label) }
+    expect tab.is_visible("Retired")
+    for label in ["Bring back", "Make a copy", "Delete", "Delete it"] { tab.click(label) }
+    expect tab.texts(css(".tile h2")) == ["Hedgerow"] and tab.count(css(".badge")) == 0
+  })
+}
