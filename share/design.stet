@@ -1,6 +1,6 @@
 // An invented game, as its organizer writes it, and what it needs before it can be played.
 import unicode
-import ./board { Piece, Position, Side }
+import ./board { Position, Side }
 import ./moves
 import ./rules { Kind, Rules }
 
@@ -56,7 +56,7 @@ fn setup_problems(rules: Rules) -> List<Text> {
 }
 
 fn start_problem(rules: Rules, side: Side) -> Text? {
-  (ward, name) = (Piece { side, emblem: rules.protected }, rules.name_of(rules.protected))
+  (ward, name) = (rules.ward_of(side), rules.name_of(rules.protected))
   if rules.setup.pieces().count(placed => placed.piece == ward) != 1 {
     "{side.label} needs exactly one {name} on the board."
   } else if moves.is_exposed(rules, rules.setup, side) {

@@ -1,4 +1,4 @@
-import ./board { square }
+import ./board { Piece, square }
 import ./samples
 
 test "every sample can be played" {

@@ -48,7 +48,7 @@ pub fn is_legal(rules: Rules, position: Position, move: Move) -> Bool {
 pub fn is_exposed(rules: Rules, board: Board, side: Side) -> Bool {
   squares = rules.squares()
   squares.any(to => {
-    board.at(to) == Piece { side, emblem: rules.protected }
+    board.at(to) == rules.ward_of(side)
       and squares.any(from => can_reach(rules, board, Move { from, to }))
   })
 }
@@ -68,8 +68,14 @@ pub fn after(rules: Rules, position: Position, move: Move) -> Position {
   Position { board, turn: position.turn.other(), ply: position.ply + 1 }
 }
 
+pub fn after_all(rules: Rules, start: Position, line: [Move]) -> Position {
+  var position = copy start
+  for move in line { position = after(rules, position, move) }
+  position
+}
+
 // What a piece is once it has moved to this square.
-pub fn on_arrival(rules: Rules, piece: Piece, square: Square) -> Piece {
+fn on_arrival(rules: Rules, piece: Piece, square: Square) -> Piece {
   if square.rank != rules.far_rank(piece.side) { return piece }
   Piece { side: piece.side, emblem: rules.kind(piece.emblem)?.becomes else piece.emblem }
 }

@@ -1,5 +1,5 @@
 // What an invented game is made of. moves.stet works out what its rules allow.
-import ./board { Board, Emblem, Position, Side, Square, max_length }
+import ./board { Board, Emblem, Piece, Position, Side, Square, max_length }
 
 pub const min_length = 3
 pub const max_step = 3
@@ -60,6 +60,9 @@ pub fn Rules.kind(self, emblem: Emblem) -> read Kind? {
 }
 
 pub fn Rules.name_of(self, emblem: Emblem) -> Text { @kind(emblem)?.name else emblem.name }
+
+// The piece that this side has to protect.
+pub fn Rules.ward_of(self, side: Side) -> Piece { Piece { side, emblem: @protected } }
 
 pub fn Rules.has_square(self, square: Square) -> Bool {
   square.file < @files and square.rank < @ranks

@@ -5,17 +5,23 @@
 
 :root {
   --font-heading: "Iowan Old Style", "Palatino Linotype", Palatino, Georgia, "Liberation Serif", serif;
+  --font-size: 15px;
   --radius: 6px;
-  --paper: light-dark(#faf6ed, #171513);
-  --post-red: light-dark(#b93a2e, #ef8a7e);
+  --paper: #faf6ed;
+  --manila: #ece2cb;
+  --post-red: #b93a2e;
   --airmail: repeating-linear-gradient(-45deg, #c4473a 0 12px, #fffaf0 0 20px, #2f5698 0 32px, #fffaf0 0 40px);
+}
+@media (prefers-color-scheme: dark) {
+  :root { --paper: #171513; --manila: #38332d; --post-red: #ef8a7e }
 }
 
 body { background: var(--paper) }
 h1 { font-size: 2rem }
 h2 { font-size: 1.35rem }
 h3 { font-size: 1.15rem }
-h1, h2, h3 { overflow-wrap: anywhere }
+h1, h2, h3 { font-family: var(--font-heading); overflow-wrap: anywhere }
+.card :is(p, ul, ol, h2, h3) { margin-block: 0 }
 
 .airmail::before { content: ""; display: block; height: 6px; background: var(--airmail) }
 .brand { font-family: var(--font-heading); font-size: 1.2rem }
@@ -24,6 +30,10 @@ h1, h2, h3 { overflow-wrap: anywhere }
 .narrow-screen { --gap: 1.5rem; width: 100%; max-width: 42rem; margin-inline: auto }
 
 .story { max-width: 46rem; font-family: var(--font-heading); font-size: 1.15rem; font-style: italic; overflow-wrap: anywhere }
+
+/* A board, with a panel beside it. */
+.table-top { display: grid; grid-template-columns: minmax(0, 1fr) minmax(0, 26rem); align-items: start; gap: 1.5rem 2.5rem }
+@media (max-width: 52rem) { .table-top { grid-template-columns: minmax(0, 1fr) } }
 
 /* A tile is a card with a small board on it, and its heading's link covers all of it. */
 .tiles { display: grid; grid-template-columns: repeat(auto-fill, minmax(min(100%, 21rem), 1fr)); gap: 1rem; padding: 0 }

@@ -4,7 +4,7 @@
   position: relative;
   display: grid;
   grid-template-columns: repeat(var(--files), minmax(0, 1fr));
-  width: min(100%, var(--board-height, clamp(20rem, 100dvh - 20rem, 38rem)) * var(--files) / var(--ranks));
+  width: min(100%, var(--board-height, clamp(20rem, 100dvh - 17rem, 38rem)) * var(--files) / var(--ranks));
   margin-inline: auto;
   border: 6px solid #4a3b2a;
   border-radius: 6px;

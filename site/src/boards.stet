@@ -3,8 +3,8 @@ import ../../share/board { Board, Side, Square }
 import ../../share/rules { Rules }
 import ./token { Token }
 
-// `near` is the side that the board is seen from. Any children are laid over the squares.
-pub view Grid(rules: Rules, near: Side, cell: view(Square), children: view(), ...div) {
+// `near` is the side that the board is seen from.
+pub view Grid(rules: Rules, near: Side, cell: view(Square), ...div) {
   <div class="board" style.--files={rules.files} style.--ranks={rules.ranks} ...>
     for square in rules.squares().sorted_by(it => place(rules, near, it)) key square.name() {
       (row, column) = place(rules, near, square)
@@ -18,12 +18,11 @@ pub view Grid(rules: Rules, near: Side, cell: view(Square), children: view(), ..
         }
       </div>
     }
-    children()
   </div>
 }
 
 // A square's row and column on the screen, from the top left.
-pub fn place(rules: Rules, near: Side, square: Square) -> (Int, Int) {
+fn place(rules: Rules, near: Side, square: Square) -> (Int, Int) {
   match near {
     :white => (rules.ranks - 1 - square.rank, square.file)
     :black => (square.rank, rules.files - 1 - square.file)

@@ -11,8 +11,8 @@
   border: 1px solid var(--border);
   direction: ltr;
 }
-.spot { position: relative; display: grid; place-items: center; aspect-ratio: 1; background: light-dark(#fbf6ea, #2a2622) }
-.spot:nth-child(odd) { background: light-dark(#ece2cb, #38332d) }
+.spot { position: relative; display: grid; place-items: center; aspect-ratio: 1; background: var(--paper) }
+.spot:nth-child(odd) { background: var(--manila) }
 
 .mark { width: 100%; height: auto; color: var(--primary-text); fill: currentColor; stroke: currentColor; stroke-linejoin: round }
 .mark.moving { fill: none }

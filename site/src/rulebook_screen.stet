@@ -2,13 +2,13 @@
 import calls
 import router
 import widgets/dialog
-import ../../share/design { Design }
+import ../../share/design
 import ../../src/account
 import ../../src/rulebooks { Rulebook }
-import ./boards { Thumbnail }
 import ./layout { Club }
 import ./library_screen { StageBadge, dimensions }
 import ./piece_guide { PieceGuide }
+import ./practice { Practice }
 
 view RulebookScreen(id: Text) at "/library/{id}" in Club {
   live rulebook = await Server.rulebooks.get(id)
@@ -29,7 +29,7 @@ view RulebookScreen(id: Text) at "/library/{id}" in Club {
   </header>
   if not @rulebook.design.story.is_blank() { <p class="story">{@rulebook.design.story}</p> }
   <Problems problems={@problems}/>
-  <Thumbnail rules={@rules} board={@rules.setup}/>
+  <Practice rules={@rules}/>
   <PieceGuide rules={@rules}/>
 }
 

@@ -4,6 +4,7 @@ import ../../share/samples
 import ../account { joined, signed_in }
 import ../main { play }
 import ../rulebooks { published }
+import ./helpers { pieces_shown, press_squares }
 
 with scenarios, test_tabs
 
@@ -13,8 +14,7 @@ test "a member reads how a game is set up and how its pieces move" {
     tab = joined("ann").open_tab("/")
     expect tab.is_visible("5 × 6 board, 5 kinds of piece") and not tab.is_visible("Invent a game")
     tab.click("Last Post")
-    expect tab.texts(css(".occupant"))[..3]
-      == ["a6 Black Steamer", "b6 Black Courier", "c6 Black Postmaster"]
+    expect pieces_shown(tab)[..3] == ["a6 Black Steamer", "b6 Black Courier", "c6 Black Postmaster"]
     expect tab.texts(css(".guide li:last-child p")) == [
       "Steps one square forward, without capturing.",
       "Steps one square diagonally forward, only to capture.",
@@ -37,5 +37,25 @@ test "an organizer publishes a sample, retires it, brings it back, and deletes a
     expect tab.is_visible("Retired")
     for label in ["Bring back", "Make a copy", "Delete", "Delete it"] { tab.click(label) }
     expect tab.texts(css(".tile h2")) == ["Hedgerow"] and tab.count(css(".badge")) == 0
+  })
+}
+
+test "a member practices both sides, on the board and from the list" {
+  play(() => {
+    tab = joined("ann").open_tab("/library/{published(samples.last_post())}")
+
+    // Five Letters can step forward, and the Dove has two leaps.
+    expect tab.is_visible("White has 7 legal moves.")
+    expect tab.texts(css(".choices button")) == ["a3", "c3", "a3", "b3", "c3", "d3", "e3"]
+    press_squares(tab, "b1")
+    expect tab.texts(css(".target")) == ["a3", "c3"]
+    press_squares(tab, "c3")
+    tab.click("Letter a5–a4")
+    tab.click("Dove c3×a4")
+    expect tab.texts(css(".last")) == ["a4 White Dove", "c3"] and pieces_shown(tab).size == 19
+    tab.click("Undo")
+    expect pieces_shown(tab).has("a4 Black Letter")
+    tab.click("Start over")
+    expect pieces_shown(tab).has("b1 White Dove")
   })
 }
