@@ -9,9 +9,16 @@ pub type Length = Int where min_length <= it <= max_length, "Choose from 3 to 8.
 pub type Offset = Int where -max_step <= it <= max_step
 
 // A leap takes its step once, over anything between. A slide repeats it across empty squares.
-pub type Gait = leap | slide
+pub table Gait | label: Str {
+  leap         | "Leap"
+  slide        | "Slide"
+}
 
-pub type Purpose = either | moving | capturing
+pub table Purpose | label: Str {
+  either          | "Move or capture"
+  moving          | "Move only"
+  capturing       | "Capture only"
+}
 
 // Directions are as the piece's owner sees them, so one step serves both sides.
 pub data Step { right: Offset, forward: Offset, gait: Gait, purpose: Purpose }

@@ -33,7 +33,12 @@ h1, h2, h3 { font-family: var(--font-heading); overflow-wrap: anywhere }
 
 /* A board, with a panel beside it. */
 .table-top { display: grid; grid-template-columns: minmax(0, 1fr) minmax(0, 26rem); align-items: start; gap: 1.5rem 2.5rem }
-@media (max-width: 52rem) { .table-top { grid-template-columns: minmax(0, 1fr) } }
+
+.editor { max-width: none }
+.editor textarea { min-height: 0 }
+.workbench { display: grid; grid-template-columns: 14rem minmax(0, 1fr); align-items: start; gap: 1rem 1.5rem }
+
+@media (max-width: 52rem) { .table-top, .workbench { grid-template-columns: minmax(0, 1fr) } }
 
 /* A tile is a card with a small board on it, and its heading's link covers all of it. */
 .tiles { display: grid; grid-template-columns: repeat(auto-fill, minmax(min(100%, 21rem), 1fr)); gap: 1rem; padding: 0 }

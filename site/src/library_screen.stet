@@ -69,5 +69,5 @@ pub action start_draft(first: Design) {
   skip if running
 
   id = await Server.rulebooks.add(first)
-  router.push("/library/{id}")
+  router.push("/library/{id}/edit")
 }

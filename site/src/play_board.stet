@@ -7,10 +7,22 @@ import ./token { Token }
 
 // A press on a piece shows where it can go, and a press there picks the move. With no `options`,
 // the board is only for looking at.
-pub view PlayBoard(rules: Rules, position: Position, near: Side, options: [Move], last: Move?, on.pick: Move) {
+pub view PlayBoard(
+  rules: Rules,
+  position: Position,
+  near: Side,
+  options: [Move],
+  last: Move?,
+  on.pick: Move,
+) {
   // A piece is put down again whenever the position changes.
   var lifted_in: (Position, Square)? = none
-  live lifted: Square? = if @lifted_in is some((then, square)) and then == position { square } else { none }
+  live lifted: Square? = if @lifted_in is some((then, square)) and then == position {
+    square
+  } else {
+    none
+  }
+
   live is_attacked = moves.is_exposed(rules, position.board, position.turn)
 
   fn press(square: Square) {
@@ -27,14 +39,16 @@ pub view PlayBoard(rules: Rules, position: Position, near: Side, options: [Move]
     view cell(square) {
       is_target = options.any(move => move.from == @lifted and move.to == square)
       is_ward = position.board.at(square) == rules.ward_of(position.turn)
-      <button type="button"
+      <button
+        type="button"
         class.last={last?.from == square or last?.to == square}
         class.target={is_target}
         class.attacked={is_ward and @is_attacked}
         data-square="{square.file}-{square.rank}"
         aria-pressed={@lifted == square}
         disabled={not (is_target or options.any(move => move.from == square))}
-        on.click={press(square)}>
+        on.click={press(square)}
+      >
         <Occupant rules={rules} board={position.board} square={square}/>
       </button>
     }
@@ -53,8 +67,13 @@ pub view MoveChoices(rules: Rules, position: Position, options: [Move], on.pick:
         <div>
           for move in own key move.to.name() {
             is_capture = position.board.at(move.to) is not none
-            <button type="button" class="small" class.capture={is_capture}
-              aria-label={moves.describe(rules, position.board, move)} on.click={on.pick(move)}>
+            <button
+              type="button"
+              class="small"
+              class.capture={is_capture}
+              aria-label={moves.describe(rules, position.board, move)}
+              on.click={on.pick(move)}
+            >
               if is_capture { "×" }
               {move.to.name()}
             </button>

@@ -16,7 +16,14 @@ pub view Practice(rules: Rules) {
   }
 
   <div class="table-top">
-    <PlayBoard rules={rules} position={@position} near={:white} options={@options} last={@line.last()} on.pick={@line.push(value)}/>
+    <PlayBoard
+      rules={rules}
+      position={@position}
+      near={:white}
+      options={@options}
+      last={@line.last()}
+      on.pick={@line.push(value)}
+    />
     <div class="card stack">
       <h2>"Practice"</h2>
       <p class="muted">"Play both sides to get a feel for the game. Nothing here is saved."</p>
@@ -27,10 +34,17 @@ pub view Practice(rules: Rules) {
           "{@position.turn.label} has {@options.size.with_noun("legal move", "legal moves")}."
         }
       </strong>
-      <MoveChoices rules={rules} position={@position} options={@options} on.pick={@line.push(value)}/>
+      <MoveChoices
+        rules={rules}
+        position={@position}
+        options={@options}
+        on.pick={@line.push(value)}
+      />
       <div class="row">
         <button type="button" disabled={@line.is_empty()} on.click={_ = @line.pop()}>"Undo"</button>
-        <button type="button" class="ghost" disabled={@line.is_empty()} on.click={@line = []}>"Start over"</button>
+        <button type="button" class="ghost" disabled={@line.is_empty()} on.click={@line = []}>
+          "Start over"
+        </button>
       </div>
     </div>
   </div>

@@ -69,6 +69,7 @@ view OrganizerButtons(rulebook: Rulebook) {
   match rulebook.stage {
     :draft => {
       <button class="ghost" on.click={await delete()}>"Delete"</button>
+      <a class="button" href="/library/{rulebook.id}/edit">"Edit"</a>
       <button class="primary" on.click={await publish()}>"Publish"</button>
     }
     :published => <button class="ghost" on.click={await retire()}>"Retire"</button>

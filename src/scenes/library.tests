@@ -4,7 +4,7 @@ import ../../share/samples
 import ../account { joined, signed_in }
 import ../main { play }
 import ../rulebooks { published }
-import ./helpers { pieces_shown, press_squares }
+import ./helpers { click_each, pieces_shown, press_squares }
 
 with scenarios, test_tabs
 
@@ -33,9 +33,9 @@ test "an organizer publishes a sample, retires it, brings it back, and deletes a
   play(() => {
     admin = signed_in("admin")
     tab = admin.open_tab("/library/{admin.send(Server.rulebooks.add(samples.hedgerow()))}")
-    for label in ["Publish", "Publish it", "Retire", "Retire it"] { tab.click(label) }
+    click_each(tab, ["Publish", "Publish it", "Retire", "Retire it"])
     expect tab.is_visible("Retired")
-    for label in ["Bring back", "Make a copy", "Delete", "Delete it"] { tab.click(label) }
+    click_each(tab, ["Bring back", "Make a copy", "Cancel", "Delete", "Delete it"])
     expect tab.texts(css(".tile h2")) == ["Hedgerow"] and tab.count(css(".badge")) == 0
   })
 }

@@ -1,0 +1,67 @@
+// Where an organizer invents a game. Its parts are in editor/.
+import editing { Draft }
+import router
+import widgets/tabs
+import ../../share/design
+import ../../src/rulebooks
+import ./editor/pieces { PiecesEditor }
+import ./editor/setup { SetupEditor }
+import ./layout { Club, Field }
+import ./practice { Practice }
+import ./rulebook_screen { Problems }
+
+table Part | label: Str {
+  pieces   | "Pieces"
+  setup    | "Board and setup"
+  trial    | "Try it"
+}
+
+view EditorScreen(id: Text) at "/library/{id}/edit" in Club {
+  live saved = await Server.rulebooks.get_draft(id)
+  var draft = Draft.of(@saved)
+  var shown = Part.pieces
+  live rules = @draft.rules.value() else @saved.rules
+  live problems = design.problems(@rules)
+
+  <title>"Edit {@saved.name}"</title>
+  <form
+    class="editor"
+    edits={edit @draft}
+    key={id}
+    on.submit={
+      await Server.rulebooks.save(id, form)
+      router.push("/library/{id}")
+    }
+  >
+    <header class="row">
+      <h1>"Invent a game"</h1>
+      <button type="button" class="ghost end" on.click={router.push("/library/{id}")}>
+        "Cancel"
+      </button>
+      <button class="primary">"Save draft"</button>
+    </header>
+    <div class="workbench">
+      <Field label="Game's name" value={edit @draft.name} required/>
+      <div>
+        <label>"Description" <textarea rows="1" value={edit @draft.story}></textarea></label>
+      </div>
+    </div>
+    <tabs.Tabs
+      id="parts"
+      aria-label="Parts of the game"
+      items={Part.all}
+      selected={@shown}
+      on.select={@shown = value}
+    >
+      view label(tab) { {tab.label} }
+    </tabs.Tabs>
+    <tabs.Panel id="parts">
+      match @shown {
+        :pieces => <PiecesEditor rules={@rules} on.change={@draft.rules.set(value)}/>
+        :setup => <SetupEditor rules={@rules} on.change={@draft.rules.set(value)}/>
+        :trial => <Practice rules={@rules}/>
+      }
+    </tabs.Panel>
+    <Problems problems={@problems}/>
+  </form>
+}

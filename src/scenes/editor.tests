@@ -1,0 +1,66 @@
+import test_tabs { css }
+import server/scenarios
+import ../../share/samples
+import ../account { joined, signed_in }
+import ../main { play }
+import ../people { invited }
+import ../rulebooks
+import ./helpers { click_each, pieces_shown, press_squares }
+
+with scenarios, test_tabs
+
+test "an organizer invents a game from scratch, tries it, and publishes it" {
+  play(() => {
+    tab = invited("olga", :organizer).0.open_tab("/")
+    click_each(tab, ["Library", "Invent a game", "From scratch", "Add a piece"])
+    expect tab.is_visible("This can't be played yet. Give every piece a name.")
+    tab.type("Game's name", "Mousetrap")
+    tab.type("Piece's name", "Mouser")
+    click_each(tab, ["Use the cat", "2 forward, 1 right"])
+    click_each(tab, ["Slide", "Move only", "One square", "1 forward, 0 right", "Board and setup"])
+    tab.type("Ranks deep", "4")
+    tab.click("Mouser")
+    press_squares(tab, "a1")
+
+    // The Mouser has two leaps and three squares to slide to. The Monarch has four steps, since
+    // Black's Mouser covers d2.
+    tab.click("Try it")
+    expect tab.is_visible("White has 9 legal moves.")
+    click_each(tab, ["Save draft", "Publish", "Publish it"])
+
+    reader = joined("ann").open_tab(tab.address())
+    expect reader.is_visible("Mousetrap") and reader.has_text(css("hgroup"), "Invented by olga")
+    expect pieces_shown(reader)
+      == ["c4 Black Monarch", "e4 Black Mouser", "a1 White Mouser", "c1 White Monarch"]
+    expect reader.texts(css(".guide li:last-child p"))
+      == ["Leaps 2 by 1 in any direction.", "Slides forward, without capturing."]
+  })
+}
+
+test "an organizer changes what's protected and promoted, and removes a piece" {
+  play(() => {
+    tab = signed_in("admin").open_tab("/")
+    click_each(tab, ["Library", "Invent a game", "From the sample Harbor Lights", "Herring"])
+    tab.type("On the far rank", "Becomes Gull")
+    click_each(tab, ["Tug", "Make it the protected piece", "Beacon", "Remove it", "Save draft"])
+    expect tab.texts(css(".guide h3")) == ["Tug", "Gull", "Herring"]
+    expect tab.has_text(css("main"), "Keep your Tug safe")
+    expect tab.is_visible("On the far rank, it's promoted to Gull.")
+  })
+}
+
+test "two organizers who edit at once both keep their changes" {
+  play(() => {
+    (admin, (olga, _)) = (signed_in("admin"), invited("olga", :organizer))
+    id = admin.send(Server.rulebooks.add(samples.blank()))
+    (first, second) = (admin.open_tab("/library/{id}/edit"), olga.open_tab("/library/{id}/edit"))
+    second.type("Piece's name", "Queen")
+    first.type("Game's name", "Duel")
+    first.click("Save draft")
+
+    // Olga's first press only shows her what has changed.
+    click_each(second, ["Save draft", "Save draft"])
+    saved = admin.send(Server.rulebooks.get_draft(id))
+    expect saved.name == "Duel" and saved.rules.kinds[0].name == "Queen"
+  })
+}
