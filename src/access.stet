@@ -2,8 +2,10 @@
 // test the user themselves.
 import calls
 import server/backend { Staff, User }
+import ../share/rules { Rules }
 import ./roles { Role }
-import ./state { Rulebook, State }
+import ./rows { Challenge, Rulebook }
+import ./state { State }
 
 // ## Rulebooks
 
@@ -18,6 +20,15 @@ pub fn rulebooks(db: State, user: User) -> List<(Text, Rulebook)> {
 pub fn rulebook(db: State, user: User, id: Str) -> Rulebook {
   if db.rulebooks.get(id) is some(saved) and may_read(user, saved) { return saved }
   fail no_such_rulebook()
+}
+
+pub fn rules_to_play(db: State, user: User, id: Str) -> Rules {
+  saved = rulebook(db, user, id)
+  if saved.stage is not :published {
+    fail calls.invalid("That rulebook isn't open for new games.")
+  }
+
+  saved.design.rules
 }
 
 // Organizers share their work, so any of them may manage any rulebook.
@@ -35,3 +46,31 @@ pub fn draft(db: State, staff: Staff, id: Str) -> Rulebook {
 }
 
 fn no_such_rulebook() -> calls.CallError { calls.not_found("That rulebook isn't in the library.") }
+
+// ## Challenges
+
+fn may_see(user: User, saved: Challenge) -> Bool {
+  saved.invitee_id is none or saved.invitee_id == user.id or saved.author_id == user.id
+}
+
+pub fn challenges(db: State, user: User) -> List<(Text, Challenge)> {
+  db.challenges.all().to_list().filter(((_, saved)) => may_see(user, saved))
+}
+
+fn challenge(db: State, user: User, id: Str) -> Challenge {
+  if db.challenges.get(id) is some(saved) and may_see(user, saved) { return saved }
+  fail calls.not_found("That challenge has already been taken up or withdrawn.")
+}
+
+pub fn challenge_to_accept(db: State, user: User, id: Str) -> Challenge {
+  saved = challenge(db, user, id)
+  if saved.author_id == user.id { fail calls.forbidden("You can't accept your own challenge.") }
+  saved
+}
+
+pub fn check_may_remove_challenge(db: State, user: User, id: Str) {
+  saved = challenge(db, user, id)
+  if saved.author_id != user.id and saved.invitee_id != user.id {
+    fail calls.forbidden("Only its sender can withdraw an open challenge.")
+  }
+}

@@ -14,6 +14,9 @@ test "each route keeps users apart" with scenarios {
     :shared("/_calls/account/join"),
     :shared("/_calls/reset/*"),
     :shared("/_calls/rulebooks/list /_calls/rulebooks/get"),
+    :shared(
+      "/_calls/challenges/opponents /_calls/challenges/send /_calls/challenges/list /_calls/challenges/accept"
+    ),
   ])
 }
 

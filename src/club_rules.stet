@@ -24,3 +24,26 @@ pub fn rulebooks_are_playable(before: State, after: State) -> Bool {
     not is_newly_out or design.problems(now.design.rules).is_empty()
   })
 }
+
+// ## Challenges
+
+pub fn challenges_are_own(before: State, after: State, user_id: Str) -> Bool {
+  after.challenges.all_changes(before.challenges, (_, _, new_row) => {
+    new_row is none or new_row?.author_id == user_id
+  })
+}
+
+pub fn games_begin_as_agreed(before: State, after: State, user_id: Str) -> Bool {
+  after.games.all_changes(before.games, (id, old_row, new_row) => {
+    (none, some(game)) = (old_row, new_row) else return true
+    challenge = before.challenges.get(id) else return false
+    rulebook = before.rulebooks.get(challenge.rulebook_id) else return false
+    game.player(challenge.author_side) == challenge.author_id
+      and game.player(challenge.author_side.other()) == user_id
+      and (challenge.invitee_id is none or challenge.invitee_id == user_id)
+      and game.rulebook_id == challenge.rulebook_id
+      and rulebook.stage is :published
+      and game.position == rulebook.design.rules.start()
+      and game.outcome is none
+  })
+}

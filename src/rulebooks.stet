@@ -4,13 +4,14 @@ import server/backend { Staff, Tx, User }
 import ../share/design { Design }
 import ./access
 import ./account
+import ./rows
 import ./state { State }
 
-pub type Stage = state.Stage
+pub type Stage = rows.Stage
 
 pub data Rulebook { key id: Text, design: Design, inventor: Text, stage: Stage }
 
-fn shown(db: State, id: Str, saved: state.Rulebook) -> Rulebook {
+fn shown(db: State, id: Str, saved: rows.Rulebook) -> Rulebook {
   inventor = account.name_of(db, saved.inventor_id)
   Rulebook { id, design: saved.design, inventor, stage: saved.stage }
 }
@@ -31,7 +32,7 @@ export query get_draft(staff: Staff, db: State, id: Text) -> Design {
 // Returns the new draft's id.
 export mutation add(staff: Staff, edit db: State, edit tx: Tx, design: Design) -> Text {
   id = tx.new_id()
-  db.rulebooks.insert(id, state.Rulebook { design, inventor_id: staff.id })
+  db.rulebooks.insert(id, rows.Rulebook { design, inventor_id: staff.id })
   id
 }
 
@@ -55,11 +56,12 @@ export mutation publish(staff: Staff, edit db: State, seen: Seen<Rulebook>) {
   saved = access.rulebook_to_manage(db, staff, id)
   seen.check_unchanged(shown(db, id, saved))
   if design.problems(saved.design.rules).first() is some(problem) { fail calls.invalid(problem) }
-  db.rulebooks.put(id, state.Rulebook { ..saved, stage: :published })
+  db.rulebooks.put(id, rows.Rulebook { ..saved, stage: :published })
 }
 
 export mutation retire(staff: Staff, edit db: State, id: Text) {
   saved = access.rulebook_to_manage(db, staff, id)
   if saved.stage is :draft { fail calls.invalid("This rulebook hasn't been published.") }
-  db.rulebooks.put(id, state.Rulebook { ..saved, stage: :retired })
+  db.rulebooks.put(id, rows.Rulebook { ..saved, stage: :retired })
+  for key in db.challenges.all_with_key(it => it.rulebook, id).keys() { db.challenges.remove(key) }
 }

@@ -6,23 +6,25 @@ import server/store
 import ../share/design { Design }
 import ./club_rules
 import ./roles { Role }
+import ./rows { Challenge, ChallengeIndexes, Game, GameIndexes, Rulebook }
 
 // A form shows the message that follows each `where`.
 pub type UserName = Text
   where not it.is_blank() and it.char_count() <= 100, "Enter a name of up to 100 characters."
 
-// Only a draft can be edited, and only a published rulebook can start a game.
-pub type Stage = draft | published | retired
-
-pub data Rulebook { design: Design, inventor_id: Text, stage: Stage = :draft }
-
 pub type State {
   // By user id. Show these to others, and not email addresses.
   pub names: store.Table<Text, UserName> = store.Table(),
-  pub rulebooks: store.Table<Text, Rulebook> = store.Table(),  // by id
+  pub rulebooks: store.Table<Text, Rulebook> = store.Table(),
+  pub challenges: store.Table<Text, Challenge, store.InMemory, ChallengeIndexes> = store.Table(),
+  pub games: store.Table<Text, Game, store.InMemory, GameIndexes> = store.Table(),
 }
 
 pub State is store.Tables
+
+pub fn State.design_of(self, rulebook_id: Str) -> Design {
+  @rulebooks.get(rulebook_id)?.design else panic("a published rulebook is never removed")
+}
 
 pub const database = saved_state.Database<State>.new()
 
@@ -46,7 +48,7 @@ pub State is saved_state.Stored {
   // nothing is saved.
   fn rules(before: State, after: State, edit tx: saved_state.Tx) {
     // A new table won't compile until it's listed here. Give it rules in club_rules.stet.
-    State { names, rulebooks: _ } = after
+    State { names, rulebooks: _, challenges: _, games: _ } = after
 
     only_own_name = names.all_changes(before.names, (member_id, _, _) => member_id == tx.user_id)
     tx.guard_rule(
@@ -71,5 +73,17 @@ pub State is saved_state.Stored {
       club_rules.rulebooks_are_playable(before, after),
     )
     proved require is_playable
+
+    in_own_name = tx.keeps_rule(
+      "nobody sends a challenge in someone else's name",
+      club_rules.challenges_are_own(before, after, tx.user_id),
+    )
+    proved require in_own_name
+
+    by_consent = tx.keeps_rule(
+      "a game begins as both players agreed",
+      club_rules.games_begin_as_agreed(before, after, tx.user_id),
+    )
+    proved require by_consent
   }
 }

@@ -1,13 +1,30 @@
 // These tests break each rule in `State.rules` on purpose. The mutations never do, so nothing else
 // would notice if a rule were weakened or removed.
 import ../share/samples
+import ./rows { Stage }
 
-// Ann has a draft and a published rulebook.
+// Ann has a draft and a published rulebook, and has challenged Bo.
 fn club() -> State {
   var sample = State {}
   sample.rulebooks.insert("draft", rulebook(:draft))
   sample.rulebooks.insert("harbor", rulebook(:published))
+  sample.challenges.insert("new", challenge_from("ann"))
   sample
+}
+
+fn challenge_from(author_id: Str) -> Challenge {
+  Challenge {
+    rulebook_id: "harbor",
+    author_id,
+    author_side: :white,
+    invitee_id: "bo",
+    sent_at: Moment.epoch(),
+  }
+}
+
+fn game_between(white_id: Str, black_id: Str) -> Game {
+  position = samples.harbor_lights().rules.start()
+  Game { rulebook_id: "harbor", white_id, black_id, position, since: Moment.epoch() }
 }
 
 fn rulebook(stage: Stage) -> Rulebook {
@@ -51,4 +68,20 @@ test "a published rulebook can be played" {
   bare.design.rules.kinds = []
   expect broken_by("ann", role: :organizer, db => db.rulebooks.put("draft", bare))
     == "a published rulebook can be played"
+}
+
+test "nobody sends a challenge in someone else's name" {
+  expect broken_by("cy", db => db.challenges.put("more", challenge_from("cy"))) is none
+  expect broken_by("cy", db => db.challenges.put("more", challenge_from("ann"))) is not none
+}
+
+test "a game begins as both players agreed" {
+  (rule, agreed) = ("a game begins as both players agreed", game_between("ann", "bo"))
+  head_start = Game { ..agreed, position: samples.hedgerow().rules.start() }
+  expect broken_by("bo", db => db.games.put("new", agreed)) is none
+  expect broken_by("ann", db => db.games.put("new", agreed)) == rule
+  expect broken_by("bo", db => db.games.put("unasked", agreed)) == rule
+  expect broken_by("bo", db => db.games.put("new", game_between("bo", "ann"))) == rule
+  expect broken_by("cy", db => db.games.put("new", game_between("ann", "cy"))) == rule
+  expect broken_by("bo", db => db.games.put("new", head_start)) == rule
 }

@@ -1,0 +1,12 @@
+// What the page and the server both know about a game between two members.
+import ./board { Side }
+
+// The side that an outcome names is the one that lost.
+pub type Outcome = stuck(Side) | resigned(Side) | drawn | called_off
+
+pub fn Outcome.winner(self) -> Side? {
+  match self {
+    :stuck(loser) | :resigned(loser) => loser.other()
+    :drawn | :called_off => none
+  }
+}

@@ -1,0 +1,110 @@
+// How a game begins: one member sends a challenge, and another accepts it. A challenge can't be
+// edited, so its id is enough to say what's being accepted.
+import calls
+import unicode
+import server/backend { Tx, User }
+import ../share/board { Side }
+import ./access
+import ./account { name_of }
+import ./rows
+import ./state { State, database }
+
+const max_waiting = 10
+
+pub data Opponent { key id: Text, name: Text }
+
+pub data Challenge {
+  key id: Text,
+  rulebook_id: Text,
+  title: Text,
+  author: Text,
+  author_side: Side,
+  invitee: Text?,
+  sent_at: Moment,
+  is_mine: Bool,
+}
+
+// Leaves out those who can't sign in.
+export query opponents(user: User) -> List<Opponent> {
+  database.members()
+    .list().items
+    .filter(member => member.id != user.id and not member.disabled and not member.invited)
+    .map(member => Opponent { id: member.id, name: name_of(database.state(), member.id) })
+    .sorted_by(opponent => unicode.lower(opponent.name))
+}
+
+// Gives the newest first.
+export query list(user: User, db: State) -> List<Challenge> {
+  access.challenges(db, user).reversed().map(((id, saved)) => Challenge {
+    id,
+    rulebook_id: saved.rulebook_id,
+    title: db.design_of(saved.rulebook_id).name,
+    author: name_of(db, saved.author_id),
+    author_side: saved.author_side,
+    invitee: saved.invitee_id.map(invitee_id => name_of(db, invitee_id)),
+    sent_at: saved.sent_at,
+    is_mine: saved.author_id == user.id,
+  })
+}
+
+// Returns the challenge's id, which its game will have too.
+export mutation send(
+  user: User,
+  edit db: State,
+  edit tx: Tx,
+  rulebook_id: Text,
+  invitee_id: Text?,
+  side: Side,
+) -> Text {
+  _ = access.rules_to_play(db, user, rulebook_id)
+  if invitee_id == user.id { fail calls.invalid("You can't challenge yourself.") }
+  if invitee_id is some(member_id) and tx.members.get(member_id)?.disabled != false {
+    fail calls.invalid("That person isn't in the club.")
+  }
+
+  if db.challenges.count_by(it => it.author, user.id) >= max_waiting {
+    fail calls.invalid("You have {max_waiting} challenges waiting. Withdraw one first.")
+  }
+
+  id = tx.new_id()
+  db.challenges.insert(id, rows.Challenge {
+    rulebook_id,
+    author_id: user.id,
+    author_side: side,
+    invitee_id,
+    sent_at: tx.now,
+  })
+
+  id
+}
+
+export mutation accept(user: User, edit db: State, edit tx: Tx, id: Text) {
+  challenge = access.challenge_to_accept(db, user, id)
+  position = access.rules_to_play(db, user, challenge.rulebook_id).start()
+  (white_id, black_id) = match challenge.author_side {
+    :white => (challenge.author_id, user.id)
+    :black => (user.id, challenge.author_id)
+  }
+
+  db.challenges.remove(id)
+  db.games.insert(id, rows.Game {
+    rulebook_id: challenge.rulebook_id,
+    white_id,
+    black_id,
+    position,
+    since: tx.now,
+  })
+}
+
+// Its author withdraws it, or its invitee declines it.
+export mutation remove(user: User, edit db: State, id: Text) {
+  access.check_may_remove_challenge(db, user, id)
+  db.challenges.remove(id)
+}
+
+// Nobody should start a game with someone who has left, or wait for their answer.
+pub fn remove_all_of(edit db: State, member_id: Str) {
+  for (id, saved) in db.challenges.all().to_list() {
+    if saved.author_id == member_id or saved.invitee_id == member_id { db.challenges.remove(id) }
+  }
+}

@@ -1,0 +1,72 @@
+import tasks
+import server/scenarios { TestClient }
+import ./account { joined, signed_in }
+import ./main { play }
+import ./people { invited }
+import ./rulebooks { published }
+
+with scenarios
+
+fn waiting_for(member: TestClient) -> Int { member.send(Server.challenges.list()).size }
+
+test "a personal challenge is only for its invitee" {
+  play(() => {
+    (ann, (bo, bo_id), cy) = (joined("ann"), invited("bo"), joined("cy"))
+    id = ann.send(Server.challenges.send(published(), bo_id, :black))
+    expect [waiting_for(ann), waiting_for(bo), waiting_for(cy)] == [1, 1, 0]
+    expect cy.send(Server.challenges.accept(id)) fails e and e.kind is :not_found
+    expect cy.send(Server.challenges.remove(id)) fails e and e.kind is :not_found
+    expect ann.send(Server.challenges.accept(id)) fails e and e.kind is :forbidden
+    bo.send(Server.challenges.remove(id))
+    expect bo.send(Server.challenges.accept(id)) fails e and e.kind is :not_found
+  })
+}
+
+test "of three members who accept an open challenge at once, one gets the game" {
+  play(() => {
+    id = joined("ann").send(Server.challenges.send(published(), none, :white))
+    rivals = ["bo", "cy", "di"].map(name => joined(name))
+    expect rivals[0].send(Server.challenges.remove(id)) fails e and e.kind is :forbidden
+    simulate(only: [], () => {
+      replies = tasks.map_index(3, i => rivals[i].post_call(Server.challenges.accept(id)))
+      expect replies.map(reply => reply.status()).sorted() == [200, 404, 404]
+    })
+  })
+}
+
+test "nobody challenges themselves or a stranger, or has over ten challenges waiting" {
+  play(() => {
+    ((ann, ann_id), harbor) = (invited("ann"), published())
+    expect ann.send(Server.challenges.send(harbor, ann_id, :white)) fails e
+      and e.message == "You can't challenge yourself."
+    expect ann.send(Server.challenges.send(harbor, "nobody", :white)) fails e
+      and e.message == "That person isn't in the club."
+    open = Server.challenges.send(harbor, none, :white)
+    for _ in 0..10 { _ = ann.send(open) }
+    expect ann.send(open) fails e and e.message.contains("Withdraw one first")
+  })
+}
+
+test "retiring a rulebook withdraws its challenges, and stops new ones" {
+  play(() => {
+    (ann, harbor) = (joined("ann"), published())
+    open = Server.challenges.send(harbor, none, :white)
+    _ = ann.send(open)
+    _ = ann.send(Server.challenges.send(published(), none, :white))
+    signed_in("admin").send(Server.rulebooks.retire(harbor))
+    expect waiting_for(ann) == 1
+    expect ann.send(open) fails e and e.message == "That rulebook isn't open for new games."
+  })
+}
+
+test "someone who leaves takes their challenges with them, and can't be challenged" {
+  play(() => {
+    (ann, (bo, bo_id), harbor) = (joined("ann"), invited("bo"), published())
+    _ = ann.send(Server.challenges.send(harbor, bo_id, :white))
+    _ = bo.send(Server.challenges.send(harbor, none, :white))
+    signed_in("admin").send(Server.people.set_disabled(bo_id, true))
+    expect waiting_for(ann) == 0
+    expect ann.send(Server.challenges.opponents()).map(it => it.name) == ["Admin"]
+    expect ann.send(Server.challenges.send(harbor, bo_id, :white)) fails e and e.kind is :invalid
+  })
+}

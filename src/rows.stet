@@ -1,0 +1,62 @@
+// The rows of the club's tables, as they're saved.
+import server/store
+import ../share/board { Position, Side }
+import ../share/design { Design }
+import ../share/game { Outcome }
+
+// Only a draft can be edited, and only a published rulebook can start a game.
+pub type Stage = draft | published | retired
+
+pub data Rulebook { design: Design, inventor_id: Text, stage: Stage = :draft }
+
+// With no invitee, any member may accept it.
+pub data Challenge {
+  rulebook_id: Text,
+  author_id: Text,
+  author_side: Side,
+  invitee_id: Text?,
+  sent_at: Moment,
+}
+
+pub data ChallengeIndexes { author: store.Index<Text>, rulebook: store.Index<Text> }
+
+pub ChallengeIndexes is store.Indexes<Text, Challenge> {
+  fn add_keys(edit self, _id: Text, challenge: Challenge) {
+    @author.add(challenge.author_id)
+    @rulebook.add(challenge.rulebook_id)
+  }
+}
+
+// `since` is when the current turn began, or when the game ended.
+pub data Game {
+  rulebook_id: Text,
+  white_id: Text,
+  black_id: Text,
+  position: Position,
+  since: Moment,
+  outcome: Outcome? = none,
+} where white_id != black_id
+
+pub fn Game.player(self, side: Side) -> Text {
+  if side is :white { @white_id } else { @black_id }
+}
+
+pub fn Game.side_of(self, user_id: Str) -> Side? {
+  claim (result == :white) == (user_id == @white_id)
+  claim every side: Side { (result == side) == (user_id == @player(side)) }
+
+  if user_id == @white_id { :white } else if user_id == @black_id { :black } else { none }
+}
+
+pub data GameIndexes { playing: store.Index<Text>, finished: store.Index<Moment> }
+
+pub GameIndexes is store.Indexes<Text, Game> {
+  fn add_keys(edit self, _id: Text, saved: Game) {
+    if saved.outcome is none {
+      @playing.add(saved.white_id)
+      @playing.add(saved.black_id)
+    } else {
+      @finished.add(saved.since)
+    }
+  }
+}
