@@ -1,6 +1,8 @@
 // What the page and the server both know about a game between two members.
 import ./board { Side }
 
+pub type Note = Text where it.char_count() <= 200, "Keep your note to 200 characters."
+
 // The side that an outcome names is the one that lost.
 pub type Outcome = stuck(Side) | resigned(Side) | drawn | called_off
 

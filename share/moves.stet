@@ -123,6 +123,17 @@ fn step_from(square: Square, step: Step, side: Side) -> Square? {
   }
 }
 
+// Says what's wrong with a move that isn't legal.
+pub fn objection(rules: Rules, position: Position, move: Move) -> Text {
+  if position.board.at(move.from)?.side != position.turn {
+    "{position.turn.label} has no piece on {move.from.name()}."
+  } else if not can_reach(rules, position.board, move) {
+    "The piece on {move.from.name()} can't go to {move.to.name()}."
+  } else {
+    "That would leave {position.turn.label}'s {rules.name_of(rules.protected)} open to capture."
+  }
+}
+
 // Writes a move as in "Rider b1–c3", "Rider c3×d5" or "Letter a5–a6, becomes Express".
 pub fn describe(rules: Rules, board: Board, move: Move) -> Text {
   piece = board.at(move.from) else return route(board, move)

@@ -2,9 +2,10 @@
 // test the user themselves.
 import calls
 import server/backend { Staff, User }
+import ../share/board { Side }
 import ../share/rules { Rules }
 import ./roles { Role }
-import ./rows { Challenge, Rulebook }
+import ./rows { Challenge, Game, Rulebook, Turn }
 import ./state { State }
 
 // ## Rulebooks
@@ -73,4 +74,45 @@ pub fn check_may_remove_challenge(db: State, user: User, id: Str) {
   if saved.author_id != user.id and saved.invitee_id != user.id {
     fail calls.forbidden("Only its sender can withdraw an open challenge.")
   }
+}
+
+// ## Games
+
+pub fn own_games(db: State, user: User) -> List<(Text, Game)> {
+  db.games.all_with_key(it => it.playing, user.id).to_list()
+}
+
+fn game(db: State, user: User, id: Str) -> Game {
+  // Until a game is over, only its players can get it.
+  claim if succeeds and result.outcome is none {
+    user.id == result.white_id or user.id == result.black_id
+  }
+
+  if db.games.get(id) is some(saved)
+      and (saved.outcome is not none or saved.side_of(user.id) is not none) {
+    return saved
+  }
+
+  fail calls.not_found("There's no such game, or else its players haven't finished it.")
+}
+
+pub fn game_to_view(db: State, user: User, id: Str) -> (Game, List<Turn>) {
+  (game(db, user, id), db.turns.all().under(id).values())
+}
+
+// Returns the game and the user's side, as long as it still stands where they saw it, at `ply`.
+pub fn game_to_act_in(db: State, user: User, id: Str, ply: Int) -> (Game, Side) {
+  saved = game(db, user, id)
+  if saved.outcome is not none { fail calls.invalid("This game is already over.") }
+  if saved.position.ply != ply {
+    fail calls.invalid("A move has been made since you looked. Check the board, and try again.")
+  }
+
+  (saved, saved.side_of(user.id) else panic("only its players get an unfinished game"))
+}
+
+pub fn game_to_move_in(db: State, user: User, id: Str, ply: Int) -> Game {
+  (saved, side) = game_to_act_in(db, user, id, ply)
+  if side != saved.position.turn { fail calls.forbidden("It isn't your move.") }
+  saved
 }

@@ -1,10 +1,13 @@
 import server/access_test { Customer }
 import server/scenarios { anonymous }
 import server/two_worlds
+import ../share/board { move }
 import ./account { joined, signed_in }
+import ./challenges
 import ./main { play }
 import ./people { invited }
 import ./rulebooks { published }
+import ./turns
 
 // This fails if a user can see or change what's another's, or use what's only for staff. It finds
 // each export by itself. What the club is meant to share is listed here.
@@ -48,9 +51,12 @@ fn set_up_users(name: Str) -> Customer {
   expect signed_out.post("/_calls/sign_out", "").status() == 204
   ((clerk, _), (leaver, leaver_id)) =
     (invited("clerk-{name}", :organizer), invited("left-{name}", :organizer))
-  _ = published()
+  (rival, rival_id) = invited("rival-{name}")
+  id = user.send(Server.challenges.send(published(), rival_id, :white))
+  rival.send(Server.challenges.accept(id))
+  user.send(Server.turns.send(id, 0, move("c1d3"), "Greetings from {name}"))
   Customer {
-    people: [user],
+    people: [user, rival],
     staff: [copy admin, copy clerk],  // They may see every user's data.
     staff_only: [
       "/_calls/people/*",

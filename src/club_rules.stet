@@ -1,4 +1,5 @@
-// What each rule in `State.rules` means. Each function says whether a change has kept one.
+// What the rules in `State.rules` mean for rulebooks and challenges. Each function says whether a
+// change has kept one.
 import ../share/design
 import ./roles { Role }
 import ./state { State }

@@ -4,10 +4,12 @@ import server/http
 import ./account
 import ./account_mail
 import ./challenges
+import ./games
 import ./people
 import ./reset
 import ./rulebooks
 import ./state { database }
+import ./turns
 
 // To keep one user from filling the server, add `calls_per_tenant` (`stet doc OVERLOAD`).
 pub fn config() -> http.Config {
@@ -20,9 +22,11 @@ pub fn config() -> http.Config {
 pub fn add(edit router: backend.Router) {
   account.add_routes(edit router)
   challenges.add_routes(edit router)
+  games.add_routes(edit router)
   people.add_routes(edit router)
   reset.add_routes(edit router)
   rulebooks.add_routes(edit router)
+  turns.add_routes(edit router)
   backend.add_sign_out(edit router, database)
   router.background(() => account_mail.send_codes(database))
   router.background(() => account_mail.send_links(database))

@@ -1,8 +1,8 @@
 // The rows of the club's tables, as they're saved.
 import server/store
-import ../share/board { Position, Side }
+import ../share/board { Move, Position, Side }
 import ../share/design { Design }
-import ../share/game { Outcome }
+import ../share/game { Note, Outcome }
 
 // Only a draft can be edited, and only a published rulebook can start a game.
 pub type Stage = draft | published | retired
@@ -60,3 +60,6 @@ pub GameIndexes is store.Indexes<Text, Game> {
     }
   }
 }
+
+// One move on record. `faced` is the position that it was played in.
+pub data Turn { faced: Position, move: Move, played_at: Moment, note: Note = "" }

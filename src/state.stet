@@ -5,8 +5,9 @@ import server/saved_state
 import server/store
 import ../share/design { Design }
 import ./club_rules
+import ./play_rules
 import ./roles { Role }
-import ./rows { Challenge, ChallengeIndexes, Game, GameIndexes, Rulebook }
+import ./rows { Challenge, ChallengeIndexes, Game, GameIndexes, Rulebook, Turn }
 
 // A form shows the message that follows each `where`.
 pub type UserName = Text
@@ -18,6 +19,7 @@ pub type State {
   pub rulebooks: store.Table<Text, Rulebook> = store.Table(),
   pub challenges: store.Table<Text, Challenge, store.InMemory, ChallengeIndexes> = store.Table(),
   pub games: store.Table<Text, Game, store.InMemory, GameIndexes> = store.Table(),
+  pub turns: store.Table<(Text, Int), Turn> = store.Table(),  // by game id and ply
 }
 
 pub State is store.Tables
@@ -47,8 +49,8 @@ pub State is saved_state.Stored {
   // This runs after every change, whichever mutation, job or sign-up made it. If a rule is broken,
   // nothing is saved.
   fn rules(before: State, after: State, edit tx: saved_state.Tx) {
-    // A new table won't compile until it's listed here. Give it rules in club_rules.stet.
-    State { names, rulebooks: _, challenges: _, games: _ } = after
+    // A new table won't compile until it's listed here. Give it rules too.
+    State { names, rulebooks: _, challenges: _, games: _, turns: _ } = after
 
     only_own_name = names.all_changes(before.names, (member_id, _, _) => member_id == tx.user_id)
     tx.guard_rule(
@@ -85,5 +87,30 @@ pub State is saved_state.Stored {
       club_rules.games_begin_as_agreed(before, after, tx.user_id),
     )
     proved require by_consent
+
+    is_legal = tx.keeps_rule("every move is legal", play_rules.moves_are_legal(before, after))
+    proved require is_legal
+
+    by_mover = tx.keeps_rule(
+      "every move is its player's own",
+      play_rules.moves_are_own(before, after, tx.user_id),
+    )
+    proved require by_mover
+
+    on_record = tx.keeps_rule(
+      "the board follows the moves on record",
+      play_rules.boards_follow_record(before, after),
+    )
+    proved require on_record
+
+    stands =
+      tx.keeps_rule("what has been played stands", play_rules.history_is_fixed(before, after))
+    proved require stands
+
+    stuck_loses = tx.keeps_rule(
+      "a player with no legal move loses",
+      play_rules.stuck_players_lose(before, after),
+    )
+    proved require stuck_loses
   }
 }

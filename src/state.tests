@@ -4,7 +4,7 @@ import ../share/samples
 import ./rows { Stage }
 
 // Ann has a draft and a published rulebook, and has challenged Bo.
-fn club() -> State {
+pub fn club() -> State {
   var sample = State {}
   sample.rulebooks.insert("draft", rulebook(:draft))
   sample.rulebooks.insert("harbor", rulebook(:published))
@@ -22,7 +22,7 @@ fn challenge_from(author_id: Str) -> Challenge {
   }
 }
 
-fn game_between(white_id: Str, black_id: Str) -> Game {
+pub fn game_between(white_id: Str, black_id: Str) -> Game {
   position = samples.harbor_lights().rules.start()
   Game { rulebook_id: "harbor", white_id, black_id, position, since: Moment.epoch() }
 }
@@ -32,7 +32,7 @@ fn rulebook(stage: Stage) -> Rulebook {
 }
 
 // Returns the name of the first rule that this edit breaks, if any.
-fn broken_by(
+pub fn broken_by(
   user_id: Str,
   role: Role = :member,
   before: State = club(),

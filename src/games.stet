@@ -1,0 +1,58 @@
+// What members see of games.
+import server/backend { User }
+import ../share/board { Move, Position, Side }
+import ../share/game { Outcome }
+import ../share/rules { Rules }
+import ./access
+import ./account { name_of }
+import ./rows
+import ./state { State }
+
+// `my_side` is none for someone who is only looking.
+pub data Game {
+  key id: Text,
+  rulebook_id: Text,
+  title: Text,
+  rules: Rules,
+  white: Text,
+  black: Text,
+  my_side: Side?,
+  position: Position,
+  since: Moment,
+  outcome: Outcome?,
+}
+
+pub data Turn { move: Move, played_at: Moment, note: Text }
+
+pub data Record { game: Game, turns: List<Turn> }
+
+fn shown(db: State, user: User, id: Str, saved: rows.Game) -> Game {
+  design = db.design_of(saved.rulebook_id)
+  Game {
+    id,
+    rulebook_id: saved.rulebook_id,
+    title: design.name,
+    rules: design.rules,
+    white: name_of(db, saved.white_id),
+    black: name_of(db, saved.black_id),
+    my_side: saved.side_of(user.id),
+    position: saved.position,
+    since: saved.since,
+    outcome: saved.outcome,
+  }
+}
+
+// Gives the user's unfinished games, from the one that has waited longest.
+export query mine(user: User, db: State) -> List<Game> {
+  access.own_games(db, user)
+    .map(((id, saved)) => shown(db, user, id, saved))
+    .sorted_by(it => it.since)
+}
+
+export query get(user: User, db: State, id: Text) -> Record {
+  (saved, turns) = access.game_to_view(db, user, id)
+  Record {
+    game: shown(db, user, id, saved),
+    turns: turns.map(turn => Turn { move: turn.move, played_at: turn.played_at, note: turn.note }),
+  }
+}

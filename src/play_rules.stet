@@ -1,0 +1,75 @@
+// What the rules in `State.rules` mean for games under way. Each public function says whether a
+// change has kept one.
+import ../share/board { Position }
+import ../share/game { Outcome }
+import ../share/moves
+import ../share/rules { Rules }
+import ./rows { Game }
+import ./state { State }
+
+fn rules_of(db: State, played: Game) -> Rules? {
+  db.rulebooks.get(played.rulebook_id)?.design.rules
+}
+
+pub fn moves_are_legal(before: State, after: State) -> Bool {
+  after.turns.all_changes(before.turns, ((id, _), _, new_row) => {
+    turn = new_row else return true
+    played = before.games.get(id) else return false
+    rules_of(before, played) is some(rules) and moves.is_legal(rules, turn.faced, turn.move)
+  })
+}
+
+pub fn moves_are_own(before: State, after: State, user_id: Str) -> Bool {
+  after.turns.all_changes(before.turns, ((id, _), _, new_row) => {
+    turn = new_row else return true
+    played = before.games.get(id) else return false
+    played.player(turn.faced.turn) == user_id
+  })
+}
+
+// Each board is where the new moves lead, and no move is recorded beyond that.
+pub fn boards_follow_record(before: State, after: State) -> Bool {
+  are_explained = after.games.all_changes(before.games, (id, old_row, new_row) => {
+    (some(was), some(now)) = (old_row, new_row) else return true
+    if now.position == was.position { return true }
+    rules = rules_of(before, was) else return false
+    next_on_record(after, id, rules, was.position) == now.position
+  })
+
+  are_used = after.turns.all_changes(before.turns, ((id, ply), _, _) => {
+    (some(was), some(now)) = (before.games.get(id), after.games.get(id)) else return false
+    was.position.ply <= ply < now.position.ply
+  })
+
+  are_explained and are_used
+}
+
+fn next_on_record(db: State, id: Str, rules: Rules, position: Position) -> Position? {
+  turn = try db.turns.get((id, position.ply))
+  if turn.faced == position { moves.after(rules, turn.faced, turn.move) } else { none }
+}
+
+// `boards_follow_record` already keeps earlier moves from changing.
+pub fn history_is_fixed(before: State, after: State) -> Bool {
+  after.games.all_changes(before.games, (_, old_row, new_row) => {
+    was = old_row else return true
+    now = new_row else return false
+    was.outcome is none
+      and now.rulebook_id == was.rulebook_id
+      and now.white_id == was.white_id
+      and now.black_id == was.black_id
+  })
+}
+
+pub fn stuck_players_lose(before: State, after: State) -> Bool {
+  after.games.all_changes(before.games, (_, old_row, new_row) => {
+    (some(was), some(now)) = (old_row, new_row) else return true
+    if now.position.ply == was.position.ply { return now.outcome is not some(:stuck(_)) }
+    rules = rules_of(before, was) else return false
+    if moves.legal(rules, now.position).is_empty() {
+      now.outcome == Outcome.stuck(now.position.turn)
+    } else {
+      now.outcome is none
+    }
+  })
+}

@@ -1,0 +1,75 @@
+// As state.tests does, these break each rule on purpose.
+import ../share/board { move }
+import ../share/samples
+import ./rows { Turn }
+import ./state { broken_by, club, game_between }
+
+// Ann has White and Bo has Black, and they've played these moves.
+fn after_line(line: Str) -> State {
+  var db = club()
+  db.games.insert("game", game_between("ann", "bo"))
+  for name in line.words() { force(edit db, name) }
+  db
+}
+
+// Records a move and makes it, with no checks.
+fn force(edit db: State, name: Str) {
+  var played = db.games.get("game") else never
+  turn = Turn { faced: played.position, move: move(name), played_at: Moment.epoch() }
+  db.turns.put(("game", played.position.ply), turn)
+  played.position = moves.after(samples.harbor_lights().rules, played.position, move(name))
+  db.games.put("game", played)
+}
+
+fn end(edit db: State, outcome: Outcome?) {
+  _ = db.games.update("game", it => { it.outcome = outcome })
+}
+
+test "every move is legal" {
+  expect broken_by("ann", before: after_line(""), db => force(edit db, "c1d3")) is none
+  expect broken_by("ann", before: after_line(""), db => force(edit db, "c1c3"))
+    == "every move is legal"
+
+  // Black's Gull is attacking White's Beacon.
+  attacked = after_line("b2c3 b5a3 c1d3 a3c2")
+  expect broken_by("ann", before: attacked, db => force(edit db, "d3c5")) == "every move is legal"
+}
+
+test "every move is its player's own" {
+  expect broken_by(each("bo", "cy", ""), before: after_line(""), db => force(edit db, "c1d3"))
+    == "every move is its player's own"
+}
+
+test "the board follows the moves on record" {
+  (rule, opened) = ("the board follows the moves on record", after_line("c1d3"))
+  first = opened.turns.get(("game", 0)) else never
+  rewritten = Turn { ..first, move: move("c1b3") }
+  expect broken_by("ann", before: opened, db => db.games.put("game", game_between("ann", "bo")))
+    == rule
+  expect broken_by("ann", before: opened, db => db.turns.put(("game", each(0, 1)), rewritten))
+    == rule
+  expect broken_by("ann", before: opened, db => db.turns.remove(("game", 0))) == rule
+}
+
+test "what has been played stands" {
+  rule = "what has been played stands"
+  var over = after_line("")
+  end(edit over, :resigned(:white))
+  expect broken_by("ann", before: over, db => end(edit db, none)) == rule
+  expect broken_by("ann", before: after_line(""), db => db.games.remove("game")) == rule
+  expect broken_by(
+    "ann",
+    before: after_line(""),
+    db => db.games.put("game", game_between("ann", "cy")),
+  ) == rule
+}
+
+test "a player with no legal move loses" {
+  (rule, close) = ("a player with no legal move loses", after_line("c1d3 b5a3"))
+  expect broken_by("ann", before: close, db => force(edit db, "d3b4")) == rule
+  expect broken_by("ann", before: close, db => end(edit db, :stuck(:black))) == rule
+  expect broken_by("ann", before: close, db => {
+    force(edit db, "d3c5")
+    end(edit db, :stuck(:black))
+  }) == rule
+}
