@@ -1,5 +1,10 @@
 // What the page and the server both know about a game between two members.
-import ./board { Side }
+import ./board { Move, Side }
+
+pub const max_replies = 5
+
+// "If they give this answer, play this reply."
+pub data Plan { answer: Move, reply: Move }
 
 pub type Note = Text where it.char_count() <= 200, "Keep your note to 200 characters."
 

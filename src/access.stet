@@ -2,8 +2,10 @@
 // test the user themselves.
 import calls
 import server/backend { Staff, User }
-import ../share/board { Side }
+import server/private_rows
+import ../share/board { Move, Side }
 import ../share/rules { Rules }
+import ./envelope { Envelope }
 import ./roles { Role }
 import ./rows { Challenge, Game, Rulebook, Turn }
 import ./state { State }
@@ -115,4 +117,28 @@ pub fn game_to_move_in(db: State, user: User, id: Str, ply: Int) -> Game {
   (saved, side) = game_to_act_in(db, user, id, ply)
   if side != saved.position.turn { fail calls.forbidden("It isn't your move.") }
   saved
+}
+
+pub fn game_to_wait_in(db: State, user: User, id: Str, ply: Int) -> Game {
+  (saved, side) = game_to_act_in(db, user, id, ply)
+  if side == saved.position.turn { fail calls.forbidden("It's your move.") }
+  saved
+}
+
+// ## Replies
+// main.stet lists the code that may look inside an envelope.
+
+// Someone else's envelope looks just like an empty one.
+pub fn own_envelope(db: State, user: User, id: Str) -> Envelope {
+  claim result.replies.is_empty() or db.envelopes.row(id)?.owner == user.id
+
+  sealed = db.envelopes.get(id) else return Envelope {}
+  sealed.read(private_rows.read_as(user.id)) else Envelope {}
+}
+
+// The reply that the player to move has left for the game's position.
+pub fn reply_due(db: State, id: Str, current: Game) -> Move? {
+  sealed = try db.envelopes.get(id)
+  reader = private_rows.read_as(current.player(current.position.turn))
+  (try sealed.read(reader)).reply_for(current.position)
 }

@@ -6,6 +6,7 @@ import ./account { joined, signed_in }
 import ./challenges
 import ./main { play }
 import ./people { invited }
+import ./replies { plan }
 import ./rulebooks { published }
 import ./turns
 
@@ -54,7 +55,9 @@ fn set_up_users(name: Str) -> Customer {
   (rival, rival_id) = invited("rival-{name}")
   id = user.send(Server.challenges.send(published(), rival_id, :white))
   rival.send(Server.challenges.accept(id))
-  user.send(Server.turns.send(id, 0, move("c1d3"), "Greetings from {name}"))
+  user.send(Server.turns.send(id, 0, move("c1d3"), "Greetings from {name}", [plan("b5a3 d3b4")]))
+  user.send(Server.replies.add(id, 1, plan("b5c3 d3b4")))
+  user.send(Server.replies.take_back(id, 1, plan("b5a3 d3b4")))
   Customer {
     people: [user, rival],
     staff: [copy admin, copy clerk],  // They may see every user's data.

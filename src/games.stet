@@ -1,7 +1,7 @@
 // What members see of games.
 import server/backend { User }
 import ../share/board { Move, Position, Side }
-import ../share/game { Outcome }
+import ../share/game { Outcome, Plan }
 import ../share/rules { Rules }
 import ./access
 import ./account { name_of }
@@ -22,9 +22,9 @@ pub data Game {
   outcome: Outcome?,
 }
 
-pub data Turn { move: Move, played_at: Moment, note: Text }
+pub data Turn { move: Move, played_at: Moment, note: Text, is_reply: Bool }
 
-pub data Record { game: Game, turns: List<Turn> }
+pub data Record { game: Game, turns: List<Turn>, my_plans: List<Plan> }
 
 fn shown(db: State, user: User, id: Str, saved: rows.Game) -> Game {
   design = db.design_of(saved.rulebook_id)
@@ -53,6 +53,12 @@ export query get(user: User, db: State, id: Text) -> Record {
   (saved, turns) = access.game_to_view(db, user, id)
   Record {
     game: shown(db, user, id, saved),
-    turns: turns.map(turn => Turn { move: turn.move, played_at: turn.played_at, note: turn.note }),
+    turns: turns.map(turn => Turn {
+      move: turn.move,
+      played_at: turn.played_at,
+      note: turn.note,
+      is_reply: turn.is_reply,
+    }),
+    my_plans: access.own_envelope(db, user, id).replies.map(reply => reply.plan),
   }
 }

@@ -44,7 +44,7 @@ pub fn Pairing.play_line(self, line: Str) {
   for name in line.words() {
     position = @record().game.position
     mover = if position.turn is :white { @white } else { @black }
-    mover.send(Server.turns.send(@id, position.ply, move(name), ""))
+    mover.send(Server.turns.send(@id, position.ply, move(name), "", []))
   }
 }
 

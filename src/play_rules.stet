@@ -1,10 +1,11 @@
 // What the rules in `State.rules` mean for games under way. Each public function says whether a
 // change has kept one.
+import server/private_rows
 import ../share/board { Position }
 import ../share/game { Outcome }
 import ../share/moves
 import ../share/rules { Rules }
-import ./rows { Game }
+import ./rows { Game, Turn }
 import ./state { State }
 
 fn rules_of(db: State, played: Game) -> Rules? {
@@ -19,21 +20,39 @@ pub fn moves_are_legal(before: State, after: State) -> Bool {
   })
 }
 
+// Its player is making it now, or left it as a reply for exactly that position.
 pub fn moves_are_own(before: State, after: State, user_id: Str) -> Bool {
   after.turns.all_changes(before.turns, ((id, _), _, new_row) => {
     turn = new_row else return true
     played = before.games.get(id) else return false
-    played.player(turn.faced.turn) == user_id
+    player_id = played.player(turn.faced.turn)
+    player_id == user_id or (turn.is_reply and was_left(before, id, player_id, turn))
   })
 }
 
-// Each board is where the new moves lead, and no move is recorded beyond that.
+fn was_left(db: State, id: Str, player_id: Str, turn: Turn) -> Bool {
+  sealed = db.envelopes.get(id) else return false
+  envelope = sealed.read(private_rows.read_as(player_id)) else return false
+  envelope.replies.any(reply => reply.written_for == turn.faced and reply.plan.reply == turn.move)
+}
+
+pub fn replies_are_own(before: State, after: State, user_id: Str) -> Bool {
+  after.envelopes.all_changes(before.envelopes, (_, _, new_row) => {
+    new_row is none or new_row?.owner == user_id
+  })
+}
+
+// Each board is where the new moves lead, and no move is recorded beyond that. One change
+// can have three: a move, the reply to it, and the reply to that.
 pub fn boards_follow_record(before: State, after: State) -> Bool {
   are_explained = after.games.all_changes(before.games, (id, old_row, new_row) => {
     (some(was), some(now)) = (old_row, new_row) else return true
     if now.position == was.position { return true }
     rules = rules_of(before, was) else return false
-    next_on_record(after, id, rules, was.position) == now.position
+    first = next_on_record(after, id, rules, was.position) else return false
+    if first == now.position { return true }
+    second = next_on_record(after, id, rules, first) else return false
+    second == now.position or next_on_record(after, id, rules, second) == now.position
   })
 
   are_used = after.turns.all_changes(before.turns, ((id, ply), _, _) => {

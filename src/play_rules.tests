@@ -1,6 +1,9 @@
 // As state.tests does, these break each rule on purpose.
+import server/private_rows { Private }
 import ../share/board { move }
 import ../share/samples
+import ./envelope { Envelope, Reply }
+import ./replies { plan }
 import ./rows { Turn }
 import ./state { broken_by, club, game_between }
 
@@ -72,4 +75,39 @@ test "a player with no legal move loses" {
     force(edit db, "d3c5")
     end(edit db, :stuck(:black))
   }) == rule
+}
+
+// Stores d3c5 as a reply for the position that these moves lead to.
+fn leave_reply(edit db: State, owner: Str, line: Str) {
+  written_for = (after_line(line).games.get("game") else never).position
+  reply = Reply { plan: plan("b5a3 d3c5"), written_for }
+  db.envelopes.put("game", Private(owner, Envelope { replies: [reply] }))
+}
+
+// Whether Bo's answer of b5a3 may be followed by this reply in Ann's name.
+fn may_follow(reply: Str, owner: Str = "ann", left_for: Str = "c1d3 b5a3") -> Bool {
+  var waiting = after_line("c1d3")
+  leave_reply(edit waiting, owner, left_for)
+  broken = broken_by("bo", before: waiting, db => {
+    force(edit db, "b5a3")
+    force(edit db, reply)
+    _ = db.turns.update(("game", 2), turn => { turn.is_reply = true })
+  })
+
+  broken is none
+}
+
+test "a reply is played only as its player left it, in the position that it was written for" {
+  expect may_follow("d3c5")
+  expect not may_follow("d3c1")
+  expect not may_follow("d3c5", owner: "bo")
+  expect not may_follow("d3c5", left_for: "c1d3 b5c3")
+
+  // The pieces are on the same squares here, but two moves later.
+  expect not may_follow("d3c5", left_for: "c1d3 b5a3 d3c1 a3b5 c1d3 b5a3")
+}
+
+test "only its author writes a reply" {
+  expect broken_by("ann", db => leave_reply(edit db, "ann", "")) is none
+  expect broken_by("bo", db => leave_reply(edit db, "ann", "")) == "only its author writes a reply"
 }

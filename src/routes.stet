@@ -6,6 +6,7 @@ import ./account_mail
 import ./challenges
 import ./games
 import ./people
+import ./replies
 import ./reset
 import ./rulebooks
 import ./state { database }
@@ -24,6 +25,7 @@ pub fn add(edit router: backend.Router) {
   challenges.add_routes(edit router)
   games.add_routes(edit router)
   people.add_routes(edit router)
+  replies.add_routes(edit router)
   reset.add_routes(edit router)
   rulebooks.add_routes(edit router)
   turns.add_routes(edit router)

@@ -62,4 +62,10 @@ pub GameIndexes is store.Indexes<Text, Game> {
 }
 
 // One move on record. `faced` is the position that it was played in.
-pub data Turn { faced: Position, move: Move, played_at: Moment, note: Note = "" }
+pub data Turn {
+  faced: Position,
+  move: Move,
+  played_at: Moment,
+  note: Note = "",
+  is_reply: Bool = false,
+}

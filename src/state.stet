@@ -1,10 +1,12 @@
 // What the server saves, and the rules that it follows. Rows are held in memory, and each change is
 // synced to a log on disk before the reply is sent.
 import server/members
+import server/private_rows { Private }
 import server/saved_state
 import server/store
 import ../share/design { Design }
 import ./club_rules
+import ./envelope { Envelope }
 import ./play_rules
 import ./roles { Role }
 import ./rows { Challenge, ChallengeIndexes, Game, GameIndexes, Rulebook, Turn }
@@ -13,6 +15,7 @@ import ./rows { Challenge, ChallengeIndexes, Game, GameIndexes, Rulebook, Turn }
 pub type UserName = Text
   where not it.is_blank() and it.char_count() <= 100, "Enter a name of up to 100 characters."
 
+// access.stet says who may see these rows.
 pub type State {
   // By user id. Show these to others, and not email addresses.
   pub names: store.Table<Text, UserName> = store.Table(),
@@ -20,6 +23,9 @@ pub type State {
   pub challenges: store.Table<Text, Challenge, store.InMemory, ChallengeIndexes> = store.Table(),
   pub games: store.Table<Text, Game, store.InMemory, GameIndexes> = store.Table(),
   pub turns: store.Table<(Text, Int), Turn> = store.Table(),  // by game id and ply
+
+  // By game id. A game has at most one, which belongs to the player who is waiting.
+  pub envelopes: store.Table<Text, Private<Envelope>> = store.Table(),
 }
 
 pub State is store.Tables
@@ -50,7 +56,7 @@ pub State is saved_state.Stored {
   // nothing is saved.
   fn rules(before: State, after: State, edit tx: saved_state.Tx) {
     // A new table won't compile until it's listed here. Give it rules too.
-    State { names, rulebooks: _, challenges: _, games: _, turns: _ } = after
+    State { names, rulebooks: _, challenges: _, games: _, turns: _, envelopes: _ } = after
 
     only_own_name = names.all_changes(before.names, (member_id, _, _) => member_id == tx.user_id)
     tx.guard_rule(
@@ -96,6 +102,12 @@ pub State is saved_state.Stored {
       play_rules.moves_are_own(before, after, tx.user_id),
     )
     proved require by_mover
+
+    by_author = tx.keeps_rule(
+      "only its author writes a reply",
+      play_rules.replies_are_own(before, after, tx.user_id),
+    )
+    proved require by_author
 
     on_record = tx.keeps_rule(
       "the board follows the moves on record",

@@ -1,11 +1,13 @@
-// Making a move.
+// Making a move, and playing the stored replies that it sets off.
 import calls
 import server/backend { Tx, User }
+import server/private_rows { Private }
 import ../share/board { Move }
-import ../share/game { Note }
+import ../share/game { Note, Plan }
 import ../share/moves
 import ../share/rules { Rules }
 import ./access
+import ./envelope { Envelope }
 import ./rows { Game, Turn }
 import ./state { State }
 
@@ -18,6 +20,7 @@ export mutation send(
   ply: Int,
   move: Move,
   note: Note,
+  plans: List<Plan>,
 ) {
   var current = access.game_to_move_in(db, user, id, ply)
   rules = db.design_of(current.rulebook_id).rules
@@ -25,9 +28,44 @@ export mutation send(
     fail calls.invalid(moves.objection(rules, current.position, move))
   }
 
-  turn = Turn { faced: current.position, move, played_at: tx.now, note }
-  record(edit db, id, edit current, rules, turn)
+  record(edit db, id, edit current, rules, Turn {
+    faced: current.position,
+    move,
+    played_at: tx.now,
+    note,
+  })
+
+  // Nothing may be refused once the opponent's envelope is open. A refusal undoes the move, so it
+  // would let a player try answers for free.
+  var own = Envelope {}
+  for plan in plans { own.add(rules, current.position, plan) }
+
+  // The opponent's reply is an answer like any other, so it may set off one of these plans.
+  was_answered = open_envelope(edit db, id, edit current, rules, tx.now)
+  if current.outcome is none {
+    db.envelopes.put(id, Private(user.id, own))
+    if was_answered { _ = open_envelope(edit db, id, edit current, rules, tx.now) }
+  }
+
   db.games.put(id, current)
+}
+
+// Plays the reply that the player to move has left for this position, and returns whether there
+// was one. The rest are thrown away unseen.
+fn open_envelope(edit db: State, id: Str, edit current: Game, rules: Rules, now: Moment) -> Bool
+    fails nothing {
+  due = access.reply_due(db, id, current)
+  db.envelopes.remove(id)
+  move = due else return false
+  if not moves.is_legal(rules, current.position, move) { return false }
+  record(edit db, id, edit current, rules, Turn {
+    faced: current.position,
+    move,
+    played_at: now,
+    is_reply: true,
+  })
+
+  true
 }
 
 fn record(edit db: State, id: Str, edit current: Game, rules: Rules, turn: Turn) {

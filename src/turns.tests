@@ -13,7 +13,7 @@ with scenarios
 
 // Returns what the member is told when they try this move.
 fn refusal(pair: Pairing, member: TestClient, ply: Int, name: Str) -> Text {
-  member.send(Server.turns.send(pair.id, ply, move(name), "")) catch e { return e.message }
+  member.send(Server.turns.send(pair.id, ply, move(name), "", [])) catch e { return e.message }
   "It was played."
 }
 
@@ -61,7 +61,7 @@ test "a player who is only blocked loses too" {
 test "of two moves that are sent at once from two devices, one is played" {
   play(() => {
     pair = new_game()
-    tries = ["c1d3", "c1b3"].map(name => Server.turns.send(pair.id, 0, move(name), ""))
+    tries = ["c1d3", "c1b3"].map(name => Server.turns.send(pair.id, 0, move(name), "", []))
     simulate(only: [], () => {
       results = tasks.map_index(2, i => pair.white.post_call(tries[i]))
       expect results.count(it => it.status() == 200) == 1 and pair.record().turns.size == 1

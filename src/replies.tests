@@ -1,0 +1,145 @@
+import tasks
+import server/scenarios { anonymous, kill, start }
+import server/two_worlds
+import ../share/board { move }
+import ./account { joined, signed_in }
+import ./games { Pairing, new_game }
+import ./main { play }
+import ./turns
+
+with scenarios
+
+// Reads an answer and its reply, as in "b5a3 d3c5".
+pub fn plan(names: Str) -> Plan { Plan { answer: move(names[..4]), reply: move(names[5..]) } }
+
+// The call by which White opens with c1d3, and leaves these replies.
+pub fn opening(pair: Pairing, plans: [Str]) -> calls.ExportCall<()> {
+  Server.turns.send(pair.id, 0, move("c1d3"), "", plans.map(names => plan(names)))
+}
+
+test "the reply for the answer that's given is played, even after a restart" {
+  play(() => {
+    pair = new_game()
+    pair.white.send(opening(pair, ["b5c3 b2c3", "b5a3 d3c5", "c4d3 b1d1"]))
+    kill()
+    start([])
+    pair.play_line("b5a3")
+    expect pair.line() == "c1d3 b5a3 d3c5" and pair.record().my_plans.is_empty()
+    expect pair.record().turns.map(turn => turn.is_reply) == [false, false, true]
+  })
+}
+
+test "a reply isn't played for another answer, or when the same pieces come back later" {
+  play(() => {
+    pair = new_game()
+    pair.white.send(opening(pair, ["b5a3 d3c5"]))
+    pair.play_line("b5c3")
+    expect pair.line() == "c1d3 b5c3" and pair.record().my_plans.is_empty()
+    pair.play_line("d3c1 c3b5 c1d3 b5a3")
+    expect pair.line() == "c1d3 b5c3 d3c1 c3b5 c1d3 b5a3"
+  })
+}
+
+test "a reply can set off the other player's, and that can win the game" {
+  play(() => {
+    pair = new_game()
+    pair.white.send(opening(pair, ["b5a3 d3c5"]))
+    pair.black.send(Server.turns.send(pair.id, 1, move("b5a3"), "", [plan("d3c5 a3c2")]))
+    expect pair.line() == "c1d3 b5a3 d3c5 a3c2"
+    expect pair.record().game.outcome == :stuck(:white)
+  })
+}
+
+fn refusal(pair: Pairing, plans: [Str]) -> Text {
+  pair.white.send(opening(pair, plans)) catch e { return e.message }
+  "It was sent."
+}
+
+test "a move isn't sent if one of its replies is wrong" {
+  play(() => {
+    pair = new_game()
+    six = ["b5a3 d3c1", "b5c3 d3c1", "c4b3 d3c1", "d4c3 d3c1", "c4d3 b1c1", "d5d4 b1c1"]
+    expect refusal(pair, six) == "You can leave up to 5 replies at a time."
+    expect refusal(pair, ["b5a3 d3c1", "b5a3 d3c5"]) == "You already have a reply to that answer."
+    expect refusal(pair, ["b5b4 d3c1"]).starts_with("That answer can't be played.")
+    expect refusal(pair, ["c4d3 d3c1"]) == "That reply can't be played. White has no piece on d3."
+    expect refusal(pair, six[..5]) == "It was sent."
+  })
+}
+
+test "a reply can't leave the protected piece open to capture" {
+  play(() => {
+    pair = new_game()
+    pair.play_line("c1d3 b5c3 d3c1")
+    expect pair.white.send(Server.replies.add(pair.id, 3, plan("c5a5 a2b3"))) fails e
+      and e.message.ends_with("White's Beacon open to capture.")
+  })
+}
+
+test "only the waiting player can add a reply or take one back" {
+  play(() => {
+    pair = new_game()
+    pair.white.send(opening(pair, ["b5a3 d3c5"]))
+    adding = Server.replies.add(pair.id, 1, plan("b5c3 b2c3"))
+    taking_back = Server.replies.take_back(pair.id, 1, plan("b5a3 d3c5"))
+    stranger = joined("cy")
+    for call in [adding, copy taking_back] {
+      expect pair.black.send(call) fails e and e.message == "It's your move."
+      expect stranger.send(call) fails e and e.kind is :not_found
+      pair.white.send(call)
+    }
+
+    expect pair.record().my_plans == [plan("b5c3 b2c3")]
+    expect pair.white.send(taking_back) fails e and e.message.contains("already taken")
+  })
+}
+
+test "a reply that's taken back just as the answer comes is either played or taken back" {
+  play(() => {
+    pair = new_game()
+    pair.white.send(opening(pair, ["b5a3 d3c5"]))
+    racers = [
+      (copy pair.white, Server.replies.take_back(pair.id, 1, plan("b5a3 d3c5"))),
+      (copy pair.black, Server.turns.send(pair.id, 1, move("b5a3"), "", [])),
+    ]
+    simulate(only: [], () => {
+      results = tasks.map_index(2, i => racers[i].0.post_call(racers[i].1))
+      expect pair.line() == if results[0].status() == 200 { "c1d3 b5a3" } else { "c1d3 b5a3 d3c5" }
+    })
+  })
+}
+
+test "an answer and its reply are saved once, even if the server crashes or its disk fails" {
+  play(() => {
+    pair = new_game()
+    pair.white.send(opening(pair, ["b5a3 d3c5"]))
+    same_call = pair.black.with_header("idempotency-key", "answer")
+    answering = Server.turns.send(pair.id, 1, move("b5a3"), "", [])
+    _ = simulate(() => same_call.post_call(answering))
+    same_call.send(answering)
+    expect pair.line() == "c1d3 b5a3 d3c5"
+  })
+}
+
+// This is played with Ann's replies and without. The others then try every route, and the test
+// fails if anything that they're sent differs.
+test "nobody else can tell that a reply was left, before another answer or after it" {
+  set_time_limit(5m)
+  line = each("", "b5c3 d3b4")
+  two_worlds.run(play, worlds => {
+    pair = new_game()
+    _ = worlds.secretly_either(
+      owner: pair.white,
+      outsiders: [copy pair.black, signed_in("admin"), anonymous()],
+      () => pair.white.post_call(opening(pair, ["b5a3 d3c5"])),
+      () => pair.white.post_call(opening(pair, [])),
+    )
+
+    // Bo hopes to learn something from calls that are refused.
+    probe = Server.turns.send(pair.id, 1, move("b5a3"), "", [plan("d3c5 a3a4")])
+    expect pair.black.send(probe) fails e and e.message.starts_with("That reply")
+    expect pair.black.send(Server.replies.add(pair.id, 1, plan("b5a3 d3c5"))) fails _
+    expect pair.black.send(Server.replies.take_back(pair.id, 1, plan("b5a3 d3c5"))) fails _
+    pair.play_line(line)
+  })
+}
