@@ -3,6 +3,10 @@ import ./board { Move, Side }
 
 pub const max_replies = 5
 
+// How long a player has to wait for a move before they may call the game off.
+pub const patience_days = 30
+pub const patience = 24h * patience_days
+
 // "If they give this answer, play this reply."
 pub data Plan { answer: Move, reply: Move }
 

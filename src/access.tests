@@ -9,6 +9,7 @@ import ./people { invited }
 import ./replies { plan }
 import ./rulebooks { published }
 import ./turns
+import ./endings
 
 // This fails if a user can see or change what's another's, or use what's only for staff. It finds
 // each export by itself. What the club is meant to share is listed here.
@@ -21,6 +22,7 @@ test "each route keeps users apart" with scenarios {
     :shared(
       "/_calls/challenges/opponents /_calls/challenges/send /_calls/challenges/list /_calls/challenges/accept"
     ),
+    :untested("/_calls/endings/call_off"),  // It takes 30 days, so endings.tests tries it instead.
   ])
 }
 
@@ -58,6 +60,8 @@ fn set_up_users(name: Str) -> Customer {
   user.send(Server.turns.send(id, 0, move("c1d3"), "Greetings from {name}", [plan("b5a3 d3b4")]))
   user.send(Server.replies.add(id, 1, plan("b5c3 d3b4")))
   user.send(Server.replies.take_back(id, 1, plan("b5a3 d3b4")))
+  user.send(Server.endings.ask_for_draw(id, 1))
+  user.send(Server.endings.play_on(id, 1))
   Customer {
     people: [user, rival],
     staff: [copy admin, copy clerk],  // They may see every user's data.

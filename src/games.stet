@@ -19,6 +19,7 @@ pub data Game {
   my_side: Side?,
   position: Position,
   since: Moment,
+  draw_offered_by: Side?,
   outcome: Outcome?,
 }
 
@@ -38,6 +39,7 @@ fn shown(db: State, user: User, id: Str, saved: rows.Game) -> Game {
     my_side: saved.side_of(user.id),
     position: saved.position,
     since: saved.since,
+    draw_offered_by: saved.draw_offered_by,
     outcome: saved.outcome,
   }
 }

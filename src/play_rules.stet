@@ -2,7 +2,7 @@
 // change has kept one.
 import server/private_rows
 import ../share/board { Position }
-import ../share/game { Outcome }
+import ../share/game { Outcome, patience }
 import ../share/moves
 import ../share/rules { Rules }
 import ./rows { Game, Turn }
@@ -89,6 +89,21 @@ pub fn stuck_players_lose(before: State, after: State) -> Bool {
       now.outcome == Outcome.stuck(now.position.turn)
     } else {
       now.outcome is none
+    }
+  })
+}
+
+pub fn endings_are_fair(before: State, after: State, user_id: Str, time: Moment) -> Bool {
+  after.games.all_changes(before.games, (_, old_row, new_row) => {
+    (some(was), some(now)) = (old_row, new_row) else return true
+    side = was.side_of(user_id) else return false
+    was_offered = was.draw_offered_by == side.other()
+    if now.draw_offered_by == side.other() and not was_offered { return false }
+    match now.outcome {
+      none | some(:stuck(_)) => true
+      some(:resigned(loser)) => loser == side
+      some(:drawn) => was_offered
+      some(:called_off) => side != was.position.turn and time >= was.since + patience
     }
   })
 }

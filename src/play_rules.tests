@@ -77,6 +77,15 @@ test "a player with no legal move loses" {
   }) == rule
 }
 
+test "nobody gives up a game for someone else" {
+  (rule, begun) = ("nobody gives up a game for someone else", after_line("c1d3"))
+  unfair: Outcome = each(:resigned(:black), :drawn, :called_off)
+  expect broken_by("ann", before: begun, db => end(edit db, :resigned(:white))) is none
+  expect broken_by("ann", before: begun, db => end(edit db, unfair)) == rule
+  forged = Game { ..(begun.games.get("game") else never), draw_offered_by: :black }
+  expect broken_by("ann", before: begun, db => db.games.put("game", forged)) == rule
+}
+
 // Stores d3c5 as a reply for the position that these moves lead to.
 fn leave_reply(edit db: State, owner: Str, line: Str) {
   written_for = (after_line(line).games.get("game") else never).position

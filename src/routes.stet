@@ -4,6 +4,7 @@ import server/http
 import ./account
 import ./account_mail
 import ./challenges
+import ./endings
 import ./games
 import ./people
 import ./replies
@@ -23,6 +24,7 @@ pub fn config() -> http.Config {
 pub fn add(edit router: backend.Router) {
   account.add_routes(edit router)
   challenges.add_routes(edit router)
+  endings.add_routes(edit router)
   games.add_routes(edit router)
   people.add_routes(edit router)
   replies.add_routes(edit router)

@@ -34,6 +34,7 @@ pub data Game {
   black_id: Text,
   position: Position,
   since: Moment,
+  draw_offered_by: Side? = none,
   outcome: Outcome? = none,
 } where white_id != black_id
 

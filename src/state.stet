@@ -124,5 +124,11 @@ pub State is saved_state.Stored {
       play_rules.stuck_players_lose(before, after),
     )
     proved require stuck_loses
+
+    ends_fairly = tx.keeps_rule(
+      "nobody gives up a game for someone else",
+      play_rules.endings_are_fair(before, after, tx.user_id, tx.now),
+    )
+    proved require ends_fairly
   }
 }

@@ -72,6 +72,7 @@ fn record(edit db: State, id: Str, edit current: Game, rules: Rules, turn: Turn)
   db.turns.insert((id, turn.faced.ply), turn)
   current.position = moves.after(rules, turn.faced, turn.move)
   current.since = turn.played_at
+  current.draw_offered_by = none
   if moves.legal(rules, current.position).is_empty() {
     current.outcome = :stuck(current.position.turn)
   }

@@ -1,0 +1,45 @@
+// Ending a game in which there are still moves to make. `ply` is that of the position which the
+// player was looking at.
+import calls
+import server/backend { Tx, User }
+import ../share/game { Outcome, patience, patience_days }
+import ./access
+import ./rows { Game }
+import ./state { State }
+
+export mutation resign(user: User, edit db: State, edit tx: Tx, id: Text, ply: Int) {
+  (current, side) = access.game_to_act_in(db, user, id, ply)
+  finish(edit db, id, current, :resigned(side), tx.now)
+}
+
+// The game is drawn once both players have asked, so this accepts an offer as well as making one.
+export mutation ask_for_draw(user: User, edit db: State, edit tx: Tx, id: Text, ply: Int) {
+  (current, side) = access.game_to_act_in(db, user, id, ply)
+  if current.draw_offered_by == side.other() {
+    finish(edit db, id, current, :drawn, tx.now)
+  } else {
+    db.games.put(id, Game { ..current, draw_offered_by: side })
+  }
+}
+
+// Withdraws an offer of a draw, or declines one.
+export mutation play_on(user: User, edit db: State, id: Text, ply: Int) {
+  (current, _) = access.game_to_act_in(db, user, id, ply)
+  db.games.put(id, Game { ..current, draw_offered_by: none })
+}
+
+export mutation call_off(user: User, edit db: State, edit tx: Tx, id: Text, ply: Int) {
+  current = access.game_to_wait_in(db, user, id, ply)
+  if tx.now < current.since + patience {
+    fail calls.invalid(
+      "You can only call a game off after waiting {patience_days} days for a move."
+    )
+  }
+
+  finish(edit db, id, current, :called_off, tx.now)
+}
+
+fn finish(edit db: State, id: Str, current: Game, outcome: Outcome, now: Moment) {
+  db.games.put(id, Game { ..current, outcome, since: now, draw_offered_by: none })
+  db.envelopes.remove(id)
+}

@@ -1,0 +1,63 @@
+import server/scenarios { wait }
+import ./account { joined, signed_in }
+import ./games { new_game }
+import ./main { play }
+import ./replies { opening }
+
+with scenarios
+
+test "a player can resign out of turn, and their replies go with the game" {
+  play(() => {
+    pair = new_game()
+    pair.white.send(opening(pair, ["b5a3 d3c5"]))
+    expect joined("cy").send(Server.endings.resign(pair.id, 1)) fails e and e.kind is :not_found
+    expect pair.black.send(Server.endings.resign(pair.id, 0)) fails e
+      and e.message.contains("since you looked")
+    pair.white.send(Server.endings.resign(pair.id, 1))
+    expect pair.record().game.outcome == :resigned(:white) and pair.record().my_plans.is_empty()
+    expect pair.black.send(Server.endings.resign(pair.id, 1)) fails e
+      and e.message == "This game is already over."
+  })
+}
+
+test "a draw takes both players" {
+  play(() => {
+    pair = new_game()
+    asking = Server.endings.ask_for_draw(pair.id, 0)
+    for _ in 0..2 { pair.white.send(asking) }
+    expect pair.record().game.outcome is none
+    pair.black.send(asking)
+    expect pair.record().game.outcome == :drawn
+  })
+}
+
+test "an offer of a draw can't be accepted once it's withdrawn, or after a move" {
+  play(() => {
+    pair = new_game()
+    pair.white.send(Server.endings.ask_for_draw(pair.id, 0))
+    if each(true, false) {
+      pair.play_line("c1d3")
+    } else {
+      pair.white.send(Server.endings.play_on(pair.id, 0))
+    }
+
+    pair.black.send(Server.endings.ask_for_draw(pair.id, pair.record().turns.size))
+    expect pair.record().game.outcome is none and pair.record().game.draw_offered_by == :black
+  })
+}
+
+test "only a player who has waited 30 days since the last move can call a game off" {
+  play(() => {
+    pair = new_game()
+    wait(48h)
+    pair.play_line("c1d3")
+    calling_off = Server.endings.call_off(pair.id, 1)
+    wait(719h)
+    expect signed_in("ann").send(calling_off) fails e and e.message.contains("30 days")
+    wait(1h)
+    expect signed_in("bo").send(calling_off) fails e and e.message == "It's your move."
+    expect joined("cy").send(calling_off) fails e and e.kind is :not_found
+    signed_in("ann").send(calling_off)
+    expect signed_in("bo").send(Server.games.get(pair.id)).game.outcome == :called_off
+  })
+}
