@@ -50,6 +50,13 @@ h1, h2, h3 { font-family: var(--font-heading); overflow-wrap: anywhere }
 .tile a::after { content: ""; position: absolute; inset: 0 }
 .excerpt { display: -webkit-box; -webkit-box-orient: vertical; -webkit-line-clamp: 3; overflow: hidden; font-size: .9rem }
 
+/* A card that's waiting for the reader's move has an airmail edge. */
+.postcard, .postcard:hover {
+  border: 5px solid transparent;
+  background: linear-gradient(var(--card), var(--card)) padding-box, var(--airmail) border-box;
+  box-shadow: 0 2px 8px #0002;
+}
+
 /* Signing in */
 .sign-in { width: 100%; max-width: 24rem; margin-inline: auto }
 .signed-out { visibility: hidden }

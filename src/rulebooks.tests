@@ -14,7 +14,7 @@ pub fn published(invention: Design = samples.harbor_lights()) -> Text {
 
 test "a new club's library is empty, and a sign-out clears every tab" with scenarios, test_tabs {
   play(() => {
-    tab = open_tab("/")
+    tab = open_tab("/library")
     join_by_form(tab, "ann")
     expect tab.is_visible("No games have been published yet.")
     open_tab("/").click("Sign out")

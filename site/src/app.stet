@@ -4,6 +4,7 @@ import calls { CallError }
 import site
 import ./layout { Porch }
 import ./account_screen
+import ./desk_screen
 import ./editor_screen
 import ./library_screen
 import ./people_screen

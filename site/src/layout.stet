@@ -3,6 +3,7 @@ import avatar { Avatar }
 import icons { Icon }
 import router
 import widgets/dialog
+import widgets/toasts
 import widgets/tooltips
 import ../../src/account
 import ./sign_in { SignInAgain }
@@ -34,7 +35,10 @@ pub view Club(children: view()) in Layout {
     <header>
       <a class="brand" href="/"><Icon name={icons.mailbox}/>"Board Games by Post"</a>
       <nav>
-        <a href="/" aria-current={current_if("")}><Icon name={icons.library_big}/>"Library"</a>
+        <a href="/" aria-current={current_if("")}><Icon name={icons.inbox}/>"Desk"</a>
+        <a href="/library" aria-current={current_if("library")}>
+          <Icon name={icons.library_big}/>"Library"
+        </a>
       </nav>
       <div class="row">
         <a class="account" href="/account" aria-label="Your account">
@@ -54,6 +58,7 @@ pub view Club(children: view()) in Layout {
     <main class="flow">children()</main>
   </div>
   <dialog.ConfirmDialog/>
+  <toasts.ToastList/>
   <tooltips.Tooltips/>
 }
 

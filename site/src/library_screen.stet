@@ -10,7 +10,7 @@ import ../../src/rulebooks { Rulebook, Stage }
 import ./boards { Thumbnail }
 import ./layout { Club }
 
-view LibraryScreen() at "/" in Club {
+view LibraryScreen() at "/library" in Club {
   live library = await Server.rulebooks.list()
   live is_organizer = await Server.account.is_organizer()
 

@@ -5,6 +5,7 @@ import widgets/dialog
 import ../../share/design
 import ../../src/account
 import ../../src/rulebooks { Rulebook }
+import ./challenge_views { ChallengeButton }
 import ./layout { Club }
 import ./library_screen { StageBadge, dimensions }
 import ./piece_guide { PieceGuide }
@@ -26,6 +27,7 @@ view RulebookScreen(id: Text) at "/library/{id}" in Club {
       </p>
     </hgroup>
     if @is_organizer { <OrganizerButtons rulebook={@rulebook}/> }
+    if @rulebook.stage is :published { <ChallengeButton label="Play this game" rulebook_id={id}/> }
   </header>
   if not @rulebook.design.story.is_blank() { <p class="story">{@rulebook.design.story}</p> }
   <Problems problems={@problems}/>
@@ -59,7 +61,7 @@ view OrganizerButtons(rulebook: Rulebook) {
   fn delete() {
     if await dialog.confirm("Delete {@name}?", accept: "Delete it", is_destructive: true) {
       await Server.rulebooks.delete(@decision.seen)
-      router.replace("/")
+      router.replace("/library")
     }
   }
 

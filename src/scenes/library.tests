@@ -11,7 +11,7 @@ with scenarios, test_tabs
 test "a member reads how a game is set up and how its pieces move" {
   play(() => {
     _ = published(samples.last_post())
-    tab = joined("ann").open_tab("/")
+    tab = joined("ann").open_tab("/library")
     expect tab.is_visible("5 × 6 board, 5 kinds of piece") and not tab.is_visible("Invent a game")
     tab.click("Last Post")
     expect pieces_shown(tab)[..3] == ["a6 Black Steamer", "b6 Black Courier", "c6 Black Postmaster"]

@@ -1,0 +1,67 @@
+// The first screen has a member's unfinished games, and the challenges that concern them.
+import icons { Icon }
+import widgets/relative_time { RelativeTime }
+import ../../src/challenges
+import ../../src/games { Game }
+import ./boards { Thumbnail }
+import ./challenge_views { ChallengeButton, ChallengeRow }
+import ./game_words { move_number, player }
+import ./layout { Club }
+
+view DeskScreen() at "/" in Club {
+  live playing = await Server.games.mine()
+  live offers = await Server.challenges.list()
+  live to_answer = @playing.filter(game => game.my_side == game.position.turn)
+  live waiting = @playing.filter(game => game.my_side != game.position.turn)
+
+  <title>
+    {if @to_answer.is_empty() { "Your desk" } else { "({@to_answer.size}) Your desk" }}
+  </title>
+  <header>
+    <hgroup><h1>"Your desk"</h1><p>"There's no clock here. Answer when you're ready."</p></hgroup>
+    <ChallengeButton label="New challenge"/>
+  </header>
+  if @playing.is_empty() {
+    <div class="empty">
+      <Icon name={icons.mail_open}/>
+      <p>
+        "You have no games going. Take up a challenge, or "
+        <a href="/library">"find a game in the library"</a> "."
+      </p>
+    </div>
+  }
+  <GameTiles title="Your move" listed={@to_answer} id="to-answer"/>
+  <GameTiles title="Waiting for an answer" listed={@waiting} id="waiting"/>
+  <section>
+    <h2>"Challenges"</h2>
+    if @offers.is_empty() {
+      <p class="muted">"Nobody is looking for a game right now."</p>
+    }
+    <ul class="list" tabindex="-1">
+      for challenge in @offers { <ChallengeRow challenge={challenge}/> }
+    </ul>
+  </section>
+}
+
+view GameTiles(title: Str, listed: [Game], ...section) {
+  if listed.is_empty() { return }
+  <section ...>
+    <h2>{title}</h2>
+    <ul class="tiles">
+      for game in listed {
+        side = game.my_side else continue
+        <li class="card tile" class.postcard={side == game.position.turn}>
+          <Thumbnail rules={game.rules} board={game.position.board} near={side}/>
+          <div>
+            <h3><a href="/games/{game.id}">"{game.title} with {player(game, side.other())}"</a></h3>
+            <p>"Move {move_number(game.position.ply)}, as {side.label}"</p>
+            <small class="muted"><RelativeTime at={game.since} is_past={true}/></small>
+            if game.draw_offered_by == side.other() {
+              <span class="badge warning">"Draw offered"</span>
+            }
+          </div>
+        </li>
+      }
+    </ul>
+  </section>
+}

@@ -1,0 +1,73 @@
+import test_tabs { css }
+import server/scenarios { wait }
+import ../../share/samples
+import ../account { joined }
+import ../games { pair_up }
+import ../main { play }
+import ../rulebooks { published }
+import ./helpers { click_each }
+
+with scenarios, test_tabs
+
+test "a new member is told that there's nothing to play yet" {
+  play(() => {
+    tab = joined("ann").open_tab("/")
+    expect tab.has_text(css(".empty"), "You have no games going.")
+    tab.click("New challenge")
+    expect tab.is_visible("There's nothing to play until an organizer publishes a game.")
+  })
+}
+
+test "a member challenges another by name, who accepts" {
+  play(() => {
+    (hedgerow, _) = (published(samples.hedgerow()), published())
+    (ann, bo) = (joined("ann").open_tab("/library/{hedgerow}"), joined("bo").open_tab("/"))
+    ann.click("Play this game")
+    ann.type("Opponent", "b")
+    ann.click(css("[role=option]", text: "bo"))
+    ann.type("Your side", "Black")
+    ann.click("Send challenge")
+    expect ann.is_visible("You challenged bo to Hedgerow")
+    wait(2s)
+    expect bo.is_visible("ann challenges you to Hedgerow")
+      and bo.has_text(css(".list"), "You'd have White.")
+    bo.click("Accept Hedgerow from ann")
+    wait(2s)
+    expect bo.address().starts_with("/games/")
+    expect ann.texts(css("#waiting :is(h3, p)")) == ["Hedgerow with bo", "Move 1, as Black"]
+  })
+}
+
+test "an open challenge is offered to everyone until it's withdrawn" {
+  play(() => {
+    _ = published()
+    (ann, bo) = (joined("ann").open_tab("/"), joined("bo").open_tab("/"))
+    click_each(ann, ["New challenge", "Send challenge"])
+    wait(2s)
+    expect bo.is_visible("ann will play anyone at Harbor Lights")
+    expect bo.texts(css(".list button")) == ["Accept"]
+
+    bo.set_network(:late_request(2s))
+    bo.click("Accept Harbor Lights from ann")
+    ann.click("Withdraw Harbor Lights from ann")
+    wait(3s)
+    expect bo.is_visible("That challenge has already been taken up or withdrawn.")
+  })
+}
+
+test "games are sorted by whose move it is, with the longest wait first" {
+  play(() => {
+    (ann, harbor) = (joined("ann"), published())
+    with_bo = pair_up(ann, joined("bo"), harbor)
+    pair_up(joined("cy"), ann, harbor).play_line("c1d3")
+    pair_up(ann, joined("di"), harbor).play_line("c1d3")
+    wait(1h)
+    with_bo.play_line("c1d3 b5a3")
+    tab = ann.open_tab("/")
+    expect tab.title() == "(2) Your desk"
+    expect tab.texts(css("#to-answer :is(h3, p)"))
+      == ["Harbor Lights with cy", "Move 1, as Black", "Harbor Lights with bo", "Move 2, as White"]
+    expect tab.texts(css("#waiting h3")) == ["Harbor Lights with di"]
+    expect tab.texts(css("#waiting .occupant")).has("d3 White Gull")
+  })
+}
