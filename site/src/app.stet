@@ -6,6 +6,7 @@ import ./layout { Porch }
 import ./account_screen
 import ./desk_screen
 import ./editor_screen
+import ./game_screen
 import ./library_screen
 import ./people_screen
 import ./reset_screens

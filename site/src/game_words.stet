@@ -1,5 +1,6 @@
 // How the screens speak of a game.
 import ../../share/board { Side }
+import ../../share/game { Outcome }
 import ../../src/games { Game }
 
 pub fn player(game: Game, side: Side) -> Text {
@@ -8,3 +9,11 @@ pub fn player(game: Game, side: Side) -> Text {
 
 // White's move and Black's share a number.
 pub fn move_number(ply: Int) -> Int { ply / 2 + 1 }
+
+pub fn verdict(outcome: Outcome, white: Str, black: Str) -> Text {
+  match outcome.winner() {
+    some(:white) => "{white} won"
+    some(:black) => "{black} won"
+    none => if outcome is :drawn { "Drawn" } else { "Called off" }
+  }
+}

@@ -5,7 +5,7 @@ import ./step_words
 import ./token { Token }
 
 pub view PieceGuide(rules: Rules, side: Side = :white) {
-  <section>
+  <section class="stack">
     <h2>"The pieces"</h2>
     <p>
       "Keep your {rules.name_of(rules.protected)} safe from capture. If you have no legal move, you lose."

@@ -1,0 +1,36 @@
+// Who is playing, and how their game ended.
+import avatar { Avatar }
+import locale
+import /share/board { Side }
+import /src/games { Game }
+import ../game_words { player }
+
+pub view Seat(game: Game, side: Side) {
+  <div class="row seat">
+    <Avatar name={player(game, side)}/>
+    <strong>{player(game, side)}</strong>
+    <span class="muted">{side.label}</span>
+    if game.outcome is some(outcome) {
+      if outcome.winner() == side { <span class="badge success">"Winner"</span> }
+    } else if game.position.turn == side {
+      <span class="badge primary">"To move"</span>
+    }
+  </div>
+}
+
+pub view Result(game: Game) {
+  outcome = game.outcome else return
+
+  <div class="card stack result" role="status">
+    <h2>{game_words.verdict(outcome, game.white, game.black)}</h2>
+    <p>
+      match outcome {
+        :stuck(loser) => "{player(game, loser)} was left with no legal move."
+        :resigned(loser) => "{player(game, loser)} resigned."
+        :drawn => "The players agreed to a draw."
+        :called_off => "{player(game, game.position.turn)} stopped answering, so it counts for nobody."
+      }
+    </p>
+    <small class="muted">{locale.date_time(game.since)}</small>
+  </div>
+}

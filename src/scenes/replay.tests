@@ -1,0 +1,50 @@
+import test_tabs { css }
+import server/scenarios
+import ../account { joined }
+import ../games { new_game }
+import ../main { play }
+import ../replies { opening }
+import ./helpers { pieces_shown }
+
+with scenarios, test_tabs
+
+test "a member steps through a finished game, by buttons, keys and its list of moves" {
+  play(() => {
+    pair = new_game()
+    pair.white.send(opening(pair, ["b5a3 d3b4", "c4b3 a2b3"]))
+    pair.play_line("b5a3")
+    tab = joined("cy").open_tab("/games/{pair.id}")
+    expect tab.texts(css(".result :is(h2, p)")) == ["ann won", "bo was left with no legal move."]
+    expect tab.texts(css(".sheet :is(.move, .badge)"))
+      == ["Gull c1–d3", "Gull b5–a3", "Gull d3–b4", "Stored reply"]
+    expect tab.texts(css(".attacked")) == ["d5 Black Beacon"] and tab.is_disabled("Next move")
+    expect tab.texts(css(".seat :is(strong, .badge)")) == ["bo", "ann", "Winner"]
+
+    tab.click("To the start")
+    expect tab.is_visible("0 of 3") and pieces_shown(tab).has("c1 White Gull")
+    tab.press("right")
+    expect tab.is_visible("1 of 3") and tab.texts(css(".last")) == ["d3 White Gull", "c1"]
+    tab.click(css(".move", text: "Gull b5–a3"))
+    expect tab.texts(css(".last")) == ["b5", "a3 Black Gull"] and tab.count(css(".attacked")) == 0
+    expect tab.texts(css("[aria-current] .move")) == ["Gull b5–a3"]
+    tab.click("Previous move")
+    expect tab.is_visible("1 of 3")
+  })
+}
+
+test "someone who follows a link to an unfinished game is told why they can't see it" {
+  play(() => {
+    tab = joined("cy").open_tab("/games/{new_game().id}")
+    expect tab.is_visible("There's no such game, or else its players haven't finished it.")
+  })
+}
+
+test "each player sees the board from their own side" {
+  play(() => {
+    pair = new_game()
+    expect pieces_shown(pair.white.open_tab("/games/{pair.id}"))[..3]
+      == ["b5 Black Gull", "c5 Black Tug", "d5 Black Beacon"]
+    expect pieces_shown(pair.black.open_tab("/games/{pair.id}"))[..3]
+      == ["c1 White Gull", "b1 White Tug", "a1 White Beacon"]
+  })
+}
