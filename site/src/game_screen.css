@@ -3,3 +3,6 @@
 .board-side :global(.seat) { justify-content: center }
 h1 a { color: inherit; text-decoration: none }
 h1 a:hover { text-decoration: underline }
+
+/* A dashed edge shows that the board has a move on it that hasn't been played. */
+.penciled :global(.board) { outline: 2px dashed var(--primary-text); outline-offset: 3px }

@@ -2,7 +2,9 @@
 // game/.
 import widgets/shortcuts
 import ../../src/games { Record }
-import ./game/history { Jump, ScoreSheet, Stepper }
+import ./game/history { Jump, LatestMove, ScoreSheet, Stepper }
+import ./game/pencil { pencil }
+import ./game/postcard { Postcard }
 import ./game/status { Result, Seat }
 import ./layout { Club }
 import ./piece_guide { PieceGuide }
@@ -11,8 +13,8 @@ import ./play_board { PlayBoard }
 view GameScreen(id: Text) at "/games/{id}" in Club {
   live record = await Server.games.get(id)
 
-  // Whatever was being looked at or prepared starts over when a move is made.
-  <GameTable record={@record} key={@record.turns.size}/>
+  // Whatever was being looked at or prepared starts over when a move is made, or the game ends.
+  <GameTable record={@record} key={"{@record.turns.size} {@record.game.outcome is none}"}/>
 }
 
 view GameTable(record: Record) {
@@ -21,6 +23,9 @@ view GameTable(record: Record) {
   live past = history.positions(record)
   var shown_ply: Int = record.turns.size
   var keys = shortcuts.Listener()
+  live draft = pencil(record)
+  live is_current = @shown_ply == record.turns.size
+  live is_penciled = @is_current and @draft.last_move is not none
 
   fn step_by_key(event: KeyEvent) {
     commands = Jump.all.map(id => shortcuts.Command { id, label: id.label, keys: id.keys })
@@ -32,21 +37,37 @@ view GameTable(record: Record) {
   <div class="stack game" on.keydown={step_by_key(event)}>
     <title>"{@game.white} and {@game.black} at {@game.title}"</title>
     <div class="table-top">
-      <div class="stack board-side">
+      <div class="stack board-side" class.penciled={@is_penciled}>
         <Seat game={@game} side={@near.other()}/>
         <PlayBoard
           rules={@game.rules}
-          position={@past[@shown_ply]}
           near={@near}
-          options={[]}
-          last={record.turns[..@shown_ply].last()?.move}
+          position={if @is_current { @draft.position } else { @past[@shown_ply] }}
+          options={if @is_current { @draft.options } else { [] }}
+          last={
+            if @is_penciled { @draft.last_move } else { record.turns[..@shown_ply].last()?.move }
+          }
+          on.pick={@draft.pick(value)}
         />
         <Seat game={@game} side={@near}/>
         <Stepper ply={@shown_ply} last_ply={record.turns.size} on.go={@shown_ply = value}/>
       </div>
       <div class="stack">
         <h1><a href="/library/{@game.rulebook_id}">{@game.title}</a></h1>
-        <Result game={@game}/>
+        if @game.outcome is not none {
+          <Result game={@game}/>
+        } else if @is_current {
+          <Postcard game={@game} draft={@draft}>
+            <LatestMove record={record} history={@past}/>
+          </Postcard>
+        } else {
+          <div class="card row">
+            "This is an earlier position."
+            <button class="end" on.click={@shown_ply = record.turns.size}>
+              "Back to the game"
+            </button>
+          </div>
+        }
         <ScoreSheet
           record={record}
           history={@past}

@@ -17,3 +17,7 @@ pub fn verdict(outcome: Outcome, white: Str, black: Str) -> Text {
     none => if outcome is :drawn { "Drawn" } else { "Called off" }
   }
 }
+
+pub fn opponent(game: Game) -> Text {
+  if game.my_side == :white { game.black } else { game.white }
+}

@@ -86,6 +86,21 @@ view Postmark(turn: Turn) {
   }
 }
 
-pub view Remark(author: Str, note: Str) {
+pub view LatestMove(record: Record, history: [Position]) {
+  turn = record.turns.last() else return
+  faced = history[record.turns.size - 1]
+  mover = player(record.game, faced.turn)
+  who = match (faced.turn == record.game.my_side, turn.is_reply) {
+    (true, true) => "Your stored reply"
+    (true, false) => "You"
+    (false, true) => "{mover}'s stored reply"
+    (false, false) => mover
+  }
+
+  <p role="status">"{who} played {moves.describe(record.game.rules, faced.board, turn.move)}."</p>
+  <Remark author={mover} note={turn.note}/>
+}
+
+view Remark(author: Str, note: Str) {
   if not note.is_blank() { <p class="remark">"“{note}” — {author}"</p> }
 }
