@@ -2,6 +2,7 @@
 // game/.
 import widgets/shortcuts
 import ../../src/games { Record }
+import ./game/ending_buttons { EndingButtons }
 import ./game/history { Jump, LatestMove, ScoreSheet, Stepper }
 import ./game/pencil { pencil }
 import ./game/postcard { Postcard }
@@ -60,6 +61,7 @@ view GameTable(record: Record) {
           <Postcard game={@game} draft={@draft}>
             <LatestMove record={record} history={@past}/>
           </Postcard>
+          <EndingButtons game={@game} my_side={@near}/>
         } else {
           <div class="card row">
             "This is an earlier position."
