@@ -84,6 +84,10 @@ pub fn own_games(db: State, user: User) -> List<(Text, Game)> {
   db.games.all_with_key(it => it.playing, user.id).to_list()
 }
 
+pub fn finished_games(db: State) -> List<(Text, Game)> {
+  db.games.all_by(it => it.finished).to_list()
+}
+
 fn game(db: State, user: User, id: Str) -> Game {
   // Until a game is over, only its players can get it.
   claim if succeeds and result.outcome is none {

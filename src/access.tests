@@ -18,6 +18,7 @@ test "each route keeps users apart" with scenarios {
   access_test.run(play, set_up_users, [
     :shared("/_calls/account/join"),
     :shared("/_calls/reset/*"),
+    :shared("/_calls/archive/*"),
     :shared("/_calls/rulebooks/list /_calls/rulebooks/get"),
     :shared(
       "/_calls/challenges/opponents /_calls/challenges/send /_calls/challenges/list /_calls/challenges/accept"

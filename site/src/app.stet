@@ -4,6 +4,7 @@ import calls { CallError }
 import site
 import ./layout { Porch }
 import ./account_screen
+import ./archive_screen
 import ./desk_screen
 import ./editor_screen
 import ./game_screen
@@ -12,6 +13,7 @@ import ./people_screen
 import ./reset_screens
 import ./rulebook_screen
 import ./sign_in { SignInForm }
+import ./standings_screen
 
 // The page's settings, which an ordinary app leaves as they are.
 const config = site.Config {}

@@ -35,10 +35,10 @@ pub view Club(children: view()) in Layout {
     <header>
       <a class="brand" href="/"><Icon name={icons.mailbox}/>"Board Games by Post"</a>
       <nav>
-        <a href="/" aria-current={current_if("")}><Icon name={icons.inbox}/>"Desk"</a>
-        <a href="/library" aria-current={current_if("library")}>
-          <Icon name={icons.library_big}/>"Library"
-        </a>
+        <NavLink section="" icon={icons.inbox} label="Desk"/>
+        <NavLink section="library" icon={icons.library_big} label="Library"/>
+        <NavLink section="archive" icon={icons.archive} label="Archive"/>
+        <NavLink section="standings" icon={icons.trophy} label="Standings"/>
       </nav>
       <div class="row">
         <a class="account" href="/account" aria-label="Your account">
@@ -62,8 +62,12 @@ pub view Club(children: view()) in Layout {
   <tooltips.Tooltips/>
 }
 
-fn current_if(section: Str) -> Literal? {
-  if (router.segments().first() else "") == section { "page" } else { none }
+view NavLink(section: Str, icon: icons.Drawing, label: Str) {
+  is_current = (router.segments().first() else "") == section
+
+  <a href="/{section}" aria-current={if is_current { "page" }}>
+    <Icon name={icon}/>{label}
+  </a>
 }
 
 // Goes around a member's screen that is mostly a form.
