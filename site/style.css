@@ -57,7 +57,10 @@ h1, h2, h3 { font-family: var(--font-heading); overflow-wrap: anywhere }
   box-shadow: 0 2px 8px #0002;
 }
 
+.ledger { --background: var(--card) }
+
 /* Signing in */
+main:has(.welcome) { width: 100%; max-width: none; padding-inline: 1rem }
 .sign-in { width: 100%; max-width: 24rem; margin-inline: auto }
 .signed-out { visibility: hidden }
 .sign-in-again { width: 26rem; border: 0; background: none; box-shadow: none }

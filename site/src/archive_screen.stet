@@ -36,13 +36,15 @@ view ArchiveScreen() at "/archive" in Club {
   <header>
     <hgroup><h1>"Archive"</h1><p>"Open any finished game to step through it."</p></hgroup>
   </header>
-  <DataTable table={@table} label="Finished games" empty="No game has been finished yet.">
-    view cell(row, field) {
-      match field {
-        "players" => <a class="row-link" href="/games/{row.id}">{row.players}</a>
-        "ended_at" => <RelativeTime at={row.ended_at} is_past={true}/>
-        else => "{@table.cell_text(row, field)}"
+  <div class="card ledger">
+    <DataTable table={@table} label="Finished games" empty="No game has been finished yet.">
+      view cell(row, field) {
+        match field {
+          "players" => <a class="row-link" href="/games/{row.id}">{row.players}</a>
+          "ended_at" => <RelativeTime at={row.ended_at} is_past={true}/>
+          else => "{@table.cell_text(row, field)}"
+        }
       }
-    }
-  </DataTable>
+    </DataTable>
+  </div>
 }

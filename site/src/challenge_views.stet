@@ -63,7 +63,7 @@ view ChallengeForm(playable: [Rulebook], first_id: Str, on.close) {
         }
       </select>
     </label>
-    <div>
+    <div class="stack" style.gap=".35rem">
       <label for="opponent">"Opponent"</label>
       <combobox.SearchableSelect
         id="opponent"

@@ -3,7 +3,7 @@
 import widgets/shortcuts
 import ../../src/games { Record }
 import ./game/ending_buttons { EndingButtons }
-import ./game/history { Jump, LatestMove, ScoreSheet, Stepper }
+import ./game/history { Jump, LatestMoves, ScoreSheet, Stepper }
 import ./game/pencil { pencil }
 import ./game/postcard { Postcard }
 import ./game/status { Result, Seat }
@@ -51,7 +51,17 @@ view GameTable(record: Record) {
           on.pick={@draft.pick(value)}
         />
         <Seat game={@game} side={@near}/>
-        <Stepper ply={@shown_ply} last_ply={record.turns.size} on.go={@shown_ply = value}/>
+        if @is_penciled {
+          <p class="reminder">
+            if @draft.is_my_turn {
+              "Your move hasn't been sent yet."
+            } else {
+              "This hasn't been played."
+            }
+          </p>
+        } else {
+          <Stepper ply={@shown_ply} last_ply={record.turns.size} on.go={@shown_ply = value}/>
+        }
       </div>
       <div class="stack">
         <h1><a href="/library/{@game.rulebook_id}">{@game.title}</a></h1>
@@ -59,7 +69,7 @@ view GameTable(record: Record) {
           <Result game={@game}/>
         } else if @is_current {
           <Postcard game={@game} draft={@draft}>
-            <LatestMove record={record} history={@past}/>
+            <LatestMoves record={record} history={@past}/>
           </Postcard>
           <EndingButtons game={@game} my_side={@near}/>
         } else {

@@ -32,19 +32,21 @@ view StandingsScreen() at "/standings" in Narrow {
   <header>
     <hgroup><h1>"Standings"</h1><p>"A win is worth a point, and a draw half."</p></hgroup>
   </header>
-  <data_table.Table
-    table={@table}
-    label="Standings"
-    cards={false}
-    empty="No game has been finished yet."
-  >
-    view cell(row, field) {
-      if field == "half_points" {
-        <strong>{points(row.half_points)}</strong>
-      } else {
-        "{@table.cell_text(row, field)}"
+  <div class="card ledger">
+    <data_table.Table
+      table={@table}
+      label="Standings"
+      cards={false}
+      empty="No game has been finished yet."
+    >
+      view cell(row, field) {
+        if field == "half_points" {
+          <strong>{points(row.half_points)}</strong>
+        } else {
+          "{@table.cell_text(row, field)}"
+        }
       }
-    }
-  </data_table.Table>
+    </data_table.Table>
+  </div>
   if @table.page_count > 1 { <data_table.Footer table={@table}/> }
 }

@@ -18,6 +18,7 @@ test "a move goes with its note and replies, and only the reply that's played is
     (ann, bo) = open_both(new_game())
     expect bo.is_visible("Waiting for ann") and bo.count(css("[data-square]:enabled")) == 0
     press_squares(ann, "c1 d3")
+    expect ann.is_visible("Your move hasn't been sent yet.")
     click_each(ann, ["Leave a reply", "Gull b5–a3", "Gull d3×c5", "Leave a reply"])
     expect not ann.is_visible("Gull b5–a3")
     press_squares(ann, "b5 c3 b2 c3")
@@ -31,6 +32,7 @@ test "a move goes with its note and replies, and only the reply that's played is
     click_each(bo, ["Gull b5–a3", "Send move"])
     wait(2s)
     expect bo.is_visible("ann's stored reply played Gull d3×c5.") and bo.is_visible("Your move")
+    expect ann.is_visible("bo played Gull b5–a3.")
     expect ann.is_visible("Your stored reply played Gull d3×c5.") and sealed(ann) == []
   })
 }

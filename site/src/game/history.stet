@@ -1,9 +1,9 @@
 // A game's moves so far, and the buttons that step through them. Each sends the ply to show.
 import icons { Icon }
 import locale
-import /share/board { Position }
+import /share/board { Position, Side }
 import /share/moves
-import /src/games { Record, Turn }
+import /src/games { Game, Record, Turn }
 import ../game_words { move_number, player }
 
 // Every position that the game has been in, by ply.
@@ -86,19 +86,26 @@ view Postmark(turn: Turn) {
   }
 }
 
-pub view LatestMove(record: Record, history: [Position]) {
-  turn = record.turns.last() else return
-  faced = history[record.turns.size - 1]
-  mover = player(record.game, faced.turn)
-  who = match (faced.turn == record.game.my_side, turn.is_reply) {
+// The last move that a player sent, and any replies that it set off.
+pub view LatestMoves(record: Record, history: [Position]) {
+  last_sent = record.turns.find_last_where(turn => not turn.is_reply) else return
+
+  for ply in last_sent..record.turns.size {
+    (turn, faced) = (record.turns[ply], history[ply])
+    <p>
+      "{subject(record.game, faced.turn, turn)} played {moves.describe(record.game.rules, faced.board, turn.move)}."
+    </p>
+    <Remark author={player(record.game, faced.turn)} note={turn.note}/>
+  }
+}
+
+fn subject(game: Game, side: Side, turn: Turn) -> Text {
+  match (side == game.my_side, turn.is_reply) {
     (true, true) => "Your stored reply"
     (true, false) => "You"
-    (false, true) => "{mover}'s stored reply"
-    (false, false) => mover
+    (false, true) => "{player(game, side)}'s stored reply"
+    (false, false) => player(game, side)
   }
-
-  <p role="status">"{who} played {moves.describe(record.game.rules, faced.board, turn.move)}."</p>
-  <Remark author={mover} note={turn.note}/>
 }
 
 view Remark(author: Str, note: Str) {

@@ -96,7 +96,7 @@ view Replies(game: Game, draft: pencil) {
   <div class="envelope" tabindex="-1">
     <div class="row">
       <Icon name={icons.lock_keyhole}/>
-      <h3>"Sealed replies"</h3>
+      <h3>"Stored replies"</h3>
       <small class="end">"{draft.plans.size} of {max_replies} used"</small>
     </div>
     <small>
