@@ -84,6 +84,10 @@ pub fn own_games(db: State, user: User) -> List<(Text, Game)> {
   db.games.all_with_key(it => it.playing, user.id).to_list()
 }
 
+pub fn own_latest_results(db: State, user: User, count: Int) -> List<(Text, Game)> {
+  db.games.all_by(it => it.played).under(user.id).reversed().limit(count).to_list()
+}
+
 pub fn finished_games(db: State) -> List<(Text, Game)> {
   db.games.all_by(it => it.finished).to_list()
 }

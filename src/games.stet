@@ -51,6 +51,11 @@ export query mine(user: User, db: State) -> List<Game> {
     .sorted_by(it => it.since)
 }
 
+// Without these, a game that ended while its player was away would just vanish from their desk.
+export query my_latest_results(user: User, db: State) -> List<Game> {
+  access.own_latest_results(db, user, 3).map(((id, saved)) => shown(db, user, id, saved))
+}
+
 export query get(user: User, db: State, id: Text) -> Record {
   (saved, turns) = access.game_to_view(db, user, id)
   Record {

@@ -49,7 +49,11 @@ pub fn Game.side_of(self, user_id: Str) -> Side? {
   if user_id == @white_id { :white } else if user_id == @black_id { :black } else { none }
 }
 
-pub data GameIndexes { playing: store.Index<Text>, finished: store.Index<Moment> }
+pub data GameIndexes {
+  playing: store.Index<Text>,
+  played: store.Index<(Text, Moment)>,
+  finished: store.Index<Moment>,
+}
 
 pub GameIndexes is store.Indexes<Text, Game> {
   fn add_keys(edit self, _id: Text, saved: Game) {
@@ -57,6 +61,8 @@ pub GameIndexes is store.Indexes<Text, Game> {
       @playing.add(saved.white_id)
       @playing.add(saved.black_id)
     } else {
+      @played.add((saved.white_id, saved.since))
+      @played.add((saved.black_id, saved.since))
       @finished.add(saved.since)
     }
   }

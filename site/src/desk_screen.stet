@@ -1,4 +1,4 @@
-// The first screen has a member's unfinished games, and the challenges that concern them.
+// The first screen has a member's games, and the challenges that concern them.
 import icons { Icon }
 import widgets/relative_time { RelativeTime }
 import ../../src/challenges
@@ -10,6 +10,7 @@ import ./layout { Club }
 
 view DeskScreen() at "/" in Club {
   live playing = await Server.games.mine()
+  live finished = await Server.games.my_latest_results()
   live offers = await Server.challenges.list()
   live to_answer = @playing.filter(game => game.my_side == game.position.turn)
   live waiting = @playing.filter(game => game.my_side != game.position.turn)
@@ -41,6 +42,7 @@ view DeskScreen() at "/" in Club {
       for challenge in @offers { <ChallengeRow challenge={challenge}/> }
     </ul>
   </section>
+  <GameTiles title="Latest results" listed={@finished} id="finished"/>
 }
 
 view GameTiles(title: Str, listed: [Game], ...section) {
@@ -50,11 +52,15 @@ view GameTiles(title: Str, listed: [Game], ...section) {
     <ul class="tiles">
       for game in listed {
         side = game.my_side else continue
-        <li class="card tile" class.postcard={side == game.position.turn}>
+        <li class="card tile" class.postcard={side == game.position.turn and game.outcome is none}>
           <Thumbnail rules={game.rules} board={game.position.board} near={side}/>
           <div>
             <h3><a href="/games/{game.id}">"{game.title} with {player(game, side.other())}"</a></h3>
-            <p>"Move {move_number(game.position.ply)}, as {side.label}"</p>
+            if game.outcome is some(outcome) {
+              <p>{game_words.verdict(outcome, game.white, game.black)}</p>
+            } else {
+              <p>"Move {move_number(game.position.ply)}, as {side.label}"</p>
+            }
             <small class="muted"><RelativeTime at={game.since} is_past={true}/></small>
             if game.draw_offered_by == side.other() {
               <span class="badge warning">"Draw offered"</span>

@@ -49,6 +49,14 @@ test "the archive lists finished games from the latest, and the standings add th
   })
 }
 
+test "a member's desk has their three latest results" {
+  play(() => {
+    play_a_season()
+    tab = signed_in("ann").open_tab("/")
+    expect tab.texts(css("#finished p")) == ["Called off", "ann won", "Drawn"]
+  })
+}
+
 test "a new club's archive and standings say that they're empty" {
   play(() => {
     tab = joined("ann").open_tab(each("/archive", "/standings"))
