@@ -6,6 +6,7 @@ import server/backend { Tx, User }
 import ../share/board { Side }
 import ./access
 import ./account { name_of }
+import ./notices
 import ./rows
 import ./state { State, database }
 
@@ -75,6 +76,7 @@ export mutation send(
     sent_at: tx.now,
   })
 
+  if invitee_id is some(member_id) { notices.tell(edit tx, member_id, id) }
   id
 }
 
@@ -94,6 +96,8 @@ export mutation accept(user: User, edit db: State, edit tx: Tx, id: Text) {
     position,
     since: tx.now,
   })
+
+  notices.tell(edit tx, challenge.author_id, id)
 }
 
 // Its author withdraws it, or its invitee declines it.

@@ -4,19 +4,20 @@ import calls
 import server/backend { Tx, User }
 import ../share/game { Outcome, patience, patience_days }
 import ./access
+import ./notices
 import ./rows { Game }
 import ./state { State }
 
 export mutation resign(user: User, edit db: State, edit tx: Tx, id: Text, ply: Int) {
   (current, side) = access.game_to_act_in(db, user, id, ply)
-  finish(edit db, id, current, :resigned(side), tx.now)
+  finish(edit db, edit tx, id, current, :resigned(side))
 }
 
 // The game is drawn once both players have asked, so this accepts an offer as well as making one.
 export mutation ask_for_draw(user: User, edit db: State, edit tx: Tx, id: Text, ply: Int) {
   (current, side) = access.game_to_act_in(db, user, id, ply)
   if current.draw_offered_by == side.other() {
-    finish(edit db, id, current, :drawn, tx.now)
+    finish(edit db, edit tx, id, current, :drawn)
   } else {
     db.games.put(id, Game { ..current, draw_offered_by: side })
   }
@@ -36,10 +37,11 @@ export mutation call_off(user: User, edit db: State, edit tx: Tx, id: Text, ply:
     )
   }
 
-  finish(edit db, id, current, :called_off, tx.now)
+  finish(edit db, edit tx, id, current, :called_off)
 }
 
-fn finish(edit db: State, id: Str, current: Game, outcome: Outcome, now: Moment) {
-  db.games.put(id, Game { ..current, outcome, since: now, draw_offered_by: none })
+fn finish(edit db: State, edit tx: Tx, id: Str, current: Game, outcome: Outcome) {
+  db.games.put(id, Game { ..current, outcome, since: tx.now, draw_offered_by: none })
   db.envelopes.remove(id)
+  notices.tell(edit tx, current.opponent_of(tx.user_id), id)
 }

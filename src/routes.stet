@@ -7,6 +7,7 @@ import ./archive
 import ./challenges
 import ./endings
 import ./games
+import ./notices
 import ./people
 import ./replies
 import ./reset
@@ -28,6 +29,7 @@ pub fn add(edit router: backend.Router) {
   challenges.add_routes(edit router)
   endings.add_routes(edit router)
   games.add_routes(edit router)
+  notices.add_routes(edit router)
   people.add_routes(edit router)
   replies.add_routes(edit router)
   reset.add_routes(edit router)
@@ -36,6 +38,7 @@ pub fn add(edit router: backend.Router) {
   backend.add_sign_out(edit router, database)
   router.background(() => account_mail.send_codes(database))
   router.background(() => account_mail.send_links(database))
+  router.background(() => notices.send_all())
 }
 
 // Says who sent each request.

@@ -42,6 +42,10 @@ pub fn Game.player(self, side: Side) -> Text {
   if side is :white { @white_id } else { @black_id }
 }
 
+pub fn Game.opponent_of(self, user_id: Str) -> Text {
+  if user_id == @white_id { @black_id } else { @white_id }
+}
+
 pub fn Game.side_of(self, user_id: Str) -> Side? {
   claim (result == :white) == (user_id == @white_id)
   claim every side: Side { (result == side) == (user_id == @player(side)) }

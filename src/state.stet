@@ -19,6 +19,7 @@ pub type UserName = Text
 pub type State {
   // By user id. Show these to others, and not email addresses.
   pub names: store.Table<Text, UserName> = store.Table(),
+  pub wants_mail: store.Table<Text, Bool> = store.Table(),  // by user id
   pub rulebooks: store.Table<Text, Rulebook> = store.Table(),
   pub challenges: store.Table<Text, Challenge, store.InMemory, ChallengeIndexes> = store.Table(),
   pub games: store.Table<Text, Game, store.InMemory, GameIndexes> = store.Table(),
@@ -56,7 +57,8 @@ pub State is saved_state.Stored {
   // nothing is saved.
   fn rules(before: State, after: State, edit tx: saved_state.Tx) {
     // A new table won't compile until it's listed here. Give it rules too.
-    State { names, rulebooks: _, challenges: _, games: _, turns: _, envelopes: _ } = after
+    State { names, wants_mail: _, rulebooks: _, challenges: _, games: _, turns: _, envelopes: _ } =
+      after
 
     only_own_name = names.all_changes(before.names, (member_id, _, _) => member_id == tx.user_id)
     tx.guard_rule(

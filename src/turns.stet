@@ -8,6 +8,7 @@ import ../share/moves
 import ../share/rules { Rules }
 import ./access
 import ./envelope { Envelope }
+import ./notices
 import ./rows { Game, Turn }
 import ./state { State }
 
@@ -48,6 +49,7 @@ export mutation send(
   }
 
   db.games.put(id, current)
+  notices.tell(edit tx, current.opponent_of(user.id), id)
 }
 
 // Plays the reply that the player to move has left for this position, and returns whether there

@@ -1,9 +1,11 @@
 // A user's own account.
 import ../../src/account
+import ../../src/notices
 import ./layout { Field, Narrow }
 
 view AccountScreen() at "/account" in Narrow {
   live is_organizer = await Server.account.is_organizer()
+  live wants_mail = await Server.notices.are_wanted()
   var is_changed = false
 
   <title>"Your account"</title>
@@ -11,6 +13,17 @@ view AccountScreen() at "/account" in Narrow {
     <h1>"Your account"</h1>
     if @is_organizer { <a class="button" href="/people">"People"</a> }
   </header>
+  <div class="card">
+    <label>
+      <input
+        type="checkbox"
+        role="switch"
+        checked={@wants_mail}
+        on.change={await Server.notices.set_wanted(checked)}
+      />
+      "Email me about my games and challenges"
+    </label>
+  </div>
   <form
     class="card"
     on.submit={

@@ -1,0 +1,79 @@
+// Mail that tells a member of a challenge, of their turn, or of how a game ended.
+import error
+import json { Json }
+import smtp
+import server/backend { Tx, User }
+import server/jobs
+import server/mail
+import ./account { name_of }
+import ./mail_settings { Mailer }
+import ./state { State, database }
+
+// Two members who are both at the board don't need a mail for every move.
+const delay = 5m
+
+// `id` is a challenge's or a game's. What to say is worked out when the mail is due.
+data Notice { member_id: Text, id: Text }
+Notice is Json { is_saved = true }
+
+data Notices {}
+
+Notices is jobs.Queue {
+  name = "notices"
+  Value = Notice
+}
+
+export query are_wanted(user: User, db: State) -> Bool { wants_mail(db, user.id) }
+
+export mutation set_wanted(user: User, edit db: State, is_wanted: Bool) {
+  db.wants_mail.put(user.id, is_wanted)
+}
+
+fn wants_mail(db: State, member_id: Str) -> Bool { db.wants_mail.get(member_id) else true }
+
+// This replaces any notice about the same game that the member hasn't been sent yet.
+pub inline fn tell(edit tx: Tx, member_id: Str, id: Str) {
+  owner: Text = "{member_id} {id}"
+  Notices {}.remove_for(edit tx, owner)
+  Notices {}.add(edit tx, owner, Notice { member_id, id })
+}
+
+// Sends the notices until the server stops. account_mail.stet logs what's wrong with the settings.
+pub fn send_all() {
+  (mailer, site_url) = (mail_settings.mailer(), mail_settings.site_url()) catch _ { return }
+  Notices {}.run_calls(database, :one_peer, job => send(mailer, site_url, job))
+}
+
+fn send(mailer: Mailer, site_url: Href, job: jobs.Job<Notice>) {
+  time_left = job.added_at + delay - Clock.now()
+  if time_left > 0s { fail jobs.again_in(time_left) }
+
+  member = database.members().get(job.value.member_id) else return
+  if member.disabled or not wants_mail(database.state(), member.id) { return }
+  subject = news(database.state(), job.value) else return
+  address =
+    smtp.Address.parse_international(member.name) else fail jobs.give_up(error.other("bad address"))
+
+  (desk, settings): (Href, Href) = ("{site_url}/", "{site_url}/account")
+  message = smtp.Mail {
+    sender: smtp.Mailbox { name: "Board Games by Post", address: mailer.sender },
+    to: [smtp.Mailbox { name: "", address }],
+    subject: subject.words().list().join(" "),
+    text: "{subject}.\n\nIt's on your desk: {desk}\n\nTo stop these emails, go to {settings}\n",
+  }
+
+  with mail.Transport = mailer.relay { jobs.require_sent(mail.try_send("", message)) }
+}
+
+// Returns none if there's no longer anything for the member to do or know.
+fn news(db: State, notice: Notice) -> Text? {
+  if db.challenges.get(notice.id) is some(challenge) {
+    return "{name_of(db, challenge.author_id)} challenges you to {db.design_of(challenge.rulebook_id).name}"
+  }
+
+  game = try db.games.get(notice.id)
+  side = try game.side_of(notice.member_id)
+  which = "{db.design_of(game.rulebook_id).name} with {name_of(db, game.player(side.other()))}"
+  if game.outcome is not none { return "Your game of {which} is over" }
+  if game.position.turn == side { "It's your move in {which}" } else { none }
+}

@@ -1,0 +1,61 @@
+import test_tabs
+import server/scenarios { Checkpoint, checkpoint, last_as_reply, wait }
+import ./account { joined }
+import ./challenges
+import ./endings
+import ./games { new_game }
+import ./main { play }
+import ./people { invited }
+import ./replies { opening }
+import ./rulebooks { published }
+
+with scenarios
+
+// The first line of the one mail that they've been sent, if any.
+fn mail_to(name: Str, since: Checkpoint) -> Text? {
+  to_them: Text = "MAIL {name}@example.com"
+  sent = since.outgoing_calls(to_them)
+  expect sent.size <= 1
+  if sent.is_empty() { none } else { Text(last_as_reply(sent).body.lines()[0]) }
+}
+
+test "after a quick exchange, only the player whose move it is gets a mail" {
+  play(() => {
+    (pair, since) = (new_game(), checkpoint())
+    pair.white.send(opening(pair, ["b5a3 d3c5"]))
+    wait(4m)
+    pair.play_line("b5a3")
+    wait(6m)
+    expect mail_to("bo", since) == "It's your move in Harbor Lights with ann."
+    expect mail_to("ann", since) is none
+  })
+}
+
+test "members hear of a challenge, of their first move, and of a resignation" {
+  play(() => {
+    (ann, (bo, bo_id), since) = (joined("ann"), invited("bo"), checkpoint())
+    id = ann.send(Server.challenges.send(published(), bo_id, :white))
+    wait(6m)
+    expect mail_to("bo", since) == "ann challenges you to Harbor Lights."
+    bo.send(Server.challenges.accept(id))
+    wait(6m)
+    expect mail_to("ann", since) == "It's your move in Harbor Lights with bo."
+
+    later = checkpoint()
+    ann.send(Server.endings.resign(id, 0))
+    wait(6m)
+    expect mail_to("bo", later) == "Your game of Harbor Lights with ann is over."
+    expect mail_to("ann", later) is none
+  })
+}
+
+test "a member can turn the mail off" with test_tabs {
+  play(() => {
+    (pair, since) = (new_game(), checkpoint())
+    tab = pair.white.open_tab("/account")
+    tab.click("Email me about my games and challenges")
+    wait(6m)
+    expect mail_to("ann", since) is none
+    expect not tab.is_checked("Email me about my games and challenges")
+  })
+}
