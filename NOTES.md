@@ -49,3 +49,4 @@ A *rulebook* is a game that an organizer has invented. A *game* is two members p
 - Only the player who has been kept waiting for 30 days can call a game off. It then counts for nobody.
 - A win is worth one point in the standings, and a draw half.
 - A member is mailed about a personal challenge, their turn, or a game's end. The mail waits five minutes, and isn't sent if they've acted by then or have turned mail off.
+- No two members may choose the same name, since opponents are picked by name.

@@ -28,6 +28,7 @@ h1, h2, h3 { font-family: var(--font-heading); overflow-wrap: anywhere }
 .account { display: flex; align-items: center; gap: .5rem; color: inherit; text-decoration: none }
 .account .wide-only { max-width: 10rem; overflow: hidden; text-overflow: ellipsis; white-space: nowrap }
 .narrow-screen { --gap: 1.5rem; width: 100%; max-width: 42rem; margin-inline: auto }
+.narrow-screen form { max-width: none }
 
 .story { max-width: 46rem; font-family: var(--font-heading); font-size: 1.15rem; font-style: italic; overflow-wrap: anywhere }
 

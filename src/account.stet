@@ -1,5 +1,7 @@
 // Joining, signing in, and a user's own account.
-import calls
+import calls { Edit }
+import error
+import unicode
 import server/backend { Password, Session, User }
 import ../share/joining { anyone_may_join }
 import ./account_mail
@@ -10,7 +12,27 @@ pub type UserName = state.UserName
 
 pub fn name_of(db: State, user_id: Str) -> Text { db.names.get(user_id) else "" }
 
-export query my_name(user: User, db: State) -> Text { name_of(db, user.id) }
+export query my_name(user: User, db: State) -> UserName {
+  db.names.get(user.id) else panic("every account has a name")
+}
+
+// Members pick their opponents by name, so no two may share one.
+pub fn give_name(edit db: State, user_id: Str, name: UserName) {
+  wanted = unicode.name_key(name)
+  if db.names.all()
+      .to_list()
+      .any(((id, other)) => id != user_id and unicode.name_key(other) == wanted) {
+    fail error.bad_request("Another member has that name. Try adding an initial.")
+  }
+
+  db.names.put(user_id, name)
+}
+
+export mutation rename(user: User, edit db: State, change: Edit<UserName>) -> UserName {
+  name = change.over(my_name(user, db))
+  give_name(edit db, user.id, name)
+  name
+}
 
 export query is_organizer(user: User) -> Bool { user.role >= Role.organizer.rank() }
 export query is_admin(user: User) -> Bool { user.role >= Role.admin.rank() }
@@ -31,7 +53,7 @@ export mutation join(
   if not anyone_may_join { fail calls.forbidden("You need an invitation to join.") }
   account_mail.check_can_send()
   backend.sign_up_with_code(edit session, email, password, code, database, (draft, user) => {
-    draft.state.names.insert(user.id, name)
+    give_name(edit draft.state, user.id, name)
   })
 }
 

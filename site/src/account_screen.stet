@@ -1,18 +1,20 @@
 // A user's own account.
-import ../../src/account
+import editing { Draft }
+import ../../src/account { UserName }
 import ../../src/notices
 import ./layout { Field, Narrow }
 
 view AccountScreen() at "/account" in Narrow {
   live is_organizer = await Server.account.is_organizer()
   live wants_mail = await Server.notices.are_wanted()
-  var is_changed = false
+  live name = await Server.account.my_name()
 
   <title>"Your account"</title>
   <header>
     <h1>"Your account"</h1>
     if @is_organizer { <a class="button" href="/people">"People"</a> }
   </header>
+  <NameForm name={@name}/>
   <div class="card">
     <label>
       <input
@@ -24,6 +26,21 @@ view AccountScreen() at "/account" in Narrow {
       "Email me about my games and challenges"
     </label>
   </div>
+  <PasswordForm/>
+}
+
+view NameForm(name: UserName) {
+  var draft = Draft.of(name)
+
+  <form class="card" edits={edit @draft} key={1} on.submit={await Server.account.rename(form)}>
+    <Field label="Your name in the club" value={edit @draft} required/>
+    <button>"Change name"</button>
+  </form>
+}
+
+view PasswordForm() {
+  var is_changed = false
+
   <form
     class="card"
     on.submit={
