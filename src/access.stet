@@ -146,6 +146,10 @@ pub fn own_envelope(db: State, user: User, id: Str) -> Envelope {
 
 // The reply that the player to move has left for the game's position.
 pub fn reply_due(db: State, id: Str, current: Game) -> Move? {
+  claim if result is not none {
+    Envelope.reply_for(position: current.position) returned result
+  }
+
   sealed = try db.envelopes.get(id)
   reader = private_rows.read_as(current.player(current.position.turn))
   (try sealed.read(reader)).reply_for(current.position)

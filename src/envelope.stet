@@ -11,6 +11,12 @@ pub data Reply { plan: Plan, written_for: Position }
 pub data Envelope { replies: List<Reply> = [] } where replies.size <= max_replies
 
 // `position` is the one that the opponent has to answer.
+pub fn Envelope.of(rules: Rules, position: Position, plans: [Plan]) -> Envelope {
+  var envelope = Envelope {}
+  for plan in plans { envelope.add(rules, position, plan) }
+  envelope
+}
+
 pub fn Envelope.add(edit self, rules: Rules, position: Position, plan: Plan) {
   claim if succeeds {
     @replies

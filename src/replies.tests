@@ -3,6 +3,7 @@ import server/scenarios { anonymous, kill, start }
 import server/two_worlds
 import ../share/board { move }
 import ./account { joined, signed_in }
+import ./endings
 import ./games { Pairing, new_game }
 import ./main { play }
 import ./turns
@@ -123,9 +124,9 @@ test "an answer and its reply are saved once, even if the server crashes or its 
 
 // This is played with Ann's replies and without. The others then try every route, and the test
 // fails if anything that they're sent differs.
-test "nobody else can tell that a reply was left, before another answer or after it" {
+test "nobody else can tell that a reply was left, even after another answer or the game's end" {
   set_time_limit(5m)
-  line = each("", "b5c3 d3b4")
+  next = each("think", "answer", "resign")
   two_worlds.run(play, worlds => {
     pair = new_game()
     _ = worlds.secretly_either(
@@ -135,11 +136,15 @@ test "nobody else can tell that a reply was left, before another answer or after
       () => pair.white.post_call(opening(pair, [])),
     )
 
-    // Bo hopes to learn something from calls that are refused.
+    // Bo hopes to learn something from calls that leave the board as it is.
     probe = Server.turns.send(pair.id, 1, move("b5a3"), "", [plan("d3c5 a3a4")])
     expect pair.black.send(probe) fails e and e.message.starts_with("That reply")
     expect pair.black.send(Server.replies.add(pair.id, 1, plan("b5a3 d3c5"))) fails _
     expect pair.black.send(Server.replies.take_back(pair.id, 1, plan("b5a3 d3c5"))) fails _
-    pair.play_line(line)
+    expect pair.black.send(Server.endings.call_off(pair.id, 1)) fails _
+    pair.black.send(Server.endings.ask_for_draw(pair.id, 1))
+    pair.black.send(Server.endings.play_on(pair.id, 1))
+    if next == "answer" { pair.play_line("b5c3") }
+    if next == "resign" { pair.black.send(Server.endings.resign(pair.id, 1)) }
   })
 }

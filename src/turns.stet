@@ -23,6 +23,10 @@ export mutation send(
   note: Note,
   plans: List<Plan>,
 ) {
+  // Nothing is refused once the opponent's envelope is open. A refusal undoes the move, so it would
+  // let a player try answers for free.
+  claim if fails { access.reply_due never called }
+
   var current = access.game_to_move_in(db, user, id, ply)
   rules = db.design_of(current.rulebook_id).rules
   if not moves.is_legal(rules, current.position, move) {
@@ -36,10 +40,7 @@ export mutation send(
     note,
   })
 
-  // Nothing may be refused once the opponent's envelope is open. A refusal undoes the move, so it
-  // would let a player try answers for free.
-  var own = Envelope {}
-  for plan in plans { own.add(rules, current.position, plan) }
+  own = Envelope.of(rules, current.position, plans)
 
   // The opponent's reply is an answer like any other, so it may set off one of these plans.
   was_answered = open_envelope(edit db, id, edit current, rules, tx.now)
@@ -54,8 +55,7 @@ export mutation send(
 
 // Plays the reply that the player to move has left for this position, and returns whether there
 // was one. The rest are thrown away unseen.
-fn open_envelope(edit db: State, id: Str, edit current: Game, rules: Rules, now: Moment) -> Bool
-    fails nothing {
+fn open_envelope(edit db: State, id: Str, edit current: Game, rules: Rules, now: Moment) -> Bool {
   due = access.reply_due(db, id, current)
   db.envelopes.remove(id)
   move = due else return false
