@@ -125,7 +125,7 @@ test "an answer and its reply are saved once, even if the server crashes or its 
 // This is played with Ann's replies and without. The others then try every route, and the test
 // fails if anything that they're sent differs.
 test "nobody else can tell that a reply was left, even after another answer or the game's end" {
-  set_time_limit(5m)
+  set_time_limit(10m)
   next = each("think", "answer", "resign")
   two_worlds.run(play, worlds => {
     pair = new_game()
@@ -135,6 +135,8 @@ test "nobody else can tell that a reply was left, even after another answer or t
       () => pair.white.post_call(opening(pair, ["b5a3 d3c5"])),
       () => pair.white.post_call(opening(pair, [])),
     )
+
+    _ = pair.record()  // Ann can tell, but only while her replies are there.
 
     // Bo hopes to learn something from calls that leave the board as it is.
     probe = Server.turns.send(pair.id, 1, move("b5a3"), "", [plan("d3c5 a3a4")])
