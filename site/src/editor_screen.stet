@@ -23,6 +23,12 @@ view EditorScreen(id: Text) at "/library/{id}/edit" in Club {
   live rules = @draft.rules.value() else @saved.rules
   live problems = design.problems(@rules)
 
+  task guard_unsaved_rules {
+    run while @rules != @saved.rules
+
+    await router.ask_before_leaving("Leave without saving your draft?")
+  }
+
   <title>"Edit {@saved.name}"</title>
   <form
     class="editor"

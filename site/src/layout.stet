@@ -35,10 +35,10 @@ pub view Club(children: view()) in Layout {
     <header>
       <a class="brand" href="/"><Icon name={icons.mailbox}/>"Board Games by Post"</a>
       <nav>
-        <NavLink section="" icon={icons.inbox} label="Desk"/>
-        <NavLink section="library" icon={icons.library_big} label="Library"/>
-        <NavLink section="archive" icon={icons.archive} label="Archive"/>
-        <NavLink section="standings" icon={icons.trophy} label="Standings"/>
+        <NavLink href="/" icon={icons.inbox} label="Desk"/>
+        <NavLink href="/library" icon={icons.library_big} label="Library"/>
+        <NavLink href="/archive" icon={icons.archive} label="Archive"/>
+        <NavLink href="/standings" icon={icons.trophy} label="Standings"/>
       </nav>
       <div class="row">
         <a class="account" href="/account" aria-label="Your account">
@@ -62,10 +62,10 @@ pub view Club(children: view()) in Layout {
   <tooltips.Tooltips/>
 }
 
-view NavLink(section: Str, icon: icons.Drawing, label: Str) {
-  is_current = (router.segments().first() else "") == section
+view NavLink(href: Href, icon: icons.Drawing, label: Str) {
+  is_current = "/{router.segments().first() else ""}" == "{href}"
 
-  <a href="/{section}" aria-current={if is_current { "page" }}>
+  <a href={href} aria-current={if is_current { "page" }}>
     <Icon name={icon}/>{label}
   </a>
 }

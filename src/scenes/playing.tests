@@ -124,3 +124,15 @@ test "no move can be picked in an earlier position" {
     expect ann.is_visible("Gull d3–b4")
   })
 }
+
+test "a player is asked before they walk away from an unsent move" {
+  play(() => {
+    pair = new_game()
+    ann = pair.white.open_tab("/games/{pair.id}")
+    is_sent = each(true, false)
+    ann.click("Gull c1–d3")
+    if is_sent { ann.click("Send move") }
+    ann.click("Desk")
+    expect ann.browser_messages().any(it => it.contains("without sending")) != is_sent
+  })
+}

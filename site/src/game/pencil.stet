@@ -1,4 +1,5 @@
 // What a player has penciled in but not yet sent: a move, its replies, and a reply in the making.
+import router
 import /share/board { Move }
 import /share/game { Note, Plan }
 import /share/moves
@@ -40,6 +41,12 @@ pub helper pencil(record: Record) {
     some(:answer) =>
       moves.legal(@game.rules, @position).filter(it => not @plans.any(plan => plan.answer == it))
     else => moves.legal(@game.rules, @position)
+  }
+
+  task guard_unsent_move {
+    run while @move is not none
+
+    await router.ask_before_leaving("Leave without sending your move?")
   }
 
   // Replies go with the move if that hasn't been sent yet, and otherwise are saved one by one.
