@@ -16,7 +16,7 @@
   :root { --paper: #171513; --manila: #38332d; --post-red: #ef8a7e }
 }
 
-body { background: var(--paper) }
+html, body { background: var(--paper) }
 h1 { font-size: 2rem }
 h2 { font-size: 1.35rem }
 h3 { font-size: 1.15rem }

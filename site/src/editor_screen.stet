@@ -41,10 +41,12 @@ view EditorScreen(id: Text) at "/library/{id}/edit" in Club {
   >
     <header class="row">
       <h1>"Invent a game"</h1>
-      <button type="button" class="ghost end" on.click={router.push("/library/{id}")}>
-        "Cancel"
-      </button>
-      <button class="primary">"Save draft"</button>
+      <div class="row end">
+        <button type="button" class="ghost" on.click={router.push("/library/{id}")}>
+          "Cancel"
+        </button>
+        <button class="primary">"Save draft"</button>
+      </div>
     </header>
     <div class="workbench">
       <Field label="Game's name" value={edit @draft.name} required/>

@@ -3,7 +3,7 @@
 import widgets/shortcuts
 import ../../src/games { Record }
 import ./game/ending_buttons { EndingButtons }
-import ./game/history { Jump, LatestMoves, ScoreSheet, Stepper }
+import ./game/history { Caption, Jump, LatestMoves, ScoreSheet, Stepper }
 import ./game/pencil { pencil }
 import ./game/postcard { Postcard }
 import ./game/status { Result, Seat }
@@ -52,15 +52,10 @@ view GameTable(record: Record) {
         />
         <Seat game={@game} side={@near}/>
         if @is_penciled {
-          <p class="reminder">
-            if @draft.is_my_turn {
-              "Your move hasn't been sent yet."
-            } else {
-              "This hasn't been played."
-            }
-          </p>
+          <Reminder is_own_move={@draft.is_my_turn}/>
         } else {
           <Stepper ply={@shown_ply} last_ply={record.turns.size} on.go={@shown_ply = value}/>
+          <Caption record={record} history={@past} ply={@shown_ply - 1}/>
         }
       </div>
       <div class="stack">
@@ -90,4 +85,10 @@ view GameTable(record: Record) {
     </div>
     <PieceGuide rules={@game.rules} side={@near}/>
   </div>
+}
+
+view Reminder(is_own_move: Bool) {
+  <p class="reminder">
+    if is_own_move { "Your move hasn't been sent yet." } else { "This hasn't been played." }
+  </p>
 }

@@ -18,7 +18,7 @@ fn points(halves: Int) -> Text {
 
 view StandingsScreen() at "/standings" in Narrow {
   live tallies = await Server.archive.tallies()
-  live rows = @tallies.map(tally => Row(tally))
+  live rows = @tallies.map(tally => Row(tally)).sorted_by(row => row.lost)
   live columns = [
     column("name", "Member"),
     column("won", "Won"),
@@ -26,7 +26,7 @@ view StandingsScreen() at "/standings" in Narrow {
     column("lost", "Lost"),
     column("half_points", "Points"),
   ]
-  live table = data_table.table(@rows, row => row.id, @columns, default_sort: "-half_points,lost")
+  live table = data_table.table(@rows, row => row.id, @columns, default_sort: "-half_points")
 
   <title>"Standings"</title>
   <header>

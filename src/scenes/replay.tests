@@ -27,6 +27,7 @@ test "a member steps through a finished game, by buttons, keys and its list of m
     tab.click(css(".move", text: "Gull b5–a3"))
     expect tab.texts(css(".last")) == ["b5", "a3 Black Gull"] and tab.count(css(".attacked")) == 0
     expect tab.texts(css("[aria-current] .move")) == ["Gull b5–a3"]
+    expect tab.texts(css(".caption")) == ["1… Gull b5–a3"]
     tab.click("Previous move")
     expect tab.is_visible("1 of 3")
   })

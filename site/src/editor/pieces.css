@@ -7,5 +7,6 @@
 
 .columns { --column-width: 17rem; --gap: 2rem; align-items: start }
 .steps { --diagram-size: min(100%, 20rem); --gap: .6rem }
+.steps :global(.segmented button) { padding-inline: .35rem; font-size: .875rem }
 .cover { all: unset; position: absolute; inset: 0; cursor: pointer }
 .cover:is(:hover, :focus-visible) { outline: 2px solid var(--primary); outline-offset: -2px }

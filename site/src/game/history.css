@@ -1,5 +1,6 @@
 .stepper { justify-content: center }
 .counter { min-width: 5rem; text-align: center; font-variant-numeric: tabular-nums }
+.caption { margin: 0; text-align: center }
 
 /* A reversed column starts out scrolled to its end, where the latest move is. */
 .scroller { display: flex; flex-direction: column-reverse; max-height: 21rem; overflow-y: auto }

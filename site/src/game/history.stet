@@ -50,6 +50,20 @@ pub view Stepper(ply: Int, last_ply: Int, on.go: Int) {
   </div>
 }
 
+// Names the move under the board, since a long list may have scrolled past it.
+pub view Caption(record: Record, history: [Position], ply: Int) {
+  turn = record.turns.get(ply) else return
+
+  <p class="caption muted">
+    "{numeral(history[ply])} {moves.describe(record.game.rules, history[ply].board, turn.move)}"
+  </p>
+}
+
+// White's third move is "3.", and Black's is "3…".
+fn numeral(faced: Position) -> Text {
+  "{move_number(faced.ply)}{if faced.turn is :white { "." } else { "…" }}"
+}
+
 pub view ScoreSheet(record: Record, history: [Position], shown_ply: Int, on.go: Int) {
   <div class="card stack">
     <h2>"Moves"</h2>
@@ -64,9 +78,7 @@ pub view ScoreSheet(record: Record, history: [Position], shown_ply: Int, on.go: 
               aria-current={if ply + 1 == shown_ply { "step" }}
               on.click={on.go(ply + 1)}
             >
-              <span class="muted">
-                "{move_number(ply)}{if faced.turn is :white { "." } else { "…" }} "
-              </span>
+              <span class="muted">"{numeral(faced)} "</span>
               <span class="move">{moves.describe(record.game.rules, faced.board, turn.move)}</span>
               <Postmark turn={turn}/>
             </button>
