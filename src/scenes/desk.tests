@@ -2,6 +2,7 @@ import test_tabs { css }
 import server/scenarios { wait }
 import ../../share/samples
 import ../account { joined }
+import ../endings
 import ../games { pair_up }
 import ../main { play }
 import ../rulebooks { published }
@@ -28,6 +29,7 @@ test "a member challenges another by name, who accepts" {
     ann.type("Your side", "Black")
     ann.click("Send challenge")
     expect ann.is_visible("You challenged bo to Hedgerow")
+    expect ann.has_text(css(".list"), "You'd have Black.")
     wait(2s)
     expect bo.is_visible("ann challenges you to Hedgerow")
       and bo.has_text(css(".list"), "You'd have White.")
@@ -63,7 +65,9 @@ test "games are sorted by whose move it is, with the longest wait first" {
     pair_up(ann, joined("di"), harbor).play_line("c1d3")
     wait(1h)
     with_bo.play_line("c1d3 b5a3")
+    with_bo.black.send(Server.endings.ask_for_draw(with_bo.id, 2))
     tab = ann.open_tab("/")
+    expect tab.texts(css("#to-answer .tile:last-child .badge")) == ["Draw offered"]
     expect tab.title() == "(2) Your desk"
     expect tab.texts(css("#to-answer :is(h3, p)"))
       == ["Harbor Lights with cy", "Move 1, as Black", "Harbor Lights with bo", "Move 2, as White"]

@@ -49,6 +49,17 @@ test "an organizer changes what's protected and promoted, and removes a piece" {
   })
 }
 
+test "a step to one side is drawn on that side" {
+  play(() => {
+    tab = signed_in("admin").open_tab("/library")
+    click_each(tab, [
+      "Invent a game", "From scratch", "Add a piece", "One square", "3 forward, 2 right",
+    ])
+    expect tab.count(css(".spot .mark")) == 1 and tab.count(css(".spot:nth-child(6) .mark")) == 1
+    expect tab.is_visible("Leaps 3 by 2 forward and right.")
+  })
+}
+
 test "two organizers who edit at once both keep their changes" {
   play(() => {
     (admin, (olga, _)) = (signed_in("admin"), invited("olga", :organizer))

@@ -86,6 +86,17 @@ test "a waiting player adds a reply and takes one back" {
   })
 }
 
+test "a player with five replies isn't offered a sixth" {
+  play(() => {
+    pair = new_game()
+    pair.white.send(opening(pair, [
+      "b5a3 d3c1", "b5c3 d3c1", "c4b3 d3c1", "d4c3 d3c1", "c4d3 b1c1",
+    ]))
+    ann = pair.white.open_tab("/games/{pair.id}")
+    expect ann.is_visible("5 of 5 used") and not ann.is_visible("Leave a reply")
+  })
+}
+
 test "a player who takes a reply back too late is told" {
   play(() => {
     pair = new_game()

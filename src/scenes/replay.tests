@@ -1,5 +1,5 @@
 import test_tabs { css }
-import server/scenarios
+import server/scenarios { wait }
 import ../account { joined }
 import ../games { new_game }
 import ../main { play }
@@ -47,5 +47,21 @@ test "each player sees the board from their own side" {
       == ["b5 Black Gull", "c5 Black Tug", "d5 Black Beacon"]
     expect pieces_shown(pair.black.open_tab("/games/{pair.id}"))[..3]
       == ["c1 White Gull", "b1 White Tug", "a1 White Beacon"]
+  })
+}
+
+test "a game's page has its counters, coordinates and dates right, and says whose move it is" {
+  play(() => {
+    pair = new_game()
+    pair.play_line("c1d3 b5a3")
+    wait(48h)
+    pair.play_line("d3c5")
+    tab = pair.black.open_tab("/games/{pair.id}")
+    expect tab.texts(css(".board .protected + .occupant")) == ["a1 White Beacon", "d5 Black Beacon"]
+    expect tab.texts(css(".board .white[data-emblem=feather] + .occupant")) == ["c5 White Gull"]
+    expect tab.texts(css(".rank-name")) == ["1", "2", "3", "4", "5"]
+    expect tab.texts(css(".file-name")) == ["d", "c", "b", "a"]
+    expect tab.texts(css(".sheet small")) == ["Mar 1, 2027", "Mar 1, 2027", "Mar 3, 2027"]
+    expect tab.texts(css(".seat :is(strong, .badge)")) == ["ann", "bo", "To move"]
   })
 }
