@@ -24,7 +24,7 @@ A *rulebook* is a game that an organizer has invented. A *game* is two members p
 
 ### Rulebooks
 - Only an organizer can write, publish or retire a rulebook.
-- A published rulebook can be played, and its rules never change.
+- A rulebook is published only if it's playable, and then its rules never change.
 
 ### Who may see and do what
 | Who | Sees | Does |
@@ -41,7 +41,7 @@ A *rulebook* is a game that an organizer has invented. A *game* is two members p
 - A piece may turn into another when it moves to the far rank. The protected piece never does, and nothing turns into it.
 - To be published, a rulebook needs one protected piece on each side, neither under attack, and a first move for each side.
 - Retiring a rulebook removes its challenges and stops new ones. Its games go on.
-- A member may have 10 challenges waiting at once.
+- A member may have 10 challenges waiting at once. Disabling a member removes the challenges from and to them, and leaves their games.
 - A player may have 5 replies in a game at once, each for a different answer. They're sent with the move, and can be added or taken back until the opponent answers.
 - Replies that weren't played are thrown away when the opponent answers or the game ends, and are never shown. One that was played is marked as a reply.
 - A move may carry a note of up to 200 characters, which the club can read once the game is over.
