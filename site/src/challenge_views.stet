@@ -67,6 +67,7 @@ view ChallengeForm(playable: [Rulebook], first_id: Str, on.close) {
       <label for="opponent">"Opponent"</label>
       <combobox.SearchableSelect
         id="opponent"
+        style.width="100%"
         name="invitee_id"
         placeholder="Anyone in the club"
         options={@matches}
