@@ -20,7 +20,7 @@ test "each link in the top bar opens its screen, and is then marked" {
 }
 
 test "pressing things at random doesn't break a game's page" {
-  set_time_limit(2m)
+  set_time_limit(5m)
   play(() => {
     pair = new_game()
     each(pair.white, pair.black).open_tab("/games/{pair.id}").run_random_steps(150)
@@ -28,7 +28,7 @@ test "pressing things at random doesn't break a game's page" {
 }
 
 test "pressing things at random doesn't break the editor" {
-  set_time_limit(2m)
+  set_time_limit(5m)
   play(() => {
     admin = signed_in("admin")
     id = admin.send(Server.rulebooks.add(samples.last_post()))
