@@ -19,12 +19,12 @@ The first five rows are proved for every mutation, and are also checked as each 
 | Proved | Only tested |
 |-|-|
 | Every saved move is legal, replies included, and the board changes only by those moves | Where a piece can leap or slide, and what it's promoted to. The first is compared with a separate model on random games, and with the known move counts of Los Alamos chess |
-| Nobody's move is made by someone else, unless it's a reply that they stored for exactly that position. Only its author writes a reply | That a reply which is due does get played, and that the rest are thrown away |
+| Nobody's move is made by someone else, unless it's a reply that they stored for exactly that position. Only its author writes a reply | That a reply which is due does get played, and that the rest are thrown away. That a reply sent with a move, and set off at once by the opponent's, is the right one |
 | A player loses for want of a move just when they have none. Nobody resigns for another, a draw takes both, and calling off takes a wait | That the wait is 30 days |
 | A game begins as both players agreed, and never changes once it's over | Who can see, withdraw or decline a challenge |
 | Only organizers change rulebooks. One that's published had no listed problem, and its rules never change | That the list of problems is right |
 | After a legal move, no piece can reach the mover's protected one. The list of moves has every legal move, and no other | That the page draws that list |
-| A game's query gives the same answer whether or not someone else has left replies, and no other query can look inside them. A move is never refused after they've been opened | That no route shows even that a reply exists. The time that a request takes isn't checked at all |
+| A game's query gives the same answer whether or not someone else has left replies, and no query can look inside someone else's. A move is never refused after the opponent's have been opened | That no route shows even that a reply exists. The time that a request takes isn't checked at all |
 | Asking for an unfinished game by its id works only for its players | That the desk and the archive list the right games |
 
 Accounts, mail, the standings and everything on the page are only tested. The tests include races, lost requests, restarts and failing disks.

@@ -57,6 +57,8 @@ export query my_latest_results(user: User, db: State) -> List<Game> {
 }
 
 export query get(user: User, db: State, id: Text) -> Record {
+  claim if succeeds and result.game.outcome is none { result.game.my_side is not none }
+
   (saved, turns) = access.game_to_view(db, user, id)
   Record {
     game: shown(db, user, id, saved),

@@ -47,6 +47,7 @@ pub fn Game.opponent_of(self, user_id: Str) -> Text {
 }
 
 pub fn Game.side_of(self, user_id: Str) -> Side? {
+  claim (result == :white) == (user_id == @white_id)
   claim every side: Side { (result == side) == (user_id == @player(side)) }
 
   if user_id == @white_id { :white } else if user_id == @black_id { :black } else { none }
