@@ -1,6 +1,7 @@
 // Which moves are legal, and what they do. The page lists moves with this, and the server judges
 // them with it.
 import ./board { Board, Move, Piece, Position, Side, Square, max_length }
+import ./laws
 import ./rules { Purpose, Rules, Step }
 
 // Lists them by the square that they start from.
@@ -29,8 +30,15 @@ fn legal_from(rules: Rules, position: Position, from: Square) -> List<Move> {
 }
 
 pub fn is_legal(rules: Rules, position: Position, move: Move) -> Bool {
-  // After a legal move, nothing that any piece could do would take the mover's protected piece.
+  // A player may make any move that their piece's steps allow, unless it exposes their protected
+  // piece, and may make no other.
   spec next = after(rules, position, move).board
+  claim result
+    == (position.board.at(move.from)?.side == position.turn
+      and laws.allow(rules, position.board, move)
+      and not laws.is_open_to_capture(rules, next, position.turn))
+
+  // After a legal move, nothing that any piece could do would take the mover's protected piece.
   spec ward = Piece { side: position.turn, emblem: rules.protected }
   claim if result {
     every answer: Move {
@@ -46,6 +54,8 @@ pub fn is_legal(rules: Rules, position: Position, move: Move) -> Bool {
 // Whether this side's protected piece is open to capture. An attacker counts even if capturing
 // would expose its own side's.
 pub fn is_exposed(rules: Rules, board: Board, side: Side) -> Bool {
+  claim result == laws.is_open_to_capture(rules, board, side)
+
   squares = rules.squares()
   squares.any(to => {
     board.at(to) == rules.ward_of(side)
@@ -59,6 +69,10 @@ pub fn after(rules: Rules, position: Position, move: Move) -> Position {
   claim move.from == move.to or result.board.at(move.from) is none
   claim every other: Square {
     other == move.from or other == move.to or result.board.at(other) == position.board.at(other)
+  }
+
+  claim if position.board.at(move.from) is some(piece) {
+    result.board.at(move.to)?.emblem == laws.arrives_as(rules, piece, move.to)
   }
 
   var board = copy position.board
@@ -82,6 +96,8 @@ fn on_arrival(rules: Rules, piece: Piece, square: Square) -> Piece {
 
 // Whether the piece's steps allow the move, whoever's turn it is and whatever it exposes.
 fn can_reach(rules: Rules, board: Board, move: Move) -> Bool {
+  claim result == laws.allow(rules, board, move)
+
   // No piece leaves the board, or captures one of its own side.
   claim if result {
     rules.has_square(move.to) and board.at(move.to)?.side != board.at(move.from)?.side
@@ -105,6 +121,8 @@ table suits(purpose: Purpose, is_capture: Bool) -> Bool {
 
 // Whether the step takes a piece of this side all the way.
 fn leads(step: Step, side: Side, board: Board, move: Move) -> Bool {
+  claim result == laws.spans(step, side, board, move)
+
   var square = move.from
   for _ in 1..max_length {
     square = step_from(square, step, side) else return false
