@@ -71,12 +71,26 @@ pub Board is StandIn {
 pub fn Board.empty() -> Board { Board { cells: List.filled(max_length * max_length, none) } }
 
 pub fn Board.of(pieces: [Placed]) -> Board {
+  claim every placed in pieces { result.at(placed.square) is not none }
+  claim every square: Square {
+    if result.at(square) is some(piece) { pieces.has(Placed { square, piece }) }
+  }
+
   var board = Board.empty()
   for placed in pieces { board.put(placed.square, placed.piece) }
   board
 }
 
 pub fn Board.pieces(self) -> List<Placed> {
+  claim every placed: Placed { result.has(placed) == (@at(placed.square) == placed.piece) }
+  claim every square: Square {
+    if @at(square) is some(piece) { result.has(Placed { square, piece }) }
+  }
+
+  claim every i in 0..result.size {
+    every j in 0..i { result[i].square != result[j].square }
+  }
+
   var found = List<Placed>()
   for index, cell in @cells {
     piece = cell else continue
@@ -87,6 +101,11 @@ pub fn Board.pieces(self) -> List<Placed> {
   }
 
   found
+}
+
+// Saving or sending a board loses nothing.
+pub proof fn reads_back(board: Board) {
+  claim every square: Square { Board.of(board.pieces()).at(square) == board.at(square) }
 }
 
 pub fn Board.at(self, square: Square) -> Piece? { @cells[square.rank * max_length + square.file] }

@@ -3,7 +3,8 @@
 import ./board { Board, Emblem, Move, Piece, Side, Square, max_length }
 import ./rules { Rules, Step }
 
-// Whether `to` is this many steps away from `from`. Black's steps are White's, turned half way round.
+// Whether `to` is this many steps away from `from`. Black's steps are White's, turned half way
+// round.
 pub spec fn is_away(from: Square, to: Square, step: Step, side: Side, count: Int) -> Bool {
   if side is :white {
     to.file == from.file + count * step.right and to.rank == from.rank + count * step.forward
@@ -29,8 +30,10 @@ pub spec fn spans(step: Step, side: Side, board: Board, move: Move) -> Bool {
 pub spec fn allow(rules: Rules, board: Board, move: Move) -> Bool {
   piece = board.at(move.from) else return false
   kind = rules.kinds.first_where(it => it.emblem == piece.emblem) else return false
-  move.from.file < rules.files and move.from.rank < rules.ranks
-    and move.to.file < rules.files and move.to.rank < rules.ranks
+  move.from.file < rules.files
+    and move.from.rank < rules.ranks
+    and move.to.file < rules.files
+    and move.to.rank < rules.ranks
     and any step in kind.steps {
       spans(step, piece.side, board, move) and match board.at(move.to) {
         none => step.purpose is not :capturing
@@ -51,4 +54,20 @@ pub spec fn arrives_as(rules: Rules, piece: Piece, square: Square) -> Emblem {
   is_far = if piece.side is :white { square.rank + 1 == rules.ranks } else { square.rank == 0 }
   becomes = rules.kinds.first_where(it => it.emblem == piece.emblem)?.becomes
   if is_far and becomes is some(other) { other } else { piece.emblem }
+}
+
+// ## The protected piece
+
+pub spec fn has_one_ward(rules: Rules, board: Board, side: Side) -> Bool {
+  ward = Piece { side, emblem: rules.protected }
+  any home: Square {
+    board.at(home) == ward and every other: Square { other == home or board.at(other) != ward }
+  }
+}
+
+// The protected piece never turns into another, and nothing turns into it.
+pub spec fn spares_ward(rules: Rules) -> Bool {
+  every kind in rules.kinds {
+    kind.becomes is none or (kind.emblem != rules.protected and kind.becomes != rules.protected)
+  }
 }
