@@ -15,7 +15,8 @@ A *rulebook* is a game that an organizer has invented. A *game* is two members p
 - A player with no legal move loses, whether or not their protected piece is under attack.
 - The board changes only by the moves on record. A recorded move or a finished game never changes.
 - Nobody is put in a game that they didn't ask for or accept.
-- Nobody resigns for someone else, and a draw takes both players.
+- Nobody resigns for someone else, and a draw takes both players. An offer of one lapses at the next move.
+- Only the player who has been kept waiting for 30 days can call a game off. Nothing but a move starts that wait again.
 
 ### Stored replies
 - A reply stays hidden from everyone but its author until it's played. Nobody else can even tell that there is one.
@@ -45,8 +46,7 @@ A *rulebook* is a game that an organizer has invented. A *game* is two members p
 - A player may have 5 replies in a game at once, each for a different answer. They're sent with the move, and can be added or taken back until the opponent answers.
 - Replies that weren't played are thrown away when the opponent answers or the game ends, and are never shown. One that was played is marked as a reply.
 - A move may carry a note of up to 200 characters, which the club can read once the game is over.
-- An offer of a draw lapses at the next move.
-- Only the player who has been kept waiting for 30 days can call a game off. It then counts for nobody.
+- A game that's called off counts for nobody.
 - A win is worth one point in the standings, and a draw half.
 - A member is mailed about a personal challenge, their turn, or a game's end. The mail waits five minutes, and isn't sent if they've acted by then or have turned mail off.
 - No two members may choose the same name, since opponents are picked by name.

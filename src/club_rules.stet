@@ -45,6 +45,7 @@ pub fn games_begin_as_agreed(before: State, after: State, user_id: Str) -> Bool 
       and game.rulebook_id == challenge.rulebook_id
       and rulebook.stage is :published
       and game.position == rulebook.design.rules.start()
+      and game.draw_offered_by is none
       and game.outcome is none
   })
 }

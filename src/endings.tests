@@ -2,7 +2,7 @@ import server/scenarios { wait }
 import ./account { joined, signed_in }
 import ./games { new_game }
 import ./main { play }
-import ./replies { opening }
+import ./replies { opening, plan }
 
 with scenarios
 
@@ -59,5 +59,21 @@ test "only a player who has waited 30 days since the last move can call a game o
     expect joined("cy").send(calling_off) fails e and e.kind is :not_found
     signed_in("ann").send(calling_off)
     expect signed_in("bo").send(Server.games.get(pair.id)).game.outcome == :called_off
+  })
+}
+
+test "neither an offer of a draw nor a stored reply starts the 30 days again" {
+  play(() => {
+    pair = new_game()
+    pair.play_line("c1d3")
+    wait(719h)
+    (ann, bo) = (signed_in("ann"), signed_in("bo"))
+    bo.send(Server.endings.ask_for_draw(pair.id, 1))
+    bo.send(Server.endings.play_on(pair.id, 1))
+    ann.send(Server.replies.add(pair.id, 1, plan("b5a3 d3c5")))
+    ann.send(Server.replies.take_back(pair.id, 1, plan("b5a3 d3c5")))
+    wait(1h)
+    ann.send(Server.endings.call_off(pair.id, 1))
+    expect bo.send(Server.games.get(pair.id)).game.outcome == :called_off
   })
 }

@@ -2,7 +2,7 @@
 // change has kept one.
 import server/private_rows
 import ../share/board { Position }
-import ../share/game { Outcome, patience }
+import ../share/game { Outcome }
 import ../share/moves
 import ../share/rules { Rules }
 import ./rows { Game, Turn }
@@ -93,6 +93,7 @@ pub fn stuck_players_lose(before: State, after: State) -> Bool {
   })
 }
 
+// The wait is written out here, so that a slip in `patience` can't change the rule too.
 pub fn endings_are_fair(before: State, after: State, user_id: Str, time: Moment) -> Bool {
   after.games.all_changes(before.games, (_, old_row, new_row) => {
     (some(was), some(now)) = (old_row, new_row) else return true
@@ -103,7 +104,27 @@ pub fn endings_are_fair(before: State, after: State, user_id: Str, time: Moment)
       none | some(:stuck(_)) => true
       some(:resigned(loser)) => loser == side
       some(:drawn) => was_offered
-      some(:called_off) => side != was.position.turn and time >= was.since + patience
+      some(:called_off) => side != was.position.turn and time >= was.since + 24h * 30
     }
+  })
+}
+
+// Whether a move has been made, or the game has ended.
+pub fn has_moved_on(was: Game, now: Game) -> Bool {
+  now.position.ply != was.position.ply or now.outcome is not none
+}
+
+// Otherwise a player could put off the end of the wait, or bring it forward.
+pub fn clocks_are_true(before: State, after: State, time: Moment) -> Bool {
+  after.games.all_changes(before.games, (_, old_row, new_row) => {
+    now = new_row else return true
+    now.since == if old_row is some(was) and not has_moved_on(was, now) { was.since } else { time }
+  })
+}
+
+pub fn offers_lapse(before: State, after: State) -> Bool {
+  after.games.all_changes(before.games, (_, old_row, new_row) => {
+    (some(was), some(now)) = (old_row, new_row) else return true
+    now.draw_offered_by is none or not has_moved_on(was, now)
   })
 }

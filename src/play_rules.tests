@@ -86,6 +86,49 @@ test "nobody gives up a game for someone else" {
   expect broken_by("ann", before: begun, db => db.games.put("game", forged)) == rule
 }
 
+fn set_clock(edit db: State, since: Moment) {
+  _ = db.games.update("game", it => { it.since = since })
+}
+
+// Bo is to move, and has been for this long.
+fn may_call_off(user_id: Str, waited: Duration) -> Bool {
+  now = Moment.epoch() + waited
+  broken = broken_by(user_id, before: after_line("c1d3"), now: now, db => {
+    end(edit db, :called_off)
+    set_clock(edit db, now)
+  })
+
+  broken is none
+}
+
+test may_call_off {
+  "ann", 720h       => true
+  "ann", 720h - 1ms => false
+  "bo", 720h        => false
+  "cy", 720h        => false
+}
+
+test "a game's clock runs from its start, its last move or its end" {
+  rule = "a game's clock runs from its start, its last move or its end"
+  (begun, later) = (after_line("c1d3"), Moment.epoch() + 1h)
+  expect broken_by("bo", before: begun, now: later, db => set_clock(edit db, later)) == rule
+  expect broken_by("ann", before: begun, db => set_clock(edit db, Moment.epoch() - 1h)) == rule
+  expect broken_by("bo", before: begun, now: later, db => force(edit db, "b5a3")) == rule
+  expect broken_by("bo", before: begun, now: later, db => end(edit db, :resigned(:black))) == rule
+  expect broken_by("bo", now: later, db => db.games.put("new", game_between("ann", "bo"))) == rule
+  expect broken_by("bo", before: begun, now: later, db => {
+    force(edit db, "b5a3")
+    set_clock(edit db, later)
+  }) is none
+}
+
+test "an offer of a draw lapses at the next move" {
+  var offered = after_line("")
+  _ = offered.games.update("game", it => { it.draw_offered_by = :black })
+  expect broken_by("ann", before: offered, db => force(edit db, "c1d3"))
+    == "an offer of a draw lapses at the next move"
+}
+
 // Stores d3c5 as a reply for the position that these moves lead to.
 fn leave_reply(edit db: State, owner: Str, line: Str) {
   written_for = (after_line(line).games.get("game") else never).position

@@ -132,5 +132,17 @@ pub State is saved_state.Stored {
       play_rules.endings_are_fair(before, after, tx.user_id, tx.now),
     )
     proved require ends_fairly
+
+    on_time = tx.keeps_rule(
+      "a game's clock runs from its start, its last move or its end",
+      play_rules.clocks_are_true(before, after, tx.now),
+    )
+    proved require on_time
+
+    lapses = tx.keeps_rule(
+      "an offer of a draw lapses at the next move",
+      play_rules.offers_lapse(before, after),
+    )
+    proved require lapses
   }
 }

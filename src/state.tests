@@ -36,9 +36,10 @@ pub fn broken_by(
   user_id: Str,
   role: Role = :member,
   before: State = club(),
+  now: Moment = Moment.epoch(),
   make_edit: fn(edit State),
 ) -> Text? {
-  var after = copy before, tx = saved_state.fake_tx(user_id, Moment.epoch(), role.rank())
+  var after = copy before, tx = saved_state.fake_tx(user_id, now, role.rank())
   make_edit(edit after)
   saved_state.run_rules(before, after, edit tx)
   tx.broken_rule.map(rule => "{rule.text()}")
@@ -84,4 +85,6 @@ test "a game begins as both players agreed" {
   expect broken_by("bo", db => db.games.put("new", game_between("bo", "ann"))) == rule
   expect broken_by("cy", db => db.games.put("new", game_between("ann", "cy"))) == rule
   expect broken_by("bo", db => db.games.put("new", head_start)) == rule
+  expect broken_by("bo", db => db.games.put("new", Game { ..agreed, draw_offered_by: :white }))
+    == rule
 }
