@@ -21,7 +21,8 @@ A *rulebook* is a game that an organizer has invented. A *game* is two members p
 ### Stored replies
 - A reply stays hidden from everyone but its author until it's played. Nobody else can even tell that there is one.
 - A reply is played only in exactly the position that it was written for: the same game, pieces, squares and move number.
-- Only its author can write a reply.
+- A reply is always played when its answer is given.
+- Only its author can write a reply, or take it away before the opponent answers or the game ends.
 
 ### Rulebooks
 - Only an organizer can write, publish or retire a rulebook.

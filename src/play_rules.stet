@@ -8,7 +8,7 @@ import ../share/rules { Rules }
 import ./rows { Game, Turn }
 import ./state { State }
 
-fn rules_of(db: State, played: Game) -> Rules? {
+pub fn rules_of(db: State, played: Game) -> Rules? {
   db.rulebooks.get(played.rulebook_id)?.design.rules
 }
 
@@ -20,13 +20,16 @@ pub fn moves_are_legal(before: State, after: State) -> Bool {
   })
 }
 
-// Its player is making it now, or left it as a reply for exactly that position.
+// Its player is making it now, or left it as a reply for exactly that position. Only a change's
+// first move is made by hand. A reply that comes with it may be played before it's ever saved, so
+// no rule can see that one, and `turns.send` has the claim about it.
 pub fn moves_are_own(before: State, after: State, user_id: Str) -> Bool {
   after.turns.all_changes(before.turns, ((id, _), _, new_row) => {
     turn = new_row else return true
     played = before.games.get(id) else return false
     player_id = played.player(turn.faced.turn)
-    player_id == user_id or (turn.is_reply and was_left(before, id, player_id, turn))
+    if turn.faced.ply <= played.position.ply { return player_id == user_id and not turn.is_reply }
+    turn.is_reply and (player_id == user_id or was_left(before, id, player_id, turn))
   })
 }
 
@@ -34,12 +37,6 @@ fn was_left(db: State, id: Str, player_id: Str, turn: Turn) -> Bool {
   sealed = db.envelopes.get(id) else return false
   envelope = sealed.read(private_rows.read_as(player_id)) else return false
   envelope.replies.any(reply => reply.written_for == turn.faced and reply.plan.reply == turn.move)
-}
-
-pub fn replies_are_own(before: State, after: State, user_id: Str) -> Bool {
-  after.envelopes.all_changes(before.envelopes, (_, _, new_row) => {
-    new_row is none or new_row?.owner == user_id
-  })
 }
 
 // Each board is where the new moves lead, and no move is recorded beyond that. One change

@@ -8,7 +8,7 @@ import ./rows { Turn }
 import ./state { broken_by, club, game_between }
 
 // Ann has White and Bo has Black, and they've played these moves.
-fn after_line(line: Str) -> State {
+pub fn after_line(line: Str) -> State {
   var db = club()
   db.games.insert("game", game_between("ann", "bo"))
   for name in line.words() { force(edit db, name) }
@@ -16,15 +16,15 @@ fn after_line(line: Str) -> State {
 }
 
 // Records a move and makes it, with no checks.
-fn force(edit db: State, name: Str) {
+pub fn force(edit db: State, name: Str, is_reply: Bool = false) {
   var played = db.games.get("game") else never
-  turn = Turn { faced: played.position, move: move(name), played_at: Moment.epoch() }
+  turn = Turn { faced: played.position, move: move(name), played_at: Moment.epoch(), is_reply }
   db.turns.put(("game", played.position.ply), turn)
   played.position = moves.after(samples.harbor_lights().rules, played.position, move(name))
   db.games.put("game", played)
 }
 
-fn end(edit db: State, outcome: Outcome?) {
+pub fn end(edit db: State, outcome: Outcome?) {
   _ = db.games.update("game", it => { it.outcome = outcome })
 }
 
@@ -41,6 +41,18 @@ test "every move is legal" {
 test "every move is its player's own" {
   expect broken_by(each("bo", "cy", ""), before: after_line(""), db => force(edit db, "c1d3"))
     == "every move is its player's own"
+}
+
+test "a move is marked as a reply exactly when it is one" {
+  rule = "every move is its player's own"
+  expect broken_by("ann", before: after_line(""), db => force(edit db, "c1d3", is_reply: true))
+    == rule
+  var waiting = after_line("c1d3")
+  leave_reply(edit waiting, "ann", "c1d3 b5a3")
+  expect broken_by("bo", before: waiting, db => {
+    force(edit db, "b5a3")
+    force(edit db, "d3c5")
+  }) == rule
 }
 
 test "the board follows the moves on record" {
@@ -130,7 +142,7 @@ test "an offer of a draw lapses at the next move" {
 }
 
 // Stores d3c5 as a reply for the position that these moves lead to.
-fn leave_reply(edit db: State, owner: Str, line: Str) {
+pub fn leave_reply(edit db: State, owner: Str, line: Str) {
   written_for = (after_line(line).games.get("game") else never).position
   reply = Reply { plan: plan("b5a3 d3c5"), written_for }
   db.envelopes.put("game", Private(owner, Envelope { replies: [reply] }))
@@ -142,8 +154,7 @@ fn may_follow(reply: Str, owner: Str = "ann", left_for: Str = "c1d3 b5a3") -> Bo
   leave_reply(edit waiting, owner, left_for)
   broken = broken_by("bo", before: waiting, db => {
     force(edit db, "b5a3")
-    force(edit db, reply)
-    _ = db.turns.update(("game", 2), turn => { turn.is_reply = true })
+    force(edit db, reply, is_reply: true)
   })
 
   broken is none
@@ -157,9 +168,4 @@ test "a reply is played only as its player left it, in the position that it was 
 
   // The pieces are on the same squares here, but two moves later.
   expect not may_follow("d3c5", left_for: "c1d3 b5a3 d3c1 a3b5 c1d3 b5a3")
-}
-
-test "only its author writes a reply" {
-  expect broken_by("ann", db => leave_reply(edit db, "ann", "")) is none
-  expect broken_by("bo", db => leave_reply(edit db, "ann", "")) == "only its author writes a reply"
 }

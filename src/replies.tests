@@ -41,6 +41,20 @@ test "a reply isn't played for another answer, or when the same pieces come back
   })
 }
 
+test "talk of a draw leaves a reply where it is" {
+  play(() => {
+    pair = new_game()
+    pair.white.send(opening(pair, ["b5a3 d3c5"]))
+    for player in [pair.black, pair.white] {
+      player.send(Server.endings.ask_for_draw(pair.id, 1))
+      player.send(Server.endings.play_on(pair.id, 1))
+    }
+
+    pair.play_line("b5a3")
+    expect pair.line() == "c1d3 b5a3 d3c5"
+  })
+}
+
 test "a reply can set off the other player's, and that can win the game" {
   play(() => {
     pair = new_game()

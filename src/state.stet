@@ -8,6 +8,7 @@ import ../share/design { Design }
 import ./club_rules
 import ./envelope { Envelope }
 import ./play_rules
+import ./reply_rules
 import ./roles { Role }
 import ./rows { Challenge, ChallengeIndexes, Game, GameIndexes, Rulebook, Turn }
 
@@ -105,12 +106,6 @@ pub State is saved_state.Stored {
     )
     proved require by_mover
 
-    by_author = tx.keeps_rule(
-      "only its author writes a reply",
-      play_rules.replies_are_own(before, after, tx.user_id),
-    )
-    proved require by_author
-
     on_record = tx.keeps_rule(
       "the board follows the moves on record",
       play_rules.boards_follow_record(before, after),
@@ -144,5 +139,20 @@ pub State is saved_state.Stored {
       play_rules.offers_lapse(before, after),
     )
     proved require lapses
+
+    by_author = tx.keeps_rule(
+      "only its author writes a reply",
+      reply_rules.replies_are_own(before, after, tx.user_id),
+    )
+    proved require by_author
+
+    are_kept = reply_rules.replies_are_kept(before, after, tx.user_id)
+    tx.guard_rule("a reply is kept until its game moves on", are_kept)
+
+    are_played = tx.keeps_rule("a reply that's due is played", reply_rules.due_replies_are_played(before, after))
+    proved require are_played
+
+    is_traceless = tx.keeps_rule("a reply leaves no trace in other rows", reply_rules.replies_leave_no_trace(before, after))
+    proved require is_traceless
   }
 }

@@ -1,0 +1,53 @@
+// What the rules in `State.rules` mean for stored replies. Each public function says whether a
+// change has kept one.
+import server/private_rows
+import ../share/moves
+import ./play_rules { has_moved_on, rules_of }
+import ./state { State }
+
+fn moved_on(before: State, after: State, id: Str) -> Bool {
+  before.games.get(id) is some(was) and after.games.get(id) is some(now) and has_moved_on(was, now)
+}
+
+pub fn replies_are_own(before: State, after: State, user_id: Str) -> Bool {
+  after.envelopes.all_changes(before.envelopes, (_, _, new_row) => {
+    new_row is none or new_row?.owner == user_id
+  })
+}
+
+// Only their author can take them away before the answer comes or the game ends.
+pub fn replies_are_kept(before: State, after: State, user_id: Str) -> Bool {
+  after.envelopes.all_changes(before.envelopes, (id, old_row, _) => {
+    old_row is none or old_row?.owner == user_id or moved_on(before, after, id)
+  })
+}
+
+// No change leaves a game standing in a position that has a reply. `moves_are_own` says what's
+// played there.
+pub fn due_replies_are_played(before: State, after: State) -> Bool {
+  after.games.all_changes(before.games, (id, old_row, new_row) => {
+    (some(was), some(now)) = (old_row, new_row) else return true
+    if now.position.ply != was.position.ply + 1 { return true }
+    sealed = before.envelopes.get(id) else return true
+    envelope = sealed.read(private_rows.read_as(was.player(now.position.turn))) else return true
+    rules = rules_of(before, was) else return false
+    due = envelope.replies.first_where(reply => reply.written_for == now.position) else return true
+    not moves.is_legal(rules, now.position, due.plan.reply)
+  })
+}
+
+// Adding a reply or taking one back changes no other row, since someone else might be sent that.
+pub fn replies_leave_no_trace(before: State, after: State) -> Bool {
+  // A new table won't compile until it's listed here.
+  State { names, wants_mail, rulebooks, challenges, games, turns, envelopes } = after
+  if envelopes.all_changes(before.envelopes, (id, _, _) => moved_on(before, after, id)) {
+    return true
+  }
+
+  names.all_changes(before.names, (_, _, _) => false)
+    and wants_mail.all_changes(before.wants_mail, (_, _, _) => false)
+    and rulebooks.all_changes(before.rulebooks, (_, _, _) => false)
+    and challenges.all_changes(before.challenges, (_, _, _) => false)
+    and games.all_changes(before.games, (_, _, _) => false)
+    and turns.all_changes(before.turns, (_, _, _) => false)
+}

@@ -1,0 +1,51 @@
+// As state.tests does, these break each rule on purpose.
+import ./play_rules { after_line, end, force, leave_reply }
+import ./state { broken_by }
+
+// Ann has played c1d3, and will meet b5a3 with d3c5.
+fn waiting() -> State {
+  var db = after_line("c1d3")
+  leave_reply(edit db, "ann", "c1d3 b5a3")
+  db
+}
+
+test "only its author writes a reply" {
+  expect broken_by("ann", db => leave_reply(edit db, "ann", "")) is none
+  expect broken_by("bo", db => leave_reply(edit db, "ann", "")) == "only its author writes a reply"
+}
+
+test "a reply is kept until its game moves on" {
+  rule = "a reply is kept until its game moves on"
+  expect broken_by("ann", before: waiting(), db => db.envelopes.remove("game")) is none
+  expect broken_by(
+    each("bo", "cy", ""),
+    role: :admin,
+    before: waiting(),
+    db => db.envelopes.remove("game"),
+  ) == rule
+  expect broken_by("bo", before: waiting(), db => leave_reply(edit db, "bo", "c1d3 b5a3")) == rule
+  expect broken_by("bo", before: waiting(), db => {
+    if each(true, false) { force(edit db, "b5c3") } else { end(edit db, :resigned(:black)) }
+    db.envelopes.remove("game")
+  }) is none
+}
+
+test "a reply that's due is played" {
+  expect broken_by("bo", before: waiting(), db => {
+    force(edit db, "b5a3")
+    db.envelopes.remove("game")
+  }) == "a reply that's due is played"
+}
+
+test "a reply leaves no trace in other rows" {
+  expect broken_by("ann", role: :organizer, before: waiting(), db => {
+    db.envelopes.remove("game")
+    match each("name", "mail", "rulebook", "challenge", "game") {
+      "name" => db.names.put("ann", "Ann")
+      "mail" => db.wants_mail.put("ann", false)
+      "rulebook" => db.rulebooks.remove("draft")
+      "challenge" => db.challenges.remove("new")
+      else => _ = db.games.update("game", it => { it.draw_offered_by = :white })
+    }
+  }) == "a reply leaves no trace in other rows"
+}
