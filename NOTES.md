@@ -11,7 +11,8 @@ A *rulebook* is a game that an organizer has invented. A *game* is two members p
 ## Rules that must always hold
 ### Playing
 - No move leaves the mover's protected piece open to capture. That goes for a stored reply too.
-- Every move is one that the rulebook allows, and is made by the player whose turn it is.
+- Each side has exactly one protected piece from start to finish, and it's never captured.
+- Every move is one that the rulebook allows, and is made by the player whose turn it is. They may pick any such move that leaves their protected piece safe.
 - A player with no legal move loses, whether or not their protected piece is under attack.
 - The board changes only by the moves on record. A recorded move or a finished game never changes.
 - Nobody is put in a game that they didn't ask for or accept.

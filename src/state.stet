@@ -11,6 +11,7 @@ import ./play_rules
 import ./reply_rules
 import ./roles { Role }
 import ./rows { Challenge, ChallengeIndexes, Game, GameIndexes, Rulebook, Turn }
+import ./soundness { is_sound }
 
 // A form shows the message that follows each `where`.
 pub type UserName = Text
@@ -149,10 +150,24 @@ pub State is saved_state.Stored {
     are_kept = reply_rules.replies_are_kept(before, after, tx.user_id)
     tx.guard_rule("a reply is kept until its game moves on", are_kept)
 
-    are_played = tx.keeps_rule("a reply that's due is played", reply_rules.due_replies_are_played(before, after))
+    are_played = tx.keeps_rule(
+      "a reply that's due is played",
+      reply_rules.due_replies_are_played(before, after),
+    )
     proved require are_played
 
-    is_traceless = tx.keeps_rule("a reply leaves no trace in other rows", reply_rules.replies_leave_no_trace(before, after))
+    is_traceless = tx.keeps_rule(
+      "a reply leaves no trace in other rows",
+      reply_rules.replies_leave_no_trace(before, after),
+    )
     proved require is_traceless
+  }
+
+  // Every change is proved to keep the rows sound, so they only need testing when a new release
+  // starts on another's. `before` is empty then.
+  fn invariants(before: State, after: State, edit checks: saved_state.Checks) {
+    are_sound = before.rulebooks.size() > 0 or soundness.test_all_rows(after)
+    checks.guard_rule("the saved games are sound", are_sound)
+    proved require if is_sound(before) and are_sound and checks.have_passed() { is_sound(after) }
   }
 }

@@ -6,6 +6,7 @@ import ../share/board { Move }
 import ../share/game { Note, Plan }
 import ../share/moves
 import ../share/rules { Rules }
+import ../share/wards
 import ./access
 import ./envelope { Envelope }
 import ./notices
@@ -71,6 +72,7 @@ fn open_envelope(edit db: State, id: Str, edit current: Game, rules: Rules, now:
 }
 
 fn record(edit db: State, id: Str, edit current: Game, rules: Rules, turn: Turn) {
+  proof wards.outlast_a_move(rules, turn.faced, turn.move)
   db.turns.insert((id, turn.faced.ply), turn)
   current.position = moves.after(rules, turn.faced, turn.move)
   current.since = turn.played_at
