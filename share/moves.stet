@@ -82,6 +82,13 @@ pub fn after(rules: Rules, position: Position, move: Move) -> Position {
   Position { board, turn: position.turn.other(), ply: position.ply + 1 }
 }
 
+// So a reply that's written for the position after one answer is never set off by another.
+pub proof fn each_leads_elsewhere(rules: Rules, position: Position, one: Move, other: Move) {
+  claim if is_legal(rules, position, one) and is_legal(rules, position, other) and one != other {
+    after(rules, position, one) != after(rules, position, other)
+  }
+}
+
 pub fn after_all(rules: Rules, start: Position, line: [Move]) -> Position {
   var position = copy start
   for move in line { position = after(rules, position, move) }

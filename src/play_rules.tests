@@ -155,6 +155,7 @@ fn may_follow(reply: Str, owner: Str = "ann", left_for: Str = "c1d3 b5a3") -> Bo
   broken = broken_by("bo", before: waiting, db => {
     force(edit db, "b5a3")
     force(edit db, reply, is_reply: true)
+    db.envelopes.remove("game")
   })
 
   broken is none

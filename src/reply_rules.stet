@@ -1,7 +1,8 @@
 // What the rules in `State.rules` mean for stored replies. Each public function says whether a
 // change has kept one.
-import server/private_rows
+import server/private_rows { Private }
 import ../share/moves
+import ./envelope { Envelope, Reply }
 import ./play_rules { has_moved_on, rules_of }
 import ./state { State }
 
@@ -19,6 +20,31 @@ pub fn replies_are_own(before: State, after: State, user_id: Str) -> Bool {
 pub fn replies_are_kept(before: State, after: State, user_id: Str) -> Bool {
   after.envelopes.all_changes(before.envelopes, (id, old_row, _) => {
     old_row is none or old_row?.owner == user_id or moved_on(before, after, id)
+  })
+}
+
+// Each new reply is a legal one, written for the position after an answer that can be given next.
+pub fn replies_fit(before: State, after: State, user_id: Str) -> Bool {
+  after.envelopes.all_changes(before.envelopes, (id, old_row, new_row) => {
+    (kept, replies) = (left_by(user_id, old_row), left_by(user_id, new_row))
+    if after.games.get(id) is some(played) and rules_of(before, played) is some(rules) {
+      replies.all(reply => kept.has(reply) or reply.fits(rules, played.position))
+    } else {
+      replies.all(reply => kept.has(reply))
+    }
+  })
+}
+
+fn left_by(user_id: Str, row: Private<Envelope>?) -> List<Reply> {
+  sealed = row else return []
+  sealed.read(private_rows.read_as(user_id))?.replies else []
+}
+
+// All that can be left is what came with the move.
+pub fn spent_replies_are_dropped(before: State, after: State, user_id: Str) -> Bool {
+  after.games.all_changes(before.games, (id, _, _) => {
+    sealed = after.envelopes.get(id) else return true
+    sealed.owner == user_id or not moved_on(before, after, id)
   })
 }
 

@@ -1,5 +1,6 @@
 // As state.tests does, these break each rule on purpose.
 import ./play_rules { after_line, end, force, leave_reply }
+import ./replies { plan }
 import ./state { broken_by }
 
 // Ann has played c1d3, and will meet b5a3 with d3c5.
@@ -10,8 +11,10 @@ fn waiting() -> State {
 }
 
 test "only its author writes a reply" {
-  expect broken_by("ann", db => leave_reply(edit db, "ann", "")) is none
-  expect broken_by("bo", db => leave_reply(edit db, "ann", "")) == "only its author writes a reply"
+  begun = after_line("c1d3")
+  expect broken_by("ann", before: begun, db => leave_reply(edit db, "ann", "c1d3 b5a3")) is none
+  expect broken_by("bo", before: begun, db => leave_reply(edit db, "ann", "c1d3 b5a3"))
+    == "only its author writes a reply"
 }
 
 test "a reply is kept until its game moves on" {
@@ -28,6 +31,25 @@ test "a reply is kept until its game moves on" {
     if each(true, false) { force(edit db, "b5c3") } else { end(edit db, :resigned(:black)) }
     db.envelopes.remove("game")
   }) is none
+}
+
+test "a reply is written for the very next answer" {
+  (rule, begun) = ("a reply is written for the very next answer", after_line("c1d3"))
+  elsewhere = each("c1d3 b5c3", "c1d3 b5a3 d3c1 a3b5 c1d3 b5a3")
+  expect broken_by("ann", before: begun, db => leave_reply(edit db, "ann", elsewhere)) == rule
+  expect broken_by("ann", db => leave_reply(edit db, "ann", "c1d3 b5a3")) == rule
+
+  // The first has an illegal answer, and the second an illegal reply.
+  names = each("b5b4 d3c1", "b5a3 d3d4")
+  written_for = (after_line("c1d3 {names[..4]}").games.get("game") else never).position
+  illegal = Private("ann", Envelope { replies: [Reply { plan: plan(names), written_for }] })
+  expect broken_by("ann", before: begun, db => db.envelopes.put("game", illegal)) == rule
+}
+
+test "replies are thrown away when their game moves on" {
+  rule = "replies are thrown away when their game moves on"
+  expect broken_by("bo", before: waiting(), db => force(edit db, "b5c3")) == rule
+  expect broken_by("bo", before: waiting(), db => end(edit db, :resigned(:black))) == rule
 }
 
 test "a reply that's due is played" {

@@ -1,6 +1,6 @@
 // No mutation makes such rows, so these spoil them by hand.
 import ../share/board { Piece, square }
-import ./play_rules { after_line }
+import ./play_rules { after_line, end, leave_reply }
 
 // Spoils a game in which Ann has played c1d3.
 fn passes_after(spoil: fn(edit State)) -> Bool {
@@ -29,5 +29,14 @@ test "a game's rulebook is published, and none of its pieces turns into the prot
   id = each("harbor", "draft")
   expect (id == "draft") == passes_after(db => {
     _ = db.rulebooks.update(id, it => { it.design.rules.kinds[3].becomes = :flame })
+  })
+}
+
+test "an envelope belongs to the player who is waiting in an unfinished game" {
+  owner = each("ann", "bo", "cy")
+  expect passes_after(db => leave_reply(edit db, owner, "c1d3 b5a3")) == (owner == "ann")
+  expect not passes_after(db => {
+    leave_reply(edit db, owner, "c1d3 b5a3")
+    end(edit db, :drawn)
   })
 }

@@ -149,6 +149,15 @@ pub State is saved_state.Stored {
 
     are_kept = reply_rules.replies_are_kept(before, after, tx.user_id)
     tx.guard_rule("a reply is kept until its game moves on", are_kept)
+    if not tx.skips_proof {
+      proved require if is_sound(before) { are_kept }
+    }
+
+    do_fit = tx.keeps_rule("a reply is written for the very next answer", reply_rules.replies_fit(before, after, tx.user_id))
+    proved require do_fit
+
+    are_dropped = tx.keeps_rule("replies are thrown away when their game moves on", reply_rules.spent_replies_are_dropped(before, after, tx.user_id))
+    proved require are_dropped
 
     are_played = tx.keeps_rule(
       "a reply that's due is played",
