@@ -8,9 +8,10 @@ import ./rules { Rules }
 
 // Each side has one protected piece, and the player to move can't capture the other's.
 pub fn are_safe(rules: Rules, position: Position) -> Bool {
-  claim result == (laws.has_one_ward(rules, position.board, :white)
-    and laws.has_one_ward(rules, position.board, :black)
-    and not laws.is_open_to_capture(rules, position.board, position.turn.other()))
+  claim result
+    == (laws.has_one_ward(rules, position.board, :white)
+      and laws.has_one_ward(rules, position.board, :black)
+      and not laws.is_open_to_capture(rules, position.board, position.turn.other()))
 
   Side.all.all(side => design.has_one_ward(rules, position.board, side))
     and not moves.is_exposed(rules, position.board, position.turn.other())
@@ -27,7 +28,9 @@ pub fn stay_safe(rules: Rules) -> Bool {
 }
 
 pub proof fn outlast_a_move(rules: Rules, position: Position, move: Move) {
-  claim if stay_safe(rules) and are_safe(rules, position) and moves.is_legal(rules, position, move) {
+  claim if stay_safe(rules)
+      and are_safe(rules, position)
+      and moves.is_legal(rules, position, move) {
     are_safe(rules, moves.after(rules, position, move))
   }
 }

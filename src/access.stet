@@ -136,11 +136,16 @@ pub fn game_to_wait_in(db: State, user: User, id: Str, ply: Int) -> Game {
 // ## Replies
 // main.stet lists the code that may look inside an envelope.
 
+spec fn left_by(db: State, user_id: Str, id: Str) -> Envelope {
+  db.envelope_table().row(id)?.read(private_rows.read_as(user_id)) else Envelope {}
+}
+
 // Someone else's envelope looks just like an empty one.
 pub fn own_envelope(db: State, user: User, id: Str) -> Envelope {
-  claim result.replies.is_empty() or db.envelopes.row(id)?.owner == user.id
+  claim result.replies.is_empty() or db.envelope_table().row(id)?.owner == user.id
+  claim result == left_by(db, user.id, id)
 
-  sealed = db.envelopes.get(id) else return Envelope {}
+  sealed = db.envelope_table().get(id) else return Envelope {}
   sealed.read(private_rows.read_as(user.id)) else Envelope {}
 }
 
@@ -150,7 +155,9 @@ pub fn reply_due(db: State, id: Str, current: Game) -> Move? {
     Envelope.reply_for(position: current.position) returned result
   }
 
-  sealed = try db.envelopes.get(id)
+  claim result == left_by(db, current.player(current.position.turn), id).reply_for(current.position)
+
+  sealed = try db.envelope_table().get(id)
   reader = private_rows.read_as(current.player(current.position.turn))
   (try sealed.read(reader)).reply_for(current.position)
 }

@@ -42,6 +42,6 @@ export mutation call_off(user: User, edit db: State, edit tx: Tx, id: Text, ply:
 
 fn finish(edit db: State, edit tx: Tx, id: Str, current: Game, outcome: Outcome) {
   db.games.put(id, Game { ..current, outcome, since: tx.now, draw_offered_by: none })
-  db.envelopes.remove(id)
+  db.remove_envelope(id)
   notices.tell(edit tx, current.opponent_of(tx.user_id), id)
 }

@@ -13,7 +13,8 @@ pub data Envelope { replies: List<Reply> = [] } where replies.size <= max_replie
 
 // Here and below, `position` is the one that the opponent has to answer.
 pub fn Reply.fits(self, rules: Rules, position: Position) -> Bool {
-  @written_for == moves.after(rules, position, @plan.answer) and can_be_played(rules, position, @plan)
+  @written_for == moves.after(rules, position, @plan.answer)
+    and can_be_played(rules, position, @plan)
 }
 
 fn can_be_played(rules: Rules, position: Position, plan: Plan) -> Bool {
@@ -24,7 +25,8 @@ fn can_be_played(rules: Rules, position: Position, plan: Plan) -> Bool {
 // A player may have five legal replies, each to a different legal answer.
 pub spec fn may_leave(rules: Rules, position: Position, plans: [Plan]) -> Bool {
   plans.size <= 5 and every i in 0..plans.size {
-    can_be_played(rules, position, plans[i]) and every j in 0..i { plans[j].answer != plans[i].answer }
+    can_be_played(rules, position, plans[i])
+      and every j in 0..i { plans[j].answer != plans[i].answer }
   }
 }
 
@@ -34,7 +36,9 @@ pub spec fn Envelope.holds(self, plans: [Plan]) -> Bool {
 
 pub fn Envelope.of(rules: Rules, position: Position, plans: [Plan]) -> Envelope {
   claim succeeds == may_leave(rules, position, plans)
-  claim if succeeds { result.holds(plans) and every reply in result.replies { reply.fits(rules, position) } }
+  claim if succeeds {
+    result.holds(plans) and every reply in result.replies { reply.fits(rules, position) }
+  }
 
   var envelope = Envelope {}
   for plan in plans { envelope.add(rules, position, plan) }
@@ -42,12 +46,15 @@ pub fn Envelope.of(rules: Rules, position: Position, plans: [Plan]) -> Envelope 
 }
 
 pub fn Envelope.add(edit self, rules: Rules, position: Position, plan: Plan) {
-  claim succeeds == (old @replies.size < 5 and can_be_played(rules, position, plan)
-    and every reply in old @replies { reply.plan.answer != plan.answer })
+  claim succeeds
+    == (old @replies.size < 5
+      and can_be_played(rules, position, plan)
+      and every reply in old @replies { reply.plan.answer != plan.answer })
   claim if succeeds {
     @replies
       == old @replies + [Reply { plan, written_for: moves.after(rules, position, plan.answer) }]
   }
+
   claim every reply in @replies { (old @replies).has(reply) or reply.fits(rules, position) }
 
   if @replies.size >= max_replies {
@@ -100,7 +107,13 @@ pub spec fn is_planned(plans: [Plan], answer: Move, played: Move?) -> Bool {
 }
 
 // Replies are looked up by position, and that finds just the one for the answer that was given.
-pub proof fn follows_its_plans(own: Envelope, rules: Rules, position: Position, plans: [Plan], answer: Move) {
+pub proof fn follows_its_plans(
+  own: Envelope,
+  rules: Rules,
+  position: Position,
+  plans: [Plan],
+  answer: Move,
+) {
   require own.holds(plans) and every reply in own.replies { reply.fits(rules, position) }
   claim if moves.is_legal(rules, position, answer) {
     answered = moves.after(rules, position, answer)
@@ -111,5 +124,7 @@ pub proof fn follows_its_plans(own: Envelope, rules: Rules, position: Position, 
   if not moves.is_legal(rules, position, answer) { return }
   prove every reply in own.replies {
     (reply.written_for == moves.after(rules, position, answer)) == (reply.plan.answer == answer)
-  } by { moves.each_leads_elsewhere(rules, position, answer, reply.plan.answer) }
+  } by {
+    moves.each_leads_elsewhere(rules, position, answer, reply.plan.answer)
+  }
 }

@@ -22,6 +22,14 @@ import ./turns
 // Only its author, the sending of a move and the rules can look inside an envelope of replies.
 claim never uses private_rows.read_as except [access.own_envelope, turns.send, state.State.rules]
 
+// Nor can any other query, mutation or mail find out whether there is one.
+claim never uses state.State.envelope_table except [
+  access.own_envelope,
+  access.reply_due,
+  state.State.rules,
+  state.State.invariants,
+]
+
 fn main() {
   system.private_file_modes()  // so that this machine's other users can't read what it saves
   host = settings.host("HOST") else "127.0.0.1"

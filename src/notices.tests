@@ -6,7 +6,7 @@ import ./endings
 import ./games { new_game }
 import ./main { play }
 import ./people { invited }
-import ./replies { opening }
+import ./replies { opening, plan }
 import ./rulebooks { published }
 
 with scenarios
@@ -28,6 +28,25 @@ test "after a quick exchange, only the player whose move it is gets a mail" {
     wait(6m)
     expect mail_to("bo", since) == "It's your move in Harbor Lights with ann."
     expect mail_to("ann", since) is none
+  })
+}
+
+// two_worlds doesn't compare mail.
+test "a stored reply doesn't reword, delay or repeat the opponent's mail" {
+  play(() => {
+    (pair, since) = (new_game(), checkpoint())
+    pair.white.send(opening(pair, if each(true, false) { ["b5a3 d3c5"] } else { [] }))
+    for _ in 0..2 {
+      wait(4m)
+      pair.white.send(Server.replies.add(pair.id, 1, plan("b5c3 b2c3")))
+      pair.white.send(Server.replies.take_back(pair.id, 1, plan("b5c3 b2c3")))
+      wait(2m)
+      expect mail_to("bo", since) == "It's your move in Harbor Lights with ann."
+    }
+
+    later = checkpoint()
+    wait(1h)
+    expect mail_to("bo", later) is none
   })
 }
 

@@ -34,7 +34,7 @@ pub fn moves_are_own(before: State, after: State, user_id: Str) -> Bool {
 }
 
 fn was_left(db: State, id: Str, player_id: Str, turn: Turn) -> Bool {
-  sealed = db.envelopes.get(id) else return false
+  sealed = db.envelope_table().get(id) else return false
   envelope = sealed.read(private_rows.read_as(player_id)) else return false
   envelope.replies.any(reply => reply.written_for == turn.faced and reply.plan.reply == turn.move)
 }

@@ -145,7 +145,7 @@ test "an offer of a draw lapses at the next move" {
 pub fn leave_reply(edit db: State, owner: Str, line: Str) {
   written_for = (after_line(line).games.get("game") else never).position
   reply = Reply { plan: plan("b5a3 d3c5"), written_for }
-  db.envelopes.put("game", Private(owner, Envelope { replies: [reply] }))
+  db.put_envelope("game", Private(owner, Envelope { replies: [reply] }))
 }
 
 // Whether Bo's answer of b5a3 may be followed by this reply in Ann's name.
@@ -155,7 +155,7 @@ fn may_follow(reply: Str, owner: Str = "ann", left_for: Str = "c1d3 b5a3") -> Bo
   broken = broken_by("bo", before: waiting, db => {
     force(edit db, "b5a3")
     force(edit db, reply, is_reply: true)
-    db.envelopes.remove("game")
+    db.remove_envelope("game")
   })
 
   broken is none

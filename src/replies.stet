@@ -10,7 +10,7 @@ export mutation add(user: User, edit db: State, id: Text, ply: Int, plan: Plan) 
   current = access.game_to_wait_in(db, user, id, ply)
   var envelope = access.own_envelope(db, user, id)
   envelope.add(db.design_of(current.rulebook_id).rules, current.position, plan)
-  db.envelopes.put(id, envelope.sealed_for(user.id))
+  db.put_envelope(id, envelope.sealed_for(user.id))
 }
 
 export mutation take_back(user: User, edit db: State, id: Text, ply: Int, plan: Plan) {
@@ -19,5 +19,5 @@ export mutation take_back(user: User, edit db: State, id: Text, ply: Int, plan: 
   index = envelope.replies.find_where(reply => reply.plan == plan)
     else fail calls.invalid("You've already taken that reply back.")
   _ = envelope.replies.remove(index)
-  db.envelopes.put(id, envelope.sealed_for(user.id))
+  db.put_envelope(id, envelope.sealed_for(user.id))
 }

@@ -11,21 +11,21 @@ fn moved_on(before: State, after: State, id: Str) -> Bool {
 }
 
 pub fn replies_are_own(before: State, after: State, user_id: Str) -> Bool {
-  after.envelopes.all_changes(before.envelopes, (_, _, new_row) => {
+  after.envelope_table().all_changes(before.envelope_table(), (_, _, new_row) => {
     new_row is none or new_row?.owner == user_id
   })
 }
 
 // Only their author can take them away before the answer comes or the game ends.
 pub fn replies_are_kept(before: State, after: State, user_id: Str) -> Bool {
-  after.envelopes.all_changes(before.envelopes, (id, old_row, _) => {
+  after.envelope_table().all_changes(before.envelope_table(), (id, old_row, _) => {
     old_row is none or old_row?.owner == user_id or moved_on(before, after, id)
   })
 }
 
 // Each new reply is a legal one, written for the position after an answer that can be given next.
 pub fn replies_fit(before: State, after: State, user_id: Str) -> Bool {
-  after.envelopes.all_changes(before.envelopes, (id, old_row, new_row) => {
+  after.envelope_table().all_changes(before.envelope_table(), (id, old_row, new_row) => {
     (kept, replies) = (left_by(user_id, old_row), left_by(user_id, new_row))
     if after.games.get(id) is some(played) and rules_of(before, played) is some(rules) {
       replies.all(reply => kept.has(reply) or reply.fits(rules, played.position))
@@ -43,7 +43,7 @@ fn left_by(user_id: Str, row: Private<Envelope>?) -> List<Reply> {
 // All that can be left is what came with the move.
 pub fn spent_replies_are_dropped(before: State, after: State, user_id: Str) -> Bool {
   after.games.all_changes(before.games, (id, _, _) => {
-    sealed = after.envelopes.get(id) else return true
+    sealed = after.envelope_table().get(id) else return true
     sealed.owner == user_id or not moved_on(before, after, id)
   })
 }
@@ -54,7 +54,7 @@ pub fn due_replies_are_played(before: State, after: State) -> Bool {
   after.games.all_changes(before.games, (id, old_row, new_row) => {
     (some(was), some(now)) = (old_row, new_row) else return true
     if now.position.ply != was.position.ply + 1 { return true }
-    sealed = before.envelopes.get(id) else return true
+    sealed = before.envelope_table().get(id) else return true
     envelope = sealed.read(private_rows.read_as(was.player(now.position.turn))) else return true
     rules = rules_of(before, was) else return false
     due = envelope.replies.first_where(reply => reply.written_for == now.position) else return true
@@ -64,16 +64,7 @@ pub fn due_replies_are_played(before: State, after: State) -> Bool {
 
 // Adding a reply or taking one back changes no other row, since someone else might be sent that.
 pub fn replies_leave_no_trace(before: State, after: State) -> Bool {
-  // A new table won't compile until it's listed here.
-  State { names, wants_mail, rulebooks, challenges, games, turns, envelopes } = after
-  if envelopes.all_changes(before.envelopes, (id, _, _) => moved_on(before, after, id)) {
-    return true
-  }
-
-  names.all_changes(before.names, (_, _, _) => false)
-    and wants_mail.all_changes(before.wants_mail, (_, _, _) => false)
-    and rulebooks.all_changes(before.rulebooks, (_, _, _) => false)
-    and challenges.all_changes(before.challenges, (_, _, _) => false)
-    and games.all_changes(before.games, (_, _, _) => false)
-    and turns.all_changes(before.turns, (_, _, _) => false)
+  after.envelope_table()
+      .all_changes(before.envelope_table(), (id, _, _) => moved_on(before, after, id))
+    or after.looks_unchanged(before)
 }

@@ -19,17 +19,17 @@ test "only its author writes a reply" {
 
 test "a reply is kept until its game moves on" {
   rule = "a reply is kept until its game moves on"
-  expect broken_by("ann", before: waiting(), db => db.envelopes.remove("game")) is none
+  expect broken_by("ann", before: waiting(), db => db.remove_envelope("game")) is none
   expect broken_by(
     each("bo", "cy", ""),
     role: :admin,
     before: waiting(),
-    db => db.envelopes.remove("game"),
+    db => db.remove_envelope("game"),
   ) == rule
   expect broken_by("bo", before: waiting(), db => leave_reply(edit db, "bo", "c1d3 b5a3")) == rule
   expect broken_by("bo", before: waiting(), db => {
     if each(true, false) { force(edit db, "b5c3") } else { end(edit db, :resigned(:black)) }
-    db.envelopes.remove("game")
+    db.remove_envelope("game")
   }) is none
 }
 
@@ -43,7 +43,7 @@ test "a reply is written for the very next answer" {
   names = each("b5b4 d3c1", "b5a3 d3d4")
   written_for = (after_line("c1d3 {names[..4]}").games.get("game") else never).position
   illegal = Private("ann", Envelope { replies: [Reply { plan: plan(names), written_for }] })
-  expect broken_by("ann", before: begun, db => db.envelopes.put("game", illegal)) == rule
+  expect broken_by("ann", before: begun, db => db.put_envelope("game", illegal)) == rule
 }
 
 test "replies are thrown away when their game moves on" {
@@ -55,13 +55,13 @@ test "replies are thrown away when their game moves on" {
 test "a reply that's due is played" {
   expect broken_by("bo", before: waiting(), db => {
     force(edit db, "b5a3")
-    db.envelopes.remove("game")
+    db.remove_envelope("game")
   }) == "a reply that's due is played"
 }
 
 test "a reply leaves no trace in other rows" {
   expect broken_by("ann", role: :organizer, before: waiting(), db => {
-    db.envelopes.remove("game")
+    db.remove_envelope("game")
     match each("name", "mail", "rulebook", "challenge", "game") {
       "name" => db.names.put("ann", "Ann")
       "mail" => db.wants_mail.put("ann", false)

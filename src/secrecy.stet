@@ -1,9 +1,12 @@
-// A proof that a stored reply stays hidden. Nothing calls it.
+// Proofs that a stored reply stays hidden. Nothing calls them.
 import calls { CallError }
 import error { Error }
-import server/backend { User }
+import server/backend { Tx, User }
+import ../share/board { Move }
+import ../share/game { Note, Plan }
 import ./games
 import ./state { State }
+import ./turns
 
 type Response<T> = given(T) | refused(CallError) | failed(Error)
 
@@ -28,9 +31,46 @@ pub fn a_game_looks_the_same(
 ) -> ProofOnly<Bool> fails nothing {
   claim result
 
-  if db.envelopes.get(id)?.owner == user.id { return proof_only(true) }
+  if db.envelope_table().get(id)?.owner == user.id { return proof_only(true) }
   with_replies = response(() => games.get(user, db, asked_id))
-  db.envelopes.remove(id)
+  db.remove_envelope(id)
   without = response(() => games.get(user, db, asked_id))
   proof_only(identical(with_replies, without))
+}
+
+pub data Sending { id: Text, ply: Int, move: Move, note: Note }
+
+// Sends the same move at the same time in two copies of the club. In the second, the opponent has
+// left no replies and the player leaves none. Unless a reply is played, all else ends up the same.
+pub fn a_move_looks_the_same(
+  edit db: State,
+  user: User,
+  edit tx: Tx,
+  edit bare_tx: Tx,
+  sent: Sending,
+  plans: List<Plan>,
+  asked: (Text, Int),
+) -> ProofOnly<Bool> fails nothing {
+  claim result
+
+  if tx.now != bare_tx.now { return proof_only(true) }
+  Sending { id, ply, move, note } = sent
+  var bare = copy db
+
+  // allow(lost-edit): the copy is only for comparing.
+  bare.remove_envelope(id)
+  turns.send(user, edit db, edit tx, id, ply, move, note, plans) catch _ { return proof_only(true) }
+  turns.send(user, edit bare, edit bare_tx, id, ply, move, note, []) catch _ {
+    return proof_only(false)
+  }
+
+  if db.games.get(id)?.position.ply != ply + 1 { return proof_only(true) }
+  proof_only(
+    identical(db.games.row(asked.0), bare.games.row(asked.0))
+      and identical(db.turns.row(asked), bare.turns.row(asked))
+      and identical(db.names, bare.names)
+      and identical(db.wants_mail, bare.wants_mail)
+      and identical(db.rulebooks, bare.rulebooks)
+      and identical(db.challenges, bare.challenges)
+  )
 }

@@ -14,13 +14,11 @@ pub spec fn is_sound(db: State) -> Bool {
   }
 
   envelopes_are_sound = every id: Text {
-    if db.envelopes.row(id) is some(sealed) { is_waiting(sealed.owner, db.games.row(id)) }
+    if db.envelope_table().row(id) is some(sealed) { is_waiting(sealed.owner, db.games.row(id)) }
   }
 
   rulebooks_are_sound and games_are_sound and envelopes_are_sound
 }
-
-pub proof fn a_new_club_is_sound() { claim is_sound(State {}) }
 
 pub fn test_all_rows(db: State) -> Bool {
   claim result == is_sound(db)
@@ -28,7 +26,8 @@ pub fn test_all_rows(db: State) -> Bool {
   (rulebooks, games) = (db.rulebooks.all().values(), db.games.all().values())
   rulebooks.all(spares_wards)
     and games.all(played => has_wards(played, db.rulebooks.get(played.rulebook_id)))
-    and db.envelopes.all()
+    and db.envelope_table()
+      .all()
       .to_list()
       .all(((id, sealed)) => is_waiting(sealed.owner, db.games.get(id)))
 }

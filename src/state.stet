@@ -28,14 +28,37 @@ pub type State {
   pub turns: store.Table<(Text, Int), Turn> = store.Table(),  // by game id and ply
 
   // By game id. A game has at most one, which belongs to the player who is waiting.
-  pub envelopes: store.Table<Text, Private<Envelope>> = store.Table(),
+  envelopes: store.Table<Text, Private<Envelope>> = store.Table(),
 }
 
 pub State is store.Tables
 
+// Even whether a game has an envelope is a secret, so main.stet lists the code that may call this.
+pub fn State.envelope_table(self) -> read store.Table<Text, Private<Envelope>> { @envelopes }
+
+pub fn State.put_envelope(edit self, id: Str, take sealed: Private<Envelope>) {
+  @envelopes.put(id, sealed)
+}
+
+pub fn State.remove_envelope(edit self, id: Str) { @envelopes.remove(id) }
+
 pub fn State.design_of(self, rulebook_id: Str) -> Design {
   @rulebooks.get(rulebook_id)?.design else panic("a published rulebook is never removed")
 }
+
+// Whether a change has left every table but the envelopes as it was.
+pub fn State.looks_unchanged(self, before: State) -> Bool {
+  // A new table won't compile until it's listed here.
+  State { names, wants_mail, rulebooks, challenges, games, turns, envelopes: _ } = self
+  names.all_changes(before.names, (_, _, _) => false)
+    and wants_mail.all_changes(before.wants_mail, (_, _, _) => false)
+    and rulebooks.all_changes(before.rulebooks, (_, _, _) => false)
+    and challenges.all_changes(before.challenges, (_, _, _) => false)
+    and games.all_changes(before.games, (_, _, _) => false)
+    and turns.all_changes(before.turns, (_, _, _) => false)
+}
+
+pub proof fn a_new_club_is_sound() { claim is_sound(State {}) }
 
 pub const database = saved_state.Database<State>.new()
 
@@ -153,10 +176,16 @@ pub State is saved_state.Stored {
       proved require if is_sound(before) { are_kept }
     }
 
-    do_fit = tx.keeps_rule("a reply is written for the very next answer", reply_rules.replies_fit(before, after, tx.user_id))
+    do_fit = tx.keeps_rule(
+      "a reply is written for the very next answer",
+      reply_rules.replies_fit(before, after, tx.user_id),
+    )
     proved require do_fit
 
-    are_dropped = tx.keeps_rule("replies are thrown away when their game moves on", reply_rules.spent_replies_are_dropped(before, after, tx.user_id))
+    are_dropped = tx.keeps_rule(
+      "replies are thrown away when their game moves on",
+      reply_rules.spent_replies_are_dropped(before, after, tx.user_id),
+    )
     proved require are_dropped
 
     are_played = tx.keeps_rule(

@@ -61,7 +61,7 @@ export mutation send(
       and db.games.row(id) is some(now)
       and now.position.ply == ply + 1
       and now.outcome is none {
-    db.envelopes.row(id) is some(sealed)
+    db.envelope_table().row(id) is some(sealed)
       and sealed.read(private_rows.read_as(user.id)) is some(own)
       and own.holds(plans)
       and rulebook is some(book)
@@ -97,7 +97,7 @@ export mutation send(
   }
 
   if current.outcome is none {
-    db.envelopes.put(id, own.sealed_for(user.id))
+    db.put_envelope(id, own.sealed_for(user.id))
     if was_answered { _ = open_envelope(edit db, id, edit current, rules, tx.now) }
   }
 
@@ -109,7 +109,7 @@ export mutation send(
 // was one. The rest are thrown away unseen.
 fn open_envelope(edit db: State, id: Str, edit current: Game, rules: Rules, now: Moment) -> Bool {
   due = access.reply_due(db, id, current)
-  db.envelopes.remove(id)
+  db.remove_envelope(id)
   move = due else return false
   if not moves.is_legal(rules, current.position, move) { return false }
   record(edit db, id, edit current, rules, Turn {
