@@ -15,7 +15,7 @@ A *rulebook* is a game that an organizer has invented. A *game* is two members p
 - Every move is one that the rulebook allows, and is made by the player whose turn it is. They may pick any such move that leaves their protected piece safe.
 - A player with no legal move loses, whether or not their protected piece is under attack.
 - The board changes only by the moves on record. A recorded move or a finished game never changes.
-- Nobody is put in a game that they didn't ask for or accept.
+- Nobody is put in a game that they didn't ask for or accept. A challenge never changes once it's sent.
 - Nobody resigns for someone else, and a draw takes both players. An offer of one lapses at the next move.
 - Only the player who has been kept waiting for 30 days can call a game off. Nothing but a move starts that wait again.
 

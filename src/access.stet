@@ -89,6 +89,8 @@ pub fn own_latest_results(db: State, user: User, count: Int) -> List<(Text, Game
 }
 
 pub fn finished_games(db: State) -> List<(Text, Game)> {
+  claim every it in result { it.1.outcome is not none }
+
   db.games.all_by(it => it.finished).to_list()
 }
 

@@ -36,6 +36,11 @@ export query opponents(user: User) -> List<Opponent> {
 
 // Gives the newest first.
 export query list(user: User, db: State) -> List<Challenge> {
+  claim succeeds and every it in result {
+    db.challenges.row(it.id) is some(saved)
+      and (saved.invitee_id is none or saved.invitee_id == user.id or saved.author_id == user.id)
+  }
+
   access.challenges(db, user).reversed().map(((id, saved)) => Challenge {
     id,
     rulebook_id: saved.rulebook_id,

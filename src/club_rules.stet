@@ -34,6 +34,17 @@ pub fn challenges_are_own(before: State, after: State, user_id: Str) -> Bool {
   })
 }
 
+// It's never edited, so whoever accepts one gets the game that they were shown. Organizers remove
+// challenges when they retire a rulebook or disable a member.
+pub fn challenges_stand(before: State, after: State, user_id: Str, rank: Int) -> Bool {
+  after.challenges.all_changes(before.challenges, (id, old_row, new_row) => {
+    was = old_row else return true
+    is_accepted = after.games.has(id) and not before.games.has(id)
+    is_party = was.author_id == user_id or was.invitee_id == user_id
+    new_row is none and (is_party or is_accepted or rank >= Role.organizer.rank())
+  })
+}
+
 pub fn games_begin_as_agreed(before: State, after: State, user_id: Str) -> Bool {
   after.games.all_changes(before.games, (id, old_row, new_row) => {
     (none, some(game)) = (old_row, new_row) else return true

@@ -46,6 +46,8 @@ fn shown(db: State, user: User, id: Str, saved: rows.Game) -> Game {
 
 // Gives the user's unfinished games, from the one that has waited longest.
 export query mine(user: User, db: State) -> List<Game> {
+  claim succeeds and every it in result { it.my_side is not none and it.outcome is none }
+
   access.own_games(db, user)
     .map(((id, saved)) => shown(db, user, id, saved))
     .sorted_by(it => it.since)
@@ -53,6 +55,8 @@ export query mine(user: User, db: State) -> List<Game> {
 
 // Without these, a game that ended while its player was away would just vanish from their desk.
 export query my_latest_results(user: User, db: State) -> List<Game> {
+  claim succeeds and every it in result { it.outcome is not none }
+
   access.own_latest_results(db, user, 3).map(((id, saved)) => shown(db, user, id, saved))
 }
 

@@ -115,6 +115,12 @@ pub State is saved_state.Stored {
     )
     proved require in_own_name
 
+    do_stand = tx.keeps_rule(
+      "a challenge is never edited, or removed by a bystander",
+      club_rules.challenges_stand(before, after, tx.user_id, tx.role),
+    )
+    proved require do_stand
+
     by_consent = tx.keeps_rule(
       "a game begins as both players agreed",
       club_rules.games_begin_as_agreed(before, after, tx.user_id),

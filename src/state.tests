@@ -76,6 +76,16 @@ test "nobody sends a challenge in someone else's name" {
   expect broken_by("cy", db => db.challenges.put("more", challenge_from("ann"))) is not none
 }
 
+test "a challenge is never edited, or removed by a bystander" {
+  rule = "a challenge is never edited, or removed by a bystander"
+  switched = Challenge { ..challenge_from("ann"), author_side: :black }
+  expect broken_by(each("ann", "bo"), db => db.challenges.remove("new")) is none
+  expect broken_by("cy", role: :organizer, db => db.challenges.remove("new")) is none
+  expect broken_by("cy", db => db.challenges.remove("new")) == rule
+  expect broken_by("cy", db => db.challenges.put("new", challenge_from("cy"))) == rule
+  expect broken_by("ann", db => db.challenges.put("new", switched)) == rule
+}
+
 test "a game begins as both players agreed" {
   (rule, agreed) = ("a game begins as both players agreed", game_between("ann", "bo"))
   head_start = Game { ..agreed, position: samples.hedgerow().rules.start() }
