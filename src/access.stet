@@ -112,6 +112,16 @@ pub fn game_to_view(db: State, user: User, id: Str) -> (Game, List<Turn>) {
   (game(db, user, id), db.turns.all().under(id).values())
 }
 
+// For claims: the user's side, if they're playing in this unfinished game and it stands at `ply`.
+pub spec fn seat(db: State, user: User, id: Str, ply: Int) -> Side? {
+  saved = try db.games.row(id)
+  if saved.outcome is none and saved.position.ply == ply { saved.side_of(user.id) } else { none }
+}
+
+pub spec fn is_waiting(db: State, user: User, id: Str, ply: Int) -> Bool {
+  seat(db, user, id, ply) is some(side) and db.games.row(id)?.position.turn != side
+}
+
 // Returns the game and the user's side, as long as it still stands where they saw it, at `ply`.
 pub fn game_to_act_in(db: State, user: User, id: Str, ply: Int) -> (Game, Side) {
   saved = game(db, user, id)
@@ -138,7 +148,7 @@ pub fn game_to_wait_in(db: State, user: User, id: Str, ply: Int) -> Game {
 // ## Replies
 // main.stet lists the code that may look inside an envelope.
 
-spec fn left_by(db: State, user_id: Str, id: Str) -> Envelope {
+pub spec fn left_by(db: State, user_id: Str, id: Str) -> Envelope {
   db.envelope_table().row(id)?.read(private_rows.read_as(user_id)) else Envelope {}
 }
 

@@ -9,12 +9,23 @@ import ./rows { Game }
 import ./state { State }
 
 export mutation resign(user: User, edit db: State, edit tx: Tx, id: Text, ply: Int) {
+  claim if access.seat(old db, user, id, ply) is some(own) {
+    succeeds and db.games.row(id)?.outcome == Outcome.resigned(own)
+  }
+
   (current, side) = access.game_to_act_in(db, user, id, ply)
   finish(edit db, edit tx, id, current, :resigned(side))
 }
 
 // The game is drawn once both players have asked, so this accepts an offer as well as making one.
 export mutation ask_for_draw(user: User, edit db: State, edit tx: Tx, id: Text, ply: Int) {
+  claim if access.seat(old db, user, id, ply) is some(own) {
+    was_offered = (old db).games.row(id)?.draw_offered_by == own.other()
+    succeeds
+      and db.games.row(id) is some(now)
+      and if was_offered { now.outcome == :drawn } else { now.draw_offered_by == own }
+  }
+
   (current, side) = access.game_to_act_in(db, user, id, ply)
   if current.draw_offered_by == side.other() {
     finish(edit db, edit tx, id, current, :drawn)
@@ -25,11 +36,19 @@ export mutation ask_for_draw(user: User, edit db: State, edit tx: Tx, id: Text, 
 
 // Withdraws an offer of a draw, or declines one.
 export mutation play_on(user: User, edit db: State, id: Text, ply: Int) {
+  claim if access.seat(old db, user, id, ply) is not none {
+    succeeds and db.games.row(id)?.draw_offered_by is none
+  }
+
   (current, _) = access.game_to_act_in(db, user, id, ply)
   db.games.put(id, Game { ..current, draw_offered_by: none })
 }
 
 export mutation call_off(user: User, edit db: State, edit tx: Tx, id: Text, ply: Int) {
+  spec has_waited = (old db).games.row(id) is some(was) and (old tx).now >= was.since + 24h * 30
+  claim succeeds == (has_waited and access.is_waiting(old db, user, id, ply))
+  claim if succeeds { db.games.row(id)?.outcome == Outcome.called_off }
+
   current = access.game_to_wait_in(db, user, id, ply)
   if tx.now < current.since + patience {
     fail calls.invalid(

@@ -7,6 +7,12 @@ import ./access
 import ./state { State }
 
 export mutation add(user: User, edit db: State, id: Text, ply: Int, plan: Plan) {
+  spec kept = access.left_by(old db, user.id, id).replies
+  claim if succeeds {
+    replies = access.left_by(db, user.id, id).replies
+    replies.last() is some(added) and added.plan == plan and replies == kept + [added]
+  }
+
   current = access.game_to_wait_in(db, user, id, ply)
   var envelope = access.own_envelope(db, user, id)
   envelope.add(db.design_of(current.rulebook_id).rules, current.position, plan)
@@ -14,6 +20,16 @@ export mutation add(user: User, edit db: State, id: Text, ply: Int, plan: Plan) 
 }
 
 export mutation take_back(user: User, edit db: State, id: Text, ply: Int, plan: Plan) {
+  spec earlier = access.left_by(old db, user.id, id).replies
+  claim succeeds
+    == (access.is_waiting(old db, user, id, ply) and any reply in earlier { reply.plan == plan })
+  claim if succeeds {
+    any at, reply in earlier {
+      reply.plan == plan
+        and access.left_by(db, user.id, id).replies == earlier[..at] + earlier[at + 1..]
+    }
+  }
+
   _ = access.game_to_wait_in(db, user, id, ply)
   var envelope = access.own_envelope(db, user, id)
   index = envelope.replies.find_where(reply => reply.plan == plan)

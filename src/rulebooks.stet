@@ -19,13 +19,16 @@ fn shown(db: State, id: Str, saved: rows.Rulebook) -> Rulebook {
 
 // Gives the newest first.
 export query list(user: User, db: State) -> List<Rulebook> {
-  claim succeeds and (user.role >= Role.organizer.rank() or every it in result { it.stage is not :draft })
+  claim succeeds
+    and (user.role >= Role.organizer.rank() or every it in result { it.stage is not :draft })
 
   access.rulebooks(db, user).reversed().map(((id, saved)) => shown(db, id, saved))
 }
 
 export query get(user: User, db: State, id: Text) -> Rulebook {
-  claim succeeds == (db.rulebooks.row(id) is some(saved) and (saved.stage is not :draft or user.role >= Role.organizer.rank()))
+  claim succeeds
+    == (db.rulebooks.row(id) is some(saved)
+      and (saved.stage is not :draft or user.role >= Role.organizer.rank()))
 
   shown(db, id, access.rulebook(db, user, id))
 }
