@@ -124,6 +124,22 @@ test "a reply that's taken back just as the answer comes is either played or tak
   })
 }
 
+test "a reply that's added just as the answer comes is either played or refused" {
+  play(() => {
+    pair = new_game()
+    pair.play_line("c1d3")
+    racers = [
+      (copy pair.white, Server.replies.add(pair.id, 1, plan("b5a3 d3c5"))),
+      (copy pair.black, Server.turns.send(pair.id, 1, move("b5a3"), "", [])),
+    ]
+    simulate(only: [], () => {
+      results = tasks.map_index(2, i => racers[i].0.post_call(racers[i].1))
+      expect pair.line() == if results[0].status() == 200 { "c1d3 b5a3 d3c5" } else { "c1d3 b5a3" }
+      expect pair.record().my_plans.is_empty()
+    })
+  })
+}
+
 test "an answer and its reply are saved once, even if the server crashes or its disk fails" {
   play(() => {
     pair = new_game()

@@ -1,0 +1,133 @@
+// Plays random games against the server and against a plain model, and compares what each player is
+// shown. The model goes by the answer that a reply names, where the server goes by position.
+import calls
+import random
+import server/scenarios { kill, start }
+import /share/board { Move, Position, Side }
+import /share/game { Outcome, Plan }
+import /share/moves
+import /share/samples
+import ../endings
+import ../games { Pairing, new_game, pair_up }
+import ../main { play }
+import ../replies
+import ../turns
+
+const harbor = samples.harbor_lights().rules
+
+data Model {
+  position: Position = harbor.start(),
+  line: List<(Move, Bool)> = [],       // with whether each was a reply
+  plans: List<List<Plan>> = [[], []],  // by side
+  offer: Side? = none,
+  outcome: Outcome? = none,
+}
+
+fn Model.make(edit self, move: Move, is_reply: Bool) {
+  @line.push((move, is_reply))
+  @position = moves.after(harbor, @position, move)
+  @offer = none
+  if moves.legal(harbor, @position).is_empty() { @outcome = :stuck(@position.turn) }
+  waiting = replace(edit @plans[Int(@position.turn)], [])
+  if waiting.first_where(plan => plan.answer == move) is some(due) {
+    @make(due.reply, is_reply: true)
+  }
+}
+
+// There are only three to choose from, so that a reply often guesses the answer.
+fn pick_move(edit rng: random.Rng, position: Position) -> Move? {
+  options = moves.legal(harbor, position)
+  options.get(rng.below(3) * options.size / 3)
+}
+
+fn pick_plan(edit rng: random.Rng, position: Position) -> Plan? {
+  answer = try pick_move(edit rng, position)
+  Plan { answer, reply: try pick_move(edit rng, moves.after(harbor, position, answer)) }
+}
+
+// One player tries something, whether or not it's their turn.
+fn take_step(pair: Pairing, edit model: Model, edit rng: random.Rng) {
+  (side, ply) = (Side.all[rng.below(2)], model.position.ply)
+  player = if side is :white { pair.white } else { pair.black }
+  is_open = model.outcome is none
+  is_waiting = is_open and side != model.position.turn
+  match rng.below(12) {
+    0..=4 => {
+      move = pick_move(edit rng, model.position) else return
+      var plans = List<Plan>()
+      for _ in 0..rng.below(4) {
+        plan = pick_plan(edit rng, moves.after(harbor, model.position, move)) else continue
+        if plans.all(it => it.answer != plan.answer) { plans.push(plan) }
+      }
+
+      is_done = accepts(player, Server.turns.send(pair.id, ply, move, "", plans))
+      expect is_done == (is_open and not is_waiting)
+      if not is_done { return }
+      model.plans[Int(side)] = plans
+      model.make(move, is_reply: false)
+    }
+    5..=7 => {
+      plan = pick_plan(edit rng, model.position) else return
+      is_done = accepts(player, Server.replies.add(pair.id, ply, plan))
+      expect is_done == (is_waiting and model.plans[Int(side)].all(it => it.answer != plan.answer))
+      if is_done { model.plans[Int(side)].push(plan) }
+    }
+    8..=9 => {
+      plan = model.plans[Int(model.position.turn.other())].last() else return
+      is_done = accepts(player, Server.replies.take_back(pair.id, ply, plan))
+      expect is_done == is_waiting
+      if is_done { _ = model.plans[Int(side)].pop() }
+    }
+    10 => {
+      expect accepts(player, Server.endings.play_on(pair.id, ply)) == is_open
+      model.offer = none
+    }
+    else => {
+      expect accepts(player, Server.endings.ask_for_draw(pair.id, ply)) == is_open
+      if model.offer == side.other() {
+        (model.outcome, model.offer, model.plans) = (:drawn, none, [[], []])
+      } else if is_open {
+        model.offer = side
+      }
+    }
+  }
+}
+
+// A broken rule or a panic doesn't count as a refusal.
+fn accepts(player: scenarios.TestClient, call: calls.ExportCall<()>) -> Bool {
+  player.send(call) catch refusal {
+    expect refusal.kind is :invalid | :forbidden
+    return false
+  }
+
+  true
+}
+
+fn compare(pair: Pairing, model: Model) {
+  for side, player in [pair.white, pair.black] {
+    seen = player.send(Server.games.get(pair.id))
+    expect seen.turns.map(turn => (turn.move, turn.is_reply)) == model.line
+    expect seen.my_plans == model.plans[side]
+    expect seen.game.position == model.position
+    expect (seen.game.outcome, seen.game.draw_offered_by) == (model.outcome, model.offer)
+  }
+}
+
+// Both games have the same players and rulebook, so a reply that strayed into the other would show.
+test "two games go as the model says, across a restart" (seed: u32) with scenarios {
+  set_time_limit(5m)
+  play(() => {
+    first = new_game()
+    pairs = [pair_up(first.white, first.black, first.record().game.rulebook_id), first]
+    var rng = random.new(seed), models = [Model {}, Model {}]
+    for step in 0..60 {
+      which = rng.below(2)
+      take_step(pairs[which], edit models[which], edit rng)
+      compare(pairs[which], models[which])
+      if step == 30 {
+        kill()
+        start([])
+      }
+    }
+  })
+}
