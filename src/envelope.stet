@@ -122,6 +122,8 @@ pub proof fn follows_its_plans(
   }
 
   if not moves.is_legal(rules, position, answer) { return }
+
+  // No two answers lead to the same position.
   prove every reply in own.replies {
     (reply.written_for == moves.after(rules, position, answer)) == (reply.plan.answer == answer)
   } by {

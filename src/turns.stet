@@ -86,6 +86,8 @@ export mutation send(
 
   // The opponent's reply is an answer like any other, so it may set off one of these plans.
   was_answered = open_envelope(edit db, id, edit current, rules, tx.now)
+
+  // For the proof: the plan that's due now is the one for that reply, and it's legal.
   spec answered = db.turns.row((id, ply + 1))?.move else move
   proof envelope.follows_its_plans(own, rules, to_answer, plans, answered)
   prove if was_answered {
