@@ -14,24 +14,26 @@ Open http://127.0.0.1:8081 and sign in. In the Library, choose **Invent a game**
     stet accept           # records the saved types, after they change
 
 ## What's proved, and what's tested
-The first five rows are proved for every mutation, and are also checked as each change is saved.
+Each sentence on the left is proved of the server, for calls that return. The proofs trust Stet's libraries to store the rows and to say who is signed in.
 
 | Proved | Only tested |
 |-|-|
-| Every saved move is legal, replies included, and the board changes only by those moves | Where a piece can leap or slide, and what it's promoted to. The first is compared with a separate model on random games, and with the known move counts of Los Alamos chess |
-| Nobody's move is made by someone else, unless it's a reply that they stored for exactly that position. Only its author writes a reply | That a reply which is due does get played, and that the rest are thrown away. That a reply sent with a move, and set off at once by the opponent's, is the right one |
-| A player loses for want of a move just when they have none. Nobody resigns for another, a draw takes both, and calling off takes a wait | That the wait is 30 days |
-| A game begins as both players agreed, and never changes once it's over | Who can see, withdraw or decline a challenge |
-| Only organizers change rulebooks. One that's published had no listed problem, and its rules never change | That the list of problems is right |
-| After a legal move, no piece can reach the mover's protected one. The list of moves has every legal move, and no other | That the page draws that list |
-| A game's query gives the same answer whether or not someone else has left replies, and no query can look inside someone else's. A move is never refused after the opponent's have been opened | That no route shows even that a reply exists. The time that a request takes isn't checked at all |
-| Asking for an unfinished game by its id works only for its players | That the desk and the archive list the right games |
+| **Moves.** A move is legal exactly when the piece's leaps and slides allow it and it leaves the mover's protected piece safe. It moves that piece alone, and promotes it as the rulebook says. The list of moves has every legal move, and no other | That share/laws.stet, which those claims follow, means what NOTES.md does. Moves are compared with a separate model on random games, and with the known move counts of Los Alamos chess. That the page draws the list |
+| **Games.** Every saved move is legal, replies included, and the board changes only by those moves. A player's legal move is accepted on their turn, with up to five legal replies to different answers. Each side always has exactly one protected piece, which can't be captured. A game begins as both players agreed, and never changes once it's over | That a game's page shows its board and moves as they were saved |
+| **Endings.** A player loses for want of a move just when they have none. Nobody resigns for another. A draw takes both, and an offer lapses at the next move. The waiting player alone can call a game off, after exactly 30 days, and only a move starts those again. A player who may end a game isn't refused | Who is named as the winner, and the standings |
+| **Replies.** Nobody's move is made by someone else, unless it's a reply that they stored for exactly that position. A reply is played when its answer is given, and for no other, even if it's sent with a move and set off at once. Only its author can write one, or remove it before the game moves on. The rest are then thrown away | That a legal reply which is added while waiting isn't refused. That the page sends the replies that were picked |
+| **Secrecy.** A game's query gives the same answer whether or not someone else has left replies. Apart from sending a move, no other query, mutation or mail can find out whether there are any. Adding one or taking it back changes no other table of the club's. A move that sets none off saves the same game and record as if neither player had any, and is never refused after the opponent's have been looked for | That a reply which is played gives none of the others away. That leaving one doesn't affect the opponent's mail, or what Stet's libraries send. The time that a request takes isn't checked at all |
+| **Rulebooks.** Only organizers change them. One that's published is playable, as NOTES.md has it, and its rules never change. The editor's list of problems is empty exactly when it's playable | That a playable one gets published, and the wording of each problem |
+| **Challenges.** Nobody sends one in another's name, or edits one. Only its sender, its invitee, whoever accepts it or an organizer can remove it | That a valid one can be sent and accepted, the limit of ten, and which ones go when a rulebook is retired or a member is disabled |
+| **Who sees what.** A game's query, the desk and the archive give an unfinished game only to its players. The library gives drafts only to organizers. A personal challenge is listed only for its two members | That those lists leave nothing out, and that no other route gives such rows away. Who sees email addresses |
 
-Accounts, mail, the standings and everything on the page are only tested. The tests include races, lost requests, restarts and failing disks.
+What the table says of saved data is proved for every mutation, including any that's added later. What it says is accepted or shown is proved of today's routes, and so is a reply that's set off at once. The rules in `State.rules` are also checked as each change is saved. One of them is checked but not proved: that only an organizer sets someone else's name. When a new release starts on older data, it checks each game's protected pieces, and that its replies are the waiting player's.
+
+Accounts, mail and everything on the page are only tested. The tests include random games against a plain model, races, lost requests, restarts and failing disks.
 
 ## Finding your way
-- share/ has the board and the moves, which both the page and the server use. Start at moves.stet.
-- src/ is the server. state.stet lists the rules, access.stet says who may see what, and turns.stet plays moves and replies.
+- share/ has the board and the moves, which both the page and the server use. Start at moves.stet. laws.stet says what it's proved to do.
+- src/ is the server. state.stet lists the rules, access.stet says who may see what, and turns.stet plays moves and replies. soundness.stet and secrecy.stet have the proofs that span several files.
 - site/src/ is the page, and src/scenes/ tests it against the real server.
 
 The page uses Stet's look, icons, data table, dialog, tabs, menus, toasts, tooltips, shortcuts and combobox. The boards are its own, since no part draws one. A game's moves are a plain list and not a data table, since they have only one order, and People is the starter's list.
