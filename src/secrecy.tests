@@ -1,11 +1,15 @@
 // Each scene is played twice, with different replies. The others then try every route, and the test
 // fails if anything that they're sent differs. replies.tests varies those that go with a move.
+import sim
+import server/backend { fake_user }
 import server/scenarios { anonymous, wait }
 import server/two_worlds
 import ./account { signed_in }
 import ./games { new_game }
 import ./main { play }
+import ./play_rules { after_line, leave_reply }
 import ./replies { opening, plan }
+import ./state { broken_by }
 
 with scenarios
 
@@ -44,4 +48,24 @@ test "a reply that's played gives none of the others away" {
     _ = pair.record()  // Ann can tell, but only while her replies are there.
     pair.play_line("b5a3")
   })
+}
+
+// A scene's work takes no time, so memory stands in for that. Bo can repeat both of these for as
+// long as he likes, and so could measure even a tiny difference.
+fn work_for_bo(db: State) -> List<Int> {
+  bo = fake_user("bo")
+  [
+    sim.bytes_allocated(() => _ = games.get(bo, db, "game")),
+    sim.bytes_allocated(() => {
+      _ = broken_by("bo", before: db, it => _ =
+        it.games.update("game", row => { row.draw_offered_by = :black }))
+    }),
+  ]
+}
+
+test "looking at a game or offering a draw takes no more work if the opponent has left a reply" {
+  var db = after_line("c1d3")
+  without = work_for_bo(db)
+  leave_reply(edit db, "ann", "c1d3 b5a3")
+  expect work_for_bo(db) == without
 }
