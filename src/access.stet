@@ -152,8 +152,10 @@ pub spec fn left_by(db: State, user_id: Str, id: Str) -> Envelope {
   db.envelope_table().row(id)?.read(private_rows.read_as(user_id)) else Envelope {}
 }
 
-// Someone else's envelope looks just like an empty one.
+// Only the waiting player may ask, since anyone else could time how long the envelope takes to
+// fetch.
 pub fn own_envelope(db: State, user: User, id: Str) -> Envelope {
+  proved require db.games.row(id) is some(saved) and is_waiting(db, user, id, saved.position.ply)
   claim result.replies.is_empty() or db.envelope_table().row(id)?.owner == user.id
   claim result == left_by(db, user.id, id)
 

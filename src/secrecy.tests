@@ -2,14 +2,17 @@
 // fails if anything that they're sent differs. replies.tests varies those that go with a move.
 import sim
 import server/backend { fake_user }
+import server/saved_state
 import server/scenarios { anonymous, wait }
 import server/two_worlds
+import ../share/board { move }
 import ./account { signed_in }
+import ./endings
+import ./envelope { Envelope }
 import ./games { new_game }
 import ./main { play }
-import ./play_rules { after_line, leave_reply }
+import ./play_rules { after_line }
 import ./replies { opening, plan }
-import ./state { broken_by }
 
 with scenarios
 
@@ -50,22 +53,44 @@ test "a reply that's played gives none of the others away" {
   })
 }
 
-// A scene's work takes no time, so memory stands in for that. Bo can repeat both of these for as
-// long as he likes, and so could measure even a tiny difference.
-fn work_for_bo(db: State) -> List<Int> {
-  bo = fake_user("bo")
-  [
-    sim.bytes_allocated(() => _ = games.get(bo, db, "game")),
-    sim.bytes_allocated(() => {
-      _ = broken_by("bo", before: db, it => _ =
-        it.games.update("game", row => { row.draw_offered_by = :black }))
-    }),
-  ]
+// Calls that leave the board as it is. Anyone can repeat one until a tiny difference shows.
+type Probe = look | desk | bad_move | add_reply | take_back | offer | play_on | call_off
+
+// A test's work takes no time, so the memory that a call and its rules ask for stands in for that.
+fn work_of(probe: Probe, user_id: Str, before: State) -> Int {
+  user = fake_user(user_id)
+  var db = copy before, tx = saved_state.fake_tx(user_id, Moment.epoch())
+  sim.bytes_allocated(() => {
+    _ = response(() => {
+      match probe {
+        :look => _ = games.get(user, db, "game")
+        :desk => _ = games.mine(user, db)
+        :bad_move =>
+          turns.send(user, edit db, edit tx, "game", 1, move("b5a3"), "", [plan("d3c5 a3a4")])
+        :add_reply => replies.add(user, edit db, "game", 1, plan("b5a3 d3c1"))
+        :take_back => replies.take_back(user, edit db, "game", 1, plan("b5a3 d3c1"))
+        :offer => endings.ask_for_draw(user, edit db, edit tx, "game", 1)
+        :play_on => endings.play_on(user, edit db, "game", 1)
+        :call_off => endings.call_off(user, edit db, edit tx, "game", 1)
+      }
+    })
+
+    saved_state.run_rules(before, db, edit tx)
+  })
 }
 
-test "looking at a game or offering a draw takes no more work if the opponent has left a reply" {
+fn with_replies(count: Int) -> State {
   var db = after_line("c1d3")
-  without = work_for_bo(db)
-  leave_reply(edit db, "ann", "c1d3 b5a3")
-  expect work_for_bo(db) == without
+  plans =
+    ["b5a3 d3c1", "b5c3 d3c1", "c4b3 d3c1", "d4c3 d3c1", "c4d3 b1c1"].map(names => plan(names))
+  position = (db.games.get("game") else never).position
+  left = Envelope.of(db.design_of("harbor").rules, position, plans[..count])
+  db.put_envelope("game", left.sealed_for("ann"))
+  db
+}
+
+test "nobody else's call takes more work for the replies that a player has left" {
+  (probe, user_id) = (each(Probe.all), each("bo", "cy"))
+  expect work_of(probe, user_id, with_replies(each(1..=5)))
+    == work_of(probe, user_id, with_replies(0))
 }
