@@ -4,6 +4,7 @@ import calls
 import server/backend { Staff, User }
 import server/private_rows
 import ../share/board { Move, Side }
+import ../share/game as _ { Plan }
 import ../share/rules { Rules }
 import ./envelope { Envelope }
 import ./roles { Role }
@@ -161,6 +162,13 @@ pub fn own_envelope(db: State, user: User, id: Str) -> Envelope {
 
   sealed = db.envelope_table().get(id) else return Envelope {}
   sealed.read(private_rows.read_as(user.id)) else Envelope {}
+}
+
+// The replies that the user has left, in any game that they can see.
+pub fn own_plans(db: State, user: User, id: Str) -> List<Plan> {
+  saved = game(db, user, id)
+  if saved.outcome is not none or user.id == saved.player(saved.position.turn) { return [] }
+  own_envelope(db, user, id).replies.map(reply => reply.plan)
 }
 
 // The reply that the player to move has left for the game's position.

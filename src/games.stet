@@ -72,6 +72,6 @@ export query get(user: User, db: State, id: Text) -> Record {
       note: turn.note,
       is_reply: turn.is_reply,
     }),
-    my_plans: access.own_envelope(db, user, id).replies.map(reply => reply.plan),
+    my_plans: access.own_plans(db, user, id),
   }
 }

@@ -43,8 +43,10 @@ fn left_by(user_id: Str, row: Private<Envelope>?) -> List<Reply> {
 // All that can be left is what came with the move.
 pub fn spent_replies_are_dropped(before: State, after: State, user_id: Str) -> Bool {
   after.games.all_changes(before.games, (id, _, _) => {
+    // This comes first, or an opponent could time the envelope's fetch by offering draws.
+    if not moved_on(before, after, id) { return true }
     sealed = after.envelope_table().get(id) else return true
-    sealed.owner == user_id or not moved_on(before, after, id)
+    sealed.owner == user_id
   })
 }
 

@@ -79,18 +79,21 @@ fn work_of(probe: Probe, user_id: Str, before: State) -> Int {
   })
 }
 
-fn with_replies(count: Int) -> State {
+// In a test a rule's `all_changes` goes through the whole table, and not just the changed rows. So
+// both clubs have the same envelopes, and differ in which game has the replies.
+fn with_replies(count: Int, full_id: Str, empty_id: Str) -> State {
   var db = after_line("c1d3")
-  plans =
-    ["b5a3 d3c1", "b5c3 d3c1", "c4b3 d3c1", "d4c3 d3c1", "c4d3 b1c1"].map(names => plan(names))
-  position = (db.games.get("game") else never).position
-  left = Envelope.of(db.design_of("harbor").rules, position, plans[..count])
-  db.put_envelope("game", left.sealed_for("ann"))
+  played = db.games.get("game") else never
+  db.games.put("twin", played)
+  plans = ["b5a3 d3c1", "b5c3 d3c1", "c4b3 d3c1", "d4c3 d3c1", "c4d3 b1c1"].map(it => plan(it))
+  left = Envelope.of(db.design_of("harbor").rules, played.position, plans[..count])
+  db.put_envelope(full_id, left.sealed_for("ann"))
+  db.put_envelope(empty_id, Envelope {}.sealed_for("ann"))
   db
 }
 
 test "nobody else's call takes more work for the replies that a player has left" {
-  (probe, user_id) = (each(Probe.all), each("bo", "cy"))
-  expect work_of(probe, user_id, with_replies(each(1..=5)))
-    == work_of(probe, user_id, with_replies(0))
+  (probe, user_id, count) = (each(Probe.all), each("bo", "cy"), each(1..=5))
+  expect work_of(probe, user_id, with_replies(count, "game", "twin"))
+    == work_of(probe, user_id, with_replies(count, "twin", "game"))
 }
