@@ -31,6 +31,31 @@ test "after a quick exchange, only the player whose move it is gets a mail" {
   })
 }
 
+test "a player whose move sets off a reply hears that it's their turn again, or that they've lost" {
+  play(() => {
+    pair = new_game()
+    (reply, expected) = each(
+      ("b5a3 d3c5", "It's your move in Harbor Lights with ann."),
+      ("b5a3 d3b4", "Your game of Harbor Lights with ann is over."),
+    )
+    pair.white.send(opening(pair, [reply]))
+    wait(1h)
+    since = checkpoint()
+    pair.play_line("b5a3")
+    wait(6m)
+    expect mail_to("bo", since) == expected
+  })
+}
+
+test "a player who resigns just after their turn begins isn't mailed about it" {
+  play(() => {
+    (pair, since) = (new_game(), checkpoint())
+    pair.white.send(Server.endings.resign(pair.id, 0))
+    wait(6m)
+    expect mail_to("bo", since) is not none and mail_to("ann", since) is none
+  })
+}
+
 // two_worlds doesn't compare mail.
 test "a stored reply doesn't reword, delay or repeat the opponent's mail" {
   play(() => {
