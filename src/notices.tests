@@ -1,5 +1,6 @@
 import test_tabs
 import server/scenarios { Checkpoint, checkpoint, last_as_reply, wait }
+import ../share/board { Side }
 import ./account { joined }
 import ./challenges
 import ./endings
@@ -12,7 +13,7 @@ import ./rulebooks { published }
 with scenarios
 
 // The first line of the one mail that they've been sent, if any.
-fn mail_to(name: Str, since: Checkpoint) -> Text? {
+pub fn mail_to(name: Str, since: Checkpoint) -> Text? {
   to_them: Text = "MAIL {name}@example.com"
   sent = since.outgoing_calls(to_them)
   expect sent.size <= 1
@@ -53,6 +54,19 @@ test "a player who resigns just after their turn begins isn't mailed about it" {
     pair.white.send(Server.endings.resign(pair.id, 0))
     wait(6m)
     expect mail_to("bo", since) is not none and mail_to("ann", since) is none
+  })
+}
+
+test "White hears of the first move, whoever sent the challenge" {
+  play(() => {
+    (ann, bo, side) = (joined("ann"), joined("bo"), each(Side.all))
+    id = ann.send(Server.challenges.send(published(), none, side))
+    since = checkpoint()
+    bo.send(Server.challenges.accept(id))
+    wait(6m)
+    (white, black) = if side is :white { ("ann", "bo") } else { ("bo", "ann") }
+    expect mail_to(white, since) == "It's your move in Harbor Lights with {black}."
+    expect mail_to(black, since) is none
   })
 }
 

@@ -2,7 +2,7 @@
 // shown. The model goes by the answer that a reply names, where the server goes by position.
 import calls
 import random
-import server/scenarios { kill, start }
+import server/scenarios { checkpoint, kill, start, wait }
 import /share/board { Move, Position, Side }
 import /share/game { Outcome, Plan }
 import /share/moves
@@ -10,6 +10,7 @@ import /share/samples
 import ../endings
 import ../games { Pairing, new_game, pair_up }
 import ../main { play }
+import ../notices { mail_to }
 import ../replies
 import ../turns
 
@@ -127,6 +128,54 @@ test "two games go as the model says, across a restart" (seed: u32) with scenari
       if step == 30 {
         kill()
         start([])
+      }
+    }
+  })
+}
+
+// What NOTES.md says that this side should be mailed, once a game has begun, moved on or ended.
+// `actor` made the call that did it.
+fn Model.news(self, side: Side, actor: Side) -> Text? {
+  which = "Harbor Lights with {if side is :white { "bo" } else { "ann" }}"
+  if @outcome is none {
+    return if side == @position.turn { "It's your move in {which}." } else { none }
+  }
+
+  by_reply = @outcome is some(:stuck(_)) and @line.last() is some((_, true))
+  if side != actor or by_reply { "Your game of {which} is over." } else { none }
+}
+
+// Returns who has made the game move on, if anyone has.
+fn step_or_resign(pair: Pairing, edit model: Model, edit rng: random.Rng) -> Side? {
+  if model.outcome is not none { return none }
+  if rng.below(30) == 0 {
+    side = Side.all[rng.below(2)]
+    player = if side is :white { pair.white } else { pair.black }
+    player.send(Server.endings.resign(pair.id, model.position.ply))
+    model.outcome = :resigned(side)
+    return side
+  }
+
+  was = copy model
+  take_step(pair, edit model, edit rng)
+  if model.position != was.position { return was.position.turn }
+  if model.outcome == :drawn { was.offer?.other() } else { none }
+}
+
+test "both players get just the mail that's due, five minutes after their game last moved on" (
+  seed: u32,
+) with scenarios {
+  set_time_limit(5m)
+  play(() => {
+    pair = new_game()
+    var rng = random.new(seed), model = Model {}, actor = Side.black, quiet = 0m
+    for _ in 0..40 {
+      since = checkpoint()
+      if step_or_resign(pair, edit model, edit rng) is some(side) { (actor, quiet) = (side, 0m) }
+      wait(2m)
+      quiet += 2m
+      for (side, name) in [(Side.white, "ann"), (Side.black, "bo")] {
+        expect mail_to(name, since) == if quiet == 6m { model.news(side, actor) } else { none }
       }
     }
   })
