@@ -50,5 +50,5 @@ A *rulebook* is a game that an organizer has invented. A *game* is two members p
 - A move may carry a note of up to 200 characters, which the club can read once the game is over.
 - A game that's called off counts for nobody.
 - A win is worth one point in the standings, and a draw half.
-- A member is mailed about a personal challenge, their turn, or a game's end. The mail waits five minutes, and isn't sent if they've acted by then or have turned mail off.
+- A member is mailed about a personal challenge, their turn, or a game's end. That includes one that a stored reply brings about as soon as they move. The mail waits five minutes, and isn't sent if they've answered or ended the game by then, or have turned mail off.
 - No two members may choose the same name, since opponents are picked by name.

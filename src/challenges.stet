@@ -102,7 +102,8 @@ export mutation accept(user: User, edit db: State, edit tx: Tx, id: Text) {
     since: tx.now,
   })
 
-  notices.tell(edit tx, challenge.author_id, id)
+  notices.tell(edit tx, white_id, id)
+  notices.cancel(edit tx, black_id, id)
 }
 
 // Its author withdraws it, or its invitee declines it.

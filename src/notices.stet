@@ -33,10 +33,16 @@ fn wants_mail(db: State, member_id: Str) -> Bool { db.wants_mail.get(member_id) 
 
 // This replaces any notice about the same game that the member hasn't been sent yet.
 pub inline fn tell(edit tx: Tx, member_id: Str, id: Str) {
-  owner: Text = "{member_id} {id}"
-  Notices {}.remove_for(edit tx, owner)
-  Notices {}.add(edit tx, owner, Notice { member_id, id })
+  cancel(edit tx, member_id, id)
+  Notices {}.add(edit tx, owner(member_id, id), Notice { member_id, id })
 }
+
+// For a member who has just acted, and so knows how the game stands.
+pub inline fn cancel(edit tx: Tx, member_id: Str, id: Str) {
+  Notices {}.remove_for(edit tx, owner(member_id, id))
+}
+
+fn owner(member_id: Str, id: Str) -> Text { "{member_id} {id}" }
 
 // Sends the notices until the server stops. account_mail.stet logs what's wrong with the settings.
 pub fn send_all() {
