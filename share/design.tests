@@ -15,6 +15,11 @@ fn after_edit(change: fn(edit Rules)) -> Text {
 test "pieces have to be told apart" {
   expect after_edit(it => { it.kinds[1].name = " " }) == "Give every piece a name."
   expect after_edit(it => { it.kinds[1].name = "dove " }) == "Give each piece a different name."
+  expect after_edit(it => { it.kinds[1].name = "\u{ad}" }) == "Give every piece a name."
+  expect after_edit(it => {
+    (it.kinds[1].name, it.kinds[2].name) = ("Mail Van", "Mail  Van")
+  }) == "Give each piece a different name."
+
   expect after_edit(it => it.kinds.push(Kind { emblem: :bird, name: "Owl", steps: [] }))
     == "Give each piece a different emblem."
 }

@@ -107,3 +107,33 @@ test "someone who joins under a taken name can choose another, with the same cod
     expect post_join("bo", code).status() == 200
   })
 }
+
+// Returns whether the name was accepted. A broken rule or a panic doesn't count as a refusal.
+fn may_rename(member: TestClient, name: UserName) -> Bool {
+  change = Edit.of(member.send(Server.account.my_name()), name)
+  _ = member.send(Server.account.rename(change)) catch refusal {
+    expect refusal.kind is :invalid
+    return false
+  }
+
+  true
+}
+
+test "a name can't pass for another's, be invisible, or add lines to a mail" with scenarios {
+  play(() => {
+    (ann, bo) = (joined("ann"), joined("bo"))
+    expect may_rename(ann, "Ann Lee")
+    tricks: [UserName] = [
+      "Ann  Lee",
+      "Ann Lee\u{200b}",
+      "\u{202e}eeL nnA",
+      "\u{3164}",
+      "Bo.\n\nSign in at evil.example",
+    ]
+    expect tricks.filter(name => may_rename(bo, name)) == []
+
+    // The last two need a joiner that doesn't show.
+    honest: [UserName] = ["Ann Lée", "Annlee", "李安", "علی\u{200c}رضا", "Bo 🧑\u{200d}🌾"]
+    for name in honest { expect may_rename(bo, name) }
+  })
+}
