@@ -3,6 +3,7 @@ import unicode
 import ./board { Board, Emblem, Move, Position, Side, Square }
 import ./laws
 import ./moves
+import ./naming
 import ./rules { Kind, Rules }
 
 pub type Title = Text
@@ -30,9 +31,9 @@ spec fn has_kind(rules: Rules, emblem: Emblem) -> Bool {
 
 spec fn are_told_apart(kinds: [Kind]) -> Bool {
   every i in 0..kinds.size {
-    not unicode.name_key(kinds[i].name).is_blank() and every j in 0..i {
+    not naming.key(kinds[i].name).is_empty() and every j in 0..i {
       kinds[i].emblem != kinds[j].emblem
-        and unicode.name_key(kinds[i].name) != unicode.name_key(kinds[j].name)
+        and naming.key(kinds[i].name) != naming.key(kinds[j].name)
     }
   }
 }

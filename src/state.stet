@@ -5,6 +5,7 @@ import server/private_rows { Private }
 import server/saved_state
 import server/store
 import ../share/design { Design }
+import ../share/naming
 import ./club_rules
 import ./envelope { Envelope }
 import ./play_rules
@@ -17,10 +18,17 @@ import ./soundness { is_sound }
 pub type UserName = Text
   where not it.is_blank() and it.char_count() <= 100, "Enter a name of up to 100 characters."
 
+// This isn't a unique index, since a release has to start on names that an earlier one let through.
+pub data NameIndexes { look: store.Index<Text> }
+
+pub NameIndexes is store.Indexes<Text, UserName> {
+  fn add_keys(edit self, _id: Text, name: UserName) { @look.add(naming.key(name)) }
+}
+
 // access.stet says who may see these rows.
 pub type State {
   // By user id. Show these to others, and not email addresses.
-  pub names: store.Table<Text, UserName> = store.Table(),
+  pub names: store.Table<Text, UserName, store.InMemory, NameIndexes> = store.Table(),
   pub wants_mail: store.Table<Text, Bool> = store.Table(),  // by user id
   pub rulebooks: store.Table<Text, Rulebook> = store.Table(),
   pub challenges: store.Table<Text, Challenge, store.InMemory, ChallengeIndexes> = store.Table(),
@@ -90,6 +98,13 @@ pub State is saved_state.Stored {
       "only an organizer can set someone else's name",
       only_own_name or tx.role >= Role.organizer.rank(),
     )
+
+    are_distinct = names.all_changes(before.names, (_, _, new_row) => {
+      name = new_row else return true
+      naming.is_readable(name) and names.count_by(it => it.look, naming.key(name)) == 1
+    })
+
+    tx.guard_rule("a new name can be read, and told from every other", are_distinct)
 
     by_organizer = tx.keeps_rule(
       "only an organizer can change a rulebook",

@@ -51,6 +51,20 @@ test "only an organizer can set someone else's name" {
   expect broken_by("bo", db => db.names.put("ann", "Ann")) is not none
 }
 
+test "a new name can be read, and told from every other" {
+  var twins = club()
+  for id in ["ann", "amy"] { twins.names.put(id, "Ann Lee") }
+  expect broken_by(
+    "bo",
+    before: twins,
+    db => db.names.put("bo", each("ann  lee", "\u{ad}", "B\no")),
+  ) == "a new name can be read, and told from every other"
+
+  // Names that were saved before this rule don't hold anything up.
+  expect broken_by("bo", before: twins, db => db.names.put("bo", "Bo")) is none
+  expect broken_by("amy", before: twins, db => db.names.put("amy", "Amy")) is none
+}
+
 test "only an organizer can change a rulebook" {
   expect broken_by("ann", role: :organizer, db => db.rulebooks.remove("draft")) is none
   expect broken_by("ann", db => db.rulebooks.remove("draft")) is not none
