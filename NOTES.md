@@ -29,6 +29,9 @@ A *rulebook* is a game that an organizer has invented. A *game* is two members p
 - Only an organizer can write, publish or retire a rulebook.
 - A rulebook is published only if it's playable, and then its rules never change.
 
+### Members
+- Nobody is given a name that another member has, since opponents are picked by name.
+
 ### Who may see and do what
 | Who | Sees | Does |
 |-|-|-|
@@ -51,4 +54,5 @@ A *rulebook* is a game that an organizer has invented. A *game* is two members p
 - A game that's called off counts for nobody.
 - A win is worth one point in the standings, and a draw half.
 - A member is mailed about a personal challenge, their turn, or a game's end. That includes one that a stored reply brings about as soon as they move. The mail waits five minutes, and isn't sent if they've answered or ended the game by then, or have turned mail off.
-- No two members may choose the same name, since opponents are picked by name.
+- Names that differ only in case, in spacing or in characters that don't show count as the same, for members and for pieces. A member's name has to show, and can't have a line break, a control character or a mark that changes the direction of text.
+- An admin who is added by ADMIN_EMAIL is called "Admin", or "Admin 2" and so on if that's taken.

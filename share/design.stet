@@ -1,5 +1,4 @@
 // An invented game, as its organizer writes it, and what it needs before it can be played.
-import unicode
 import ./board { Board, Emblem, Move, Position, Side, Square }
 import ./laws
 import ./moves
@@ -32,8 +31,7 @@ spec fn has_kind(rules: Rules, emblem: Emblem) -> Bool {
 spec fn are_told_apart(kinds: [Kind]) -> Bool {
   every i in 0..kinds.size {
     not naming.key(kinds[i].name).is_empty() and every j in 0..i {
-      kinds[i].emblem != kinds[j].emblem
-        and naming.key(kinds[i].name) != naming.key(kinds[j].name)
+      kinds[i].emblem != kinds[j].emblem and naming.key(kinds[i].name) != naming.key(kinds[j].name)
     }
   }
 }
@@ -67,9 +65,9 @@ pub fn problems(rules: Rules) -> List<Text> {
 fn naming_problems(rules: Rules) -> List<Text> {
   claim result.is_empty() == are_told_apart(rules.kinds)
 
-  names = rules.kinds.map(kind => unicode.name_key(kind.name))
+  names = rules.kinds.map(kind => naming.key(kind.name))
   emblems = rules.kinds.map(kind => kind.emblem)
-  if names.any(name => name.is_blank()) { return ["Give every piece a name."] }
+  if names.any(name => name.is_empty()) { return ["Give every piece a name."] }
   if Set.of(names).size < names.size { return ["Give each piece a different name."] }
   if Set.of(emblems).size < emblems.size { return ["Give each piece a different emblem."] }
   []

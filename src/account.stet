@@ -1,9 +1,9 @@
 // Joining, signing in, and a user's own account.
 import calls { Edit }
 import error
-import unicode
 import server/backend { Password, Session, User }
 import ../share/joining { anyone_may_join }
+import ../share/naming
 import ./account_mail
 import ./roles { Role }
 import ./state { database, State }
@@ -16,12 +16,17 @@ export query my_name(user: User, db: State) -> UserName {
   db.names.get(user.id) else panic("every account has a name")
 }
 
-// Members pick their opponents by name, so no two may share one.
+// Members pick their opponents by name, so no two may look the same.
+pub fn is_taken(db: State, user_id: Str, name: Str) -> Bool {
+  db.names.all_with_key(it => it.look, naming.key(name)).keys().any(id => id != user_id)
+}
+
 pub fn give_name(edit db: State, user_id: Str, name: UserName) {
-  wanted = unicode.name_key(name)
-  if db.names.all()
-      .to_list()
-      .any(((id, other)) => id != user_id and unicode.name_key(other) == wanted) {
+  if not naming.is_readable(name) {
+    fail error.bad_request("That name has characters that don't show. Try typing it afresh.")
+  }
+
+  if is_taken(db, user_id, name) {
     fail error.bad_request("Another member has that name. Try adding an initial.")
   }
 

@@ -23,8 +23,18 @@ pub fn add_first_admin() {
     "ADMIN_PASSWORD",
     database,
     Role.admin.rank(),
-    (draft, admin) => { draft.state.names.insert(admin.id, "Admin") },
+    (draft, admin) => name_admin(edit draft.state, admin.id),
   )
+}
+
+fn name_admin(edit db: State, id: Str) {
+  var name: UserName = "Admin", number = 1
+  while account.is_taken(db, id, name) {
+    number += 1
+    name = "Admin {number}"
+  }
+
+  account.give_name(edit db, id, name)
 }
 
 pub data Person {
