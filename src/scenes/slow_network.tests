@@ -1,6 +1,7 @@
 // What a player presses while an earlier call is still on its way.
 import test_tabs { BrowserTab, css }
 import server/scenarios { wait }
+import /share/game { Plan }
 import ../games { new_game }
 import ../main { play }
 import ../replies { opening, plan }
@@ -43,29 +44,43 @@ fn try_pressing(tab: BrowserTab, wish: Wish) -> Bool {
   true
 }
 
-test "whatever the page lets a player do to their replies is done, even during another call" {
+// Gives the replies that Ann is then led to believe that she has, if she began with the first two.
+fn plans_after(ann: BrowserTab, wishes: [Wish]) -> List<Plan> {
+  var believed = [Wish.drop_first, Wish.drop_second].map(it => plan(it.reply))
+  for wish in wishes {
+    wait(800ms)  // so that it isn't taken for a double click
+    if not try_pressing(ann, wish) { continue }
+    believed.retain(it => it != plan(wish.reply))
+    if wish.is_kept { believed.push(plan(wish.reply)) }
+  }
+
+  wait(3s)
+  believed
+}
+
+test "whatever a player can do to their replies while one is on its way is done" {
+  set_time_limit(5m)
+  play(() => {
+    pair = new_game()
+    pair.white.send(opening(pair, ["b5a3 d3c5", "b5c3 d3b4"]))
+    ann = pair.white.open_tab("/games/{pair.id}")
+    ann.set_network(:late_request(1900ms))
+    first = each(Wish.drop_first, Wish.add_third)
+    believed = plans_after(ann, [first, each(Wish.all)])
+    expect pair.record().my_plans == believed
+  })
+}
+
+test "whatever a player can do to their replies while their move is on its way is done" {
   set_time_limit(5m)
   play(() => {
     pair = new_game()
     ann = pair.white.open_tab("/games/{pair.id}")
     click_each(ann, ["Gull c1–d3", "Leave a reply", "Gull b5–a3", "Gull d3×c5"])
     click_each(ann, ["Leave a reply", "Gull b5–c3", "Gull d3–b4"])
-    var wanted = ["b5a3 d3c5", "b5c3 d3b4"].map(names => plan(names))
-
-    // Either the move is held up, or the call after it is.
-    is_move_late = each(false, true)
-    if not is_move_late { ann.click("Send move") }
     ann.set_network(:late_request(1900ms))
-    if is_move_late { ann.click("Send move") }
-
-    for wish in [each(Wish.all), each(Wish.all)] {
-      wait(800ms)  // so that it isn't taken for a double click
-      if not try_pressing(ann, wish) { continue }
-      wanted.retain(it => it != plan(wish.reply))
-      if wish.is_kept { wanted.push(plan(wish.reply)) }
-    }
-
-    wait(10s)
-    expect pair.record().my_plans == wanted
+    ann.click("Send move")
+    believed = plans_after(ann, [each(Wish.all)])
+    expect pair.record().my_plans == believed
   })
 }

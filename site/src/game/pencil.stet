@@ -36,8 +36,12 @@ pub helper pencil(record: Record) {
     @to_answer
   }
 
+  // Whether a reply is on its way to the server, and so can no longer be changed or abandoned.
+  pub live is_sealing = pick.running
+
   pub live options: List<Move> = match @wanted {
     none => []
+    some(:reply_to(_)) if @is_sealing => []
     some(:answer) =>
       moves.legal(@game.rules, @position).filter(it => not @plans.any(plan => plan.answer == it))
     else => moves.legal(@game.rules, @position)
@@ -70,9 +74,7 @@ pub helper pencil(record: Record) {
     }
   }
 
-  pub action take_back(plan: Plan) {
-    skip if running
-
+  pub fn take_back(plan: Plan) {
     if @is_my_turn {
       @unsent_plans.retain(it => it != plan)
     } else {

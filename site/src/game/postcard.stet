@@ -23,6 +23,7 @@ pub view Postcard(game: Game, draft: pencil, children: view()) {
         <p>"Pick the move that you expect."</p>
         <Picker game={game} draft={draft}/>
       }
+      some(:reply_to(_)) if draft.is_sealing => <h2>"Sealing your reply…"</h2>
       some(:reply_to(answer)) => {
         <h2>"…then you'll reply"</h2>
         <p>"Pick your reply to {moves.describe(game.rules, draft.to_answer.board, answer)}."</p>
@@ -67,14 +68,15 @@ view SendForm(game: Game, draft: pencil) {
 
   <h2>"Ready to send"</h2>
   <p class="chosen-move">{moves.describe(game.rules, game.position.board, move)}</p>
-  if @wins {
-    <p class="alert success">"This wins, since {opponent(game)} will have no legal move."</p>
-  } else {
-    <Replies game={game} draft={draft}/>
-  }
   <form
     on.submit={await Server.turns.send(game.id, game.position.ply, move, draft.note, draft.plans)}
   >
+    if @wins {
+      <p class="alert success">"This wins, since {opponent(game)} will have no legal move."</p>
+    } else {
+      // They're in the form, so that they take no presses while it's being sent.
+      <Replies game={game} draft={draft}/>
+    }
     <label>
       "A note, if you like"
       <input
@@ -108,7 +110,7 @@ view Replies(game: Game, draft: pencil) {
       }
     </ul>
     if draft.plans.size < max_replies {
-      <button on.click={draft.begin_reply()}><Icon name={icons.plus}/>"Leave a reply"</button>
+      <button type="button" on.click={draft.begin_reply()}><Icon name={icons.plus}/>"Leave a reply"</button>
     }
   </div>
 }
@@ -123,10 +125,11 @@ view PlanRow(game: Game, draft: pencil, plan: Plan) {
       <strong>"then {moves.describe(game.rules, answered.board, plan.reply)}"</strong>
     </span>
     <button
+      type="button"
       class="ghost icon small"
       aria-label="Take back the reply to {answer}"
       data-tip="Take back"
-      on.click={draft.take_back(plan)}
+      on.click={await draft.take_back(plan)}
     >
       <Icon name={icons.x}/>
     </button>
