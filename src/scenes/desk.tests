@@ -57,6 +57,18 @@ test "an open challenge is offered to everyone until it's withdrawn" {
   })
 }
 
+test "a game that's published meanwhile doesn't take over a challenge" {
+  play(() => {
+    _ = published()
+    tab = joined("ann").open_tab("/")
+    tab.click("New challenge")
+    _ = published(samples.last_post())
+    wait(2s)
+    tab.click("Send challenge")
+    expect tab.texts(css(".list a")) == ["Harbor Lights"]
+  })
+}
+
 test "games are sorted by whose move it is, with the longest wait first" {
   play(() => {
     (ann, harbor) = (joined("ann"), published())
