@@ -1,7 +1,8 @@
 import test_tabs { css }
 import server/scenarios { wait }
 import ../../share/samples
-import ../account { joined }
+import ../account { joined, signed_in }
+import ../challenges
 import ../endings
 import ../games { pair_up }
 import ../main { play }
@@ -57,15 +58,27 @@ test "an open challenge is offered to everyone until it's withdrawn" {
   })
 }
 
-test "a game that's published meanwhile doesn't take over a challenge" {
+test "a challenge is for the game that its sender saw, however the library changes meanwhile" {
+  set_time_limit(5m)
   play(() => {
-    _ = published()
-    tab = joined("ann").open_tab("/")
-    tab.click("New challenge")
-    _ = published(samples.last_post())
+    (hedgerow, harbor) = (published(samples.hedgerow()), published())
+    way = each("suggested", "picked", "from its page")
+    tab = joined("ann").open_tab(if way == "from its page" { "/library/{hedgerow}" } else { "/" })
+    tab.click(if way == "from its page" { "Play this game" } else { "New challenge" })
+    if way == "picked" { tab.type("Game", "Hedgerow") }
+    (seen, other) = if way == "suggested" { (harbor, hedgerow) } else { (hedgerow, harbor) }
+
+    (admin, change) = (signed_in("admin"), each("publish", "retire another", "retire it"))
+    match change {
+      "publish" => _ = published(samples.last_post())
+      "retire another" => admin.send(Server.rulebooks.retire(other))
+      else => admin.send(Server.rulebooks.retire(seen))
+    }
+
     wait(2s)
-    tab.click("Send challenge")
-    expect tab.texts(css(".list a")) == ["Harbor Lights"]
+    if tab.is_visible("Send challenge") { tab.click("Send challenge") }
+    sent = admin.send(Server.challenges.list()).map(it => it.rulebook_id)
+    expect if change == "retire it" { sent.is_empty() } else { sent == [seen] }
   })
 }
 
