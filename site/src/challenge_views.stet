@@ -40,6 +40,8 @@ view ChallengeDialog(rulebook_id: Text?, on.close) {
 }
 
 view ChallengeForm(playable: [Rulebook], first_id: Str, on.close) {
+  // This doesn't follow `first_id`, or the field would switch games when the library changed.
+  var suggested_id = Text(first_id)
   var typed = ""
   live opponents = Server.challenges.opponents()
   live matches = (@opponents else [])
@@ -57,7 +59,7 @@ view ChallengeForm(playable: [Rulebook], first_id: Str, on.close) {
   >
     <label>
       "Game"
-      <select name="rulebook_id" value={first_id}>
+      <select name="rulebook_id" value={@suggested_id}>
         for rulebook in playable {
           <option value={rulebook.id}>{rulebook.design.name}</option>
         }
