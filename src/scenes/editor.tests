@@ -1,5 +1,6 @@
+import calls { Seen }
 import test_tabs { css }
-import server/scenarios
+import server/scenarios { wait }
 import ../../share/samples
 import ../account { joined, signed_in }
 import ../main { play }
@@ -73,5 +74,17 @@ test "two organizers who edit at once both keep their changes" {
     click_each(second, ["Save draft", "Save draft"])
     saved = admin.send(Server.rulebooks.get_draft(id))
     expect saved.name == "Duel" and saved.rules.kinds[0].name == "Queen"
+  })
+}
+
+test "unsaved work stays on the screen if someone else deletes the draft" {
+  play(() => {
+    (admin, (olga, _)) = (signed_in("admin"), invited("olga", :organizer))
+    id = admin.send(Server.rulebooks.add(samples.blank()))
+    tab = olga.open_tab("/library/{id}/edit")
+    click_each(tab, ["Add a piece", "2 forward, 1 right"])
+    admin.send(Server.rulebooks.delete(Seen.of(admin.send(Server.rulebooks.get(id)))))
+    wait(2s)
+    expect tab.is_visible("Leaps 2 by 1 in any direction.")
   })
 }
