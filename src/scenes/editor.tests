@@ -77,14 +77,32 @@ test "two organizers who edit at once both keep their changes" {
   })
 }
 
-test "unsaved work stays on the screen if someone else deletes the draft" {
+test "unsaved work can be saved, whatever another organizer does to the draft, and whenever" {
+  set_time_limit(5m)
   play(() => {
     (admin, (olga, _)) = (signed_in("admin"), invited("olga", :organizer))
     id = admin.send(Server.rulebooks.add(samples.blank()))
     tab = olga.open_tab("/library/{id}/edit")
+    tab.type("Game's name", "Mousetrap")
     click_each(tab, ["Add a piece", "2 forward, 1 right"])
-    admin.send(Server.rulebooks.delete(Seen.of(admin.send(Server.rulebooks.get(id)))))
-    wait(2s)
-    expect tab.is_visible("Leaps 2 by 1 in any direction.")
+    is_saving = each(false, true)
+    if is_saving {
+      tab.set_network(:late_request(1500ms))
+      tab.click("Save draft")
+    }
+
+    (seen, deed) =
+      (Seen.of(admin.send(Server.rulebooks.get(id))), each("publish", "retire", "delete"))
+    admin.send(
+      if deed == "delete" { Server.rulebooks.delete(seen) } else { Server.rulebooks.publish(seen) }
+    )
+    if deed == "retire" { admin.send(Server.rulebooks.retire(id)) }
+    wait(3s)
+
+    tab.click(css(".editor button.primary"))
+    expect tab.texts(css("h1")) == ["Mousetrap"]
+      and tab.is_visible("Leaps 2 by 1 in any direction.")
+    expect admin.send(Server.rulebooks.list())
+      .all(it => (it.id == id) == (it.design == samples.blank()))
   })
 }
