@@ -46,6 +46,7 @@ A *rulebook* is a game that an organizer has invented. A *game* is two members p
 - White moves first. Black's steps are White's, seen from the other side of the table.
 - A piece may turn into another when it moves to the far rank. The protected piece never does, and nothing turns into it.
 - To be published, a rulebook needs one protected piece on each side, neither under attack, and a first move for each side. Every piece has to be on the board, and of a kind that's in the game.
+- If a draft is published or deleted while an organizer is editing it, they can save their work as a new draft.
 - Retiring a rulebook removes its challenges and stops new ones. Its games go on.
 - A member may have 10 challenges waiting at once. Disabling a member removes the challenges from and to them, and leaves their games.
 - A player may have 5 replies in a game at once, each for a different answer. They're sent with the move, and can be added or taken back until the opponent answers.

@@ -49,6 +49,11 @@ pub fn draft(db: State, staff: Staff, id: Str) -> Rulebook {
   saved
 }
 
+pub fn find_draft(db: State, _: Staff, id: Str) -> Rulebook? {
+  saved = try db.rulebooks.get(id)
+  if saved.stage is :draft { saved } else { none }
+}
+
 fn no_such_rulebook() -> calls.CallError { calls.not_found("That rulebook isn't in the library.") }
 
 // ## Challenges

@@ -33,8 +33,9 @@ export query get(user: User, db: State, id: Text) -> Rulebook {
   shown(db, id, access.rulebook(db, user, id))
 }
 
-export query get_draft(staff: Staff, db: State, id: Text) -> Design {
-  access.draft(db, staff, id).design
+// This is none once it's published or deleted. A refusal would close the editor on unsaved work.
+export query get_draft(staff: Staff, db: State, id: Text) -> Design? {
+  access.find_draft(db, staff, id)?.design
 }
 
 // Returns the new draft's id.

@@ -72,7 +72,7 @@ test "two organizers who edit at once both keep their changes" {
 
     // Olga's first press only shows her what has changed.
     click_each(second, ["Save draft", "Save draft"])
-    saved = admin.send(Server.rulebooks.get_draft(id))
+    saved = admin.send(Server.rulebooks.get_draft(id)) else never
     expect saved.name == "Duel" and saved.rules.kinds[0].name == "Queen"
   })
 }
