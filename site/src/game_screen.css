@@ -1,4 +1,4 @@
-.game { gap: 2.5rem; outline: none }
+.game { gap: 2.5rem; outline: none; overflow-wrap: anywhere }
 .board-side { gap: .6rem }
 .board-side :global(.seat) { justify-content: center }
 h1 a { color: inherit; text-decoration: none }
