@@ -16,3 +16,7 @@ test "a lopsided piece has each direction spelled out" {
   expect sentences([wide, Step { ..wide, right: 1, forward: -3 }])
     == ["Slides in leaps of 3 by 1 left and forward or back and right."]
 }
+
+test "a step that's listed again changes nothing" (steps: List<Step>) {
+  expect sentences(steps + steps + steps + steps) == sentences(steps)
+}
