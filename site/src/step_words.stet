@@ -4,7 +4,7 @@ import ../../share/rules { Gait, Purpose, Step }
 // Steps that differ only in their direction share a sentence.
 pub fn sentences(steps: [Step]) -> List<Text> {
   var families = Map<Step, List<Step>>()
-  for step in steps { families.get_or_insert(family_of(step), []).push(step) }
+  for step in Set.of(steps) { families.get_or_insert(family_of(step), []).push(step) }
   families.map((family, members) => {
     directions = if members.size == family.mirrored(:all_round).size {
       every_way(family)
