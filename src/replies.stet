@@ -4,19 +4,31 @@ import calls
 import server/backend { User }
 import ../share/game { Plan }
 import ./access
+import ./envelope
 import ./state { State }
 
 export mutation add(user: User, edit db: State, id: Text, ply: Int, plan: Plan) {
   spec kept = access.left_by(old db, user.id, id).replies
+  spec found = (old db).games.row(id)
+  spec rulebook = (old db).rulebooks.row(found?.rulebook_id else "")
+
+  // The waiting player can add any legal reply to a new answer, until they have five.
+  claim if (found, rulebook?.design.rules) is (some(was), some(agreed)) {
+    succeeds == (access.is_waiting(old db, user, id, ply)
+      and envelope.may_leave(agreed, was.position, [plan])
+      and kept.size < 5
+      and every reply in kept { reply.plan.answer != plan.answer })
+  }
+
   claim if succeeds {
     replies = access.left_by(db, user.id, id).replies
     replies.last() is some(added) and added.plan == plan and replies == kept + [added]
   }
 
   current = access.game_to_wait_in(db, user, id, ply)
-  var envelope = access.own_envelope(db, user, id)
-  envelope.add(db.design_of(current.rulebook_id).rules, current.position, plan)
-  db.put_envelope(id, envelope.sealed_for(user.id))
+  var own = access.own_envelope(db, user, id)
+  own.add(db.design_of(current.rulebook_id).rules, current.position, plan)
+  db.put_envelope(id, own.sealed_for(user.id))
 }
 
 export mutation take_back(user: User, edit db: State, id: Text, ply: Int, plan: Plan) {
@@ -31,9 +43,9 @@ export mutation take_back(user: User, edit db: State, id: Text, ply: Int, plan: 
   }
 
   _ = access.game_to_wait_in(db, user, id, ply)
-  var envelope = access.own_envelope(db, user, id)
-  index = envelope.replies.find_where(reply => reply.plan == plan)
+  var own = access.own_envelope(db, user, id)
+  index = own.replies.find_where(reply => reply.plan == plan)
     else fail calls.invalid("You've already taken that reply back.")
-  _ = envelope.replies.remove(index)
-  db.put_envelope(id, envelope.sealed_for(user.id))
+  _ = own.replies.remove(index)
+  db.put_envelope(id, own.sealed_for(user.id))
 }
