@@ -90,7 +90,7 @@ pub State is saved_state.Stored {
   // nothing is saved.
   fn rules(before: State, after: State, edit tx: saved_state.Tx) {
     // A new table won't compile until it's listed here. Give it rules too.
-    State { names, wants_mail: _, rulebooks: _, challenges: _, games: _, turns: _, envelopes: _ } =
+    State { names, wants_mail, rulebooks: _, challenges: _, games: _, turns: _, envelopes: _ } =
       after
 
     only_own_name = names.all_changes(before.names, (member_id, _, _) => member_id == tx.user_id)
@@ -105,6 +105,12 @@ pub State is saved_state.Stored {
     })
 
     tx.guard_rule("a new name can be read, and told from every other", are_distinct)
+
+    own_choice = tx.keeps_rule(
+      "only a member turns their own mail on or off",
+      wants_mail.all_changes(before.wants_mail, (member_id, _, _) => member_id == tx.user_id),
+    )
+    proved require own_choice
 
     by_organizer = tx.keeps_rule(
       "only an organizer can change a rulebook",

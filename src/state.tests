@@ -65,6 +65,12 @@ test "a new name can be read, and told from every other" {
   expect broken_by("amy", before: twins, db => db.names.put("amy", "Amy")) is none
 }
 
+test "only a member turns their own mail on or off" {
+  expect broken_by("ann", db => db.wants_mail.put("ann", false)) is none
+  expect broken_by("bo", role: :admin, db => db.wants_mail.put("ann", false))
+    == "only a member turns their own mail on or off"
+}
+
 test "only an organizer can change a rulebook" {
   expect broken_by("ann", role: :organizer, db => db.rulebooks.remove("draft")) is none
   expect broken_by("ann", db => db.rulebooks.remove("draft")) is not none
