@@ -55,6 +55,7 @@ view Editor(id: Str, saved: Design, is_gone: Bool) {
     key={id}
     on.submit={
       if is_gone {
+        // allow(unchecked-edit): This saves a copy, and replaces nothing.
         new_id = await Server.rulebooks.add(form)
         router.push("/library/{new_id}")
       } else {
