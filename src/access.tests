@@ -1,3 +1,4 @@
+import calls { Edit, Seen }
 import server/access_test { Customer }
 import server/scenarios { anonymous }
 import server/two_worlds
@@ -39,6 +40,15 @@ test "only staff can tell what a member's email address is" with scenarios {
       () => admin.post_call(Server.people.invite("Ann", "ann@example.com", :member)),
       () => admin.post_call(Server.people.invite("Ann", "amy@example.com", :member)),
     )
+
+    // The test can't make up a rulebook by itself.
+    book = bo.send(Server.rulebooks.get(published()))
+    for outsider in [bo, anonymous()] {
+      _ = outsider.post_call(Server.rulebooks.add(book.design))
+      _ = outsider.post_call(Server.rulebooks.save(book.id, Edit.of(book.design, book.design)))
+      _ = outsider.post_call(Server.rulebooks.publish(Seen.of(book)))
+      _ = outsider.post_call(Server.rulebooks.delete(Seen.of(book)))
+    }
   })
 }
 

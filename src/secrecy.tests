@@ -56,12 +56,14 @@ test "a reply that's played gives none of the others away" {
 // Calls that leave the board as it is. Anyone can repeat one until a tiny difference shows.
 type Probe = look | desk | bad_move | add_reply | take_back | offer | play_on | call_off
 
-// A test's work takes no time, so the memory that a call and its rules ask for stands in for that.
-fn work_of(probe: Probe, user_id: Str, before: State) -> Int {
+// Gives the call's refusal, if any, and the work that it and its rules did. A test's work takes no
+// time, so the memory that it asks for stands in for that.
+fn observe(probe: Probe, user_id: Str, before: State) -> (Text?, Int) {
   user = fake_user(user_id)
   var db = copy before, tx = saved_state.fake_tx(user_id, Moment.epoch())
-  sim.bytes_allocated(() => {
-    _ = response(() => {
+  var ending: Response<()> = :given(())
+  work = sim.bytes_allocated(() => {
+    ending = response(() => {
       match probe {
         :look => _ = games.get(user, db, "game")
         :desk => _ = games.mine(user, db)
@@ -77,23 +79,27 @@ fn work_of(probe: Probe, user_id: Str, before: State) -> Int {
 
     saved_state.run_rules(before, db, edit tx)
   })
+
+  expect ending is not :failed(_)
+  (if ending is :refused(refusal) { some(copy refusal.message) } else { none }, work)
 }
 
 // In a test a rule's `all_changes` goes through the whole table, and not just the changed rows. So
 // both clubs have the same envelopes, and differ in which game has the replies.
-fn with_replies(count: Int, full_id: Str, empty_id: Str) -> State {
+fn with_replies(count: Int, full_id: Str, other_id: Str, has_empty: Bool) -> State {
   var db = after_line("c1d3")
   played = db.games.get("game") else never
   db.games.put("twin", played)
   plans = ["b5a3 d3c1", "b5c3 d3c1", "c4b3 d3c1", "d4c3 d3c1", "c4d3 b1c1"].map(it => plan(it))
   left = Envelope.of(db.design_of("harbor").rules, played.position, plans[..count])
   db.put_envelope(full_id, left.sealed_for("ann"))
-  db.put_envelope(empty_id, Envelope {}.sealed_for("ann"))
+  if has_empty { db.put_envelope(other_id, Envelope {}.sealed_for("ann")) }
   db
 }
 
-test "nobody else's call takes more work for the replies that a player has left" {
+test "nobody else's call ends differently, or takes more work, if a player has left replies" {
   (probe, user_id, count) = (each(Probe.all), each("bo", "cy"), each(1..=5))
-  expect work_of(probe, user_id, with_replies(count, "game", "twin"))
-    == work_of(probe, user_id, with_replies(count, "twin", "game"))
+  has_empty = each(true, false)  // After a reply is played, its game has no envelope at all.
+  expect observe(probe, user_id, with_replies(count, "game", "twin", has_empty))
+    == observe(probe, user_id, with_replies(count, "twin", "game", has_empty))
 }
