@@ -7,6 +7,12 @@ A *rulebook* is a game that an organizer has invented. A *game* is two members p
 - **How does a game end if nobody can win it?** The brief has one ending, but two lone protected pieces could walk about for ever, and an opponent may vanish. So players can also resign, agree to a draw, or call off a game after 30 days of silence.
 - **May a reply have replies of its own?** For now it's one move deep. Once it has been played, its author can leave more.
 - **Who is in the club?** For now, anyone who confirms an email address. share/joining.stet makes it by invitation only.
+- **Should a player who stops answering lose?** For now the game counts for nobody, so anyone can dodge a loss by going silent. An organizer can also disable their own opponent, and call the game off 30 days later.
+- **Should there be a limit on one member's games, or the mail that they cause?** For now only waiting challenges are limited. Two accounts can finish tens of thousands of games in a minute, which fill the archive and the standings for good, since no game can be removed. The archive is sent whole, at about 200 bytes a game.
+- **Should replies be hidden from whoever runs the server?** For now that person is trusted, even if they play. The data has the replies, and the log shows when one is added.
+- **What should "Agree" do if the offer of a draw has just been withdrawn?** For now it becomes the player's own offer, which the opponent may accept until it's withdrawn or lapses. It could be refused instead.
+- **Should more names be refused?** For now "Ann" with a Cyrillic А is a different name from "Ann". Two published rulebooks may also share a title, as a copy does at first, and the challenge dialog then lists them alike.
+- **Should the editor ask before it shrinks a board?** For now pieces that don't fit are dropped, Black's stays if two land on one square, and there's no undo but to leave without saving.
 
 ## Rules that must always hold
 ### Playing

@@ -21,15 +21,15 @@ Each sentence on the left is proved of the server, for calls that return. The pr
 | **Moves.** A move is legal exactly when the piece's leaps and slides allow it and it leaves the mover's protected piece safe. It moves that piece alone, and promotes it as the rulebook says. The list of moves has every legal move, and no other | That share/laws.stet, which those claims follow, means what NOTES.md does. Moves are compared with a separate model on random games, and with the known move counts of Los Alamos chess. That the page draws the list |
 | **Games.** Every saved move is legal, replies included, and the board changes only by those moves. A player's legal move is accepted on their turn, with up to five legal replies to different answers. Each side always has exactly one protected piece, which can't be captured. A game begins as both players agreed, and never changes once it's over | That a game's page shows its board and moves as they were saved |
 | **Endings.** A player loses for want of a move just when they have none. Nobody resigns for another. A draw takes both, and an offer lapses at the next move. The waiting player alone can call a game off, after exactly 30 days, and only a move starts those again. A player who may end a game isn't refused | Who is named as the winner, and the standings |
-| **Replies.** Nobody's move is made by someone else, unless it's a reply that they stored for exactly that position. A reply is played when its answer is given, and for no other, even if it's sent with a move and set off at once. Only its author can write one, or remove it before the game moves on. The rest are then thrown away | That a legal reply which is added while waiting isn't refused. That the page sends the replies that were picked |
-| **Secrecy.** A game's query gives the same answer whether or not someone else has left replies. Apart from sending a move, no other query, mutation or mail can find out whether there are any. Adding one or taking it back changes no other table of the club's. A move that sets none off saves the same game and record as if neither player had any, and is never refused after the opponent's have been looked for | That a reply which is played gives none of the others away. That leaving one doesn't affect the opponent's mail, or what Stet's libraries send. The time that a request takes isn't checked at all |
+| **Replies.** Nobody's move is made by someone else, unless it's a reply that they stored for exactly that position. A reply is played when its answer is given, and for no other, even if it's sent with a move and set off at once. The waiting player can add any legal one, up to five. Only its author can write one, or remove it before the game moves on. The rest are then thrown away | That the page sends the replies that were picked |
+| **Secrecy.** A game's query gives the same answer whether or not someone else has left replies. Apart from sending a move and checking the rules, they're only fetched for the player who is waiting. That covers all the code outside src/state.stet, whose own methods can reach the table. Adding one or taking it back changes no other table of the club's. A move that sets none off saves the same game and record as if neither player had any, and is never refused after the opponent's have been looked for | That a reply which is played gives none of the others away. That leaving one doesn't affect the opponent's mail, or what Stet's libraries send. That looking at a game, offering a draw or being refused takes no more work if the opponent has replies, judged by the memory that's used. Real time isn't tested, and nor is the work of a move or an ending, which uses the replies up |
 | **Rulebooks.** Only organizers change them. One that's published is playable, as NOTES.md has it, and its rules never change. The editor's list of problems is empty exactly when it's playable | That a playable one gets published, and the wording of each problem |
 | **Challenges.** Nobody sends one in another's name, or edits one. Only its sender, its invitee, whoever accepts it or an organizer can remove it | That a valid one can be sent and accepted, the limit of ten, and which ones go when a rulebook is retired or a member is disabled |
 | **Who sees what.** A game's query, the desk and the archive give an unfinished game only to its players. The library gives drafts only to organizers. A personal challenge is listed only for its two members | That those lists leave nothing out, and that no other route gives such rows away. Who sees email addresses |
 
-What the table says of saved data is proved for every mutation, including any that's added later. What it says is accepted or shown is proved of today's routes, and so is a reply that's set off at once. The rules in `State.rules` are also checked as each change is saved. One of them is checked but not proved: that only an organizer sets someone else's name. When a new release starts on older data, it checks each game's protected pieces, and that its replies are the waiting player's.
+What the table says of saved data is proved for every mutation, including any that's added later. What it says is accepted or shown is proved of today's routes, and so is a reply that's set off at once. The rules in `State.rules` are also checked as each change is saved. Two of them are checked but not proved: that only an organizer sets someone else's name, and that a new name can be read and isn't another member's. Which names count as the same, for members and for pieces, is only tested. When a new release starts on older data, it checks each game's protected pieces, and that its replies are the waiting player's.
 
-Accounts, mail and everything on the page are only tested. The tests include random games against a plain model, races, lost requests, restarts and failing disks.
+Only a member can turn their own mail on or off, which is proved. Otherwise accounts, mail and everything on the page are only tested. The tests include random games against a plain model, races, lost requests, restarts and failing disks.
 
 ## Finding your way
 - share/ has the board and the moves, which both the page and the server use. Start at moves.stet. laws.stet says what it's proved to do.
@@ -47,3 +47,5 @@ For a hosting service, run `stet release --verify --target x86_64-linux-gnu` and
 - DATA is the folder that it saves in, which has to be on a disk that lasts. After the first start, set DATA_THERE=1, so that it won't start empty if that disk is missing. Back it up with `out/backup --from FOLDER --to NEW_FOLDER`, and never with cp.
 - ADMIN_EMAIL and ADMIN_PASSWORD add an admin. Use an address that's yours, since its mail can reset the password. If no admin can sign in, a new address adds another.
 - SMTP is the mail relay's HOST:PORT, and SMTP_LOGIN is user:password@HOST if it needs a login. MAIL_FROM is the sender's address, and SITE_URL is where a mail's links lead.
+
+Whoever runs the server can read stored replies in its data, and its log shows who added one to which game. The log also says that the `notices` queue is falling behind whenever a mail has waited two minutes. Each is meant to wait five, so only a longer wait is a fault.

@@ -14,10 +14,11 @@ export mutation add(user: User, edit db: State, id: Text, ply: Int, plan: Plan) 
 
   // The waiting player can add any legal reply to a new answer, until they have five.
   claim if (found, rulebook?.design.rules) is (some(was), some(agreed)) {
-    succeeds == (access.is_waiting(old db, user, id, ply)
-      and envelope.may_leave(agreed, was.position, [plan])
-      and kept.size < 5
-      and every reply in kept { reply.plan.answer != plan.answer })
+    succeeds
+      == (access.is_waiting(old db, user, id, ply)
+        and envelope.may_leave(agreed, was.position, [plan])
+        and kept.size < 5
+        and every reply in kept { reply.plan.answer != plan.answer })
   }
 
   claim if succeeds {

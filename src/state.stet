@@ -42,6 +42,7 @@ pub type State {
 pub State is store.Tables
 
 // Even whether a game has an envelope is a secret, so main.stet lists the code that may call this.
+// That claim can't see the field itself, so any other method that reads it has to go through here.
 pub fn State.envelope_table(self) -> read store.Table<Text, Private<Envelope>> { @envelopes }
 
 pub fn State.put_envelope(edit self, id: Str, take sealed: Private<Envelope>) {

@@ -105,7 +105,11 @@ export mutation send(
 
   db.games.put(id, current)
   notices.tell(edit tx, current.opponent_of(user.id), id)
-  if was_answered { notices.tell(edit tx, user.id, id) } else { notices.cancel(edit tx, user.id, id) }
+  if was_answered {
+    notices.tell(edit tx, user.id, id)
+  } else {
+    notices.cancel(edit tx, user.id, id)
+  }
 }
 
 // Plays the reply that the player to move has left for this position, and returns whether there

@@ -76,7 +76,9 @@ view Editor(id: Str, saved: Design, is_gone: Bool) {
       </div>
     </header>
     if is_gone {
-      <p class="alert warning" role="status">"This draft has been published or deleted since you opened it."</p>
+      <p class="alert warning" role="status">
+        "This draft has been published or deleted since you opened it."
+      </p>
     }
     <div class="workbench">
       <Field label="Game's name" value={edit @draft.name} required/>

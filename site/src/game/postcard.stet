@@ -110,7 +110,9 @@ view Replies(game: Game, draft: pencil) {
       }
     </ul>
     if draft.plans.size < max_replies {
-      <button type="button" on.click={draft.begin_reply()}><Icon name={icons.plus}/>"Leave a reply"</button>
+      <button type="button" on.click={draft.begin_reply()}>
+        <Icon name={icons.plus}/>"Leave a reply"
+      </button>
     }
   </div>
 }
