@@ -13,6 +13,15 @@ Open http://127.0.0.1:8081 and sign in. In the Library, choose **Invent a game**
     stet prove            # proves the claims
     stet accept           # records the saved types, after they change
 
+## Limits that a club should know
+- **Anyone who confirms an email address may join,** and nothing limits a member's games or the mail that they cause. Two accounts can finish tens of thousands of games in a minute, and those stay in the archive and the standings for good. The archive is sent whole, at about 200 bytes a game. If you fear abuse, go by invitation, by setting `anyone_may_join` to false in share/joining.stet, and disable offenders under **People**.
+- **Nobody loses on time.** After 30 days of silence the waiting player can call a game off, and it counts for nobody. So a player can dodge a loss by going silent.
+- **Organizers are trusted not to disable their opponents,** which would let them call those games off.
+- **Whoever runs the server is trusted with the replies,** even if they play. They can read them in its data, and its log shows who added one to which game.
+- **Only its two players see an unfinished game.** Not even an organizer can watch one.
+- **A reply is one move deep,** and can't have replies of its own.
+- **Letters of different alphabets are different,** however alike they look. "Ann" with a Cyrillic А is another name than "Ann", and the same goes for titles.
+
 ## What's proved, and what's tested
 Each sentence on the left is proved of the server, for calls that return. The proofs trust Stet's libraries to store the rows and to say who is signed in.
 
@@ -48,4 +57,4 @@ For a hosting service, run `stet release --verify --target x86_64-linux-gnu` and
 - ADMIN_EMAIL and ADMIN_PASSWORD add an admin. Use an address that's yours, since its mail can reset the password. If no admin can sign in, a new address adds another.
 - SMTP is the mail relay's HOST:PORT, and SMTP_LOGIN is user:password@HOST if it needs a login. MAIL_FROM is the sender's address, and SITE_URL is where a mail's links lead.
 
-Whoever runs the server can read stored replies in its data, and its log shows who added one to which game. The log also says that the `notices` queue is falling behind whenever a mail has waited two minutes. Each is meant to wait five, so only a longer wait is a fault.
+The log says that the `notices` queue is falling behind whenever a mail has waited two minutes. Each is meant to wait five, so only a longer wait is a fault.
