@@ -8,7 +8,7 @@ import ./challenges
 import ./main { play }
 import ./people { invited }
 import ./replies { plan }
-import ./rulebooks { published }
+import ./rulebooks { published, titled }
 import ./turns
 import ./endings
 
@@ -66,7 +66,7 @@ fn set_up_users(name: Str) -> Customer {
   ((clerk, _), (leaver, leaver_id)) =
     (invited("clerk-{name}", :organizer), invited("left-{name}", :organizer))
   (rival, rival_id) = invited("rival-{name}")
-  id = user.send(Server.challenges.send(published(), rival_id, :white))
+  id = user.send(Server.challenges.send(published(titled("Game {name}")), rival_id, :white))
   rival.send(Server.challenges.accept(id))
   user.send(Server.turns.send(id, 0, move("c1d3"), "Greetings from {name}", [plan("b5a3 d3b4")]))
   user.send(Server.replies.add(id, 1, plan("b5c3 d3b4")))

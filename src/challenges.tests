@@ -3,7 +3,7 @@ import server/scenarios { TestClient }
 import ./account { joined, signed_in }
 import ./main { play }
 import ./people { invited }
-import ./rulebooks { published }
+import ./rulebooks { published, titled }
 
 with scenarios
 
@@ -52,7 +52,7 @@ test "retiring a rulebook withdraws its challenges, and stops new ones" {
     (ann, harbor) = (joined("ann"), published())
     open = Server.challenges.send(harbor, none, :white)
     _ = ann.send(open)
-    _ = ann.send(Server.challenges.send(published(), none, :white))
+    _ = ann.send(Server.challenges.send(published(titled("Another")), none, :white))
     signed_in("admin").send(Server.rulebooks.retire(harbor))
     expect waiting_for(ann) == 1
     expect ann.send(open) fails e and e.message == "That rulebook isn't open for new games."

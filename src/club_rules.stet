@@ -1,6 +1,7 @@
 // What the rules in `State.rules` mean for rulebooks and challenges. Each function says whether a
 // change has kept one.
 import ../share/design
+import ../share/naming
 import ./roles { Role }
 import ./state { State }
 
@@ -23,6 +24,16 @@ pub fn rulebooks_are_playable(before: State, after: State) -> Bool {
     now = new_row else return true
     is_newly_out = now.stage is not :draft and (old_row?.stage else :draft) is :draft
     not is_newly_out or design.problems(now.design.rules).is_empty()
+  })
+}
+
+// A rulebook that's already published keeps its title, whatever that is.
+pub fn titles_are_distinct(before: State, after: State) -> Bool {
+  after.rulebooks.all_changes(before.rulebooks, (_, old_row, new_row) => {
+    now = new_row else return true
+    if now.stage is not :published or old_row?.stage == :published { return true }
+    naming.is_readable(now.design.name)
+      and after.rulebooks.count_by(it => it.title, naming.key(now.design.name)) == 1
   })
 }
 

@@ -3,11 +3,21 @@ import server/store
 import ../share/board { Move, Position, Side }
 import ../share/design { Design }
 import ../share/game { Note, Outcome }
+import ../share/naming
 
 // Only a draft can be edited, and only a published rulebook can start a game.
 pub type Stage = draft | published | retired
 
 pub data Rulebook { design: Design, inventor_id: Text, stage: Stage = :draft }
+
+// This isn't a unique index, since an earlier release let published rulebooks share a title.
+pub data RulebookIndexes { title: store.Index<Text> }
+
+pub RulebookIndexes is store.Indexes<Text, Rulebook> {
+  fn add_keys(edit self, _id: Text, rulebook: Rulebook) {
+    if rulebook.stage is :published { @title.add(naming.key(rulebook.design.name)) }
+  }
+}
 
 // With no invitee, any member may accept it.
 pub data Challenge {

@@ -2,6 +2,7 @@
 import calls { Edit, Seen }
 import server/backend { Staff, Tx, User }
 import ../share/design { Design }
+import ../share/naming
 import ./access
 import ./account
 import ./roles { Role }
@@ -61,11 +62,49 @@ export mutation delete(staff: Staff, edit db: State, seen: Seen<Rulebook>) {
 
 // This also brings back a rulebook that was retired.
 export mutation publish(staff: Staff, edit db: State, seen: Seen<Rulebook>) {
+  spec found = (old db).rulebooks.row(seen.value.id)
+
+  // No other published rulebook has the title that it comes out under.
+  claim if succeeds and found is some(was) and was.stage is not :published {
+    title_is_free(old db, was.design.name)
+  }
+
+  // Nothing else holds a title against it.
+  claim if found is some(was)
+      and seen.value == shown(old db, seen.value.id, was)
+      and design.is_playable(was.design.rules)
+      and naming.is_readable(was.design.name)
+      and title_is_free(old db, was.design.name) {
+    succeeds and db.rulebooks.row(seen.value.id)?.stage == :published
+  }
+
   id = seen.value.id
   saved = access.rulebook_to_manage(db, staff, id)
   seen.check_unchanged(shown(db, id, saved))
   if design.problems(saved.design.rules).first() is some(problem) { fail calls.invalid(problem) }
+  if saved.stage is not :published { check_title(db, saved.design.name) }
   db.rulebooks.put(id, rows.Rulebook { ..saved, stage: :published })
+}
+
+spec fn title_is_free(db: State, title: Str) -> Bool {
+  every id: Text {
+    if db.rulebooks.row(id) is some(other) and other.stage is :published {
+      naming.key(other.design.name) != naming.key(title)
+    }
+  }
+}
+
+// Members pick a game by its title, so no two that they can pick may look the same.
+fn check_title(db: State, title: Str) {
+  if not naming.is_readable(title) {
+    fail calls.invalid("That title has characters that don't show. Use another title.")
+  }
+
+  if db.rulebooks.count_by(it => it.title, naming.key(title)) > 0 {
+    fail calls.invalid(
+      "Another published game has that title. Use another title, or retire the other game."
+    )
+  }
 }
 
 export mutation retire(staff: Staff, edit db: State, id: Text) {

@@ -1,8 +1,15 @@
+import tasks
 import test_tabs { open_tab }
-import server/scenarios
+import server/rules
+import server/saved_state
+import server/scenarios { TestClient }
+import server/store
 import ../share/samples
 import ./account { join_by_form, joined, signed_in }
-import ./main { play }
+import ./games { pair_up, white_wins }
+import ./main { play, play_after }
+import ./people { invited }
+import ./state
 
 // Has the admin publish a game, and returns its rulebook's id.
 pub fn published(invention: Design = samples.harbor_lights()) -> Text {
@@ -11,6 +18,9 @@ pub fn published(invention: Design = samples.harbor_lights()) -> Text {
   admin.send(Server.rulebooks.publish(Seen.of(admin.send(Server.rulebooks.get(id)))))
   id
 }
+
+// Harbor Lights under another title.
+pub fn titled(name: design.Title) -> Design { Design { ..samples.harbor_lights(), name } }
 
 test "a new club's library is empty, and a sign-out clears every tab" with scenarios, test_tabs {
   play(() => {
@@ -64,4 +74,121 @@ test "a published rulebook can't be edited or deleted" with scenarios {
     expect admin.send(Server.rulebooks.delete(Seen.of(saved))) fails e
       and e.message.contains("has been published")
   })
+}
+
+pub const title_taken =
+  "Another published game has that title. Use another title, or retire the other game."
+
+const title_unreadable = "That title has characters that don't show. Use another title."
+
+// Tries to publish a rulebook or bring it back. Gives the refusal, if any, and its stage afterward.
+fn try_publishing(organizer: TestClient, id: Str) -> (Text?, Stage) {
+  var refusal: Text? = none
+  seen = Seen.of(organizer.send(Server.rulebooks.get(id)))
+  organizer.send(Server.rulebooks.publish(seen)) catch e {
+    expect e.kind is :invalid
+    refusal = e.message
+  }
+
+  (refusal, organizer.send(Server.rulebooks.get(id)).stage)
+}
+
+test "a copy is saved under any title, but only published under a readable one of its own"
+    with scenarios {
+  play(() => {
+    (admin, _) = (signed_in("admin"), published())
+    id = admin.send(Server.rulebooks.add(samples.harbor_lights()))
+    attempts: [(design.Title, Text?)] = [
+      ("Harbor Lights", title_taken),
+      ("harbor  lights", title_taken),
+      (" Harbor\u{a0}Li\u{ad}ghts ", title_taken),
+      ("\u{ad}", title_unreadable),
+      ("Harbor\nNights", title_unreadable),
+      ("Harbor \u{202e}sthgiL", title_unreadable),
+      ("Harbor Lights II", none),
+    ]
+    for (title, refusal) in attempts {
+      was = admin.send(Server.rulebooks.get(id)).design
+      expect admin.send(Server.rulebooks.save(id, Edit.of(was, titled(title)))).name == title
+      expect try_publishing(admin, id)
+        == (refusal, if refusal is none { Stage.published } else { Stage.draft })
+    }
+
+    _ = published(titled("H\u{430}rbor Lights"))  // That letter is Cyrillic.
+  })
+}
+
+test "a retired rulebook holds no title, and only comes back while its own is free" with scenarios {
+  play(() => {
+    (admin, first) = (signed_in("admin"), published())
+    pair = pair_up(joined("ann"), joined("bo"), first)
+    admin.send(Server.rulebooks.retire(first))
+    second = published()
+    expect try_publishing(admin, first) == (title_taken, :retired)
+    pair.play_line(white_wins)
+    expect pair.record().game.outcome == :stuck(:black)
+    admin.send(Server.rulebooks.retire(second))
+    expect try_publishing(admin, first) == (none, :published)
+  })
+}
+
+test "of two organizers who publish one title at once, one is refused" with scenarios {
+  play(() => {
+    organizers = [signed_in("admin"), invited("olga", :organizer).0]
+    drafts = organizers.map(it => {
+      it.send(Server.rulebooks.get(it.send(Server.rulebooks.add(samples.harbor_lights()))))
+    })
+
+    simulate(only: [], () => {
+      replies = tasks.map_index(2, i => {
+        organizers[i].post_call(Server.rulebooks.publish(Seen.of(drafts[i])))
+      })
+
+      expect replies.count(it => it.status() == 200) == 1
+      expect replies.count(it => it.contains(title_taken)) == 1
+      expect organizers[0].send(Server.rulebooks.list()).count(it => it.stage is :published) == 1
+    })
+  })
+}
+
+// The library as it was saved before titles had a rule or an index.
+type EarlierState { rulebooks: store.Table<Text, rows.Rulebook> = store.Table() }
+EarlierState is store.Tables
+
+EarlierState is saved_state.Stored {
+  keeps_members = true
+  keeps_jobs = true
+
+  fn rules(_before: EarlierState, _after: EarlierState, edit _tx: saved_state.Tx) {}
+}
+
+fn publish_as_before(titles: [design.Title]) {
+  earlier = saved_state.Database<EarlierState>.new()
+  with saved_state.Store = earlier.open(state.store_options) {
+    for at, title in titles {
+      saved = rows.Rulebook { design: titled(title), inventor_id: "", stage: :published }
+      earlier.change(rules.no_caller(), (db, _) => db.rulebooks.put("old-{at}", saved))
+    }
+  }
+}
+
+test "rulebooks that an earlier release published stay so, whatever their titles" with scenarios {
+  play_after(
+    () => publish_as_before(["Harbor Lights", "Harbor Lights", "\u{ad}"]),
+    () => {
+      (admin, ann, bo) = (signed_in("admin"), joined("ann"), joined("bo"))
+      for id in ["old-0", "old-1", "old-2"] {
+        pair = pair_up(ann, bo, id)
+        pair.play_line(white_wins)
+        expect pair.record().game.outcome == :stuck(:black)
+        expect try_publishing(admin, id) == (none, :published)
+      }
+
+      _ = published(samples.last_post())
+      for (id, refusal) in [("old-0", title_taken), ("old-2", title_unreadable)] {
+        admin.send(Server.rulebooks.retire(id))
+        expect try_publishing(admin, id) == (refusal, :retired)
+      }
+    },
+  )
 }

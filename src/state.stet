@@ -11,7 +11,7 @@ import ./envelope { Envelope }
 import ./play_rules
 import ./reply_rules
 import ./roles { Role }
-import ./rows { Challenge, ChallengeIndexes, Game, GameIndexes, Rulebook, Turn }
+import ./rows { Challenge, ChallengeIndexes, Game, GameIndexes, Rulebook, RulebookIndexes, Turn }
 import ./soundness { is_sound }
 
 // A form shows the message that follows each `where`.
@@ -30,7 +30,7 @@ pub type State {
   // By user id. Show these to others, and not email addresses.
   pub names: store.Table<Text, UserName, store.InMemory, NameIndexes> = store.Table(),
   pub wants_mail: store.Table<Text, Bool> = store.Table(),  // by user id
-  pub rulebooks: store.Table<Text, Rulebook> = store.Table(),
+  pub rulebooks: store.Table<Text, Rulebook, store.InMemory, RulebookIndexes> = store.Table(),
   pub challenges: store.Table<Text, Challenge, store.InMemory, ChallengeIndexes> = store.Table(),
   pub games: store.Table<Text, Game, store.InMemory, GameIndexes> = store.Table(),
   pub turns: store.Table<(Text, Int), Turn> = store.Table(),  // by game id and ply
@@ -130,6 +130,12 @@ pub State is saved_state.Stored {
       club_rules.rulebooks_are_playable(before, after),
     )
     proved require is_playable
+
+    has_own_title = tx.keeps_rule(
+      "a rulebook is published under a title that can be read, and told from every other",
+      club_rules.titles_are_distinct(before, after),
+    )
+    proved require has_own_title
 
     in_own_name = tx.keeps_rule(
       "nobody sends a challenge in someone else's name",

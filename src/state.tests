@@ -91,6 +91,22 @@ test "a published rulebook can be played" {
     == "a published rulebook can be played"
 }
 
+test "a rulebook is published under a title that can be read, and told from every other" {
+  rule = "a rulebook is published under a title that can be read, and told from every other"
+  var before = club(), added = rulebook(:published)
+  added.design.name = each("Harbor Lights", "harbor  lights", "\u{ad}", "Two\nlines")
+  before.rulebooks.put("new", Rulebook { ..added, stage: each(:draft, :retired) })
+  expect broken_by("ann", role: :organizer, before: before, db => db.rulebooks.put("new", added))
+    == rule
+
+  // Nor can one change publish two under a title that was free.
+  hedgerow = Rulebook { ..added, design: samples.hedgerow() }
+  expect broken_by("ann", role: :organizer, db => db.rulebooks.put("one", hedgerow)) is none
+  expect broken_by("ann", role: :organizer, db => {
+    for id in ["one", "two"] { db.rulebooks.put(id, hedgerow) }
+  }) == rule
+}
+
 test "nobody sends a challenge in someone else's name" {
   expect broken_by("cy", db => db.challenges.put("more", challenge_from("cy"))) is none
   expect broken_by("cy", db => db.challenges.put("more", challenge_from("ann"))) is not none

@@ -3,7 +3,7 @@ import server/scenarios
 import ../../share/samples
 import ../account { joined, signed_in }
 import ../main { play }
-import ../rulebooks { published }
+import ../rulebooks { published, title_taken }
 import ./helpers { click_each, pieces_shown, press_squares }
 
 with scenarios, test_tabs
@@ -37,6 +37,25 @@ test "an organizer publishes a sample, retires it, brings it back, and deletes a
     expect tab.is_visible("Retired")
     click_each(tab, ["Bring back", "Make a copy", "Cancel", "Delete", "Delete it"])
     expect tab.texts(css(".tile h2")) == ["Hedgerow"] and tab.count(css(".badge")) == 0
+  })
+}
+
+test "an organizer is told what to do about a title that's taken" {
+  play(() => {
+    first = published()
+    tab = signed_in("admin").open_tab("/library/{first}")
+    click_each(tab, ["Make a copy", "Save draft", "Publish", "Publish it"])
+    expect tab.is_visible(title_taken) and tab.texts(css("hgroup .badge")) == ["Draft"]
+    tab.click("Edit")
+    tab.type("Game's name", "Harbor Lights II")
+    click_each(tab, ["Save draft", "Publish", "Publish it"])
+    expect tab.is_visible("Play this game") and not tab.is_visible(title_taken)
+
+    tab.visit("/library/{first}")
+    click_each(tab, ["Retire", "Retire it"])
+    _ = published()
+    tab.click("Bring back")
+    expect tab.is_visible(title_taken) and tab.is_visible("Retired")
   })
 }
 
