@@ -151,6 +151,14 @@ pub fn game_to_wait_in(db: State, user: User, id: Str, ply: Int) -> Game {
   saved
 }
 
+// The offer is looked for first, so that one which went with a move or the game's end is gone too.
+pub fn game_to_agree_in(db: State, user: User, id: Str, ply: Int) -> Game {
+  saved = game(db, user, id)
+  is_offered = saved.side_of(user.id) is some(side) and saved.draw_offered_by == side.other()
+  if not is_offered { fail calls.invalid("That offer of a draw is gone.") }
+  game_to_act_in(db, user, id, ply).0
+}
+
 // ## Replies
 // main.stet lists the code that may look inside an envelope.
 

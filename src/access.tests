@@ -66,13 +66,18 @@ fn set_up_users(name: Str) -> Customer {
   ((clerk, _), (leaver, leaver_id)) =
     (invited("clerk-{name}", :organizer), invited("left-{name}", :organizer))
   (rival, rival_id) = invited("rival-{name}")
-  id = user.send(Server.challenges.send(published(titled("Game {name}")), rival_id, :white))
+  rulebook_id = published(titled("Game {name}"))
+  id = user.send(Server.challenges.send(rulebook_id, rival_id, :white))
   rival.send(Server.challenges.accept(id))
   user.send(Server.turns.send(id, 0, move("c1d3"), "Greetings from {name}", [plan("b5a3 d3b4")]))
   user.send(Server.replies.add(id, 1, plan("b5c3 d3b4")))
   user.send(Server.replies.take_back(id, 1, plan("b5a3 d3b4")))
   user.send(Server.endings.ask_for_draw(id, 1))
   user.send(Server.endings.play_on(id, 1))
+  drawn_id = user.send(Server.challenges.send(rulebook_id, rival_id, :white))
+  rival.send(Server.challenges.accept(drawn_id))
+  rival.send(Server.endings.ask_for_draw(drawn_id, 0))
+  user.send(Server.endings.agree_to_draw(drawn_id, 0))
   Customer {
     people: [user, rival],
     staff: [copy admin, copy clerk],  // They may see every user's data.

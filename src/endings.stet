@@ -17,7 +17,7 @@ export mutation resign(user: User, edit db: State, edit tx: Tx, id: Text, ply: I
   finish(edit db, edit tx, id, current, :resigned(side))
 }
 
-// The game is drawn once both players have asked, so this accepts an offer as well as making one.
+// Makes an offer. The game is drawn if the opponent's already stands, since both have then asked.
 export mutation ask_for_draw(user: User, edit db: State, edit tx: Tx, id: Text, ply: Int) {
   claim if access.seat(old db, user, id, ply) is some(own) {
     was_offered = (old db).games.row(id)?.draw_offered_by == own.other()
@@ -32,6 +32,16 @@ export mutation ask_for_draw(user: User, edit db: State, edit tx: Tx, id: Text, 
   } else {
     db.games.put(id, Game { ..current, draw_offered_by: side })
   }
+}
+
+// Accepts the opponent's offer, and never makes one.
+export mutation agree_to_draw(user: User, edit db: State, edit tx: Tx, id: Text, ply: Int) {
+  claim succeeds
+    == (access.seat(old db, user, id, ply) is some(own)
+      and (old db).games.row(id)?.draw_offered_by == own.other())
+  claim if succeeds { db.games.row(id)?.outcome == :drawn } else { identical(db, old db) }
+
+  finish(edit db, edit tx, id, access.game_to_agree_in(db, user, id, ply), :drawn)
 }
 
 // Withdraws an offer of a draw, or declines one.

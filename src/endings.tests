@@ -1,3 +1,4 @@
+import tasks
 import server/scenarios { wait }
 import ./account { joined, signed_in }
 import ./games { new_game }
@@ -43,6 +44,64 @@ test "an offer of a draw can't be accepted once it's withdrawn, or after a move"
 
     pair.black.send(Server.endings.ask_for_draw(pair.id, pair.record().turns.size))
     expect pair.record().game.outcome is none and pair.record().game.draw_offered_by == :black
+  })
+}
+
+pub const offer_gone = "That offer of a draw is gone."
+
+test "agreeing changes nothing unless the opponent's offer stands" {
+  play(() => {
+    pair = new_game()
+    offer = Server.endings.ask_for_draw(pair.id, 0)
+    history = each("no offer", "own offer", "withdrawn", "declined", "moved", "resigned")
+    if history != "no offer" {
+      (if history == "own offer" { pair.black } else { pair.white }).send(offer)
+    }
+
+    match history {
+      "withdrawn" => pair.white.send(Server.endings.play_on(pair.id, 0))
+      "declined" => pair.black.send(Server.endings.play_on(pair.id, 0))
+      "moved" => pair.play_line("c1d3")
+      "resigned" => pair.white.send(Server.endings.resign(pair.id, 0))
+      else => {}
+    }
+
+    before = pair.record()
+    expect pair.black.send(Server.endings.agree_to_draw(pair.id, 0)) fails e
+      and e.message == offer_gone
+    expect pair.record() == before
+  })
+}
+
+test "only its player can agree to an offer, and only in the position that they saw" {
+  play(() => {
+    pair = new_game()
+    pair.play_line("c1d3")
+    pair.white.send(Server.endings.ask_for_draw(pair.id, 1))
+    agreeing = Server.endings.agree_to_draw(pair.id, 1)
+    expect joined("cy").send(agreeing) fails e and e.kind is :not_found
+    expect pair.black.send(Server.endings.agree_to_draw(pair.id, 0)) fails e
+      and e.message.contains("since you looked")
+    pair.black.send(agreeing)
+    expect pair.record().game.outcome == :drawn
+  })
+}
+
+test "an offer that's withdrawn just as it's agreed to either draws the game or is gone" {
+  play(() => {
+    pair = new_game()
+    pair.white.send(Server.endings.ask_for_draw(pair.id, 0))
+    racers = [
+      (copy pair.white, Server.endings.play_on(pair.id, 0)),
+      (copy pair.black, Server.endings.agree_to_draw(pair.id, 0)),
+    ]
+    simulate(only: [], () => {
+      results = tasks.map_index(2, i => racers[i].0.post_call(racers[i].1))
+      expect results.map(it => it.status()).sorted() == [200, 400]
+      now = pair.record().game
+      expect now.outcome == if results[1].status() == 200 { some(Outcome.drawn) } else { none }
+      expect now.draw_offered_by is none
+    })
   })
 }
 

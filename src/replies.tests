@@ -174,6 +174,7 @@ test "nobody else can tell that a reply was left, even after another answer or t
     expect pair.black.send(Server.replies.add(pair.id, 1, plan("b5a3 d3c5"))) fails _
     expect pair.black.send(Server.replies.take_back(pair.id, 1, plan("b5a3 d3c5"))) fails _
     expect pair.black.send(Server.endings.call_off(pair.id, 1)) fails _
+    expect pair.black.send(Server.endings.agree_to_draw(pair.id, 1)) fails _
     pair.black.send(Server.endings.ask_for_draw(pair.id, 1))
     pair.black.send(Server.endings.play_on(pair.id, 1))
     if next == "answer" { pair.play_line("b5c3") }

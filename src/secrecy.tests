@@ -54,7 +54,7 @@ test "a reply that's played gives none of the others away" {
 }
 
 // Calls that leave the board as it is. Anyone can repeat one until a tiny difference shows.
-type Probe = look | desk | bad_move | add_reply | take_back | offer | play_on | call_off
+type Probe = look | desk | bad_move | add_reply | take_back | offer | agree | play_on | call_off
 
 // Gives the call's refusal, if any, and the work that it and its rules did. A test's work takes no
 // time, so the memory that it asks for stands in for that.
@@ -72,6 +72,7 @@ fn observe(probe: Probe, user_id: Str, before: State) -> (Text?, Int) {
         :add_reply => replies.add(user, edit db, "game", 1, plan("b5a3 d3c1"))
         :take_back => replies.take_back(user, edit db, "game", 1, plan("b5a3 d3c1"))
         :offer => endings.ask_for_draw(user, edit db, edit tx, "game", 1)
+        :agree => endings.agree_to_draw(user, edit db, edit tx, "game", 1)
         :play_on => endings.play_on(user, edit db, "game", 1)
         :call_off => endings.call_off(user, edit db, edit tx, "game", 1)
       }

@@ -1,6 +1,7 @@
 import test_tabs { css }
 import server/scenarios { wait }
 import ../account { signed_in }
+import ../endings { offer_gone }
 import ../games { new_game }
 import ../main { play }
 import ./helpers { click_each, pieces_shown }
@@ -21,6 +22,43 @@ test "a draw is offered, declined, offered again and agreed" {
     }
 
     expect ann.texts(css(".result :is(h2, p)")) == ["Drawn", "The players agreed to a draw."]
+  })
+}
+
+test "a player who agrees just too late is told that the offer is gone, and has made none" {
+  play(() => {
+    pair = new_game()
+    (ann, bo) = open_both(pair)
+    ann.click("Offer a draw")
+    wait(2s)
+    bo.set_network(:late_request(1500ms))
+    bo.click("Agree")
+    if each(true, false) {
+      ann.click("Withdraw your offer of a draw")
+    } else {
+      pair.play_line("c1d3")
+    }
+
+    bo.set_network(:ok)
+    wait(3s)
+    expect bo.is_visible(offer_gone)
+    expect pair.record().game.outcome is none and pair.record().game.draw_offered_by is none
+    expect bo.is_visible("Offer a draw") and not ann.is_visible("Agree")
+
+    ann.click("Offer a draw")
+    wait(2s)
+    bo.click("Agree")
+    expect bo.texts(css(".result h2")) == ["Drawn"]
+  })
+}
+
+test "two players who both offer a draw in one position have drawn" {
+  play(() => {
+    (ann, bo) = open_both(new_game())
+    bo.set_network(:late_request(1500ms))
+    for tab in [bo, ann] { tab.click("Offer a draw") }
+    wait(5s)
+    expect ann.texts(css(".result h2")) == ["Drawn"]
   })
 }
 

@@ -52,7 +52,7 @@ fn take_step(pair: Pairing, edit model: Model, edit rng: random.Rng) {
   player = if side is :white { pair.white } else { pair.black }
   is_open = model.outcome is none
   is_waiting = is_open and side != model.position.turn
-  match rng.below(12) {
+  match rng.below(13) {
     0..=4 => {
       move = pick_move(edit rng, model.position) else return
       var plans = List<Plan>()
@@ -82,6 +82,13 @@ fn take_step(pair: Pairing, edit model: Model, edit rng: random.Rng) {
     10 => {
       expect accepts(player, Server.endings.play_on(pair.id, ply)) == is_open
       model.offer = none
+    }
+    11 => {
+      is_done = accepts(player, Server.endings.agree_to_draw(pair.id, ply))
+      expect is_done == (is_open and model.offer == side.other())
+      if is_done {
+        (model.outcome, model.offer, model.plans) = (:drawn, none, [[], []])
+      }
     }
     else => {
       expect accepts(player, Server.endings.ask_for_draw(pair.id, ply)) == is_open

@@ -29,7 +29,7 @@ pub view EndingButtons(game: Game, my_side: Side) {
       <button class="ghost end" on.click={await Server.endings.play_on(game.id, @ply)}>
         "Play on"
       </button>
-      <button on.click={await Server.endings.ask_for_draw(game.id, @ply)}>"Agree"</button>
+      <button on.click={await Server.endings.agree_to_draw(game.id, @ply)}>"Agree"</button>
     </div>
   }
   if @is_abandoned {
