@@ -86,3 +86,9 @@ pub fn resize(rules: Rules, files: Length, ranks: Length) -> Rules {
 
   resized
 }
+
+// How many pieces a new size would cost. A larger board can cost some too, since Black's pieces
+// follow their corner, and may land on White's.
+pub fn pieces_lost(rules: Rules, files: Length, ranks: Length) -> Int {
+  rules.setup.pieces().size - resize(rules, files, ranks).setup.pieces().size
+}
