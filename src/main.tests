@@ -4,7 +4,9 @@ import server/scenarios
 import ./account { joined }  // so that stet eval has it
 
 // Starts the server and runs a scene. Put any settings that the server needs here, as in "LIMIT=5".
-pub fn play(scene: fn()) { play_after(() => {}, scene) }
+pub fn play(scene: fn()) {
+  play_after(() => {}, scene)
+}
 
 // Runs `prepare` on the server's disk before it starts.
 pub fn play_after(prepare: concurrent fn(), scene: fn()) {
@@ -16,5 +18,8 @@ pub fn play_after(prepare: concurrent fn(), scene: fn()) {
     "SITE_URL=https://app.example",
   ]
 
-  scenarios.run(() => { prepare(); main() }, settings: settings, scene)
+  scenarios.run(() => {
+    prepare()
+    main()
+  }, settings: settings, scene)
 }

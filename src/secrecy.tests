@@ -9,7 +9,7 @@ import ../share/board { move }
 import ./account { signed_in }
 import ./endings
 import ./envelope { Envelope }
-import ./games { new_game }
+import ./games { Pairing, new_game, pair_up }
 import ./main { play }
 import ./play_rules { after_line }
 import ./replies { opening, plan }
@@ -34,6 +34,38 @@ test "nobody else can tell that a waiting player has added a reply, or taken one
       outsiders: [copy pair.black, signed_in("admin"), anonymous()],
       () => pair.white.post_call(change),
     )
+  })
+}
+
+// Ann has White against Bo in both. Her reply to his first move has been played, a minute later in
+// the second, so it's his move and neither game has an envelope.
+pub fn two_answered_games() -> [Pairing; 2] {
+  first = new_game()
+  pairs = [copy first, pair_up(first.white, first.black, first.record().game.rulebook_id)]
+  for pair in pairs {
+    pair.white.send(opening(pair, ["b5a3 d3c1"]))
+    pair.play_line("b5a3")
+    wait(1m)
+  }
+
+  pairs
+}
+
+test "a player with several games can't tell that one of them has a reply" {
+  set_time_limit(10m)
+  which = each(0, 1)  // A leak may sort that game first or last.
+  two_worlds.run(play, worlds => {
+    pair = two_answered_games()[which]
+    _ = worlds.secretly(
+      owner: pair.white,
+      outsiders: [copy pair.black],
+      () => pair.white.post_call(Server.replies.add(pair.id, 3, plan("a3b5 c1d3"))),
+    )
+
+    // The test can't make these up by itself.
+    _ = pair.black.post_call(Server.endings.agree_to_draw(pair.id, 3))
+    _ = pair.black.post_call(Server.endings.call_off(pair.id, 3))
+    _ = pair.black.post_call(Server.replies.take_back(pair.id, 3, plan("a3b5 c1d3")))
   })
 }
 

@@ -6,7 +6,9 @@ import ../challenges
 import ../endings
 import ../games { pair_up }
 import ../main { play }
+import ../replies { plan }
 import ../rulebooks { published }
+import ../secrecy { two_answered_games }
 import ./helpers { click_each }
 
 with scenarios, test_tabs
@@ -98,5 +100,27 @@ test "games are sorted by whose move it is, with the longest wait first" {
       == ["Harbor Lights with cy", "Move 1, as Black", "Harbor Lights with bo", "Move 2, as White"]
     expect tab.texts(css("#waiting h3")) == ["Harbor Lights with di"]
     expect tab.texts(css("#waiting .occupant")).has("d3 White Gull")
+  })
+}
+
+test "a desk stays exactly as it was while the opponent adds a reply and takes it back" {
+  play(() => {
+    pairs = two_answered_games()
+    (bo, pair) = (pairs[0].black, pairs[each(0, 1)])
+    (tab, listed) = (bo.open_tab("/"), bo.send(Server.games.mine()))
+    shown = tab.screen()
+    expect listed.map(it => it.id) == pairs.map(it => it.id)
+    for change in [
+      Server.replies.add(pair.id, 3, plan("a3b5 c1d3")),
+      Server.replies.take_back(pair.id, 3, plan("a3b5 c1d3")),
+    ] {
+      pair.white.send(change)
+      tab.reload()
+      expect bo.send(Server.games.mine()) == listed and tab.screen() == shown
+      for at, each_pair in pairs {
+        expect tab.attribute(css("#to-answer li:nth-child({at + 1}) a"), "href")
+          == "/games/{each_pair.id}"
+      }
+    }
   })
 }
