@@ -14,20 +14,39 @@ import server/private_rows
 import server/saved_state
 import ./access
 import ./people
+import ./play_rules
+import ./reply_rules
 import ./routes
 import ./secrecy  // so that its claims are proved
+import ./soundness
 import ./state { database }
 import ./turns
+import ./vault
 
 // Only its author, the sending of a move and the rules can look inside an envelope of replies.
 claim never uses private_rows.read_as except [access.own_envelope, turns.send, state.State.rules]
 
 // Nor can any other query, mutation or mail find out whether there is one.
-claim never uses state.State.envelope_table except [
+claim never uses vault.Vault.look except [
   access.own_envelope,
   access.reply_due,
   state.State.rules,
   state.State.invariants,
+]
+
+// Of the rules, only these look. Nothing in state.stet may, or a new rule could refuse a change for
+// what it saw.
+claim never uses vault.Vault.look except [
+  access.own_envelope,
+  access.reply_due,
+  play_rules.moves_are_own,
+  reply_rules.replies_are_own,
+  reply_rules.replies_are_kept,
+  reply_rules.replies_fit,
+  reply_rules.spent_replies_are_dropped,
+  reply_rules.due_replies_are_played,
+  reply_rules.replies_leave_no_trace,
+  soundness.test_all_rows,
 ]
 
 fn main() {

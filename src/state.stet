@@ -13,6 +13,7 @@ import ./reply_rules
 import ./roles { Role }
 import ./rows { Challenge, ChallengeIndexes, Game, GameIndexes, Rulebook, RulebookIndexes, Turn }
 import ./soundness { is_sound }
+import ./vault { Envelopes, Vault }
 
 // A form shows the message that follows each `where`.
 pub type UserName = Text
@@ -34,22 +35,19 @@ pub type State {
   pub challenges: store.Table<Text, Challenge, store.InMemory, ChallengeIndexes> = store.Table(),
   pub games: store.Table<Text, Game, store.InMemory, GameIndexes> = store.Table(),
   pub turns: store.Table<(Text, Int), Turn> = store.Table(),  // by game id and ply
-
-  // By game id. A game has at most one, which belongs to the player who is waiting.
-  envelopes: store.Table<Text, Private<Envelope>> = store.Table(),
+  vault: Vault = Vault(),
 }
 
-pub State is store.Tables
+pub State is store.Tables { vault as store.flat }
 
-// Even whether a game has an envelope is a secret, so main.stet lists the code that may call this.
-// That claim can't see the field itself, so any other method that reads it has to go through here.
-pub fn State.envelope_table(self) -> read store.Table<Text, Private<Envelope>> { @envelopes }
+// main.stet lists the code that may call this.
+pub fn State.envelope_table(self) -> read Envelopes { @vault.look() }
 
 pub fn State.put_envelope(edit self, id: Str, take sealed: Private<Envelope>) {
-  @envelopes.put(id, sealed)
+  @vault.put(id, sealed)
 }
 
-pub fn State.remove_envelope(edit self, id: Str) { @envelopes.remove(id) }
+pub fn State.remove_envelope(edit self, id: Str) { @vault.remove(id) }
 
 pub fn State.design_of(self, rulebook_id: Str) -> Design {
   @rulebooks.get(rulebook_id)?.design else panic("a published rulebook is never removed")
@@ -58,7 +56,7 @@ pub fn State.design_of(self, rulebook_id: Str) -> Design {
 // Whether a change has left every table but the envelopes as it was.
 pub fn State.looks_unchanged(self, before: State) -> Bool {
   // A new table won't compile until it's listed here.
-  State { names, wants_mail, rulebooks, challenges, games, turns, envelopes: _ } = self
+  State { names, wants_mail, rulebooks, challenges, games, turns, vault: _ } = self
   names.all_changes(before.names, (_, _, _) => false)
     and wants_mail.all_changes(before.wants_mail, (_, _, _) => false)
     and rulebooks.all_changes(before.rulebooks, (_, _, _) => false)
@@ -91,8 +89,7 @@ pub State is saved_state.Stored {
   // nothing is saved.
   fn rules(before: State, after: State, edit tx: saved_state.Tx) {
     // A new table won't compile until it's listed here. Give it rules too.
-    State { names, wants_mail, rulebooks: _, challenges: _, games: _, turns: _, envelopes: _ } =
-      after
+    State { names, wants_mail, rulebooks: _, challenges: _, games: _, turns: _, vault: _ } = after
 
     only_own_name = names.all_changes(before.names, (member_id, _, _) => member_id == tx.user_id)
     tx.guard_rule(
