@@ -4,7 +4,10 @@ import error { Error }
 import server/backend { Tx, User }
 import ../share/board { Move }
 import ../share/game { Note, Plan }
+import ./archive
+import ./challenges
 import ./games
+import ./rulebooks
 import ./state { State }
 import ./turns
 
@@ -35,6 +38,39 @@ pub fn a_game_looks_the_same(
   with_replies = response(() => games.get(user, db, asked_id))
   db.remove_envelope(id)
   without = response(() => games.get(user, db, asked_id))
+  proof_only(identical(with_replies, without))
+}
+
+// All the rows that a member is shown in lists, in their order.
+data Lists {
+  playing: List<games.Game>,
+  latest_results: List<games.Game>,
+  waiting: List<challenges.Challenge>,
+  library: List<rulebooks.Rulebook>,
+  finished: List<archive.Entry>,
+  standings: List<archive.Tally>,
+}
+
+fn lists(user: User, db: State) -> Lists {
+  Lists {
+    playing: games.mine(user, db),
+    latest_results: games.my_latest_results(user, db),
+    waiting: challenges.list(user, db),
+    library: rulebooks.list(user, db),
+    finished: archive.list(user, db),
+    standings: archive.tallies(user, db),
+  }
+}
+
+// This holds however a query gets at the envelopes, so it doesn't rest on the claims in main.stet.
+pub fn the_lists_look_the_same(edit db: State, user: User, id: Text) -> ProofOnly<Bool>
+    fails nothing {
+  claim result
+
+  if db.envelope_table().get(id)?.owner == user.id { return proof_only(true) }
+  with_replies = response(() => lists(user, db))
+  db.remove_envelope(id)
+  without = response(() => lists(user, db))
   proof_only(identical(with_replies, without))
 }
 
