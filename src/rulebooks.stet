@@ -96,6 +96,8 @@ spec fn title_is_free(db: State, title: Str) -> Bool {
 
 // Members pick a game by its title, so no two that they can pick may look the same.
 fn check_title(db: State, title: Str) {
+  claim succeeds == (naming.is_readable(title) and title_is_free(db, title))
+
   if not naming.is_readable(title) {
     fail calls.invalid("That title has characters that don't show. Use another title.")
   }
