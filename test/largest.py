@@ -1,6 +1,7 @@
 #!/usr/bin/env python3
 # Plays the largest game that the club allows against the built server: an 8 by 8 board, eight kinds
-# of piece with 48 slides each, and a full note and five replies with every move.
+# of piece with 48 slides each, and a full note and five replies with every move. It ends in an
+# agreed draw.
 import json, os, re, subprocess, time, urllib.error, urllib.request, uuid
 
 URL = os.environ["URL"]
@@ -87,6 +88,10 @@ def play():
     records = [player.call("games/get", id=game_id) for player in players]
     assert [len(record["turns"]) for record in records] == [PLIES, PLIES]
     assert [len(record["my_plans"]) for record in records] == [0, 5]
+
+    players[1].call("endings/ask_for_draw", id=game_id, ply=PLIES)
+    players[0].call("endings/agree_to_draw", id=game_id, ply=PLIES)
+    assert players[1].call("games/get", id=game_id)["game"]["outcome"] == "drawn"
 
 
 settings = {"ADMIN_EMAIL": "admin@example.com", "ADMIN_PASSWORD": "a-password", "SMTP": "log"}
