@@ -29,10 +29,10 @@ Each sentence on the left is proved of the server, for calls that return. The pr
 |-|-|
 | **Moves.** A move is legal exactly when the piece's leaps and slides allow it and it leaves the mover's protected piece safe. It moves that piece alone, and promotes it as the rulebook says. The list of moves has every legal move, and no other | That share/laws.stet, which those claims follow, means what NOTES.md does. Moves are compared with a separate model on random games, and with the known move counts of Los Alamos chess. That the page draws the list |
 | **Games.** Every saved move is legal, replies included, and the board changes only by those moves. A player's legal move is accepted on their turn, with up to five legal replies to different answers. Each side always has exactly one protected piece, which can't be captured. A game begins as both players agreed, and never changes once it's over | That a game's page shows its board and moves as they were saved |
-| **Endings.** A player loses for want of a move just when they have none. Nobody resigns for another. A draw takes both, and an offer lapses at the next move. The waiting player alone can call a game off, after exactly 30 days, and only a move starts those again. A player who may end a game isn't refused | Who is named as the winner, and the standings |
+| **Endings.** A player loses for want of a move just when they have none. Nobody resigns for another. A draw takes both, and an offer lapses at the next move. Agreeing either draws the game on the opponent's standing offer, or is refused and changes nothing. The waiting player alone can call a game off, after exactly 30 days, and only a move starts those again. A player who may end a game isn't refused | Who is named as the winner, and the standings. That the "Agree" button makes that call, and says when the offer is gone |
 | **Replies.** Nobody's move is made by someone else, unless it's a reply that they stored for exactly that position. A reply is played when its answer is given, and for no other, even if it's sent with a move and set off at once. The waiting player can add any legal one, up to five. Only its author can write one, or remove it before the game moves on. The rest are then thrown away | That the page sends the replies that were picked |
-| **Secrecy.** A game's query gives the same answer whether or not someone else has left replies. Apart from sending a move and checking the rules, they're only fetched for the player who is waiting. That covers all the code outside src/state.stet, whose own methods can reach the table. Adding one or taking it back changes no other table of the club's. A move that sets none off saves the same game and record as if neither player had any, and is never refused after the opponent's have been looked for | That a reply which is played gives none of the others away. That leaving one doesn't affect the opponent's mail, or what Stet's libraries send. That looking at a game, offering a draw or being refused takes no more work if the opponent has replies, judged by the memory that's used. Real time isn't tested, and nor is the work of a move or an ending, which uses the replies up |
-| **Rulebooks.** Only organizers change them. One that's published is playable, as NOTES.md has it, and its rules never change. The editor's list of problems is empty exactly when it's playable | That a playable one gets published, and the wording of each problem |
+| **Secrecy.** The queries for a game, the desk, the challenges, the library, the archive and the standings give the same answers, in the same order, whether or not someone else has left replies. Apart from sending a move and checking the rules that src/main.stet lists, replies are only fetched for the player who is waiting. That covers all the code outside src/vault.stet, which holds the table and nothing else. Adding one or taking it back changes no other table of the club's. A move that sets none off saves the same game and record as if neither player had any, and is never refused after the opponent's have been looked for | That no other route sends anything different, to an outsider with one game or two. That a reply which is played gives none of the others away. That leaving one doesn't affect the opponent's mail, or what Stet's libraries send. That looking at a game, offering a draw or being refused takes no more work if the opponent has replies, judged by the memory that's used. Real time isn't tested, and nor is the work of a move or an ending, which uses the replies up |
+| **Rulebooks.** Only organizers change them. One that's published is playable, as NOTES.md has it, and its rules never change. None is published or brought back under a title that's unreadable, or that another published one has. A playable one with a readable, free title is published when an organizer asks, unless it has changed since they looked. The editor's list of problems is empty exactly when it's playable | Which titles count as the same or as unreadable, and the wording of each problem. That rulebooks which an earlier release published under one title can still be played. That the editor asks before a new size costs pieces, and how it counts them |
 | **Challenges.** Nobody sends one in another's name, or edits one. Only its sender, its invitee, whoever accepts it or an organizer can remove it | That a valid one can be sent and accepted, the limit of ten, and which ones go when a rulebook is retired or a member is disabled |
 | **Who sees what.** A game's query, the desk and the archive give an unfinished game only to its players. The library gives drafts only to organizers. A personal challenge is listed only for its two members | That those lists leave nothing out, and that no other route gives such rows away. Who sees email addresses |
 
