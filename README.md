@@ -57,4 +57,6 @@ For a hosting service, run `stet release --verify --target x86_64-linux-gnu` and
 - ADMIN_EMAIL and ADMIN_PASSWORD add an admin. Use an address that's yours, since its mail can reset the password. If no admin can sign in, a new address adds another.
 - SMTP is the mail relay's HOST:PORT, and SMTP_LOGIN is user:password@HOST if it needs a login. MAIL_FROM is the sender's address, and SITE_URL is where a mail's links lead.
 
+A tab that's open during an upgrade keeps its old page until it's reloaded. In one from before "Agree" had a call of its own, that button can still make an offer.
+
 The log says that the `notices` queue is falling behind whenever a mail has waited two minutes. Each is meant to wait five, so only a longer wait is a fault.
