@@ -1,9 +1,12 @@
 # Notes
 
-A *rulebook* is a game that an organizer has invented. A *game* is two members playing one. A *reply* is a move that a player stores for one *answer* by their opponent.
+A *rulebook* is a game that an organizer has invented. A *game* is two members playing one. A *reply* is a move that a player stores for one *answer* by their opponent. A game's *pace* is its days a move, and a day is 24 hours.
 
 ## Open questions
-None.
+None of these holds anything up. Each says what the program does today.
+- **Should disabling a member pause leave that they're already on?** It doesn't. The leave runs on and is charged, since only they may end it, and time that's both stops their clock once.
+- **Should disabling a member rescue a game whose deadline has come?** It doesn't, just as leave doesn't.
+- **Should an opponent in a game with no clock see when leave ends?** They do, though it stops nothing there.
 
 ## Rules that must always hold
 ### Playing
@@ -12,16 +15,24 @@ None.
 - Every move is one that the rulebook allows, and is made by the player whose turn it is. They may pick any such move that leaves their protected piece safe.
 - A player with no legal move loses, whether or not their protected piece is under attack.
 - The board changes only by the moves on record. A recorded move or a finished game never changes.
-- Nobody is put in a game that they didn't ask for or accept. A challenge never changes once it's sent.
-- Nobody resigns for someone else, and a draw takes both players. An offer of one lapses at the next move.
+- Nobody is put in a game that they didn't ask for or accept. A challenge never changes once it's sent. Whoever accepts one has been shown its pace, and the game keeps that pace.
+- Nobody resigns for someone else.
+- A game is drawn only by both players' agreement, or by a player's claim that its recorded moves bear out. An offer of a draw lapses at the next move.
 - "Agree" either draws the game on the opponent's standing offer, or changes nothing.
-- Only the player who has been kept waiting for 30 days can call a game off. Nothing but a move starts that wait again.
+- Only the player who has been kept waiting for 30 days can call a game off. Nothing but a move starts that wait again. In a paced game, the silent player's leave doesn't count towards it, but other time that they spend disabled does.
+- A claim is refused if the game has moved on since the player looked. A refusal changes nothing.
+
+### Clocks and leave
+- Nobody loses on time unless their own clock has run for the whole agreed pace in one turn, and their opponent claims it.
+- A clock starts from nothing with each turn, also one that a stored reply begins. Only its player's leave, or their being disabled, stops it. Neither rescues a game whose deadline has come.
+- Only a member can take their own leave or end it early. Nobody is charged over 30 days for one calendar year (UTC).
+- A player is reminded once a turn at most.
 
 ### Stored replies
 - A reply stays hidden from everyone but its author until it's played. Nobody else can even tell that there is one.
-- Nothing that another member is shown, or the order that it's in, depends on a reply that hasn't been played.
+- Nothing that another member is shown, or the order that it's in, depends on a reply that hasn't been played. No clock, reminder or claim gives one away.
 - A reply is played only in exactly the position that it was written for: the same game, pieces, squares and move number.
-- A reply is always played when its answer is given.
+- A reply is always played when its answer is given, even if a draw or a win could be claimed.
 - Only its author can write a reply, or take it away before the opponent answers or the game ends.
 
 ### Rulebooks
@@ -36,7 +47,7 @@ None.
 | Who | Sees | Does |
 |-|-|-|
 | A visitor | The sign-in page | Joins, signs in, resets a password |
-| A member | Members' names, published rulebooks, finished games, the standings, open challenges, and their own challenges, games and replies | Challenges, accepts, moves, leaves replies, ends their own games |
+| A member | Members' names, published rulebooks, finished games, the standings, open challenges, and their own challenges, games and replies | Challenges, accepts, moves, leaves replies, ends their own games, takes leave |
 | An organizer | Drafts and email addresses too, but nobody else's replies or unfinished games | Also invents games, and invites or disables members |
 | An admin | The same as an organizer | Also gives out roles |
 
@@ -56,8 +67,17 @@ None.
 - Replies that weren't played are thrown away when the opponent answers or the game ends, and are never shown. One that was played is marked as a reply.
 - A move may carry a note of up to 200 characters, which the club can read once the game is over.
 - A player can also end a game by resigning, by agreeing to a draw, or by calling it off. A game that's called off counts for nobody.
+- A challenge names 3, 7 or 14 days a move, or no clock, and its form starts at 7. Games and challenges from before there were paces have no clock.
+- From the deadline on, the waiting player may claim the win. Until they do, the late player may still do all that they could before.
+- Leave is taken in whole days, starts at once, and can't be taken while on leave. All of it is charged to the year in which it begins. Ending it early gives back the days not yet begun, and the first day always has.
+- A member on leave may still move, and their replies still play. Being disabled costs no leave.
+- Either player may claim a draw if the present position has stood three times, with the same pieces on the same squares and the same side to move, or if the last 100 moves had no capture or promotion. The starting position counts, and so do replies that were played and the positions that they answered. If both grounds hold, the game is drawn by repetition.
+- An accepted claim ends the game as resigning does, with the same mail.
+- A game's page and its desk card give the pace and the deadline, supposing that any leave runs its full length, or say that a disabled player's clock is stopped. They show when the opponent's leave ends, and when a claim can be made. A card also says what last happened, and whether that was a stored reply.
+- "Your move" lists the soonest deadline first, and then games with no clock, from the one that has waited longest.
 - If the opponent has no offer standing, whether it was withdrawn or has lapsed, "Agree" is refused and the player is told that the offer is gone. Two players who both press "Offer a draw" in one position draw.
 - A win is worth one point in the standings, and a draw half.
 - A member is mailed about a personal challenge, their turn, or a game's end. That includes one that a stored reply brings about as soon as they move. The mail waits five minutes, and isn't sent if they've answered or ended the game by then, or have turned mail off.
+- A player is reminded by mail when their running clock has 24 hours left, unless they've turned mail off. If an outage holds that up, it's sent late, unless they've moved or the deadline has come.
 - Names that differ only in case, in spacing or in characters that don't show count as the same, for members and for pieces. Letters of different alphabets are different, however alike they look. A member's name has to show, and can't have a line break, a control character or a mark that changes the direction of text.
 - An admin who is added by ADMIN_EMAIL is called "Admin", or "Admin 2" and so on if that's taken.
