@@ -7,6 +7,10 @@ pub const max_replies = 5
 pub const patience_days = 30
 pub const patience = 24h * patience_days
 
+// The days that a player has for each move. A game that has none has no clock.
+pub const paces = [3, 7, 14]
+pub type Pace = Int where paces.has(it), "Choose 3, 7 or 14 days a move, or no clock."
+
 // "If they give this answer, play this reply."
 pub data Plan { answer: Move, reply: Move }
 

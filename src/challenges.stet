@@ -1,9 +1,10 @@
 // How a game begins: one member sends a challenge, and another accepts it. A challenge can't be
-// edited, so its id is enough to say what's being accepted.
+// edited, so whoever accepts one gets the game that they were shown.
 import calls
 import unicode
 import server/backend { Tx, User }
 import ../share/board { Side }
+import ../share/game { Pace }
 import ./access
 import ./account { name_of }
 import ./notices
@@ -21,6 +22,7 @@ pub data Challenge {
   author: Text,
   author_side: Side,
   invitee: Text?,
+  pace: Pace?,
   sent_at: Moment,
   is_mine: Bool,
 }
@@ -48,6 +50,7 @@ export query list(user: User, db: State) -> List<Challenge> {
     author: name_of(db, saved.author_id),
     author_side: saved.author_side,
     invitee: saved.invitee_id.map(invitee_id => name_of(db, invitee_id)),
+    pace: saved.pace,
     sent_at: saved.sent_at,
     is_mine: saved.author_id == user.id,
   })
@@ -61,6 +64,7 @@ export mutation send(
   rulebook_id: Text,
   invitee_id: Text?,
   side: Side,
+  pace: Pace? = none,
 ) -> Text {
   _ = access.rules_to_play(db, user, rulebook_id)
   if invitee_id == user.id { fail calls.invalid("You can't challenge yourself.") }
@@ -79,14 +83,22 @@ export mutation send(
     author_side: side,
     invitee_id,
     sent_at: tx.now,
+    pace,
   })
 
   if invitee_id is some(member_id) { notices.tell(edit tx, member_id, id) }
   id
 }
 
-export mutation accept(user: User, edit db: State, edit tx: Tx, id: Text) {
+// `pace` is the one that the member was shown. A page from before there were paces sends none.
+export mutation accept(user: User, edit db: State, edit tx: Tx, id: Text, pace: Pace? = none) {
+  claim if succeeds { db.games.row(id) is some(begun) and begun.pace == pace }
+
   challenge = access.challenge_to_accept(db, user, id)
+  if pace != challenge.pace {
+    fail calls.invalid("Reload the page to see this challenge's pace, and then try again.")
+  }
+
   position = access.rules_to_play(db, user, challenge.rulebook_id).start()
   (white_id, black_id) = match challenge.author_side {
     :white => (challenge.author_id, user.id)
@@ -100,6 +112,7 @@ export mutation accept(user: User, edit db: State, edit tx: Tx, id: Text) {
     black_id,
     position,
     since: tx.now,
+    pace,
   })
 
   notices.tell(edit tx, white_id, id)

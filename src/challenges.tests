@@ -1,9 +1,11 @@
+import json
 import tasks
 import server/scenarios { TestClient }
 import ./account { joined, signed_in }
 import ./main { play }
 import ./people { invited }
 import ./rulebooks { published, titled }
+import ./games
 
 with scenarios
 
@@ -68,5 +70,34 @@ test "someone who leaves takes their challenges with them, and can't be challeng
     expect waiting_for(ann) == 0
     expect ann.send(Server.challenges.opponents()).map(it => it.name) == ["Admin"]
     expect ann.send(Server.challenges.send(harbor, bo_id, :white)) fails e and e.kind is :invalid
+  })
+}
+
+test "a challenge names 3, 7 or 14 days a move, or no clock" {
+  play(() => {
+    (ann, harbor) = (joined("ann"), published())
+    for days in [-3, 0, 3, 5, 7, 14, 30] {
+      body = json.fill(
+        `{"rulebook_id": ?, "invitee_id": null, "side": "white", "pace": ?}`,
+        harbor,
+        days,
+      )
+      reply = ann.with_header("idempotency-key", "at {days}").post("/_calls/challenges/send", body)
+      expect reply.status() == if days is 3 | 7 | 14 { 200 } else { 400 }
+    }
+
+    _ = ann.send(Server.challenges.send(harbor, none, :white, none))
+    expect ann.send(Server.challenges.list()).map(it => it.pace else 0) == [0, 14, 7, 3]
+  })
+}
+
+test "a challenge is only accepted by someone who was shown its pace" {
+  play(() => {
+    bo = joined("bo")
+    id = joined("ann").send(Server.challenges.send(published(), none, :white, 3))
+    expect bo.send(Server.challenges.accept(id, each(none, some(7)))) fails e
+      and e.message.starts_with("Reload the page")
+    bo.send(Server.challenges.accept(id, 3))
+    expect bo.send(Server.games.get(id)).game.pace == 3
   })
 }

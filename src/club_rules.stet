@@ -65,6 +65,7 @@ pub fn games_begin_as_agreed(before: State, after: State, user_id: Str) -> Bool 
       and game.player(challenge.author_side.other()) == user_id
       and (challenge.invitee_id is none or challenge.invitee_id == user_id)
       and game.rulebook_id == challenge.rulebook_id
+      and game.pace == challenge.pace
       and rulebook.stage is :published
       and game.position == rulebook.design.rules.start()
       and game.draw_offered_by is none

@@ -1,7 +1,7 @@
 // What members see of games.
 import server/backend { User }
 import ../share/board { Move, Position, Side }
-import ../share/game { Outcome, Plan }
+import ../share/game { Outcome, Pace, Plan }
 import ../share/rules { Rules }
 import ./access
 import ./account { name_of }
@@ -17,6 +17,7 @@ pub data Game {
   white: Text,
   black: Text,
   my_side: Side?,
+  pace: Pace?,
   position: Position,
   since: Moment,
   draw_offered_by: Side?,
@@ -37,6 +38,7 @@ fn shown(db: State, user: User, id: Str, saved: rows.Game) -> Game {
     white: name_of(db, saved.white_id),
     black: name_of(db, saved.black_id),
     my_side: saved.side_of(user.id),
+    pace: saved.pace,
     position: saved.position,
     since: saved.since,
     draw_offered_by: saved.draw_offered_by,

@@ -23,13 +23,13 @@ pub const black_wins = "c1b3 b5a3 b3c5 a3c2"
 pub data Pairing { white: TestClient, black: TestClient, id: Text }
 
 // Ann has White, and Bo has Black.
-pub fn new_game(invention: Design = samples.harbor_lights()) -> Pairing {
-  pair_up(joined("ann"), joined("bo"), published(invention))
+pub fn new_game(invention: Design = samples.harbor_lights(), pace: Pace? = none) -> Pairing {
+  pair_up(joined("ann"), joined("bo"), published(invention), pace)
 }
 
-pub fn pair_up(white: TestClient, black: TestClient, rulebook_id: Str) -> Pairing {
-  id = white.send(Server.challenges.send(rulebook_id, none, :white))
-  black.send(Server.challenges.accept(id))
+pub fn pair_up(white: TestClient, black: TestClient, rulebook_id: Str, pace: Pace? = none) -> Pairing {
+  id = white.send(Server.challenges.send(rulebook_id, none, :white, pace))
+  black.send(Server.challenges.accept(id, pace))
   Pairing { white, black, id }
 }
 

@@ -74,6 +74,7 @@ pub fn history_is_fixed(before: State, after: State) -> Bool {
       and now.rulebook_id == was.rulebook_id
       and now.white_id == was.white_id
       and now.black_id == was.black_id
+      and now.pace == was.pace
   })
 }
 

@@ -79,6 +79,17 @@ test "what has been played stands" {
   ) == rule
 }
 
+pub fn set_pace(edit db: State, pace: game.Pace?) {
+  _ = db.games.update("game", it => { it.pace = pace })
+}
+
+test "a game's pace never changes" {
+  var paced = after_line("")
+  set_pace(edit paced, 7)
+  expect broken_by("ann", before: paced, db => set_pace(edit db, each(none, some(3))))
+    == "what has been played stands"
+}
+
 test "a player with no legal move loses" {
   (rule, close) = ("a player with no legal move loses", after_line("c1d3 b5a3"))
   expect broken_by("ann", before: close, db => force(edit db, "d3b4")) == rule

@@ -2,7 +2,7 @@
 import server/store
 import ../share/board { Move, Position, Side }
 import ../share/design { Design }
-import ../share/game { Note, Outcome }
+import ../share/game { Note, Outcome, Pace }
 import ../share/naming
 
 // Only a draft can be edited, and only a published rulebook can start a game.
@@ -26,6 +26,7 @@ pub data Challenge {
   author_side: Side,
   invitee_id: Text?,
   sent_at: Moment,
+  pace: Pace? = none,
 }
 
 pub data ChallengeIndexes { author: store.Index<Text>, rulebook: store.Index<Text> }
@@ -46,6 +47,7 @@ pub data Game {
   since: Moment,
   draw_offered_by: Side? = none,
   outcome: Outcome? = none,
+  pace: Pace? = none,
 } where white_id != black_id
 
 pub fn Game.player(self, side: Side) -> Text {

@@ -131,6 +131,7 @@ test "a game begins as both players agreed" {
   expect broken_by("bo", db => db.games.put("new", game_between("bo", "ann"))) == rule
   expect broken_by("cy", db => db.games.put("new", game_between("ann", "cy"))) == rule
   expect broken_by("bo", db => db.games.put("new", head_start)) == rule
+  expect broken_by("bo", db => db.games.put("new", Game { ..agreed, pace: 3 })) == rule
   expect broken_by("bo", db => db.games.put("new", Game { ..agreed, draw_offered_by: :white }))
     == rule
 }

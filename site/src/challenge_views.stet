@@ -6,8 +6,10 @@ import widgets/combobox
 import widgets/dialog
 import widgets/relative_time { RelativeTime }
 import widgets/toasts
+import ../../share/game { paces }
 import ../../src/challenges { Challenge }
 import ../../src/rulebooks { Rulebook }
+import ./game_words { pace_label }
 
 pub view ChallengeButton(label: Str, rulebook_id: Text? = none) {
   var is_open = false
@@ -84,6 +86,15 @@ view ChallengeForm(playable: [Rulebook], first_id: Str, on.close) {
         <option value="black">"Black"</option>
       </select>
     </label>
+    <label>
+      "Pace"
+      <select name="pace" value="7">
+        for days in paces {
+          <option value="{days}">{pace_label(days)}</option>
+        }
+        <option value="">{pace_label(none)}</option>
+      </select>
+    </label>
     <footer>
       <button type="button" on.click={on.close()}>"Cancel"</button>
       <button class="primary">"Send challenge"</button>
@@ -92,7 +103,7 @@ view ChallengeForm(playable: [Rulebook], first_id: Str, on.close) {
 }
 
 pub view ChallengeRow(challenge: Challenge) {
-  Challenge { id, title, author, author_side, invitee, is_mine, .. } = challenge
+  Challenge { id, title, author, author_side, invitee, pace, is_mine, .. } = challenge
   my_side = if is_mine { author_side } else { author_side.other() }
 
   <li>
@@ -101,7 +112,7 @@ pub view ChallengeRow(challenge: Challenge) {
         "{opening_words(challenge)} " <a href="/library/{challenge.rulebook_id}">{title}</a>
       </span>
       <small>
-        "You'd have {my_side.label}. Sent "
+        "{pace_label(pace)}. You'd have {my_side.label}. Sent "
         <RelativeTime at={challenge.sent_at} is_past={true}/> "."
       </small>
     </div>
@@ -119,7 +130,7 @@ pub view ChallengeRow(challenge: Challenge) {
       <button
         aria-label="Accept {title} from {author}"
         on.click={
-          await Server.challenges.accept(id)
+          await Server.challenges.accept(id, pace)
           router.push("/games/{id}")
         }
       >

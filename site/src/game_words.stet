@@ -1,6 +1,6 @@
 // How the screens speak of a game.
 import ../../share/board { Side }
-import ../../share/game { Outcome }
+import ../../share/game { Outcome, Pace }
 import ../../src/games { Game }
 
 pub fn player(game: Game, side: Side) -> Text {
@@ -9,6 +9,10 @@ pub fn player(game: Game, side: Side) -> Text {
 
 // White's move and Black's share a number.
 pub fn move_number(ply: Int) -> Int { ply / 2 + 1 }
+
+pub fn pace_label(pace: Pace?) -> Text {
+  if pace is some(days) { "{days} days a move" } else { "No clock" }
+}
 
 pub fn verdict(outcome: Outcome, white: Str, black: Str) -> Text {
   match outcome.winner() {

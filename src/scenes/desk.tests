@@ -43,6 +43,23 @@ test "a member challenges another by name, who accepts" {
   })
 }
 
+test "the form starts at 7 days a move, and whoever may accept a challenge sees its pace" {
+  play(() => {
+    _ = published()
+    (ann, bo) = (joined("ann").open_tab("/"), joined("bo"))
+    (label, pace) = each(("7 days a move", some(7)), ("3 days a move", some(3)), ("No clock", none))
+    ann.click("New challenge")
+    expect ann.texts(css("[name=pace] option"))
+      == ["3 days a move", "7 days a move", "14 days a move", "No clock"]
+    if pace != 7 { ann.type("Pace", label) }
+    ann.click("Send challenge")
+    desk = bo.open_tab("/")
+    expect desk.has_text(css(".list"), "{label}. You'd have Black.")
+    desk.click("Accept Harbor Lights from ann")
+    expect bo.send(Server.games.mine()).map(it => it.pace else 0) == [pace else 0]
+  })
+}
+
 test "an open challenge is offered to everyone until it's withdrawn" {
   play(() => {
     _ = published()
