@@ -16,12 +16,15 @@ pub data Plan { answer: Move, reply: Move }
 
 pub type Note = Text where it.char_count() <= 200, "Keep your note to 200 characters."
 
-// The side that an outcome names is the one that lost.
-pub type Outcome = stuck(Side) | resigned(Side) | drawn | called_off
+// Why one player alone may claim a draw.
+pub type Ground = repetition | fifty_moves
+
+// The side that an outcome names is the one that lost. `drawn` is by agreement.
+pub type Outcome = stuck(Side) | resigned(Side) | drawn | called_off | draw_claimed(Ground)
 
 pub fn Outcome.winner(self) -> Side? {
   match self {
     :stuck(loser) | :resigned(loser) => loser.other()
-    :drawn | :called_off => none
+    :drawn | :draw_claimed(_) | :called_off => none
   }
 }

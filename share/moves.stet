@@ -95,6 +95,13 @@ pub fn after_all(rules: Rules, start: Position, line: [Move]) -> Position {
   position
 }
 
+// Whether a move neither captures nor promotes.
+pub fn is_quiet(rules: Rules, board: Board, move: Move) -> Bool {
+  board.at(move.to) is none
+    and board.at(move.from) is some(piece)
+    and on_arrival(rules, piece, move.to) == piece
+}
+
 // What a piece is once it has moved to this square.
 fn on_arrival(rules: Rules, piece: Piece, square: Square) -> Piece {
   if square.rank != rules.far_rank(piece.side) { return piece }

@@ -115,7 +115,7 @@ fn game(db: State, user: User, id: Str) -> Game {
 }
 
 pub fn game_to_view(db: State, user: User, id: Str) -> (Game, List<Turn>) {
-  (game(db, user, id), db.turns.all().under(id).values())
+  (game(db, user, id), db.record_of(id))
 }
 
 // For claims: the user's side, if they're playing in this unfinished game and it stands at `ply`.

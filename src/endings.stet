@@ -4,6 +4,7 @@ import calls
 import server/backend { Tx, User }
 import ../share/game { Outcome, patience, patience_days }
 import ./access
+import ./draws
 import ./notices
 import ./rows { Game }
 import ./state { State }
@@ -53,6 +54,28 @@ export mutation play_on(user: User, edit db: State, id: Text, ply: Int) {
   (current, _) = access.game_to_act_in(db, user, id, ply)
   db.games.put(id, Game { ..current, draw_offered_by: none })
 }
+
+export mutation claim_draw(user: User, edit db: State, edit tx: Tx, id: Text, ply: Int) {
+  spec found = (old db).games.row(id)
+  spec rulebook = (old db).rulebooks.row(found?.rulebook_id else "")
+  claim if (found, rulebook?.design.rules) is (some(was), some(agreed)) {
+    borne_out = draws.ground(agreed, (old db).record_of(id), was.position)
+    succeeds == (access.seat(old db, user, id, ply) is not none and borne_out is not none)
+      and if succeeds {
+        borne_out is some(why) and db.games.row(id)?.outcome == Outcome.draw_claimed(why)
+      }
+  }
+
+  claim if fails { identical(db, old db) }
+
+  (current, _) = access.game_to_act_in(db, user, id, ply)
+  rules = db.design_of(current.rulebook_id).rules
+  ground =
+    draws.ground(rules, db.record_of(id), current.position) else fail calls.invalid(no_ground)
+  finish(edit db, edit tx, id, current, :draw_claimed(ground))
+}
+
+const no_ground = "This position hasn't stood three times, and there haven't been 50 moves each without a capture or a promotion."
 
 export mutation call_off(user: User, edit db: State, edit tx: Tx, id: Text, ply: Int) {
   spec has_waited = (old db).games.row(id) is some(was) and (old tx).now >= was.since + 24h * 30

@@ -1,10 +1,11 @@
 // What members see of games.
 import server/backend { User }
 import ../share/board { Move, Position, Side }
-import ../share/game { Outcome, Pace, Plan }
+import ../share/game { Ground, Outcome, Pace, Plan }
 import ../share/rules { Rules }
 import ./access
 import ./account { name_of }
+import ./draws
 import ./rows
 import ./state { State }
 
@@ -21,6 +22,7 @@ pub data Game {
   position: Position,
   since: Moment,
   draw_offered_by: Side?,
+  draw_ground: Ground?,  // on which either player may claim one now
   outcome: Outcome?,
 }
 
@@ -42,6 +44,11 @@ fn shown(db: State, user: User, id: Str, saved: rows.Game) -> Game {
     position: saved.position,
     since: saved.since,
     draw_offered_by: saved.draw_offered_by,
+    draw_ground: if saved.outcome is none {
+      draws.ground(design.rules, db.record_of(id), saved.position)
+    } else {
+      none
+    },
     outcome: saved.outcome,
   }
 }

@@ -27,7 +27,12 @@ pub fn new_game(invention: Design = samples.harbor_lights(), pace: Pace? = none)
   pair_up(joined("ann"), joined("bo"), published(invention), pace)
 }
 
-pub fn pair_up(white: TestClient, black: TestClient, rulebook_id: Str, pace: Pace? = none) -> Pairing {
+pub fn pair_up(
+  white: TestClient,
+  black: TestClient,
+  rulebook_id: Str,
+  pace: Pace? = none,
+) -> Pairing {
   id = white.send(Server.challenges.send(rulebook_id, none, :white, pace))
   black.send(Server.challenges.accept(id, pace))
   Pairing { white, black, id }

@@ -5,6 +5,7 @@ import ../share/board { Position }
 import ../share/game { Outcome }
 import ../share/moves
 import ../share/rules { Rules }
+import ./draws
 import ./rows { Game, Turn }
 import ./state { State }
 
@@ -93,7 +94,7 @@ pub fn stuck_players_lose(before: State, after: State) -> Bool {
 
 // The wait is written out here, so that a slip in `patience` can't change the rule too.
 pub fn endings_are_fair(before: State, after: State, user_id: Str, time: Moment) -> Bool {
-  after.games.all_changes(before.games, (_, old_row, new_row) => {
+  after.games.all_changes(before.games, (id, old_row, new_row) => {
     (some(was), some(now)) = (old_row, new_row) else return true
     side = was.side_of(user_id) else return false
     was_offered = was.draw_offered_by == side.other()
@@ -102,6 +103,8 @@ pub fn endings_are_fair(before: State, after: State, user_id: Str, time: Moment)
       none | some(:stuck(_)) => true
       some(:resigned(loser)) => loser == side
       some(:drawn) => was_offered
+      some(:draw_claimed(ground)) => rules_of(before, was) is some(rules)
+        and draws.ground(rules, before.record_of(id), was.position) == ground
       some(:called_off) => side != was.position.turn and time >= was.since + 24h * 30
     }
   })

@@ -2,6 +2,7 @@
 import server/private_rows { Private }
 import ../share/board { move }
 import ../share/samples
+import ./draws { seven_shuffles }
 import ./envelope { Envelope, Reply }
 import ./replies { plan }
 import ./rows { Turn }
@@ -107,6 +108,16 @@ test "nobody gives up a game for someone else" {
   expect broken_by("ann", before: begun, db => end(edit db, unfair)) == rule
   forged = Game { ..(begun.games.get("game") else never), draw_offered_by: :black }
   expect broken_by("ann", before: begun, db => db.games.put("game", forged)) == rule
+}
+
+test "a draw is claimed only on the ground that the record gives" {
+  (rule, repeated) =
+    ("nobody gives up a game for someone else", after_line("{seven_shuffles} a3b5"))
+  claimed = Outcome.draw_claimed(:repetition)
+  expect broken_by(each("ann", "bo"), before: repeated, db => end(edit db, claimed)) is none
+  expect broken_by("cy", before: repeated, db => end(edit db, claimed)) == rule
+  expect broken_by("ann", before: repeated, db => end(edit db, :draw_claimed(:fifty_moves))) == rule
+  expect broken_by("ann", before: after_line(seven_shuffles), db => end(edit db, claimed)) == rule
 }
 
 fn set_clock(edit db: State, since: Moment) {

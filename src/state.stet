@@ -53,6 +53,9 @@ pub fn State.design_of(self, rulebook_id: Str) -> Design {
   @rulebooks.get(rulebook_id)?.design else panic("a published rulebook is never removed")
 }
 
+// A game's moves, in order.
+pub fn State.record_of(self, id: Str) -> List<Turn> { @turns.all().under(id).values() }
+
 // Whether a change has left every table but the envelopes as it was.
 pub fn State.looks_unchanged(self, before: State) -> Bool {
   // A new table won't compile until it's listed here.

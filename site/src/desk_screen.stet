@@ -65,6 +65,9 @@ view GameTiles(title: Str, listed: [Game], ...section) {
             if game.draw_offered_by == side.other() {
               <span class="badge warning">"Draw offered"</span>
             }
+            if game.draw_ground is not none {
+              <span class="badge warning">"A draw can be claimed"</span>
+            }
           </div>
         </li>
       }

@@ -18,7 +18,7 @@ pub fn verdict(outcome: Outcome, white: Str, black: Str) -> Text {
   match outcome.winner() {
     some(:white) => "{white} won"
     some(:black) => "{black} won"
-    none => if outcome is :drawn { "Drawn" } else { "Called off" }
+    none => if outcome is :called_off { "Called off" } else { "Drawn" }
   }
 }
 

@@ -32,6 +32,18 @@ pub view EndingButtons(game: Game, my_side: Side) {
       <button on.click={await Server.endings.agree_to_draw(game.id, @ply)}>"Agree"</button>
     </div>
   }
+  if game.draw_ground is some(ground) {
+    <div class="card stack" role="status">
+      <p>
+        match ground {
+          :repetition => "This position has stood three times."
+          :fifty_moves => "There have been 50 moves each without a capture or a promotion."
+        }
+        " Either player may claim a draw."
+      </p>
+      <button on.click={await Server.endings.claim_draw(game.id, @ply)}>"Claim a draw"</button>
+    </div>
+  }
   if @is_abandoned {
     <div class="card stack">
       <p>

@@ -28,6 +28,10 @@ pub view Result(game: Game) {
         :stuck(loser) => "{player(game, loser)} was left with no legal move."
         :resigned(loser) => "{player(game, loser)} resigned."
         :drawn => "The players agreed to a draw."
+        :draw_claimed(
+          :repetition
+        ) => "It was drawn by repetition: the same position stood three times."
+        :draw_claimed(:fifty_moves) => "There were 50 moves each without a capture or a promotion."
         :called_off => "{player(game, game.position.turn)} stopped answering, so it counts for nobody."
       }
     </p>
