@@ -4,6 +4,7 @@ import calls
 import server/backend { Tx, User }
 import ../share/game { Outcome, patience, patience_days }
 import ./access
+import ./clocks
 import ./draws
 import ./notices
 import ./rows { Game }
@@ -76,6 +77,18 @@ export mutation claim_draw(user: User, edit db: State, edit tx: Tx, id: Text, pl
 }
 
 const no_ground = "This position hasn't stood three times, and there haven't been 50 moves each without a capture or a promotion."
+
+export mutation claim_win(user: User, edit db: State, edit tx: Tx, id: Text, ply: Int) {
+  claim if fails { identical(db, old db) }
+
+  current = access.game_to_wait_in(db, user, id, ply)
+  if current.pace is none { fail calls.invalid("This game has no clock.") }
+  if not clocks.has_run_out(current, tx.now) {
+    fail calls.invalid("Your opponent's time hasn't run out.")
+  }
+
+  finish(edit db, edit tx, id, current, :timed_out(current.position.turn))
+}
 
 export mutation call_off(user: User, edit db: State, edit tx: Tx, id: Text, ply: Int) {
   spec has_waited = (old db).games.row(id) is some(was) and (old tx).now >= was.since + 24h * 30

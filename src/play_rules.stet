@@ -5,6 +5,7 @@ import ../share/board { Position }
 import ../share/game { Outcome }
 import ../share/moves
 import ../share/rules { Rules }
+import ./clocks
 import ./draws
 import ./rows { Game, Turn }
 import ./state { State }
@@ -105,6 +106,8 @@ pub fn endings_are_fair(before: State, after: State, user_id: Str, time: Moment)
       some(:drawn) => was_offered
       some(:draw_claimed(ground)) => rules_of(before, was) is some(rules)
         and draws.ground(rules, before.record_of(id), was.position) == ground
+      some(:timed_out(loser)) =>
+        loser == was.position.turn and side != loser and clocks.has_run_out(was, time)
       some(:called_off) => side != was.position.turn and time >= was.since + 24h * 30
     }
   })

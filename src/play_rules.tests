@@ -142,6 +142,32 @@ test may_call_off {
   "cy", 720h        => false
 }
 
+// Bo is to move at 3 days a move, and has been for this long.
+fn may_end_on_time(
+  user_id: Str,
+  loser: board.Side,
+  waited: Duration,
+  pace: game.Pace? = 3,
+) -> Bool {
+  var before = after_line("c1d3")
+  set_pace(edit before, pace)
+  now = Moment.epoch() + waited
+  broken = broken_by(user_id, before: before, now: now, db => {
+    end(edit db, :timed_out(loser))
+    set_clock(edit db, now)
+  })
+
+  broken is none
+}
+
+test "only the player to move loses on time, after the whole pace, and by their opponent's claim" {
+  expect may_end_on_time("ann", :black, 72h)
+  expect not may_end_on_time("ann", :black, 72h - 1ms)
+  expect not may_end_on_time("ann", :black, 9000h, pace: none)
+  expect not may_end_on_time(each("bo", "cy", ""), :black, 72h)
+  expect not may_end_on_time(each("ann", "bo"), :white, 72h)
+}
+
 test "a game's clock runs from its start, its last move or its end" {
   rule = "a game's clock runs from its start, its last move or its end"
   (begun, later) = (after_line("c1d3"), Moment.epoch() + 1h)

@@ -27,6 +27,7 @@ pub view Result(game: Game) {
       match outcome {
         :stuck(loser) => "{player(game, loser)} was left with no legal move."
         :resigned(loser) => "{player(game, loser)} resigned."
+        :timed_out(loser) => "{player(game, loser)} ran out of time."
         :drawn => "The players agreed to a draw."
         :draw_claimed(
           :repetition

@@ -1,0 +1,104 @@
+import tasks
+import server/scenarios { TestClient, checkpoint, wait }
+import ../share/board { move }
+import ./account { signed_in }
+import ./archive
+import ./endings
+import ./games { Pairing, new_game }
+import ./main { play }
+import ./notices { mail_to }
+import ./replies { opening, plan }
+import ./turns
+
+pub fn server_time() -> Moment { Moment.from_ms(checkpoint().at) }
+
+pub fn wait_until(time: Moment) { wait(time - server_time()) }
+
+pub fn days(count: Int) -> Duration { 24h * count }
+
+pub const not_yet = "Your opponent's time hasn't run out."
+
+// Returns what the member is told when they claim the win.
+pub fn win_claimed(pair: Pairing, member: TestClient, ply: Int) -> Text {
+  member.send(Server.endings.claim_win(pair.id, ply)) catch e { return e.message }
+  "won"
+}
+
+test "from the deadline on, the waiting player alone can claim the win" with scenarios {
+  play(() => {
+    pair = new_game(pace: 3)
+    wait(days(1))
+    pair.play_line("c1d3")
+    due = pair.record().game.since + days(3)
+    wait(days(1))
+    pair.white.send(Server.replies.add(pair.id, 1, plan("b5a3 d3c5")))
+    pair.black.send(Server.endings.ask_for_draw(pair.id, 1))
+    pair.black.send(Server.endings.play_on(pair.id, 1))
+
+    wait_until(due - 1s)
+    expect win_claimed(pair, pair.white, 1) == not_yet
+    wait_until(due)
+    expect win_claimed(pair, pair.black, 1) == "It's your move."
+    expect win_claimed(pair, signed_in("admin"), 1).starts_with("There's no such game")
+    since = checkpoint()
+    expect win_claimed(pair, pair.white, 1) == "won"
+    expect win_claimed(pair, pair.white, 1) == "This game is already over."
+
+    for member in [pair.white, pair.black] {
+      seen = member.send(Server.games.get(pair.id))
+      expect seen.game.outcome == :timed_out(:black)
+      expect seen.turns.size == 1 and seen.my_plans.is_empty()
+    }
+
+    expect pair.white.send(Server.archive.tallies())
+        .map(it => "{it.name} {it.won} {it.drawn} {it.lost}")
+      == ["ann 1 0 0", "bo 0 0 1"]
+    wait(6m)
+    expect mail_to("bo", since) == "Your game of Harbor Lights with ann is over."
+    expect mail_to("ann", since) is none
+  })
+}
+
+test "a late player may still move, and a reply then starts their clock from nothing"
+    with scenarios {
+  play(() => {
+    pair = new_game(pace: 3)
+    wait(days(1))
+    pair.white.send(opening(pair, ["b5a3 d3c1"]))
+    wait(days(5))
+    pair.play_line("b5a3")
+    expect pair.line() == "c1d3 b5a3 d3c1"
+    expect win_claimed(pair, pair.white, 1).starts_with("A move has been made since you looked.")
+    wait_until(pair.record().game.since + days(3) - 1s)
+    expect win_claimed(pair, pair.white, 3) == not_yet
+    wait(1s)
+    expect win_claimed(pair, pair.white, 3) == "won"
+  })
+}
+
+test "a game with no clock is never won on time" with scenarios {
+  play(() => {
+    pair = new_game()
+    wait(days(20))
+    expect win_claimed(pair, pair.black, 0) == "This game has no clock."
+  })
+}
+
+test "of a late move and a claim that are sent at once, just one counts" with scenarios {
+  play(() => {
+    pair = new_game(pace: 3)
+    pair.white.send(opening(pair, ["b5a3 d3c1"]))
+    wait(days(4))
+    racers = [
+      (copy pair.white, Server.endings.claim_win(pair.id, 1)),
+      (copy pair.black, Server.turns.send(pair.id, 1, move("b5a3"), "", [])),
+    ]
+    simulate(only: [], () => {
+      results = tasks.map_index(2, i => racers[i].0.post_call(racers[i].1))
+      expect results.map(it => it.status()).sorted() == [200, 400]
+      is_won = results[0].status() == 200
+      expect pair.line() == if is_won { "c1d3" } else { "c1d3 b5a3 d3c1" }
+      expect (pair.record().game.outcome is not none) == is_won
+    })
+  })
+}
