@@ -7,6 +7,9 @@ pub const max_replies = 5
 pub const patience_days = 30
 pub const patience = 24h * patience_days
 
+// Each member has this many in a calendar year.
+pub const leave_days = 30
+
 // The days that a player has for each move. A game that has none has no clock.
 pub const paces = [3, 7, 14]
 pub type Pace = Int where paces.has(it), "Choose 3, 7 or 14 days a move, or no clock."

@@ -5,6 +5,7 @@ import server/two_worlds
 import ../share/board { move }
 import ./account { joined, signed_in }
 import ./challenges
+import ./leave
 import ./main { play }
 import ./people { invited }
 import ./replies { plan }
@@ -74,6 +75,8 @@ fn set_up_users(name: Str) -> Customer {
   user.send(Server.replies.take_back(id, 1, plan("b5a3 d3b4")))
   user.send(Server.endings.ask_for_draw(id, 1))
   user.send(Server.endings.play_on(id, 1))
+  user.send(Server.leave.begin(3))
+  user.send(Server.leave.end())
   drawn_id = user.send(Server.challenges.send(rulebook_id, rival_id, :white))
   rival.send(Server.challenges.accept(drawn_id))
   rival.send(Server.endings.ask_for_draw(drawn_id, 0))

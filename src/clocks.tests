@@ -12,7 +12,8 @@ import ./turns
 
 pub fn server_time() -> Moment { Moment.from_ms(checkpoint().at) }
 
-pub fn wait_until(time: Moment) { wait(time - server_time()) }
+// The next call then arrives at exactly this time, since it takes a millisecond.
+pub fn wait_until(time: Moment) { wait(time - server_time() - 1ms) }
 
 pub fn days(count: Int) -> Duration { 24h * count }
 
@@ -101,4 +102,24 @@ test "of a late move and a claim that are sent at once, just one counts" with sc
       expect (pair.record().game.outcome is not none) == is_won
     })
   })
+}
+
+// Hours since the epoch.
+type Hour = Int where 0 <= it < 40
+
+fn hour(count: Int) -> Moment { Moment.epoch() + 1h * count }
+
+test "a clock runs out when one that's ticked by the hour does" (
+  since: Hour,
+  spare: Hour,
+  stops: List<(Hour, Hour)>,
+) {
+  var now: Int = since, run = 0
+  while run <= spare {
+    if not stops.any(((from, until)) => from <= now < until) { run += 1 }
+    now += 1
+  }
+
+  spans = stops.map(((from, until)) => Span { from: hour(from), until: hour(until) })
+  expect runs_out(hour(since), 1h * (spare + 1), spans) == hour(now)
 }

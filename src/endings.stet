@@ -2,7 +2,7 @@
 // player was looking at.
 import calls
 import server/backend { Tx, User }
-import ../share/game { Outcome, patience, patience_days }
+import ../share/game { Outcome, patience_days }
 import ./access
 import ./clocks
 import ./draws
@@ -83,7 +83,7 @@ export mutation claim_win(user: User, edit db: State, edit tx: Tx, id: Text, ply
 
   current = access.game_to_wait_in(db, user, id, ply)
   if current.pace is none { fail calls.invalid("This game has no clock.") }
-  if not clocks.has_run_out(current, tx.now) {
+  if not clocks.has_run_out(db, current, tx.now) {
     fail calls.invalid("Your opponent's time hasn't run out.")
   }
 
@@ -91,14 +91,16 @@ export mutation claim_win(user: User, edit db: State, edit tx: Tx, id: Text, ply
 }
 
 export mutation call_off(user: User, edit db: State, edit tx: Tx, id: Text, ply: Int) {
-  spec has_waited = (old db).games.row(id) is some(was) and (old tx).now >= was.since + 24h * 30
+  spec has_waited =
+    (old db).games.row(id) is some(was) and (old tx).now >= clocks.patience_ends(old db, was)
   claim succeeds == (has_waited and access.is_waiting(old db, user, id, ply))
   claim if succeeds { db.games.row(id)?.outcome == Outcome.called_off }
 
   current = access.game_to_wait_in(db, user, id, ply)
-  if tx.now < current.since + patience {
+  if tx.now < clocks.patience_ends(db, current) {
+    but_for = if current.pace is none { "" } else { ", not counting your opponent's leave" }
     fail calls.invalid(
-      "You can only call a game off after waiting {patience_days} days for a move."
+      "You can only call a game off after waiting {patience_days} days for a move{but_for}."
     )
   }
 

@@ -5,6 +5,7 @@ import ../share/game { Ground, Outcome, Pace, Plan }
 import ../share/rules { Rules }
 import ./access
 import ./account { name_of }
+import ./clocks
 import ./draws
 import ./rows
 import ./state { State }
@@ -21,6 +22,7 @@ pub data Game {
   pace: Pace?,
   position: Position,
   since: Moment,
+  deadline: Moment?,
   draw_offered_by: Side?,
   draw_ground: Ground?,  // on which either player may claim one now
   outcome: Outcome?,
@@ -43,6 +45,7 @@ fn shown(db: State, user: User, id: Str, saved: rows.Game) -> Game {
     pace: saved.pace,
     position: saved.position,
     since: saved.since,
+    deadline: if saved.outcome is none { clocks.deadline(db, saved) } else { none },
     draw_offered_by: saved.draw_offered_by,
     draw_ground: if saved.outcome is none {
       draws.ground(design.rules, db.record_of(id), saved.position)

@@ -40,6 +40,8 @@ pub fn pair_up(
 
 pub fn Pairing.record(self) -> Record { @white.send(Server.games.get(@id)) }
 
+pub fn Pairing.deadline(self) -> Moment? { @record().game.deadline }
+
 // Gives the moves so far, as in "c1d3 b5a3".
 pub fn Pairing.line(self) -> Text {
   @record().turns.map(turn => "{turn.move.from.name()}{turn.move.to.name()}").join(" ")

@@ -107,8 +107,10 @@ pub fn endings_are_fair(before: State, after: State, user_id: Str, time: Moment)
       some(:draw_claimed(ground)) => rules_of(before, was) is some(rules)
         and draws.ground(rules, before.record_of(id), was.position) == ground
       some(:timed_out(loser)) =>
-        loser == was.position.turn and side != loser and clocks.has_run_out(was, time)
-      some(:called_off) => side != was.position.turn and time >= was.since + 24h * 30
+        loser == was.position.turn and side != loser and clocks.has_run_out(before, was, time)
+      some(:called_off) => side != was.position.turn
+        and time >= was.since + 24h * 30
+        and time >= clocks.patience_ends(before, was)
     }
   })
 }

@@ -2,6 +2,7 @@
 import server/private_rows { Private }
 import ../share/board { move }
 import ../share/samples
+import ./absences { Absences, Span }
 import ./draws { seven_shuffles }
 import ./envelope { Envelope, Reply }
 import ./replies { plan }
@@ -166,6 +167,22 @@ test "only the player to move loses on time, after the whole pace, and by their 
   expect not may_end_on_time("ann", :black, 9000h, pace: none)
   expect not may_end_on_time(each("bo", "cy", ""), :black, 72h)
   expect not may_end_on_time(each("ann", "bo"), :white, 72h)
+}
+
+test "the silent player's leave puts off their loss on time, and the calling off of a paced game" {
+  var before = after_line("c1d3")
+  set_pace(edit before, 3)
+  leave = Span { from: Moment.epoch() + 1h, until: Moment.epoch() + 25h }
+  before.absences.put("bo", Absences { leaves: [leave] })
+  (outcome, wait) = each((Outcome.timed_out(:black), 96h), (Outcome.called_off, 744h))
+  is_early = each(true, false)
+  now = Moment.epoch() + wait - if is_early { 1ms } else { 0s }
+  broken = broken_by("ann", before: before, now: now, db => {
+    end(edit db, outcome)
+    set_clock(edit db, now)
+  })
+
+  expect (broken is not none) == is_early
 }
 
 test "a game's clock runs from its start, its last move or its end" {

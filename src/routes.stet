@@ -7,6 +7,7 @@ import ./archive
 import ./challenges
 import ./endings
 import ./games
+import ./leave
 import ./notices
 import ./people
 import ./replies
@@ -29,6 +30,7 @@ pub fn add(edit router: backend.Router) {
   challenges.add_routes(edit router)
   endings.add_routes(edit router)
   games.add_routes(edit router)
+  leave.add_routes(edit router)
   notices.add_routes(edit router)
   people.add_routes(edit router)
   replies.add_routes(edit router)

@@ -108,5 +108,6 @@ pub fn a_move_looks_the_same(
       and identical(db.wants_mail, bare.wants_mail)
       and identical(db.rulebooks, bare.rulebooks)
       and identical(db.challenges, bare.challenges)
+      and identical(db.absences, bare.absences)
   )
 }

@@ -6,6 +6,8 @@ import server/saved_state
 import server/store
 import ../share/design { Design }
 import ../share/naming
+import ./absences { Absences }
+import ./clock_rules
 import ./club_rules
 import ./envelope { Envelope }
 import ./play_rules
@@ -35,6 +37,7 @@ pub type State {
   pub challenges: store.Table<Text, Challenge, store.InMemory, ChallengeIndexes> = store.Table(),
   pub games: store.Table<Text, Game, store.InMemory, GameIndexes> = store.Table(),
   pub turns: store.Table<(Text, Int), Turn> = store.Table(),  // by game id and ply
+  pub absences: store.Table<Text, Absences> = store.Table(),  // by user id
   vault: Vault = Vault(),
 }
 
@@ -53,19 +56,22 @@ pub fn State.design_of(self, rulebook_id: Str) -> Design {
   @rulebooks.get(rulebook_id)?.design else panic("a published rulebook is never removed")
 }
 
+pub fn State.absences_of(self, user_id: Str) -> Absences { @absences.get(user_id) else Absences {} }
+
 // A game's moves, in order.
 pub fn State.record_of(self, id: Str) -> List<Turn> { @turns.all().under(id).values() }
 
 // Whether a change has left every table but the envelopes as it was.
 pub fn State.looks_unchanged(self, before: State) -> Bool {
   // A new table won't compile until it's listed here.
-  State { names, wants_mail, rulebooks, challenges, games, turns, vault: _ } = self
+  State { names, wants_mail, rulebooks, challenges, games, turns, absences, vault: _ } = self
   names.all_changes(before.names, (_, _, _) => false)
     and wants_mail.all_changes(before.wants_mail, (_, _, _) => false)
     and rulebooks.all_changes(before.rulebooks, (_, _, _) => false)
     and challenges.all_changes(before.challenges, (_, _, _) => false)
     and games.all_changes(before.games, (_, _, _) => false)
     and turns.all_changes(before.turns, (_, _, _) => false)
+    and absences.all_changes(before.absences, (_, _, _) => false)
 }
 
 pub proof fn a_new_club_is_sound() { claim is_sound(State {}) }
@@ -92,7 +98,7 @@ pub State is saved_state.Stored {
   // nothing is saved.
   fn rules(before: State, after: State, edit tx: saved_state.Tx) {
     // A new table won't compile until it's listed here. Give it rules too.
-    State { names, wants_mail, rulebooks: _, challenges: _, games: _, turns: _, vault: _ } = after
+    State { names, wants_mail, rulebooks: _, challenges: _, games: _, turns: _, absences: _, vault: _ } = after
 
     only_own_name = names.all_changes(before.names, (member_id, _, _) => member_id == tx.user_id)
     tx.guard_rule(
@@ -191,6 +197,12 @@ pub State is saved_state.Stored {
       play_rules.clocks_are_true(before, after, tx.now),
     )
     proved require on_time
+
+    own_leave = tx.keeps_rule(
+      "only a member takes their leave or ends it, from now and within their year's days",
+      clock_rules.leave_is_own(before, after, tx.user_id, tx.now),
+    )
+    proved require own_leave
 
     lapses = tx.keeps_rule(
       "an offer of a draw lapses at the next move",

@@ -1,0 +1,35 @@
+// As state.tests does, these break each rule on purpose.
+import ./clocks { days }
+import ./state { broken_by, club }
+
+fn day(count: Int) -> Moment { Moment.epoch() + days(count) }
+
+fn spans(bounds: [(Int, Int)]) -> List<Span> {
+  bounds.map(((from, until)) => Span { from: day(from), until: day(until) })
+}
+
+// Whether this member may change Bo's leave like this on day 10.
+fn may_change_leave(user_id: Str, was: [(Int, Int)], now: [(Int, Int)]) -> Bool {
+  var before = club()
+  before.absences.put("bo", Absences { leaves: spans(was) })
+  broken = broken_by(user_id, role: :admin, before: before, now: day(10), db => {
+    db.absences.put("bo", Absences { leaves: spans(now) })
+  })
+
+  broken is none
+}
+
+test may_change_leave {
+  "bo", [(0, 5)], [(0, 5), (10, 35)]   => true
+  "bo", [(0, 5)], [(0, 5), (10, 36)]   => false
+  "bo", [(0, 5)], [(10, 12)]           => false
+  "bo", [(0, 5)], []                   => false
+  "bo", [], [(9, 12)]                  => false
+  "bo", [], [(11, 12)]                 => false
+  "ann", [], [(10, 12)]                => false
+  "bo", [(8, 12)], [(8, 10)]           => true
+  "bo", [(8, 12)], [(8, 9)]            => false
+  "bo", [(8, 12)], [(8, 13)]           => false
+  "bo", [(8, 12)], [(8, 12), (10, 11)] => false
+  "ann", [(8, 12)], [(8, 10)]          => false
+}
