@@ -1,6 +1,7 @@
-// What the rules in `State.rules` mean for leave. Each public function says whether a change has
-// kept one. None lets a change alter a time that has passed, so a deadline that has come stays.
+// What the rules in `State.rules` mean for what stops a clock. Each function says whether a change
+// has kept one. None lets a change alter the past, so a deadline that has come stays.
 import ./absences { Absences, Span }
+import ./roles { Role }
 import ./state { State }
 
 pub fn leave_is_own(before: State, after: State, user_id: Str, time: Moment) -> Bool {
@@ -15,5 +16,17 @@ pub fn leave_is_own(before: State, after: State, user_id: Str, time: Moment) -> 
         last = was.leaves.size - 1
         now.leaves == was.leaves[..last] + [Span { ..was.leaves[last], until: time }]
       }
+  })
+}
+
+pub fn disablings_are_true(before: State, after: State, rank: Int, time: Moment) -> Bool {
+  after.absences.all_changes(before.absences, (_, old_row, new_row) => {
+    (was, now) = (old_row else Absences {}, new_row else Absences {})
+    if now.disabled_since == was.disabled_since { return now.disablings == was.disablings }
+    rank >= Role.organizer.rank() and match was.disabled_since {
+      none => now.disabled_since == time and now.disablings == was.disablings
+      some(from) => now.disabled_since is none
+        and now.disablings == was.disablings + [Span { from, until: time }]
+    }
   })
 }

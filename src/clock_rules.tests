@@ -33,3 +33,22 @@ test may_change_leave {
   "bo", [(8, 12)], [(8, 12), (10, 11)] => false
   "ann", [(8, 12)], [(8, 10)]          => false
 }
+
+test "a disabled member's clock is stopped and started by an organizer, from now" {
+  (free, stopped) = (Absences {}, Absences { disabled_since: day(4) })
+  (was, now, is_allowed) = each(
+    (free, Absences { disabled_since: day(10) }, true),
+    (free, stopped, false),
+    (free, Absences { disablings: spans([(4, 10)]) }, false),
+    (stopped, Absences { disablings: spans([(4, 10)]) }, true),
+    (stopped, Absences { disablings: spans([(4, 9)]) }, false),
+    (stopped, Absences { disabled_since: day(10) }, false),
+    (stopped, free, false),
+  )
+  var before = club()
+  before.absences.put("bo", was)
+  role = each(Role.member, Role.organizer)
+  broken =
+    broken_by("ann", role: role, before: before, now: day(10), db => db.absences.put("bo", now))
+  expect (broken is none) == (is_allowed and role is :organizer)
+}

@@ -6,10 +6,12 @@ import ./rows { Game }
 import ./state { State }
 
 // When it will have run for the game's pace, if it has one. Any leave runs its full length.
+// It's none while they're disabled, unless it had come by then.
 pub fn deadline(db: State, played: Game) -> Moment? {
   pace = try played.pace
   away = db.absences_of(played.player(played.position.turn))
-  runs_out(played.since, 24h * pace, away.leaves)
+  due = runs_out(played.since, 24h * pace, away.leaves + away.disablings)
+  if away.disabled_since is some(stopped) and stopped < due { none } else { due }
 }
 
 pub fn has_run_out(db: State, played: Game, now: Moment) -> Bool {

@@ -1,19 +1,24 @@
 import tasks
 import server/scenarios { TestClient, checkpoint, wait }
 import ../share/board { move }
+import ./absences { Absences }
 import ./account { signed_in }
 import ./archive
 import ./endings
 import ./games { Pairing, new_game }
 import ./main { play }
 import ./notices { mail_to }
+import ./play_rules { after_line, set_pace }
 import ./replies { opening, plan }
 import ./turns
 
-pub fn server_time() -> Moment { Moment.from_ms(checkpoint().at) }
+pub fn wait_until(time: Moment) { wait(time - Moment.from_ms(checkpoint().at)) }
 
-// The next call then arrives at exactly this time, since it takes a millisecond.
-pub fn wait_until(time: Moment) { wait(time - server_time() - 1ms) }
+// How long after `start` the game's deadline is, to the nearest second. A scene's calls take a
+// varying few milliseconds to arrive, so ties are left to the tests of plain functions.
+pub fn due_after(pair: Pairing, start: Moment) -> Duration? {
+  ((try pair.deadline()) - start + 500ms).round_down(1s)
+}
 
 pub fn days(count: Int) -> Duration { 24h * count }
 
@@ -102,6 +107,19 @@ test "of a late move and a claim that are sent at once, just one counts" with sc
       expect (pair.record().game.outcome is not none) == is_won
     })
   })
+}
+
+test "a stop that begins just as the deadline comes is too late" {
+  (due, is_in_time, is_leave) = (Moment.epoch() + days(3), each(true, false), each(true, false))
+  from = if is_in_time { due - 1ms } else { due }
+  var db = after_line("c1d3")
+  set_pace(edit db, 3)
+  leaves: List<Span> = [Span { from, until: from + days(1) }]
+  db.absences.put(
+    "bo",
+    if is_leave { Absences { leaves } } else { Absences { disabled_since: from } },
+  )
+  expect has_run_out(db, db.games.get("game") else never, due) == not is_in_time
 }
 
 // Hours since the epoch.

@@ -2,7 +2,7 @@ import tasks
 import time
 import server/scenarios { TestClient, wait }
 import ./account { joined, signed_in }
-import ./clocks { days, not_yet, server_time, wait_until, win_claimed }
+import ./clocks { days, due_after, not_yet, wait_until, win_claimed }
 import ./endings
 import ./games { Pairing, new_game, pair_up }
 import ./main { play }
@@ -28,7 +28,7 @@ test "leave stops a member's clock in all their games, and ending it gives days 
     start = first.record().game.since
     wait_until(start + days(2))
     expect asked(bo, 10) == "granted" and days_left(bo) == 20
-    expect first.deadline() == start + days(17)
+    expect due_after(first, start) == days(17)
     expect asked(bo, 1) == "You're already on leave."
 
     // Ann's own clock goes on.
@@ -36,14 +36,14 @@ test "leave stops a member's clock in all their games, and ending it gives days 
       and days_left(first.white) == 30
     wait_until(start + days(5))
     second.play_line("c1d3")
-    expect second.deadline() == start + days(19)
+    expect due_after(second, start) == days(19)
 
     expect first.white.send(Server.leave.end()) fails e and e.message == "You aren't on leave."
     wait_until(start + days(6) + 12h)
     bo.send(Server.leave.end())
     expect bo.send(Server.leave.mine()) == Leave { days_left: 25, ends: none }
-    expect first.deadline() == start + days(11) + 12h
-    expect second.deadline() == start + days(13) + 12h
+    expect due_after(first, start) == days(11) + 12h
+    expect due_after(second, start) == days(13) + 12h
     for count in [0, -1] { expect asked(bo, count) == "Take at least one day." }
     for count in [26, 1 << 50] {
       expect asked(bo, count) == "You have 25 days of leave left this year."
@@ -112,7 +112,7 @@ test "leave rescues no game whose deadline has come, and only puts off calling o
     expect asked(bo, 30) == "granted"
     wait(days(1))
     expect win_claimed(fast, ann, 1) == "won"
-    expect slow.deadline() == slow_start + days(44)
+    expect due_after(slow, slow_start) == days(44)
 
     wait_until(start + days(30) - 1s)
     expect not is_called_off(unpaced)

@@ -91,7 +91,8 @@ export mutation set_role(staff: Staff, edit _db: State, edit tx: Tx, id: Text, r
   members.set_role(edit tx, id, role.rank(), members.as_staff(staff), database)
 }
 
-// For someone who has left. They're signed out and can't sign in, and their games stay.
+// For someone who has left. They're signed out and can't sign in, and their games stay, with
+// their clocks stopped.
 export mutation set_disabled(
   staff: Staff,
   edit db: State,
@@ -105,4 +106,8 @@ export mutation set_disabled(
   } else {
     members.enable(edit tx, id, members.as_staff(staff), database)
   }
+
+  var away = db.absences_of(id)
+  away.set_disabled(is_disabled, tx.now)
+  db.absences.put(id, away)
 }

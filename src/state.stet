@@ -204,6 +204,12 @@ pub State is saved_state.Stored {
     )
     proved require own_leave
 
+    are_timely = tx.keeps_rule(
+      "a disabled member's clock is stopped and started by an organizer, from now",
+      clock_rules.disablings_are_true(before, after, tx.role, tx.now),
+    )
+    proved require are_timely
+
     lapses = tx.keeps_rule(
       "an offer of a draw lapses at the next move",
       play_rules.offers_lapse(before, after),
