@@ -1,5 +1,5 @@
 // What members see of games.
-import server/backend { User }
+import server/backend { Now, User }
 import ../share/board { Move, Position, Side }
 import ../share/game { Ground, Outcome, Pace, Plan }
 import ../share/rules { Rules }
@@ -22,10 +22,19 @@ pub data Game {
   pace: Pace?,
   position: Position,
   since: Moment,
-  deadline: Moment?,
   draw_offered_by: Side?,
-  draw_ground: Ground?,  // on which either player may claim one now
   outcome: Outcome?,
+  prospects: Prospects = Prospects {},
+}
+
+// What an unfinished game may come to. The server's clock decides this, since a device's may be
+// wrong. The time itself is never sent, as a page that followed it would see when a reply is saved.
+pub data Prospects {
+  deadline: Moment? = none,  // none in a paced game if the player to move is disabled
+  is_out_of_time: Bool = false,
+  is_abandoned: Bool = false,
+  draw_ground: Ground? = none,
+  opponent_leave_ends: Moment? = none,
 }
 
 pub data Turn { move: Move, played_at: Moment, note: Text, is_reply: Bool }
@@ -45,23 +54,31 @@ fn shown(db: State, user: User, id: Str, saved: rows.Game) -> Game {
     pace: saved.pace,
     position: saved.position,
     since: saved.since,
-    deadline: if saved.outcome is none { clocks.deadline(db, saved) } else { none },
     draw_offered_by: saved.draw_offered_by,
-    draw_ground: if saved.outcome is none {
-      draws.ground(design.rules, db.record_of(id), saved.position)
-    } else {
-      none
-    },
     outcome: saved.outcome,
   }
 }
 
+fn shown_at(db: State, user: User, id: Str, saved: rows.Game, now: Moment) -> Game {
+  var game = shown(db, user, id, saved)
+  if saved.outcome is not none { return game }
+  game.prospects = Prospects {
+    deadline: clocks.deadline(db, saved),
+    is_out_of_time: clocks.has_run_out(db, saved, now),
+    is_abandoned: now >= clocks.patience_ends(db, saved),
+    draw_ground: draws.ground(game.rules, db.record_of(id), saved.position),
+    opponent_leave_ends: db.absences_of(saved.opponent_of(user.id)).leave_ends(now),
+  }
+
+  game
+}
+
 // Gives the user's unfinished games, from the one that has waited longest.
-export query mine(user: User, db: State) -> List<Game> {
+export query mine(user: User, db: State, now: Now) -> List<Game> {
   claim succeeds and every it in result { it.my_side is not none and it.outcome is none }
 
   access.own_games(db, user)
-    .map(((id, saved)) => shown(db, user, id, saved))
+    .map(((id, saved)) => shown_at(db, user, id, saved, now))
     .sorted_by(it => it.since)
 }
 
@@ -72,12 +89,12 @@ export query my_latest_results(user: User, db: State) -> List<Game> {
   access.own_latest_results(db, user, 3).map(((id, saved)) => shown(db, user, id, saved))
 }
 
-export query get(user: User, db: State, id: Text) -> Record {
+export query get(user: User, db: State, now: Now, id: Text) -> Record {
   claim if succeeds and result.game.outcome is none { result.game.my_side is not none }
 
   (saved, turns) = access.game_to_view(db, user, id)
   Record {
-    game: shown(db, user, id, saved),
+    game: shown_at(db, user, id, saved, now),
     turns: turns.map(turn => Turn {
       move: turn.move,
       played_at: turn.played_at,

@@ -40,7 +40,7 @@ pub fn pair_up(
 
 pub fn Pairing.record(self) -> Record { @white.send(Server.games.get(@id)) }
 
-pub fn Pairing.deadline(self) -> Moment? { @record().game.deadline }
+pub fn Pairing.deadline(self) -> Moment? { @record().game.prospects.deadline }
 
 // Gives the moves so far, as in "c1d3 b5a3".
 pub fn Pairing.line(self) -> Text {

@@ -1,12 +1,13 @@
 // Proofs that a stored reply stays hidden. Nothing calls them.
 import calls { CallError }
 import error { Error }
-import server/backend { Tx, User }
+import server/backend { Now, Tx, User }
 import ../share/board { Move }
 import ../share/game { Note, Plan }
 import ./archive
 import ./challenges
 import ./games
+import ./leave
 import ./rulebooks
 import ./state { State }
 import ./turns
@@ -29,15 +30,16 @@ fn response<T: Owned>(call: fn() -> T fails CallError | Error) -> Response<T> {
 pub fn a_game_looks_the_same(
   edit db: State,
   user: User,
+  now: Now,
   asked_id: Text,
   id: Text,
 ) -> ProofOnly<Bool> fails nothing {
   claim result
 
   if db.envelope_table().get(id)?.owner == user.id { return proof_only(true) }
-  with_replies = response(() => games.get(user, db, asked_id))
+  with_replies = response(() => games.get(user, db, now, asked_id))
   db.remove_envelope(id)
-  without = response(() => games.get(user, db, asked_id))
+  without = response(() => games.get(user, db, now, asked_id))
   proof_only(identical(with_replies, without))
 }
 
@@ -49,28 +51,30 @@ data Lists {
   library: List<rulebooks.Rulebook>,
   finished: List<archive.Entry>,
   standings: List<archive.Tally>,
+  own_leave: leave.Leave,
 }
 
-fn lists(user: User, db: State) -> Lists {
+fn lists(user: User, db: State, now: Now) -> Lists {
   Lists {
-    playing: games.mine(user, db),
+    playing: games.mine(user, db, now),
     latest_results: games.my_latest_results(user, db),
     waiting: challenges.list(user, db),
     library: rulebooks.list(user, db),
     finished: archive.list(user, db),
     standings: archive.tallies(user, db),
+    own_leave: leave.mine(user, db, now),
   }
 }
 
 // This holds however a query gets at the envelopes, so it doesn't rest on the claims in main.stet.
-pub fn the_lists_look_the_same(edit db: State, user: User, id: Text) -> ProofOnly<Bool>
+pub fn the_lists_look_the_same(edit db: State, user: User, now: Now, id: Text) -> ProofOnly<Bool>
     fails nothing {
   claim result
 
   if db.envelope_table().get(id)?.owner == user.id { return proof_only(true) }
-  with_replies = response(() => lists(user, db))
+  with_replies = response(() => lists(user, db, now))
   db.remove_envelope(id)
-  without = response(() => lists(user, db))
+  without = response(() => lists(user, db, now))
   proof_only(identical(with_replies, without))
 }
 

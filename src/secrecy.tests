@@ -97,8 +97,8 @@ fn observe(probe: Probe, user_id: Str, before: State) -> (Text?, Int) {
   work = sim.bytes_allocated(() => {
     ending = response(() => {
       match probe {
-        :look => _ = games.get(user, db, "game")
-        :desk => _ = games.mine(user, db)
+        :look => _ = games.get(user, db, tx.now, "game")
+        :desk => _ = games.mine(user, db, tx.now)
         :bad_move =>
           turns.send(user, edit db, edit tx, "game", 1, move("b5a3"), "", [plan("d3c5 a3a4")])
         :add_reply => replies.add(user, edit db, "game", 1, plan("b5a3 d3c1"))

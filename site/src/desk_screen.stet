@@ -5,6 +5,7 @@ import ../../src/challenges
 import ../../src/games { Game }
 import ./boards { Thumbnail }
 import ./challenge_views { ChallengeButton, ChallengeRow }
+import ./game_clock { ClockLines }
 import ./game_words { move_number, player }
 import ./layout { Club }
 
@@ -12,14 +13,16 @@ view DeskScreen() at "/" in Club {
   live playing = await Server.games.mine()
   live finished = await Server.games.my_latest_results()
   live offers = await Server.challenges.list()
-  live to_answer = @playing.filter(game => game.my_side == game.position.turn)
+  live to_answer = @playing
+    .filter(game => game.my_side == game.position.turn)
+    .sorted_by(game => (game.prospects.deadline is none, game.prospects.deadline else game.since))
   live waiting = @playing.filter(game => game.my_side != game.position.turn)
 
   <title>
     {if @to_answer.is_empty() { "Your desk" } else { "({@to_answer.size}) Your desk" }}
   </title>
   <header>
-    <hgroup><h1>"Your desk"</h1><p>"There's no clock here. Answer when you're ready."</p></hgroup>
+    <h1>"Your desk"</h1>
     <ChallengeButton label="New challenge"/>
   </header>
   if @playing.is_empty() {
@@ -60,12 +63,18 @@ view GameTiles(title: Str, listed: [Game], ...section) {
               <p>{game_words.verdict(outcome, game.white, game.black)}</p>
             } else {
               <p>"Move {move_number(game.position.ply)}, as {side.label}"</p>
+              <ClockLines game={game}/>
             }
             <small class="muted"><RelativeTime at={game.since} is_past={true}/></small>
             if game.draw_offered_by == side.other() {
               <span class="badge warning">"Draw offered"</span>
             }
-            if game.draw_ground is not none {
+            if game.prospects.is_out_of_time {
+              <span class="badge warning">
+                if side == game.position.turn { "Your opponent can claim the win" } else { "You can claim the win" }
+              </span>
+            }
+            if game.prospects.draw_ground is not none {
               <span class="badge warning">"A draw can be claimed"</span>
             }
           </div>

@@ -7,6 +7,7 @@ import ./game/history { Caption, Jump, LatestMoves, ScoreSheet, Stepper }
 import ./game/pencil { pencil }
 import ./game/postcard { Postcard }
 import ./game/status { Result, Seat }
+import ./game_clock { ClockLines }
 import ./layout { Club }
 import ./piece_guide { PieceGuide }
 import ./play_board { PlayBoard }
@@ -60,6 +61,7 @@ view GameTable(record: Record) {
       </div>
       <div class="stack">
         <h1><a href="/library/{@game.rulebook_id}">{@game.title}</a></h1>
+        if @game.outcome is none { <div><ClockLines game={@game}/></div> }
         if @game.outcome is not none {
           <Result game={@game}/>
         } else if @is_current {

@@ -21,7 +21,7 @@ fn expect_no_claim(pair: Pairing) {
       and e.message.starts_with("This position hasn't stood three times")
   }
 
-  expect pair.record() == before and before.game.draw_ground is none
+  expect pair.record() == before and before.game.prospects.draw_ground is none
 }
 
 test "either player may claim a draw once the starting position stands for the third time" {

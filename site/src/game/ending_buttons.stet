@@ -1,15 +1,14 @@
 // The ways that a player can end a game early.
 import widgets/dialog
 import /share/board { Side }
-import /share/game { patience, patience_days }
+import /share/game { patience_days }
 import /src/endings
 import /src/games { Game }
 import ../game_words { opponent }
 
 pub view EndingButtons(game: Game, my_side: Side) {
-  var opened_at = Clock.now()
   live ply = game.position.ply
-  live is_abandoned = game.position.turn != my_side and @opened_at >= game.since + patience
+  live is_waiting = game.position.turn != my_side
 
   fn resign() {
     detail = "{opponent(game)} will win."
@@ -32,7 +31,17 @@ pub view EndingButtons(game: Game, my_side: Side) {
       <button on.click={await Server.endings.agree_to_draw(game.id, @ply)}>"Agree"</button>
     </div>
   }
-  if game.draw_ground is some(ground) {
+  if game.prospects.is_out_of_time and @is_waiting {
+    <div class="card stack" role="status">
+      <p>"{opponent(game)} is out of time, but can still move until you claim the win."</p>
+      <button on.click={await Server.endings.claim_win(game.id, @ply)}>"Claim the win"</button>
+    </div>
+  } else if game.prospects.is_out_of_time {
+    <p class="alert warning" role="status">
+      "{opponent(game)} can claim the win. Until then, you can still move."
+    </p>
+  }
+  if game.prospects.draw_ground is some(ground) {
     <div class="card stack" role="status">
       <p>
         match ground {
@@ -44,7 +53,7 @@ pub view EndingButtons(game: Game, my_side: Side) {
       <button on.click={await Server.endings.claim_draw(game.id, @ply)}>"Claim a draw"</button>
     </div>
   }
-  if @is_abandoned {
+  if game.prospects.is_abandoned and @is_waiting {
     <div class="card stack">
       <p>
         "You've waited over {patience_days} days. If you call this game off, it counts for nobody."

@@ -1,0 +1,1 @@
+.clock { font-size: .9rem }

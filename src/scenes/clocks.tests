@@ -1,0 +1,137 @@
+import test_tabs { BrowserTab, css }
+import server/scenarios { becomes_true, move_clock, wait }
+import ../absences { Match }
+import ../account { joined, signed_in }
+import ../clocks { days, wait_until }
+import ../games { new_game, pair_up }
+import ../leave
+import ../main { play }
+import ../replies { opening }
+import ../rulebooks { published }
+import ./playing { open_both }
+
+with scenarios, test_tabs
+
+// A scene begins on March 1 at 9:00 AM.
+fn clock(tab: BrowserTab) -> List<Text> {
+  tab.texts(css(".clock")).map(line => line.replace("\u{202f}", " "))
+}
+
+test "the page and the desk give the deadline, and the claim appears with no reload" {
+  play(() => {
+    pair = new_game(pace: 3)
+    wait(days(1))
+    pair.white.send(opening(pair, ["b5a3 d3c5"]))
+    wait_until((pair.deadline() else never) - 10s)
+    ((ann, bo), desks) = (open_both(pair), [pair.white.open_tab("/"), pair.black.open_tab("/")])
+    for tab in [ann, desks[0]] {
+      expect clock(tab) == ["3 days a move. bo's deadline is Mar 5, 2027, 9:00 AM."]
+    }
+
+    for tab in [bo, desks[1]] {
+      expect clock(tab) == ["3 days a move. Your deadline is Mar 5, 2027, 9:00 AM."]
+    }
+
+    wait_until((pair.deadline() else never) - 1s)
+    expect not ann.is_visible("Claim the win") and desks[0].count(css(".badge")) == 0
+    wait(4s)
+    expect clock(bo) == ["3 days a move. Your time ran out on Mar 5, 2027, 9:00 AM."]
+    expect bo.is_visible("ann can claim the win. Until then, you can still move.")
+    expect not bo.is_visible("Claim the win")
+    expect desks.flat_map(tab => tab.texts(css(".badge")))
+      == ["You can claim the win", "Your opponent can claim the win"]
+
+    ann.click("Claim the win")
+    wait(3s)
+    expect bo.texts(css(".result :is(h2, p)")) == ["ann won", "bo ran out of time."]
+    expect clock(bo) == [] and not bo.received_text().contains(`"reply":`)
+  })
+}
+
+test "a claim from a page that shows an earlier position is refused, and its button goes" {
+  play(() => {
+    pair = new_game(pace: 3)
+    wait(days(1))
+    pair.white.send(opening(pair, ["b5a3 d3c1"]))
+    wait(days(5))
+    ann = pair.white.open_tab("/games/{pair.id}")
+    ann.set_network(:late_request(1500ms))
+    ann.click("Claim the win")
+    pair.play_line("b5a3")
+    ann.set_network(:ok)
+    wait(3s)
+    expect ann.is_visible("A move has been made since you looked. Check the board, and try again.")
+    expect clock(ann) == ["3 days a move. bo's deadline is Mar 10, 2027, 9:00 AM."]
+    expect not ann.is_visible("Claim the win")
+  })
+}
+
+test "a move still reaches an open page at once" {
+  play(() => {
+    pair = new_game(pace: 3)
+    bo = pair.black.open_tab("/games/{pair.id}")
+    for name in ["c1d3", "b5a3", "d3c1"] {
+      wait(3300ms)
+      shown = bo.count(css(".sheet li"))
+      pair.play_line(name)
+      expect becomes_true(300ms, () => bo.count(css(".sheet li")) > shown)
+    }
+  })
+}
+
+test "the desk lists the soonest deadline first, and then games with no clock" {
+  play(() => {
+    (bo, harbor) = (joined("bo"), published())
+    for (name, pace) in [("ann", none), ("cy", some(14)), ("di", some(3)), ("ed", none)] {
+      pair_up(joined(name), bo, harbor, pace).play_line("c1d3")
+    }
+
+    // This one's pace is shorter than Cy's, but its deadline is later.
+    wait(days(8))
+    pair_up(joined("flo"), bo, harbor, 7).play_line("c1d3")
+    expect bo.open_tab("/").texts(css("#to-answer h3"))
+      == ["di", "cy", "flo", "ann", "ed"].map(name => "Harbor Lights with {name}")
+  })
+}
+
+test "opponents see when leave ends, whoever's turn it is, and a deadline that allows for it" {
+  play(() => {
+    pair = new_game(pace: 7)
+    pair.black.send(Server.leave.begin(10))
+    tab = pair.white.open_tab(each("/", "/games/{pair.id}"))
+    away = "bo is on leave until Mar 11, 2027, 9:00 AM."
+    expect clock(tab) == ["7 days a move. Your deadline is Mar 8, 2027, 9:00 AM.", away]
+    pair.play_line("c1d3")
+    wait(3s)
+    expect clock(tab) == ["7 days a move. bo's deadline is Mar 18, 2027, 9:00 AM.", away]
+    move_clock(days(10))
+    wait(3s)
+    expect clock(tab) == ["7 days a move. bo's deadline is Mar 18, 2027, 9:00 AM."]
+  })
+}
+
+test "a disabled player's clock is shown as stopped, and a game with no clock says so" {
+  play(() => {
+    game = Match()
+    ann = game.pair.white
+    unpaced = pair_up(ann, joined("cy"), game.pair.record().game.rulebook_id)
+    game.set_disabled(true, on_day: 1)
+    stopped = "3 days a move. bo's clock is stopped."
+    expect clock(ann.open_tab("/")) == ["No clock.", stopped]
+    expect clock(ann.open_tab("/games/{game.pair.id}")) == [stopped]
+    expect clock(ann.open_tab("/games/{unpaced.id}")) == ["No clock."]
+  })
+}
+
+test "the button that calls off a paced game waits for the silent player's leave" {
+  play(() => {
+    pair = new_game(pace: 14)
+    pair.white.send(Server.leave.begin(5))
+    wait(days(35) - 1m)
+    bo = signed_in("bo").open_tab("/games/{pair.id}", browser: "phone")
+    expect not bo.is_visible("Call it off")
+    wait(65s)
+    bo.click("Call it off")
+    expect bo.texts(css(".result h2")) == ["Called off"]
+  })
+}
