@@ -1,19 +1,23 @@
 // A user's own account.
 import editing { Draft }
 import ../../src/account { UserName }
+import ../../src/leave
 import ../../src/notices
 import ./layout { Field, Narrow }
+import ./leave_card { LeaveCard }
 
 view AccountScreen() at "/account" in Narrow {
   live is_organizer = await Server.account.is_organizer()
   live wants_mail = await Server.notices.are_wanted()
   live name = await Server.account.my_name()
+  live own_leave = await Server.leave.mine()
 
   <title>"Your account"</title>
   <header>
     <h1>"Your account"</h1>
     if @is_organizer { <a class="button" href="/people">"People"</a> }
   </header>
+  <LeaveCard own={@own_leave}/>
   <NameForm name={@name}/>
   <div class="card">
     <label>

@@ -3,16 +3,19 @@ import icons { Icon }
 import widgets/relative_time { RelativeTime }
 import ../../src/challenges
 import ../../src/games { Game }
+import ../../src/leave
 import ./boards { Thumbnail }
 import ./challenge_views { ChallengeButton, ChallengeRow }
 import ./game_clock { ClockLines }
 import ./game_words { move_number, player }
 import ./layout { Club }
+import ./leave_card
 
 view DeskScreen() at "/" in Club {
   live playing = await Server.games.mine()
   live finished = await Server.games.my_latest_results()
   live offers = await Server.challenges.list()
+  live own_leave = await Server.leave.mine()
   live to_answer = @playing
     .filter(game => game.my_side == game.position.turn)
     .sorted_by(game => (game.prospects.deadline is none, game.prospects.deadline else game.since))
@@ -22,7 +25,10 @@ view DeskScreen() at "/" in Club {
     {if @to_answer.is_empty() { "Your desk" } else { "({@to_answer.size}) Your desk" }}
   </title>
   <header>
-    <h1>"Your desk"</h1>
+    <hgroup>
+      <h1>"Your desk"</h1>
+      <p>"{leave_card.summary(@own_leave)} " <a href="/account">"Manage leave"</a></p>
+    </hgroup>
     <ChallengeButton label="New challenge"/>
   </header>
   if @playing.is_empty() {

@@ -135,3 +135,23 @@ test "the button that calls off a paced game waits for the silent player's leave
     expect bo.texts(css(".result h2")) == ["Called off"]
   })
 }
+
+test "a member sees their days of leave, takes some, and ends it early" {
+  play(() => {
+    tab = joined("bo").open_tab("/")
+    expect tab.has_text(css("hgroup"), "You have 30 days of leave left this year.")
+    tab.click("Manage leave")
+    tab.type("Days of leave", "31")
+    tab.click("Take leave")
+    expect tab.has_text(css("#leave form"), "You have 30 days of leave left this year.")
+    tab.type("Days of leave", "10")
+    tab.click("Take leave")
+    expect tab.has_text(css("#leave p"), "You're on leave until Mar 11, 2027")
+    expect tab.has_text(css("#leave p"), "with 20 days of leave left this year.")
+    expect not tab.is_visible("Take leave")
+    move_clock(days(4) + 12h)
+    wait(3s)
+    tab.click("End leave now")
+    expect tab.texts(css("#leave p")) == ["You have 25 days of leave left this year."]
+  })
+}
