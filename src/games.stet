@@ -22,6 +22,7 @@ pub data Game {
   pace: Pace?,
   position: Position,
   since: Moment,
+  is_after_reply: Bool,  // whether the last move was a stored reply
   draw_offered_by: Side?,
   outcome: Outcome?,
   prospects: Prospects = Prospects {},
@@ -54,6 +55,7 @@ fn shown(db: State, user: User, id: Str, saved: rows.Game) -> Game {
     pace: saved.pace,
     position: saved.position,
     since: saved.since,
+    is_after_reply: db.turns.get((id, saved.position.ply - 1))?.is_reply == true,
     draw_offered_by: saved.draw_offered_by,
     outcome: saved.outcome,
   }

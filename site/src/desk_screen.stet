@@ -67,11 +67,12 @@ view GameTiles(title: Str, listed: [Game], ...section) {
             <h3><a href="/games/{game.id}">"{game.title} with {player(game, side.other())}"</a></h3>
             if game.outcome is some(outcome) {
               <p>{game_words.verdict(outcome, game.white, game.black)}</p>
+              <small>{game_words.ending(game, outcome)}</small>
             } else {
               <p>"Move {move_number(game.position.ply)}, as {side.label}"</p>
               <ClockLines game={game}/>
             }
-            <small class="muted"><RelativeTime at={game.since} is_past={true}/></small>
+            <small class="muted">"{game_words.latest_event(game)} " <RelativeTime at={game.since} is_past={true}/></small>
             if game.draw_offered_by == side.other() {
               <span class="badge warning">"Draw offered"</span>
             }

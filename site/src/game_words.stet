@@ -22,6 +22,30 @@ pub fn verdict(outcome: Outcome, white: Str, black: Str) -> Text {
   }
 }
 
+pub fn ending(game: Game, outcome: Outcome) -> Text {
+  match outcome {
+    :stuck(loser) => "{player(game, loser)} was left with no legal move."
+    :resigned(loser) => "{player(game, loser)} resigned."
+    :timed_out(loser) => "{player(game, loser)} ran out of time."
+    :drawn => "The players agreed to a draw."
+    :draw_claimed(:repetition) => "It was drawn by repetition: the same position stood three times."
+    :draw_claimed(:fifty_moves) => "There were 50 moves each without a capture or a promotion."
+    :called_off => "{player(game, game.position.turn)} stopped answering, so it counts for nobody."
+  }
+}
+
+// What happened at `game.since`, for one of its players. The time follows it.
+pub fn latest_event(game: Game) -> Text {
+  if game.outcome is some(outcome) and outcome is not :stuck(_) { return "Ended" }
+  if game.position.ply == 0 { return "Began" }
+  match (game.my_side != game.position.turn, game.is_after_reply) {
+    (true, true) => "Your stored reply was played"
+    (true, false) => "You moved"
+    (false, true) => "{opponent(game)}'s stored reply was played"
+    (false, false) => "{opponent(game)} moved"
+  }
+}
+
 pub fn opponent(game: Game) -> Text {
   if game.my_side == :white { game.black } else { game.white }
 }

@@ -4,9 +4,9 @@ import ../../share/samples
 import ../account { joined, signed_in }
 import ../challenges
 import ../endings
-import ../games { pair_up }
+import ../games { new_game, pair_up }
 import ../main { play }
-import ../replies { plan }
+import ../replies { opening, plan }
 import ../rulebooks { published }
 import ../secrecy { two_answered_games }
 import ./helpers { click_each }
@@ -139,5 +139,36 @@ test "a desk stays exactly as it was while the opponent adds a reply and takes i
           == "/games/{each_pair.id}"
       }
     }
+  })
+}
+
+// What the member's one card says in small print.
+fn small_print(member: scenarios.TestClient) -> List<Text> {
+  member.open_tab("/").texts(css(".tile small"))
+}
+
+test "a card says what last happened, and whether it was a stored reply" {
+  play(() => {
+    pair = new_game()
+    (ann, bo) = (pair.white, pair.black)
+    expect small_print(ann) == ["Began now"]
+    ann.send(opening(pair, ["b5a3 d3c1"]))
+    wait(2h)
+    expect small_print(ann) + small_print(bo) == ["You moved 2 hours ago", "ann moved 2 hours ago"]
+    pair.play_line("b5a3")
+    expect small_print(ann) + small_print(bo)
+      == ["Your stored reply was played now", "ann's stored reply was played now"]
+    bo.send(Server.endings.resign(pair.id, 3))
+    expect small_print(ann) == ["bo resigned.", "Ended now"]
+  })
+}
+
+test "a card says that a stored reply ended its game" {
+  play(() => {
+    pair = new_game()
+    pair.white.send(opening(pair, ["b5a3 d3b4"]))
+    pair.play_line("b5a3")
+    expect small_print(pair.black)
+      == ["bo was left with no legal move.", "ann's stored reply was played now"]
   })
 }

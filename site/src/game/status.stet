@@ -23,19 +23,7 @@ pub view Result(game: Game) {
 
   <div class="card stack result" role="status">
     <h2>{game_words.verdict(outcome, game.white, game.black)}</h2>
-    <p>
-      match outcome {
-        :stuck(loser) => "{player(game, loser)} was left with no legal move."
-        :resigned(loser) => "{player(game, loser)} resigned."
-        :timed_out(loser) => "{player(game, loser)} ran out of time."
-        :drawn => "The players agreed to a draw."
-        :draw_claimed(
-          :repetition
-        ) => "It was drawn by repetition: the same position stood three times."
-        :draw_claimed(:fifty_moves) => "There were 50 moves each without a capture or a promotion."
-        :called_off => "{player(game, game.position.turn)} stopped answering, so it counts for nobody."
-      }
-    </p>
+    <p>{game_words.ending(game, outcome)}</p>
     <small class="muted">{locale.date_time(game.since)}</small>
   </div>
 }
