@@ -8,6 +8,7 @@ import ../share/game { Pace }
 import ./access
 import ./account { name_of }
 import ./notices
+import ./reminders
 import ./rows
 import ./state { State, database }
 
@@ -92,7 +93,7 @@ export mutation send(
 
 // `pace` is the one that the member was shown. A page from before there were paces sends none.
 export mutation accept(user: User, edit db: State, edit tx: Tx, id: Text, pace: Pace? = none) {
-  claim if succeeds { db.games.row(id) is some(begun) and begun.pace == pace }
+  claim if succeeds { db.games.row(id) is some(saved) and saved.pace == pace }
 
   challenge = access.challenge_to_accept(db, user, id)
   if pace != challenge.pace {
@@ -105,16 +106,18 @@ export mutation accept(user: User, edit db: State, edit tx: Tx, id: Text, pace: 
     :black => (user.id, challenge.author_id)
   }
 
-  db.challenges.remove(id)
-  db.games.insert(id, rows.Game {
+  begun = rows.Game {
     rulebook_id: challenge.rulebook_id,
     white_id,
     black_id,
     position,
     since: tx.now,
     pace,
-  })
+  }
 
+  db.challenges.remove(id)
+  db.games.insert(id, begun)
+  reminders.reset(edit db, id, begun, tx.now)
   notices.tell(edit tx, white_id, id)
   notices.cancel(edit tx, black_id, id)
 }

@@ -1,5 +1,5 @@
-// What the rules in `State.rules` mean for what stops a clock. Each function says whether a change
-// has kept one. None lets a change alter the past, so a deadline that has come stays.
+// What the rules in `State.rules` mean for clocks. Each function says whether a change has kept
+// one. None lets a change stop a clock in the past, so a deadline that has come stays.
 import ./absences { Absences, Span }
 import ./roles { Role }
 import ./state { State }
@@ -28,5 +28,12 @@ pub fn disablings_are_true(before: State, after: State, rank: Int, time: Moment)
       some(from) => now.disabled_since is none
         and now.disablings == was.disablings + [Span { from, until: time }]
     }
+  })
+}
+
+// Its row goes as its mail is queued, so no turn gets a second.
+pub fn reminders_begin_with_turns(before: State, after: State) -> Bool {
+  after.reminders.all_changes(before.reminders, (id, old_row, _) => {
+    old_row is not none or after.games.get(id)?.position.ply != before.games.get(id)?.position.ply
   })
 }

@@ -1,5 +1,7 @@
 // As state.tests does, these break each rule on purpose.
 import ./clocks { days }
+import ./play_rules { after_line, force }
+import ./rows { Reminder }
 import ./state { broken_by, club }
 
 fn day(count: Int) -> Moment { Moment.epoch() + days(count) }
@@ -51,4 +53,14 @@ test "a disabled member's clock is stopped and started by an organizer, from now
   broken =
     broken_by("ann", role: role, before: before, now: day(10), db => db.absences.put("bo", now))
   expect (broken is none) == (is_allowed and role is :organizer)
+}
+
+test "a reminder is only set as a turn begins" {
+  (begun, reminder) = (after_line("c1d3"), Reminder { at: day(2) })
+  expect broken_by("bo", before: begun, db => db.reminders.put("game", reminder))
+    == "a reminder is only set as a turn begins"
+  expect broken_by("bo", before: begun, db => {
+    force(edit db, "b5a3")
+    db.reminders.put("game", reminder)
+  }) is none
 }

@@ -110,6 +110,7 @@ export mutation call_off(user: User, edit db: State, edit tx: Tx, id: Text, ply:
 fn finish(edit db: State, edit tx: Tx, id: Str, current: Game, outcome: Outcome) {
   db.games.put(id, Game { ..current, outcome, since: tx.now, draw_offered_by: none })
   db.remove_envelope(id)
+  db.reminders.remove(id)
   notices.tell(edit tx, current.opponent_of(tx.user_id), id)
   notices.cancel(edit tx, tx.user_id, id)
 }

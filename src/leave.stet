@@ -2,6 +2,7 @@
 import calls
 import server/backend { Now, Tx, User }
 import ./absences { Span }
+import ./reminders
 import ./state { State }
 
 // `ends` is none unless they're on leave.
@@ -26,6 +27,7 @@ export mutation begin(user: User, edit db: State, edit tx: Tx, days: Int) {
 
   away.leaves.push(Span { from: tx.now, until: tx.now + 24h * days })
   db.absences.put(user.id, away)
+  reminders.reschedule(edit db, user.id, tx.now)
 }
 
 export mutation end(user: User, edit db: State, edit tx: Tx) {
@@ -33,4 +35,5 @@ export mutation end(user: User, edit db: State, edit tx: Tx) {
   if away.leave_ends(tx.now) is none { fail calls.invalid("You aren't on leave.") }
   away.leaves[away.leaves.size - 1].until = tx.now
   db.absences.put(user.id, away)
+  reminders.reschedule(edit db, user.id, tx.now)
 }

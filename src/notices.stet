@@ -5,8 +5,10 @@ import smtp
 import server/backend { Tx, User }
 import server/jobs
 import server/mail
+import ../share/board { Side }
 import ./account { name_of }
 import ./mail_settings { Mailer }
+import ./rows { Game }
 import ./state { State, database }
 
 // Two members who are both at the board don't need a mail for every move.
@@ -54,9 +56,19 @@ fn send(mailer: Mailer, site_url: Href, job: jobs.Job<Notice>) {
   time_left = job.added_at + delay - Clock.now()
   if time_left > 0s { fail jobs.again_in(time_left) }
 
-  member = database.members().get(job.value.member_id) else return
-  if member.disabled or not wants_mail(database.state(), member.id) { return }
   subject = news(database.state(), job.value) else return
+  jobs.require_sent(try_mail(mailer, site_url, job.value.member_id, subject) else return)
+}
+
+// Makes one try, or returns none if the member isn't to be mailed.
+pub fn try_mail(
+  mailer: Mailer,
+  site_url: Href,
+  member_id: Str,
+  subject: Str,
+) -> error.Verdict<Text>? {
+  member = try database.members().get(member_id)
+  if member.disabled or not wants_mail(database.state(), member.id) { return none }
   address =
     smtp.Address.parse_international(member.name) else fail jobs.give_up(error.other("bad address"))
 
@@ -68,7 +80,7 @@ fn send(mailer: Mailer, site_url: Href, job: jobs.Job<Notice>) {
     text: "{subject}.\n\nIt's on your desk: {desk}\n\nTo stop these emails, go to {settings}\n",
   }
 
-  with mail.Transport = mailer.relay { jobs.require_sent(mail.try_send("", message)) }
+  with mail.Transport = mailer.relay { mail.try_send("", message) }
 }
 
 // Returns none if there's no longer anything for the member to do or know.
@@ -79,7 +91,12 @@ fn news(db: State, notice: Notice) -> Text? {
 
   game = try db.games.get(notice.id)
   side = try game.side_of(notice.member_id)
-  which = "{db.design_of(game.rulebook_id).name} with {name_of(db, game.player(side.other()))}"
+  which = game_name(db, game, side)
   if game.outcome is not none { return "Your game of {which} is over" }
   if game.position.turn == side { "It's your move in {which}" } else { none }
+}
+
+// What a mail calls a game, to the player on this side.
+pub fn game_name(db: State, game: Game, side: Side) -> Text {
+  "{db.design_of(game.rulebook_id).name} with {name_of(db, game.player(side.other()))}"
 }

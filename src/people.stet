@@ -11,6 +11,7 @@ import ./account
 import ./account { UserName }
 import ./account_mail
 import ./challenges
+import ./reminders
 import ./roles
 import ./roles { Role }
 import ./state { database, State }
@@ -110,4 +111,5 @@ export mutation set_disabled(
   var away = db.absences_of(id)
   away.set_disabled(is_disabled, tx.now)
   db.absences.put(id, away)
+  reminders.reschedule(edit db, id, tx.now)
 }

@@ -10,6 +10,7 @@ import ./games
 import ./leave
 import ./notices
 import ./people
+import ./reminders
 import ./replies
 import ./reset
 import ./rulebooks
@@ -41,6 +42,8 @@ pub fn add(edit router: backend.Router) {
   router.background(() => account_mail.send_codes(database))
   router.background(() => account_mail.send_links(database))
   router.background(() => notices.send_all())
+  router.background(() => reminders.queue_all())
+  router.background(() => reminders.send_all())
 }
 
 // Says who sent each request.

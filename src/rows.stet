@@ -92,3 +92,12 @@ pub data Turn {
   note: Note = "",
   is_reply: Bool = false,
 }
+
+// The reminder that a game's current turn has still to get. `at` is none while its player is disabled.
+pub data Reminder { at: Moment? }
+
+pub data ReminderIndexes { due: store.Due }
+
+pub ReminderIndexes is store.Indexes<Text, Reminder> {
+  fn add_keys(edit self, _id: Text, reminder: Reminder) { @due.add(reminder.at) }
+}

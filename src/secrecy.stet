@@ -107,6 +107,7 @@ pub fn a_move_looks_the_same(
   if db.games.get(id)?.position.ply != ply + 1 { return proof_only(true) }
   proof_only(
     identical(db.games.row(asked.0), bare.games.row(asked.0))
+      and identical(db.reminders.row(asked.0), bare.reminders.row(asked.0))
       and identical(db.turns.row(asked), bare.turns.row(asked))
       and identical(db.names, bare.names)
       and identical(db.wants_mail, bare.wants_mail)

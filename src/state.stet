@@ -13,7 +13,7 @@ import ./envelope { Envelope }
 import ./play_rules
 import ./reply_rules
 import ./roles { Role }
-import ./rows { Challenge, ChallengeIndexes, Game, GameIndexes, Rulebook, RulebookIndexes, Turn }
+import ./rows { Challenge, ChallengeIndexes, Game, GameIndexes, Reminder, ReminderIndexes, Rulebook, RulebookIndexes, Turn }
 import ./soundness { is_sound }
 import ./vault { Envelopes, Vault }
 
@@ -38,6 +38,7 @@ pub type State {
   pub games: store.Table<Text, Game, store.InMemory, GameIndexes> = store.Table(),
   pub turns: store.Table<(Text, Int), Turn> = store.Table(),  // by game id and ply
   pub absences: store.Table<Text, Absences> = store.Table(),  // by user id
+  pub reminders: store.Table<Text, Reminder, store.InMemory, ReminderIndexes> = store.Table(),
   vault: Vault = Vault(),
 }
 
@@ -64,7 +65,7 @@ pub fn State.record_of(self, id: Str) -> List<Turn> { @turns.all().under(id).val
 // Whether a change has left every table but the envelopes as it was.
 pub fn State.looks_unchanged(self, before: State) -> Bool {
   // A new table won't compile until it's listed here.
-  State { names, wants_mail, rulebooks, challenges, games, turns, absences, vault: _ } = self
+  State { names, wants_mail, rulebooks, challenges, games, turns, absences, reminders, vault: _ } = self
   names.all_changes(before.names, (_, _, _) => false)
     and wants_mail.all_changes(before.wants_mail, (_, _, _) => false)
     and rulebooks.all_changes(before.rulebooks, (_, _, _) => false)
@@ -72,6 +73,7 @@ pub fn State.looks_unchanged(self, before: State) -> Bool {
     and games.all_changes(before.games, (_, _, _) => false)
     and turns.all_changes(before.turns, (_, _, _) => false)
     and absences.all_changes(before.absences, (_, _, _) => false)
+    and reminders.all_changes(before.reminders, (_, _, _) => false)
 }
 
 pub proof fn a_new_club_is_sound() { claim is_sound(State {}) }
@@ -98,7 +100,7 @@ pub State is saved_state.Stored {
   // nothing is saved.
   fn rules(before: State, after: State, edit tx: saved_state.Tx) {
     // A new table won't compile until it's listed here. Give it rules too.
-    State { names, wants_mail, rulebooks: _, challenges: _, games: _, turns: _, absences: _, vault: _ } = after
+    State { names, wants_mail, rulebooks: _, challenges: _, games: _, turns: _, absences: _, reminders: _, vault: _ } = after
 
     only_own_name = names.all_changes(before.names, (member_id, _, _) => member_id == tx.user_id)
     tx.guard_rule(
@@ -209,6 +211,12 @@ pub State is saved_state.Stored {
       clock_rules.disablings_are_true(before, after, tx.role, tx.now),
     )
     proved require are_timely
+
+    once_a_turn = tx.keeps_rule(
+      "a reminder is only set as a turn begins",
+      clock_rules.reminders_begin_with_turns(before, after),
+    )
+    proved require once_a_turn
 
     lapses = tx.keeps_rule(
       "an offer of a draw lapses at the next move",

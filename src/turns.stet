@@ -10,6 +10,7 @@ import ../share/wards
 import ./access
 import ./envelope { Envelope }
 import ./notices
+import ./reminders
 import ./rows { Game, Turn }
 import ./state { State }
 
@@ -104,6 +105,7 @@ export mutation send(
   }
 
   db.games.put(id, current)
+  reminders.reset(edit db, id, current, tx.now)
   notices.tell(edit tx, current.opponent_of(user.id), id)
   if was_answered {
     notices.tell(edit tx, user.id, id)

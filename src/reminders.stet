@@ -1,0 +1,89 @@
+// The mail that tells a player that their clock has 24 hours left.
+import json { Json }
+import time
+import server/backend { Tx }
+import server/jobs
+import ./clocks
+import ./mail_settings { Mailer }
+import ./notices
+import ./rows { Game, Reminder }
+import ./state { State, database }
+
+const warning = 24h
+
+// A game's id, and the turn that the mail is about.
+data Warning { id: Text, ply: Int }
+Warning is Json { is_saved = true }
+
+data Warnings {}
+
+Warnings is jobs.Queue {
+  name = "reminders"
+  Value = Warning
+}
+
+// For a game in which a turn has just begun, or which has ended.
+pub fn reset(edit db: State, id: Str, played: Game, now: Moment) {
+  if played.pace is none or played.outcome is not none {
+    db.reminders.remove(id)
+  } else {
+    db.reminders.put(id, Reminder { at: due_at(db, played, now) })
+  }
+}
+
+// For a member whose clocks have just been stopped or started.
+pub fn reschedule(edit db: State, member_id: Str, now: Moment) {
+  for (id, played) in db.games.all_with_key(it => it.playing, member_id).to_list() {
+    if db.reminders.has(id) {
+      db.reminders.put(id, Reminder { at: due_at(db, played, now) })
+    }
+  }
+}
+
+// One that was overdue when leave began waits for the clock to run again.
+fn due_at(db: State, played: Game, now: Moment) -> Moment? {
+  due = (try clocks.deadline(db, played)) - warning
+  ends = db.absences_of(played.player(played.position.turn)).leave_ends(now) else return due
+  max(due, ends)
+}
+
+pub fn queue_all() {
+  jobs.when_due(database, db => db.reminders.times(it => it.due), queue)
+}
+
+fn queue(edit db: State, edit tx: Tx, id: Str) {
+  db.reminders.remove(id)
+  played = db.games.get(id) else panic("a game is never removed")
+  Warnings {}.add(edit tx, played.player(played.position.turn), Warning {
+    id,
+    ply: played.position.ply,
+  })
+}
+
+// Sends the mail until the server stops. A try that may have got through is never repeated.
+pub fn send_all() {
+  (mailer, site_url) = (mail_settings.mailer(), mail_settings.site_url()) catch _ { return }
+  options = jobs.Options { give_up: :after_tries(1) }
+  Warnings {}.run_calls(database, :one_peer, job => send(mailer, site_url, job.value), options)
+}
+
+fn send(mailer: Mailer, site_url: Href, wanted: Warning) {
+  (member_id, subject) = news(database.state(), wanted, Clock.now()) else return
+  verdict = notices.try_mail(mailer, site_url, member_id, subject) else return
+  if verdict is :retry(_) | :busy(_) { fail jobs.again_in(1m) }
+  jobs.require_sent(verdict)
+}
+
+// Gives whom to tell and what, unless it's too late. It names the deadline, which is still true if
+// the mail was held up.
+fn news(db: State, wanted: Warning, now: Moment) -> (Text, Text)? {
+  played = try db.games.get(wanted.id)
+  deadline = try clocks.deadline(db, played)
+  if played.outcome is not none or played.position.ply != wanted.ply or now >= deadline {
+    return none
+  }
+
+  (side, at) = (played.position.turn, time.time_of_day(deadline))
+  when = "{time.date(deadline)} at {at.hour.zero_pad(2)}:{at.minute.zero_pad(2)} UTC"
+  (played.player(side), "Your time in {notices.game_name(db, played, side)} runs out on {when}")
+}

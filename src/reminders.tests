@@ -1,0 +1,161 @@
+import server/scenarios {
+  Checkpoint, checkpoint, kill, move_clock, set_peer, start, stored_rows, wait,
+}
+import ./absences { Match }
+import ./clocks { days, wait_until }
+import ./endings
+import ./games { new_game, pair_up }
+import ./leave
+import ./main { play }
+import ./play_rules { after_line, set_pace }
+import ./replies { opening, plan }
+
+with scenarios
+
+// The subjects of the reminders that they've been sent.
+pub fn reminders_to(name: Str, since: Checkpoint) -> List<Text> {
+  to_them: Text = "MAIL {name}@example.com"
+  since.outgoing_calls(to_them)
+    .map(it => it.header("subject"))
+    .filter(it => it.starts_with("Your time"))
+}
+
+// Bo is sent no reminder until this time, and then one.
+fn expect_reminder_at(due: Moment) {
+  earlier = checkpoint()
+  wait_until(due - 1s)
+  expect reminders_to("bo", earlier) == []
+  wait(5s)
+  expect reminders_to("bo", earlier).size == 1
+}
+
+test "a player is reminded once, 24 hours before their deadline, whatever replies are left" {
+  play(() => {
+    (pair, since) = (new_game(pace: 3), checkpoint())
+    wait(days(1))
+    pair.play_line("c1d3")
+    began = pair.record().game.since
+    wait(days(1))
+    if each(true, false) {
+      pair.white.send(Server.replies.add(pair.id, 1, plan("b5a3 d3c5")))
+    }
+
+    pair.black.send(Server.endings.ask_for_draw(pair.id, 1))
+    pair.black.send(Server.endings.play_on(pair.id, 1))
+    kill()
+    start([])
+    expect_reminder_at(began + days(2))
+    wait(days(5))
+    expect reminders_to("bo", since)
+      == ["Your time in Harbor Lights with ann runs out on 2027-03-05 at 09:00 UTC"]
+    expect reminders_to("ann", since) == []
+  })
+}
+
+test "the first turn gets a reminder, and so does one that a reply begins" {
+  play(() => {
+    (pair, since) = (new_game(pace: 3), checkpoint())
+    wait(days(2) + 1m)
+    expect reminders_to("ann", since).size == 1
+    pair.white.send(opening(pair, ["b5a3 d3c1"]))
+    expect_reminder_at(pair.record().game.since + days(2))
+    pair.play_line("b5a3")
+    expect_reminder_at(pair.record().game.since + days(2))
+  })
+}
+
+test "leave puts off each game's reminder, and brings no second one" {
+  play(() => {
+    (first, since) = (new_game(pace: 7), checkpoint())
+    (bo, second) =
+      (first.black, pair_up(first.white, first.black, first.record().game.rulebook_id, 7))
+    first.play_line("c1d3")
+    began = first.record().game.since
+    wait_until(began + days(2))
+    bo.send(Server.leave.begin(10))
+    wait_until(began + days(5))
+    second.play_line("c1d3")
+    wait_until(began + days(6) + 12h)
+    bo.send(Server.leave.end())
+    for day in [10, 12] { expect_reminder_at(began + days(day) + 12h) }
+
+    bo.send(Server.leave.begin(2))
+    wait(days(5))
+    expect reminders_to("bo", since).size == 2
+  })
+}
+
+test "a disabled player's reminder waits for their clock" {
+  play(() => {
+    (game, since) = (Match(), checkpoint())
+    game.set_disabled(true, on_day: 1)
+    game.set_disabled(false, on_day: 11)
+    expect_reminder_at(game.day(12))
+    expect reminders_to("bo", since).size == 1
+  })
+}
+
+test "nobody is reminded with mail turned off, with no clock, or once the game is over" {
+  play(() => {
+    why = each("mail off", "no clock", "resigned", "stuck")
+    (pair, since) = (new_game(pace: if why == "no clock" { none } else { some(3) }), checkpoint())
+    pair.play_line("c1d3")
+    match why {
+      "mail off" => pair.black.send(Server.notices.set_wanted(false))
+      "resigned" => pair.black.send(Server.endings.resign(pair.id, 1))
+      "stuck" => pair.play_line("b5a3 d3b4")
+      else => {}
+    }
+
+    expect stored_rows("reminders").size == if why == "mail off" { 1 } else { 0 }
+    wait(days(4))
+    expect reminders_to("bo", since) + reminders_to("ann", since) == []
+  })
+}
+
+test "a reminder that an outage holds up is sent late, unless it's no longer of use" {
+  play(() => {
+    pair = new_game(pace: 3)
+    pair.play_line("c1d3")
+    wait(days(2) - 1m)
+    set_peer("smtp", :down)
+    wait(1h)
+    meanwhile = each("nothing", "a move", "a resignation", "the deadline")
+    match meanwhile {
+      "a move" => pair.play_line("b5a3 d3c1")
+      "a resignation" => pair.white.send(Server.endings.resign(pair.id, 1))
+      "the deadline" => wait(days(1))
+      else => {}
+    }
+
+    since = checkpoint()
+    set_peer("smtp", :ok)
+    wait(30m)
+    expect reminders_to("bo", since).size == if meanwhile == "nothing" { 1 } else { 0 }
+  })
+}
+
+test "no crash or lost answer brings a second reminder" {
+  set_time_limit(5m)
+  play(() => {
+    pair = new_game(pace: 3)
+    pair.play_line("c1d3")
+    wait(6m)
+    since = checkpoint()
+    simulate(() => {
+      move_clock(days(2))
+      wait(5s)
+    })
+
+    wait(3m)
+    expect reminders_to("bo", since).size <= 1
+  })
+}
+
+test "a reminder that's overdue when leave begins waits for the leave to end" {
+  var db = after_line("c1d3")
+  set_pace(edit db, 3)
+  (from, until) = (Moment.epoch() + 60h, Moment.epoch() + 84h)
+  db.absences.put("bo", absences.Absences { leaves: [absences.Span { from, until }] })
+  expect due_at(db, db.games.get("game") else never, from) == until
+}
