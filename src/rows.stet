@@ -93,7 +93,8 @@ pub data Turn {
   is_reply: Bool = false,
 }
 
-// The reminder that a game's current turn has still to get. `at` is none while its player is disabled.
+// The reminder that a game's current turn has still to get. `at` is none while its player is
+// disabled.
 pub data Reminder { at: Moment? }
 
 pub data ReminderIndexes { due: store.Due }
