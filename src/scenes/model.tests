@@ -4,9 +4,10 @@ import calls
 import random
 import server/scenarios { checkpoint, kill, start, wait }
 import /share/board { Move, Position, Side }
-import /share/game { Outcome, Plan }
+import /share/game { Ground, Outcome, Plan }
 import /share/moves
 import /share/samples
+import ../draws { seven_shuffles }
 import ../endings
 import ../games { Pairing, new_game, pair_up }
 import ../main { play }
@@ -22,10 +23,15 @@ data Model {
   plans: List<List<Plan>> = [[], []],  // by side
   offer: Side? = none,
   outcome: Outcome? = none,
+  claimant: Side? = none,
+  earlier: List<Position> = [],
+  quiet_moves: Int = 0,  // Harbor Lights has no promotions.
 }
 
 fn Model.make(edit self, move: Move, is_reply: Bool) {
   @line.push((move, is_reply))
+  @earlier.push(@position)
+  @quiet_moves = if @position.board.at(move.to) is none { @quiet_moves + 1 } else { 0 }
   @position = moves.after(harbor, @position, move)
   @offer = none
   if moves.legal(harbor, @position).is_empty() { @outcome = :stuck(@position.turn) }
@@ -33,6 +39,15 @@ fn Model.make(edit self, move: Move, is_reply: Bool) {
   if waiting.first_where(plan => plan.answer == move) is some(due) {
     @make(due.reply, is_reply: true)
   }
+}
+
+fn Model.ground(self) -> Ground? {
+  if @outcome is not none { return none }
+  if @earlier.count(it => Position { ..it, ply: @position.ply } == @position) >= 2 {
+    return :repetition
+  }
+
+  if @quiet_moves >= 100 { :fifty_moves } else { none }
 }
 
 // There are only three to choose from, so that a reply often guesses the answer.
@@ -52,7 +67,7 @@ fn take_step(pair: Pairing, edit model: Model, edit rng: random.Rng) {
   player = if side is :white { pair.white } else { pair.black }
   is_open = model.outcome is none
   is_waiting = is_open and side != model.position.turn
-  match rng.below(13) {
+  match rng.below(14) {
     0..=4 => {
       move = pick_move(edit rng, model.position) else return
       var plans = List<Plan>()
@@ -90,6 +105,13 @@ fn take_step(pair: Pairing, edit model: Model, edit rng: random.Rng) {
         (model.outcome, model.offer, model.plans) = (:drawn, none, [[], []])
       }
     }
+    12 => {
+      expect accepts(player, Server.endings.claim_draw(pair.id, ply))
+        == (model.ground() is not none)
+      ground = model.ground() else return
+      (model.outcome, model.offer, model.plans) = (:draw_claimed(ground), none, [[], []])
+      model.claimant = side
+    }
     else => {
       expect accepts(player, Server.endings.ask_for_draw(pair.id, ply)) == is_open
       if model.offer == side.other() {
@@ -102,7 +124,7 @@ fn take_step(pair: Pairing, edit model: Model, edit rng: random.Rng) {
 }
 
 // A broken rule or a panic doesn't count as a refusal.
-fn accepts(player: scenarios.TestClient, call: calls.ExportCall<()>) -> Bool {
+pub fn accepts(player: scenarios.TestClient, call: calls.ExportCall<()>) -> Bool {
   player.send(call) catch refusal {
     expect refusal.kind is :invalid | :forbidden
     return false
@@ -117,6 +139,7 @@ fn compare(pair: Pairing, model: Model) {
     expect seen.turns.map(turn => (turn.move, turn.is_reply)) == model.line
     expect seen.my_plans == model.plans[side]
     expect seen.game.position == model.position
+    expect seen.game.prospects.draw_ground == model.ground()
     expect (seen.game.outcome, seen.game.draw_offered_by) == (model.outcome, model.offer)
   }
 }
@@ -128,6 +151,13 @@ test "two games go as the model says, across a restart" (seed: u32) with scenari
     first = new_game()
     pairs = [pair_up(first.white, first.black, first.record().game.rulebook_id), first]
     var rng = random.new(seed), models = [Model {}, Model {}]
+
+    // Random moves seldom repeat a position, so one game may begin close to that.
+    for name in (if rng.below(2) == 0 { seven_shuffles } else { "" }).words() {
+      pairs[0].play_line(name)
+      models[0].make(board.move(name), is_reply: false)
+    }
+
     for step in 0..60 {
       which = rng.below(2)
       take_step(pairs[which], edit models[which], edit rng)
@@ -166,7 +196,7 @@ fn step_or_resign(pair: Pairing, edit model: Model, edit rng: random.Rng) -> Sid
   was = copy model
   take_step(pair, edit model, edit rng)
   if model.position != was.position { return was.position.turn }
-  if model.outcome == :drawn { was.offer?.other() } else { none }
+  if model.outcome == :drawn { was.offer?.other() } else { model.claimant }
 }
 
 test "both players get just the mail that's due, five minutes after their game last moved on" (
