@@ -1,10 +1,12 @@
 import calls { Edit, Seen }
 import server/access_test { Customer }
-import server/scenarios { anonymous }
+import server/scenarios { anonymous, move_clock }
 import server/two_worlds
 import ../share/board { move }
 import ./account { joined, signed_in }
 import ./challenges
+import ./draws { seven_shuffles }
+import ./games { pair_up }
 import ./leave
 import ./main { play }
 import ./people { invited }
@@ -42,9 +44,12 @@ test "only staff can tell what a member's email address is" with scenarios {
       () => admin.post_call(Server.people.invite("Ann", "amy@example.com", :member)),
     )
 
-    // The test can't make up a rulebook by itself.
+    // The test can't make up a rulebook, a pace or leave by itself.
     book = bo.send(Server.rulebooks.get(published()))
     for outsider in [bo, anonymous()] {
+      _ = outsider.post_call(Server.challenges.accept(book.id, 3))
+      _ = outsider.post_call(Server.leave.begin(3))
+      _ = outsider.post_call(Server.leave.end())
       _ = outsider.post_call(Server.rulebooks.add(book.design))
       _ = outsider.post_call(Server.rulebooks.save(book.id, Edit.of(book.design, book.design)))
       _ = outsider.post_call(Server.rulebooks.publish(Seen.of(book)))
@@ -81,6 +86,17 @@ fn set_up_users(name: Str) -> Customer {
   rival.send(Server.challenges.accept(drawn_id))
   rival.send(Server.endings.ask_for_draw(drawn_id, 0))
   user.send(Server.endings.agree_to_draw(drawn_id, 0))
+
+  // `play_line` would ask for the game, which the test would then find open to all once it's over.
+  repeated = pair_up(user, rival, rulebook_id)
+  for ply, played in "{seven_shuffles} a3b5".words().list() {
+    [user, rival][ply % 2].send(Server.turns.send(repeated.id, ply, move(played), "", []))
+  }
+
+  user.send(Server.endings.claim_draw(repeated.id, 8))
+  late = pair_up(rival, user, rulebook_id, 3)
+  move_clock(73h)
+  user.send(Server.endings.claim_win(late.id, 0))
   Customer {
     people: [user, rival],
     staff: [copy admin, copy clerk],  // They may see every user's data.

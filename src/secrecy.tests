@@ -3,7 +3,7 @@
 import sim
 import server/backend { fake_user }
 import server/saved_state
-import server/scenarios { anonymous, wait }
+import server/scenarios { anonymous, move_clock, wait }
 import server/two_worlds
 import ../share/board { move }
 import ./account { signed_in }
@@ -11,7 +11,7 @@ import ./endings
 import ./envelope { Envelope }
 import ./games { Pairing, new_game, pair_up }
 import ./main { play }
-import ./play_rules { after_line }
+import ./play_rules { after_line, set_pace }
 import ./replies { opening, plan }
 
 with scenarios
@@ -65,6 +65,8 @@ test "a player with several games can't tell that one of them has a reply" {
     // The test can't make these up by itself.
     _ = pair.black.post_call(Server.endings.agree_to_draw(pair.id, 3))
     _ = pair.black.post_call(Server.endings.call_off(pair.id, 3))
+    _ = pair.black.post_call(Server.endings.claim_draw(pair.id, 3))
+    _ = pair.black.post_call(Server.endings.claim_win(pair.id, 3))
     _ = pair.black.post_call(Server.replies.take_back(pair.id, 3, plan("a3b5 c1d3")))
   })
 }
@@ -85,8 +87,44 @@ test "a reply that's played gives none of the others away" {
   })
 }
 
+test "no clock or claim gives a reply away, even once the game is won on time" {
+  set_time_limit(10m)
+  two_worlds.run(play, worlds => {
+    pair = new_game(pace: 3)
+    _ = worlds.secretly_either(
+      owner: pair.white,
+      outsiders: [copy pair.black],
+      () => pair.white.post_call(opening(pair, ["b5a3 d3c5"])),
+      () => pair.white.post_call(opening(pair, [])),
+    )
+
+    _ = pair.record()  // Ann can tell, but only while her replies are there.
+    pair.black.send(Server.leave.begin(2))
+    _ = pair.black.send(Server.games.mine())
+    pair.black.send(Server.leave.end())
+    move_clock(73h)
+    wait(5s)
+    _ = pair.black.send(Server.games.get(pair.id))
+    expect pair.black.send(Server.endings.claim_draw(pair.id, 1)) fails _
+    expect pair.black.send(Server.endings.claim_win(pair.id, 1)) fails _
+    pair.white.send(Server.endings.claim_win(pair.id, 1))
+  })
+}
+
 // Calls that leave the board as it is. Anyone can repeat one until a tiny difference shows.
-type Probe = look | desk | bad_move | add_reply | take_back | offer | agree | play_on | call_off
+type Probe =
+  | look
+  | desk
+  | bad_move
+  | add_reply
+  | take_back
+  | offer
+  | agree
+  | play_on
+  | call_off
+  | claim_win
+  | claim_draw
+  | take_leave
 
 // Gives the call's refusal, if any, and the work that it and its rules did. A test's work takes no
 // time, so the memory that it asks for stands in for that.
@@ -107,6 +145,9 @@ fn observe(probe: Probe, user_id: Str, before: State) -> (Text?, Int) {
         :agree => endings.agree_to_draw(user, edit db, edit tx, "game", 1)
         :play_on => endings.play_on(user, edit db, "game", 1)
         :call_off => endings.call_off(user, edit db, edit tx, "game", 1)
+        :claim_win => endings.claim_win(user, edit db, edit tx, "game", 1)
+        :claim_draw => endings.claim_draw(user, edit db, edit tx, "game", 1)
+        :take_leave => leave.begin(user, edit db, edit tx, 3)
       }
     })
 
@@ -121,6 +162,7 @@ fn observe(probe: Probe, user_id: Str, before: State) -> (Text?, Int) {
 // both clubs have the same envelopes, and differ in which game has the replies.
 fn with_replies(count: Int, full_id: Str, other_id: Str, has_empty: Bool) -> State {
   var db = after_line("c1d3")
+  set_pace(edit db, 3)
   played = db.games.get("game") else never
   db.games.put("twin", played)
   plans = ["b5a3 d3c1", "b5c3 d3c1", "c4b3 d3c1", "d4c3 d3c1", "c4d3 b1c1"].map(it => plan(it))

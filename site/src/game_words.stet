@@ -36,8 +36,8 @@ pub fn ending(game: Game, outcome: Outcome) -> Text {
 
 // What happened at `game.since`, for one of its players. The time follows it.
 pub fn latest_event(game: Game) -> Text {
-  if game.outcome is some(outcome) and outcome is not :stuck(_) { return "Ended" }
-  if game.position.ply == 0 { return "Began" }
+  if game.outcome is some(outcome) and outcome is not :stuck(_) { return "The game ended" }
+  if game.position.ply == 0 { return "The game began" }
   match (game.my_side != game.position.turn, game.is_after_reply) {
     (true, true) => "Your stored reply was played"
     (true, false) => "You moved"

@@ -151,7 +151,7 @@ test "a card says what last happened, and whether it was a stored reply" {
   play(() => {
     pair = new_game()
     (ann, bo) = (pair.white, pair.black)
-    expect small_print(ann) == ["Began now"]
+    expect small_print(ann) == ["The game began now"]
     ann.send(opening(pair, ["b5a3 d3c1"]))
     wait(2h)
     expect small_print(ann) + small_print(bo) == ["You moved 2 hours ago", "ann moved 2 hours ago"]
@@ -159,7 +159,7 @@ test "a card says what last happened, and whether it was a stored reply" {
     expect small_print(ann) + small_print(bo)
       == ["Your stored reply was played now", "ann's stored reply was played now"]
     bo.send(Server.endings.resign(pair.id, 3))
-    expect small_print(ann) == ["bo resigned.", "Ended now"]
+    expect small_print(ann) == ["bo resigned.", "The game ended now"]
   })
 }
 
