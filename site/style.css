@@ -47,6 +47,7 @@ h1, h2, h3 { font-family: var(--font-heading); overflow-wrap: anywhere }
 .tile { position: relative; display: flex; align-items: center; gap: 1rem; margin: 0; padding: 1rem }
 .tile:hover { border-color: var(--primary) }
 .tile > :last-child { display: grid; justify-items: start; gap: .35rem; min-width: 0; overflow-wrap: anywhere }
+.tile .badge { white-space: normal }
 .tile a { color: inherit; text-decoration: none }
 .tile a::after { content: ""; position: absolute; inset: 0 }
 .excerpt { display: -webkit-box; -webkit-box-orient: vertical; -webkit-line-clamp: 3; overflow: hidden; font-size: .9rem }

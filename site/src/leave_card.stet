@@ -15,7 +15,7 @@ pub view LeaveCard(own: Leave) {
     <h2>"Leave"</h2>
     <p role="status">{summary(own)}</p>
     <small class="muted">
-      "Leave starts at once, and stops your clock in all your games, unless its deadline has come. You can still move. You get {leave_days} days each calendar year (UTC), and ending leave early gives back the days not yet begun."
+      "Leave starts at once, and stops your clock in all your games. It doesn't rescue one whose deadline has come. You can still move. You get {leave_days} days each calendar year (UTC), and ending leave early gives back the days not yet begun."
     </small>
     if own.ends is not none {
       <div class="row"><button on.click={await Server.leave.end()}>"End leave now"</button></div>
