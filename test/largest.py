@@ -1,7 +1,8 @@
 #!/usr/bin/env python3
 # Plays the largest game that the club allows against the built server: an 8 by 8 board, eight kinds
-# of piece with 48 slides each, and a full note and five replies with every move. It ends in an
-# agreed draw.
+# of piece with 48 slides each, and a full note and five replies with every move. It has a pace,
+# and its players take all their leave a day at a time. It's played twice, to an agreed draw and to
+# a claimed one.
 import json, os, re, subprocess, time, urllib.error, urllib.request, uuid
 
 URL = os.environ["URL"]
@@ -56,7 +57,7 @@ def largest_design():
     return {"name": "n" * 40, "story": "s" * 400, "rules": rules}
 
 
-def start_game(white, black):
+def open_club(white, black):
     eventually(lambda: white.call("account/sign_in", email="admin@example.com", password="a-password"))
     joining = {"name": "Bo", "email": "bo@example.com", "password": "a-password"}
     black.call("account/join", code=None, **joining)
@@ -65,14 +66,12 @@ def start_game(white, black):
 
     rulebook_id = white.call("rulebooks/add", design=largest_design())
     white.call("rulebooks/publish", seen=white.call("rulebooks/get", id=rulebook_id))
-    game_id = white.call("challenges/send", rulebook_id=rulebook_id, invitee_id=None, side="white")
-    black.call("challenges/accept", id=game_id)
-    return game_id
+    return rulebook_id
 
 
-def play():
-    players = [Member(), Member()]
-    game_id = start_game(*players)
+def play_out(players, rulebook_id):
+    game_id = players[0].call("challenges/send", rulebook_id=rulebook_id, invitee_id=None, side="white", pace=14)
+    players[1].call("challenges/accept", id=game_id, pace=14)
     shuffle = [move(7, 1, 2), move(7, 6, 5), move(7, 2, 1), move(7, 5, 6)]
     advance = [(1, 2), (6, 5)]
     started = time.monotonic()
@@ -88,6 +87,26 @@ def play():
     records = [player.call("games/get", id=game_id) for player in players]
     assert [len(record["turns"]) for record in records] == [PLIES, PLIES]
     assert [len(record["my_plans"]) for record in records] == [0, 5]
+    return game_id
+
+
+def play():
+    players = [Member(), Member()]
+    rulebook_id = open_club(*players)
+    game_id, claimed_id = play_out(players, rulebook_id), play_out(players, rulebook_id)
+    for player in players:
+        for _ in range(30):
+            player.call("leave/begin", days=1)
+            player.call("leave/end")
+        assert player.call("leave/mine")["days_left"] == 0
+
+    started = time.monotonic()
+    desk = players[0].call("games/mine")
+    print(f"The desk took {(time.monotonic() - started) * 1000:.1f} ms.")
+    assert [game["prospects"]["draw_ground"] for game in desk] == ["repetition"] * 2
+
+    players[1].call("endings/claim_draw", id=claimed_id, ply=PLIES)
+    assert players[0].call("games/get", id=claimed_id)["game"]["outcome"] == {"draw_claimed": "repetition"}
 
     players[1].call("endings/ask_for_draw", id=game_id, ply=PLIES)
     players[0].call("endings/agree_to_draw", id=game_id, ply=PLIES)
