@@ -23,7 +23,13 @@ pub type Note = Text where it.char_count() <= 200, "Keep your note to 200 charac
 pub type Ground = repetition | fifty_moves
 
 // The side that an outcome names is the one that lost. `drawn` is by agreement.
-pub type Outcome = stuck(Side) | resigned(Side) | drawn | called_off | draw_claimed(Ground) | timed_out(Side)
+pub type Outcome =
+  | stuck(Side)
+  | resigned(Side)
+  | drawn
+  | called_off
+  | draw_claimed(Ground)
+  | timed_out(Side)
 
 pub fn Outcome.winner(self) -> Side? {
   match self {

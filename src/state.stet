@@ -13,7 +13,10 @@ import ./envelope { Envelope }
 import ./play_rules
 import ./reply_rules
 import ./roles { Role }
-import ./rows { Challenge, ChallengeIndexes, Game, GameIndexes, Reminder, ReminderIndexes, Rulebook, RulebookIndexes, Turn }
+import ./rows {
+  Challenge, ChallengeIndexes, Game, GameIndexes, Reminder, ReminderIndexes, Rulebook,
+  RulebookIndexes, Turn,
+}
 import ./soundness { is_sound }
 import ./vault { Envelopes, Vault }
 
@@ -65,7 +68,8 @@ pub fn State.record_of(self, id: Str) -> List<Turn> { @turns.all().under(id).val
 // Whether a change has left every table but the envelopes as it was.
 pub fn State.looks_unchanged(self, before: State) -> Bool {
   // A new table won't compile until it's listed here.
-  State { names, wants_mail, rulebooks, challenges, games, turns, absences, reminders, vault: _ } = self
+  State { names, wants_mail, rulebooks, challenges, games, turns, absences, reminders, vault: _ } =
+    self
   names.all_changes(before.names, (_, _, _) => false)
     and wants_mail.all_changes(before.wants_mail, (_, _, _) => false)
     and rulebooks.all_changes(before.rulebooks, (_, _, _) => false)
@@ -100,7 +104,17 @@ pub State is saved_state.Stored {
   // nothing is saved.
   fn rules(before: State, after: State, edit tx: saved_state.Tx) {
     // A new table won't compile until it's listed here. Give it rules too.
-    State { names, wants_mail, rulebooks: _, challenges: _, games: _, turns: _, absences: _, reminders: _, vault: _ } = after
+    State {
+      names,
+      wants_mail,
+      rulebooks: _,
+      challenges: _,
+      games: _,
+      turns: _,
+      absences: _,
+      reminders: _,
+      vault: _,
+    } = after
 
     only_own_name = names.all_changes(before.names, (member_id, _, _) => member_id == tx.user_id)
     tx.guard_rule(

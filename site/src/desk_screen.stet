@@ -72,13 +72,19 @@ view GameTiles(title: Str, listed: [Game], ...section) {
               <p>"Move {move_number(game.position.ply)}, as {side.label}"</p>
               <ClockLines game={game}/>
             }
-            <small class="muted">"{game_words.latest_event(game)} " <RelativeTime at={game.since} is_past={true}/></small>
+            <small class="muted">
+              "{game_words.latest_event(game)} " <RelativeTime at={game.since} is_past={true}/>
+            </small>
             if game.draw_offered_by == side.other() {
               <span class="badge warning">"Draw offered"</span>
             }
             if game.prospects.is_out_of_time {
               <span class="badge warning">
-                if side == game.position.turn { "Your opponent can claim the win" } else { "You can claim the win" }
+                if side == game.position.turn {
+                  "Your opponent can claim the win"
+                } else {
+                  "You can claim the win"
+                }
               </span>
             }
             if game.prospects.draw_ground is not none {
