@@ -4,6 +4,7 @@ import calls
 import server/backend { Tx, User }
 import ../share/game { Outcome, patience_days }
 import ./access
+import ./clock_laws
 import ./clocks
 import ./draws
 import ./notices
@@ -79,7 +80,14 @@ export mutation claim_draw(user: User, edit db: State, edit tx: Tx, id: Text, pl
 const no_ground = "This position hasn't stood three times, and there haven't been 50 moves each without a capture or a promotion."
 
 export mutation claim_win(user: User, edit db: State, edit tx: Tx, id: Text, ply: Int) {
-  claim if fails { identical(db, old db) }
+  spec found = (old db).games.row(id)
+  spec is_late = found is some(was) and clock_laws.has_used_pace(old db, was, (old tx).now)
+  claim succeeds == (is_late and access.is_waiting(old db, user, id, ply))
+  claim if fails {
+    identical(db, old db)
+  } else {
+    found is some(was) and db.games.row(id)?.outcome == Outcome.timed_out(was.position.turn)
+  }
 
   current = access.game_to_wait_in(db, user, id, ply)
   if current.pace is none { fail calls.invalid("This game has no clock.") }
@@ -92,7 +100,7 @@ export mutation claim_win(user: User, edit db: State, edit tx: Tx, id: Text, ply
 
 export mutation call_off(user: User, edit db: State, edit tx: Tx, id: Text, ply: Int) {
   spec has_waited =
-    (old db).games.row(id) is some(was) and (old tx).now >= clocks.patience_ends(old db, was)
+    (old db).games.row(id) is some(was) and clock_laws.has_used_patience(old db, was, (old tx).now)
   claim succeeds == (has_waited and access.is_waiting(old db, user, id, ply))
   claim if succeeds { db.games.row(id)?.outcome == Outcome.called_off }
 

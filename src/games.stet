@@ -61,7 +61,7 @@ fn shown(db: State, user: User, id: Str, saved: rows.Game) -> Game {
   }
 }
 
-fn shown_at(db: State, user: User, id: Str, saved: rows.Game, now: Moment) -> Game {
+fn shown_at(db: State, user: User, id: Str, saved: rows.Game, now: Now) -> Game {
   var game = shown(db, user, id, saved)
   if saved.outcome is not none { return game }
   game.prospects = Prospects {

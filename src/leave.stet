@@ -14,6 +14,16 @@ export query mine(user: User, db: State, now: Now) -> Leave {
 }
 
 export mutation begin(user: User, edit db: State, edit tx: Tx, days: Int) {
+  spec was = (old db).absences_of(user.id)
+  spec now = (old tx).now
+  claim succeeds == (was.leave_ends(now) is none and 1 <= days <= was.days_left(now))
+  claim if fails {
+    identical(db, old db)
+  } else {
+    away = db.absences_of(user.id)
+    away.leave_ends(now) == now + 24h * days and away.days_left(now) == was.days_left(now) - days
+  }
+
   var away = db.absences_of(user.id)
   if away.leave_ends(tx.now) is not none { fail calls.invalid("You're already on leave.") }
   if days < 1 { fail calls.invalid("Take at least one day.", field: "days") }
@@ -31,6 +41,9 @@ export mutation begin(user: User, edit db: State, edit tx: Tx, days: Int) {
 }
 
 export mutation end(user: User, edit db: State, edit tx: Tx) {
+  claim succeeds == ((old db).absences_of(user.id).leave_ends((old tx).now) is not none)
+  claim db.absences_of(user.id).leave_ends((old tx).now) is none
+
   var away = db.absences_of(user.id)
   if away.leave_ends(tx.now) is none { fail calls.invalid("You aren't on leave.") }
   away.leaves[away.leaves.size - 1].until = tx.now

@@ -1,5 +1,6 @@
 // What the rules in `State.rules` mean for games under way. Each public function says whether a
 // change has kept one.
+import server/backend { Now }
 import server/private_rows
 import ../share/board { Position }
 import ../share/game { Outcome }
@@ -94,7 +95,7 @@ pub fn stuck_players_lose(before: State, after: State) -> Bool {
 }
 
 // The wait is written out here, so that a slip in `patience` can't change the rule too.
-pub fn endings_are_fair(before: State, after: State, user_id: Str, time: Moment) -> Bool {
+pub fn endings_are_fair(before: State, after: State, user_id: Str, time: Now) -> Bool {
   after.games.all_changes(before.games, (id, old_row, new_row) => {
     (some(was), some(now)) = (old_row, new_row) else return true
     side = was.side_of(user_id) else return false
