@@ -78,6 +78,6 @@ None of these holds anything up. Each says what the program does today.
 - If the opponent has no offer standing, whether it was withdrawn or has lapsed, "Agree" is refused and the player is told that the offer is gone. Two players who both press "Offer a draw" in one position draw.
 - A win is worth one point in the standings, and a draw half.
 - A member is mailed about a personal challenge, their turn, or a game's end. That includes one that a stored reply brings about as soon as they move. The mail waits five minutes, and isn't sent if they've answered or ended the game by then, or have turned mail off.
-- A player is reminded by mail when their running clock has 24 hours left, unless they've turned mail off. If an outage holds that up, it's sent late, unless they've moved or the deadline has come.
+- A player is reminded by mail when their running clock has 24 hours left, unless they've turned mail off. If an outage holds that up, it's sent late, unless the turn is over, the deadline has come or they've been disabled. It names the deadline, in UTC.
 - Names that differ only in case, in spacing or in characters that don't show count as the same, for members and for pieces. Letters of different alphabets are different, however alike they look. A member's name has to show, and can't have a line break, a control character or a mark that changes the direction of text.
 - An admin who is added by ADMIN_EMAIL is called "Admin", or "Admin 2" and so on if that's taken.
