@@ -3,10 +3,8 @@
 A *rulebook* is a game that an organizer has invented. A *game* is two members playing one. A *reply* is a move that a player stores for one *answer* by their opponent. A game's *pace* is its days a move, and a day is 24 hours.
 
 ## Open questions
-None of these holds anything up. Each says what the program does today.
-- **Should disabling a member pause leave that they're already on?** It doesn't. The leave runs on and is charged, since only they may end it, and time that's both stops their clock once.
-- **Should disabling a member rescue a game whose deadline has come?** It doesn't, just as leave doesn't.
-- **Should an opponent in a game with no clock see when leave ends?** They do, though it stops nothing there.
+This doesn't hold anything up, and says what the program does today.
+- **Should adding a stored reply, or taking one back, make a member active?** It doesn't, though the ticket counts whatever they do in a game. An opponent who saw the time change, with nothing else to explain it, could tell that there's a reply, and the rules below forbid that. So a member who only tends their replies looks idle. A move counts, with replies or without.
 
 ## Rules that must always hold
 ### Playing
@@ -30,10 +28,15 @@ None of these holds anything up. Each says what the program does today.
 
 ### Stored replies
 - A reply stays hidden from everyone but its author until it's played. Nobody else can even tell that there is one.
-- Nothing that another member is shown, or the order that it's in, depends on a reply that hasn't been played. No clock, reminder or claim gives one away.
+- Nothing that another member is shown, or the order that it's in, depends on a reply that hasn't been played. No clock, reminder, claim or time of last activity gives one away.
 - A reply is played only in exactly the position that it was written for: the same game, pieces, squares and move number.
 - A reply is always played when its answer is given, even if a draw or a win could be claimed.
 - Only its author can write a reply, or take it away before the opponent answers or the game ends.
+
+### Last active
+- When a member was last active is given only to their opponents in unfinished games. They get only the time, and never what was done or in which game.
+- Nothing that someone else does makes a member look active.
+- Being active elsewhere changes no deadline, and doesn't put off the day when a game can be called off.
 
 ### Rulebooks
 - Only an organizer can write, publish or retire a rulebook.
@@ -47,7 +50,7 @@ None of these holds anything up. Each says what the program does today.
 | Who | Sees | Does |
 |-|-|-|
 | A visitor | The sign-in page | Joins, signs in, resets a password |
-| A member | Members' names, published rulebooks, finished games, the standings, open challenges, and their own challenges, games and replies | Challenges, accepts, moves, leaves replies, ends their own games, takes leave |
+| A member | Members' names, published rulebooks, finished games, the standings, open challenges, their own challenges, games and replies, and when their opponents in unfinished games were last active | Challenges, accepts, moves, leaves replies, ends their own games, takes leave |
 | An organizer | Drafts and email addresses too, but nobody else's replies or unfinished games | Also invents games, and invites or disables members |
 | An admin | The same as an organizer | Also gives out roles |
 
@@ -70,10 +73,13 @@ None of these holds anything up. Each says what the program does today.
 - A challenge names 3, 7 or 14 days a move, or no clock, and its form starts at 7. Games and challenges from before there were paces have no clock.
 - From the deadline on, the waiting player may claim the win. Until they do, the late player may still do all that they could before.
 - Leave is taken in whole days, starts at once, and can't be taken while on leave. All of it is charged to the year in which it begins. Ending it early gives back the days not yet begun, and the first day always has.
-- A member on leave may still move, and their replies still play. Being disabled costs no leave.
+- A member on leave may still move, and their replies still play. Being disabled costs no leave, but leave that they're already on runs on and is charged. Time that's both stops their clock once.
 - Either player may claim a draw if the present position has stood three times, with the same pieces on the same squares and the same side to move, or if the last 100 moves had no capture or promotion. The starting position counts, and so do replies that were played and the positions that they answered. If both grounds hold, the game is drawn by repetition.
 - An accepted claim ends the game as resigning does, with the same mail.
-- A game's page and its desk card give the pace and the deadline, supposing that any leave runs its full length, or say that a disabled player's clock is stopped. They show when the opponent's leave ends, and when a claim can be made. A card also says what last happened, and whether that was a stored reply.
+- A game's page and its desk card give the pace and the deadline, supposing that any leave runs its full length, or say that a disabled player's clock is stopped. They show when the opponent's leave ends, in a game with no clock too, and when a claim can be made. A card also says what last happened, and whether that was a stored reply.
+- An unfinished game's page says, by the opponent's name, when they were last active, and keeps up without a reload. The line is left out for a member who hasn't been active since the club began to record that. It causes no mail.
+- A member is active when they move, offer, withdraw or decline a draw, or end a game in any way, whoever's turn it is. They also are when they send, accept, withdraw or decline a challenge, or take or end leave. Nothing else counts: not signing in, reading, account settings, an organizer's work, anything that's refused, or a stored reply being added, taken back or played.
+- Each row in a game's list of moves has the day on which it was played, and a stored reply's has its mark too.
 - "Your move" lists the soonest deadline first, and then games with no clock, from the one that has waited longest.
 - If the opponent has no offer standing, whether it was withdrawn or has lapsed, "Agree" is refused and the player is told that the offer is gone. Two players who both press "Offer a draw" in one position draw.
 - A win is worth one point in the standings, and a draw half.
