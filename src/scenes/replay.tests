@@ -65,3 +65,22 @@ test "a game's page has its counters, coordinates and dates right, and says whos
     expect tab.texts(css(".seat :is(strong, .badge)")) == ["ann", "bo", "To move"]
   })
 }
+
+test "a stored reply's row has its mark and the day that it was played, and fits on a phone" {
+  play(() => {
+    pair = new_game()
+    wait(24h)
+    pair.white.send(opening(pair, ["b5a3 d3c1"]))
+    wait(72h)
+    pair.play_line("b5a3")
+    tab = pair.black.open_tab("/games/{pair.id}")
+    expect tab.texts(css(".sheet small")) == ["Mar 2, 2027", "Mar 5, 2027", "Mar 5, 2027"]
+    expect tab.texts(css(".sheet li:last-child :is(.move, small, .badge)"))
+      == ["Gull d3–c1", "Mar 5, 2027", "Stored reply"]
+    expect tab.count(css(".sheet .badge")) == 1
+
+    tab.resize(320, 640)
+    expect not tab.overflows_horizontally(css("main"))
+    expect not tab.overflows_horizontally(css(".scroller"))
+  })
+}

@@ -11,5 +11,8 @@
 .sheet button:is(:hover, [aria-current]) { background: var(--manila) }
 .sheet button[aria-current] .move { font-weight: 700 }
 
+/* The mark goes under the date, since side by side they'd squeeze the move on a phone. */
+.postmark { display: grid; justify-items: end; gap: .15rem }
+
 .remark { font-family: var(--font-heading); font-size: 1.05rem; font-style: italic; color: var(--primary-text); overflow-wrap: anywhere }
 .sheet .remark { padding: .1rem .5rem .4rem 3.15rem }

@@ -91,11 +91,12 @@ pub view ScoreSheet(record: Record, history: [Position], shown_ply: Int, on.go: 
 }
 
 view Postmark(turn: Turn) {
-  if turn.is_reply {
-    <span class="badge primary">"Stored reply"</span>
-  } else if locale.local_date(turn.played_at) is some(day) {
-    <small class="muted">{locale.date(day)}</small>
-  }
+  <span class="postmark">
+    if locale.local_date(turn.played_at) is some(day) {
+      <small class="muted">{locale.date(day)}</small>
+    }
+    if turn.is_reply { <span class="badge primary">"Stored reply"</span> }
+  </span>
 }
 
 // The last move that a player sent, and any replies that it set off.
