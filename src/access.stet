@@ -118,6 +118,12 @@ pub fn game_to_view(db: State, user: User, id: Str) -> (Game, List<Turn>) {
   (game(db, user, id), db.record_of(id))
 }
 
+// When the user's opponent in this game was last active. Nobody gets that once the game is over.
+pub fn opponent_active_at(db: State, user: User, id: Str) -> Moment? {
+  saved = game(db, user, id)
+  if saved.outcome is none { db.active_at(saved.opponent_of(user.id)) } else { none }
+}
+
 // For claims: the user's side, if they're playing in this unfinished game and it stands at `ply`.
 pub spec fn seat(db: State, user: User, id: Str, ply: Int) -> Side? {
   saved = try db.games.row(id)

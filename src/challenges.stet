@@ -87,6 +87,7 @@ export mutation send(
     pace,
   })
 
+  db.mark_active(user.id, tx.now)
   if invitee_id is some(member_id) { notices.tell(edit tx, member_id, id) }
   id
 }
@@ -117,15 +118,17 @@ export mutation accept(user: User, edit db: State, edit tx: Tx, id: Text, pace: 
 
   db.challenges.remove(id)
   db.games.insert(id, begun)
+  db.mark_active(user.id, tx.now)
   reminders.reset(edit db, id, begun, tx.now)
   notices.tell(edit tx, white_id, id)
   notices.cancel(edit tx, black_id, id)
 }
 
 // Its author withdraws it, or its invitee declines it.
-export mutation remove(user: User, edit db: State, id: Text) {
+export mutation remove(user: User, edit db: State, edit tx: Tx, id: Text) {
   access.check_may_remove_challenge(db, user, id)
   db.challenges.remove(id)
+  db.mark_active(user.id, tx.now)
 }
 
 // Nobody should start a game with someone who has left, or wait for their answer.

@@ -34,6 +34,7 @@ export mutation ask_for_draw(user: User, edit db: State, edit tx: Tx, id: Text, 
     finish(edit db, edit tx, id, current, :drawn)
   } else {
     db.games.put(id, Game { ..current, draw_offered_by: side })
+    db.mark_active(user.id, tx.now)
   }
 }
 
@@ -48,13 +49,14 @@ export mutation agree_to_draw(user: User, edit db: State, edit tx: Tx, id: Text,
 }
 
 // Withdraws an offer of a draw, or declines one.
-export mutation play_on(user: User, edit db: State, id: Text, ply: Int) {
+export mutation play_on(user: User, edit db: State, edit tx: Tx, id: Text, ply: Int) {
   claim if access.seat(old db, user, id, ply) is not none {
     succeeds and db.games.row(id)?.draw_offered_by is none
   }
 
   (current, _) = access.game_to_act_in(db, user, id, ply)
   db.games.put(id, Game { ..current, draw_offered_by: none })
+  db.mark_active(user.id, tx.now)
 }
 
 export mutation claim_draw(user: User, edit db: State, edit tx: Tx, id: Text, ply: Int) {
@@ -119,6 +121,7 @@ fn finish(edit db: State, edit tx: Tx, id: Str, current: Game, outcome: Outcome)
   db.games.put(id, Game { ..current, outcome, since: tx.now, draw_offered_by: none })
   db.remove_envelope(id)
   db.reminders.remove(id)
+  db.mark_active(tx.user_id, tx.now)
   notices.tell(edit tx, current.opponent_of(tx.user_id), id)
   notices.cancel(edit tx, tx.user_id, id)
 }

@@ -40,7 +40,7 @@ pub data Prospects {
 
 pub data Turn { move: Move, played_at: Moment, note: Text, is_reply: Bool }
 
-pub data Record { game: Game, turns: List<Turn>, my_plans: List<Plan> }
+pub data Record { game: Game, turns: List<Turn>, my_plans: List<Plan>, opponent_active_at: Moment? }
 
 fn shown(db: State, user: User, id: Str, saved: rows.Game) -> Game {
   design = db.design_of(saved.rulebook_id)
@@ -104,5 +104,6 @@ export query get(user: User, db: State, now: Now, id: Text) -> Record {
       is_reply: turn.is_reply,
     }),
     my_plans: access.own_plans(db, user, id),
+    opponent_active_at: access.opponent_active_at(db, user, id),
   }
 }

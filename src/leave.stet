@@ -37,6 +37,7 @@ export mutation begin(user: User, edit db: State, edit tx: Tx, days: Int) {
 
   away.leaves.push(Span { from: tx.now, until: tx.now + 24h * days })
   db.absences.put(user.id, away)
+  db.mark_active(user.id, tx.now)
   reminders.reschedule(edit db, user.id, tx.now)
 }
 
@@ -48,5 +49,6 @@ export mutation end(user: User, edit db: State, edit tx: Tx) {
   if away.leave_ends(tx.now) is none { fail calls.invalid("You aren't on leave.") }
   away.leaves[away.leaves.size - 1].until = tx.now
   db.absences.put(user.id, away)
+  db.mark_active(user.id, tx.now)
   reminders.reschedule(edit db, user.id, tx.now)
 }

@@ -143,7 +143,7 @@ fn observe(probe: Probe, user_id: Str, before: State) -> (Text?, Int) {
         :take_back => replies.take_back(user, edit db, "game", 1, plan("b5a3 d3c1"))
         :offer => endings.ask_for_draw(user, edit db, edit tx, "game", 1)
         :agree => endings.agree_to_draw(user, edit db, edit tx, "game", 1)
-        :play_on => endings.play_on(user, edit db, "game", 1)
+        :play_on => endings.play_on(user, edit db, edit tx, "game", 1)
         :call_off => endings.call_off(user, edit db, edit tx, "game", 1)
         :claim_win => endings.claim_win(user, edit db, edit tx, "game", 1)
         :claim_draw => endings.claim_draw(user, edit db, edit tx, "game", 1)

@@ -42,6 +42,7 @@ pub type State {
   pub turns: store.Table<(Text, Int), Turn> = store.Table(),  // by game id and ply
   pub absences: store.Table<Text, Absences> = store.Table(),  // by user id
   pub reminders: store.Table<Text, Reminder, store.InMemory, ReminderIndexes> = store.Table(),
+  last_active: store.Table<Text, Moment> = store.Table(),  // by user id
   vault: Vault = Vault(),
 }
 
@@ -56,6 +57,12 @@ pub fn State.put_envelope(edit self, id: Str, take sealed: Private<Envelope>) {
 
 pub fn State.remove_envelope(edit self, id: Str) { @vault.remove(id) }
 
+pub fn State.active_at(self, user_id: Str) -> Moment? { @last_active.get(user_id) }
+
+// For a member who is doing something in a game, or with a challenge or their leave. Their
+// opponents see the time, so adding a stored reply or taking one back mustn't count.
+pub fn State.mark_active(edit self, user_id: Str, now: Moment) { @last_active.put(user_id, now) }
+
 pub fn State.design_of(self, rulebook_id: Str) -> Design {
   @rulebooks.get(rulebook_id)?.design else panic("a published rulebook is never removed")
 }
@@ -68,8 +75,19 @@ pub fn State.record_of(self, id: Str) -> List<Turn> { @turns.all().under(id).val
 // Whether a change has left every table but the envelopes as it was.
 pub fn State.looks_unchanged(self, before: State) -> Bool {
   // A new table won't compile until it's listed here.
-  State { names, wants_mail, rulebooks, challenges, games, turns, absences, reminders, vault: _ } =
-    self
+  State {
+    names,
+    wants_mail,
+    rulebooks,
+    challenges,
+    games,
+    turns,
+    absences,
+    reminders,
+    last_active,
+    vault: _,
+  } = self
+
   names.all_changes(before.names, (_, _, _) => false)
     and wants_mail.all_changes(before.wants_mail, (_, _, _) => false)
     and rulebooks.all_changes(before.rulebooks, (_, _, _) => false)
@@ -78,6 +96,7 @@ pub fn State.looks_unchanged(self, before: State) -> Bool {
     and turns.all_changes(before.turns, (_, _, _) => false)
     and absences.all_changes(before.absences, (_, _, _) => false)
     and reminders.all_changes(before.reminders, (_, _, _) => false)
+    and last_active.all_changes(before.last_active, (_, _, _) => false)
 }
 
 pub proof fn a_new_club_is_sound() { claim is_sound(State {}) }
@@ -113,6 +132,7 @@ pub State is saved_state.Stored {
       turns: _,
       absences: _,
       reminders: _,
+      last_active,
       vault: _,
     } = after
 
@@ -134,6 +154,14 @@ pub State is saved_state.Stored {
       wants_mail.all_changes(before.wants_mail, (member_id, _, _) => member_id == tx.user_id),
     )
     proved require own_choice
+
+    own_activity = tx.keeps_rule(
+      "only a member makes themselves active, as of now",
+      last_active.all_changes(before.last_active, (member_id, _, new_row) => {
+        member_id == tx.user_id and new_row == tx.now
+      }),
+    )
+    proved require own_activity
 
     by_organizer = tx.keeps_rule(
       "only an organizer can change a rulebook",

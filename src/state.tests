@@ -71,6 +71,22 @@ test "only a member turns their own mail on or off" {
     == "only a member turns their own mail on or off"
 }
 
+test "only a member makes themselves active, as of now" {
+  (rule, now) = ("only a member makes themselves active, as of now", Moment.epoch() + 48h)
+  var before = club()
+  before.mark_active("ann", Moment.epoch())
+  expect broken_by("ann", before: before, now: now, db => db.mark_active("ann", now)) is none
+  expect broken_by(each("bo", ""), role: :admin, before: before, now: now, db => {
+    db.mark_active(each("ann", "cy"), now)
+  }) == rule
+
+  expect broken_by("ann", before: before, now: now, db => {
+    db.mark_active("ann", now + each(-1s, 1s))
+  }) == rule
+
+  expect broken_by("ann", before: before, now: now, db => db.last_active.remove("ann")) == rule
+}
+
 test "only an organizer can change a rulebook" {
   expect broken_by("ann", role: :organizer, db => db.rulebooks.remove("draft")) is none
   expect broken_by("ann", db => db.rulebooks.remove("draft")) is not none

@@ -105,6 +105,7 @@ export mutation send(
   }
 
   db.games.put(id, current)
+  db.mark_active(user.id, tx.now)
   reminders.reset(edit db, id, current, tx.now)
   notices.tell(edit tx, current.opponent_of(user.id), id)
   if was_answered {
