@@ -40,7 +40,7 @@ view GameTable(record: Record) {
     <title>"{@game.white} and {@game.black} at {@game.title}"</title>
     <div class="table-top">
       <div class="stack board-side" class.penciled={@is_penciled}>
-        <Seat game={@game} side={@near.other()}/>
+        <Seat game={@game} side={@near.other()} active_at={record.opponent_active_at}/>
         <PlayBoard
           rules={@game.rules}
           near={@near}

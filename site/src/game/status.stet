@@ -1,11 +1,12 @@
 // Who is playing, and how their game ended.
 import avatar { Avatar }
 import locale
+import widgets/relative_time { RelativeTime }
 import /share/board { Side }
 import /src/games { Game }
 import ../game_words { player }
 
-pub view Seat(game: Game, side: Side) {
+pub view Seat(game: Game, side: Side, active_at: Moment? = none) {
   <div class="row seat">
     <Avatar name={player(game, side)}/>
     <strong>{player(game, side)}</strong>
@@ -14,6 +15,9 @@ pub view Seat(game: Game, side: Side) {
       if outcome.winner() == side { <span class="badge success">"Winner"</span> }
     } else if game.position.turn == side {
       <span class="badge primary">"To move"</span>
+    }
+    if active_at is some(at) {
+      <small class="muted last-active">"Last active " <RelativeTime at={at} is_past={true}/></small>
     }
   </div>
 }
