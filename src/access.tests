@@ -1,12 +1,12 @@
 import calls { Edit, Seen }
 import server/access_test { Customer }
-import server/scenarios { anonymous, move_clock }
+import server/scenarios { anonymous, move_clock, wait }
 import server/two_worlds
 import ../share/board { move }
 import ./account { joined, signed_in }
 import ./challenges
 import ./draws { seven_shuffles }
-import ./games { pair_up }
+import ./games { new_game, pair_up }
 import ./leave
 import ./main { play }
 import ./people { invited }
@@ -55,6 +55,37 @@ test "only staff can tell what a member's email address is" with scenarios {
       _ = outsider.post_call(Server.rulebooks.publish(Seen.of(book)))
       _ = outsider.post_call(Server.rulebooks.delete(Seen.of(book)))
     }
+  })
+}
+
+test "an organizer who has no game with a member can't tell when they were last active"
+    with scenarios {
+  set_time_limit(10m)
+  two_worlds.run(play, worlds => {
+    pair = new_game()
+    wait(1m)
+
+    // With no offer standing, this changes nothing but the time.
+    _ = worlds.secretly(
+      owner: pair.white,
+      outsiders: [signed_in("admin")],
+      () => pair.black.post_call(Server.endings.play_on(pair.id, 0)),
+    )
+  })
+}
+
+test "an opponent can't tell what a member did elsewhere" with scenarios {
+  set_time_limit(10m)
+  two_worlds.run(play, worlds => {
+    pair = new_game()
+    other = pair_up(pair.black, signed_in("admin"), pair.record().game.rulebook_id)
+    wait(1m)
+    _ = worlds.secretly_either(
+      owner: other.black,
+      outsiders: [copy pair.white],
+      () => pair.black.post_call(Server.turns.send(other.id, 0, move("c1d3"), "", [])),
+      () => pair.black.post_call(Server.endings.ask_for_draw(other.id, 0)),
+    )
   })
 }
 

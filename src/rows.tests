@@ -1,8 +1,9 @@
-// Starts the server on rows as they were saved before games had a pace.
+// Starts the server on rows as earlier releases saved them.
+import test_tabs
 import server/members
 import server/rules
 import server/saved_state
-import server/scenarios
+import server/scenarios { wait }
 import ../share/board { move }
 import ../share/moves
 import ../share/samples
@@ -11,8 +12,12 @@ import ./challenges
 import ./draws { seven_shuffles }
 import ./endings
 import ./main { play_after }
+import ./scenes/last_active { last_active }
+import ./scenes/playing { open_both }
 import ./state
-import ./games
+import ./games { Pairing }
+
+// ## Before games had a pace
 
 data EarlierChallenge {
   rulebook_id: Text,
@@ -107,6 +112,68 @@ test "an earlier release's games and challenges have no clock, and a draw can be
         == [true, true]
       each(ann, bo).send(Server.endings.claim_draw("old", 8))
       expect ann.send(Server.games.get("old")).game.outcome == :draw_claimed(:repetition)
+    },
+  )
+}
+
+// ## Before anyone's activity was recorded
+
+type UnwatchedState {
+  names: store.Table<Text, Text> = store.Table(),
+  rulebooks: store.Table<Text, Rulebook> = store.Table(),
+  games: store.Table<Text, Game> = store.Table(),
+  turns: store.Table<(Text, Int), Turn> = store.Table(),
+}
+
+UnwatchedState is store.Tables
+
+UnwatchedState is saved_state.Stored {
+  keeps_members = true
+  keeps_jobs = true
+
+  fn rules(_before: UnwatchedState, _after: UnwatchedState, edit _tx: saved_state.Tx) {}
+}
+
+// Ann has played c1d3 against Bo.
+fn save_unwatched() {
+  earlier = saved_state.Database<UnwatchedState>.new()
+  with saved_state.Store = earlier.open(state.store_options) {
+    password = members.hash_password("a-password", earlier)
+    earlier.change(rules.no_caller(), (db, tx) => {
+      var ids = List<Text>()
+      for name in ["ann", "bo"] {
+        member = members.add_account(edit tx, "{name}@example.com", password, earlier).to_member()
+        db.names.put(member.id, name)
+        ids.push(member.id)
+      }
+
+      harbor = samples.harbor_lights()
+      first = Turn { faced: harbor.rules.start(), move: move("c1d3"), played_at: tx.now }
+      db.rulebooks.put("harbor", Rulebook { design: harbor, inventor_id: "", stage: :published })
+      db.turns.put(("old", 0), first)
+      db.games.put("old", Game {
+        rulebook_id: "harbor",
+        white_id: ids[0],
+        black_id: ids[1],
+        position: moves.after(harbor.rules, first.faced, first.move),
+        since: tx.now,
+        pace: 3,
+      })
+    })
+  }
+}
+
+test "in an earlier release's game, a player isn't shown as active until they next are"
+    with scenarios, test_tabs {
+  play_after(
+    () => save_unwatched(),
+    () => {
+      pair = Pairing { white: signed_in("ann"), black: signed_in("bo"), id: "old" }
+      (ann, bo) = open_both(pair)
+      expect bo.is_visible("Your move") and last_active(ann) == [] and last_active(bo) == []
+      pair.play_line("b5a3")
+      wait(3s)
+      expect last_active(ann) == ["bo", "Last active now"] and last_active(bo) == []
     },
   )
 }

@@ -26,6 +26,7 @@ data Member {
   used: Map<Int, Int> = Map(),  // days, by year
   is_disabled: Bool = false,
   reminders: Int = 0,
+  idle: Int = 0,
 }
 
 data Timer { pace: Int, ply: Int = 0, run: Int = 0, silence: Int = 0 }
@@ -42,7 +43,11 @@ fn Model.tick(edit self) {
     if timer.run == 2 * (timer.pace - 1) { mover.reminders += 1 }
   }
 
-  for edit member in @members { member.leave_ahead = max(0, member.leave_ahead - 1) }
+  for edit member in @members {
+    member.leave_ahead = max(0, member.leave_ahead - 1)
+    member.idle += 1
+  }
+
   @now += 12h
 }
 
@@ -80,6 +85,8 @@ fn take_step(pairs: [Pairing], ids: [Text], edit model: Model, edit rng: random.
     client.send(Server.turns.send(pairs[which].id, ply, move(shuffle[ply % 4]), "", []))
     model.timers[which] = Timer { pace, ply: ply + 1 }
   }
+
+  member.idle = 0
 }
 
 fn compare(pairs: [Pairing], model: Model, since: Checkpoint) {
@@ -89,7 +96,11 @@ fn compare(pairs: [Pairing], model: Model, since: Checkpoint) {
     client = signed_in(names[who])
     expect days_left(client) == model.days_left(who)
     for which, timer in model.timers {
-      seen = client.send(Server.games.get(pairs[which].id)).game.prospects
+      record = client.send(Server.games.get(pairs[which].id))
+      expect record.opponent_active_at.map(it => (model.now - it + 6h) / 12h)
+        == model.members[1 - who].idle
+
+      seen = record.game.prospects
       (mover, ticks_left) = (model.members[timer.ply % 2], 2 * timer.pace - timer.run)
       expect (seen.is_out_of_time, seen.is_abandoned) == (ticks_left <= 0, timer.silence >= 60)
       if ticks_left <= 0 { continue }

@@ -7,6 +7,7 @@ import /share/board { Move, Position, Side }
 import /share/game { Ground, Outcome, Plan }
 import /share/moves
 import /share/samples
+import ../clocks { wait_until }
 import ../draws { seven_shuffles }
 import ../endings
 import ../games { Pairing, new_game, pair_up }
@@ -14,6 +15,7 @@ import ../main { play }
 import ../notices { mail_to }
 import ../replies
 import ../turns
+import ./activity { told }
 
 const harbor = samples.harbor_lights().rules
 
@@ -24,6 +26,7 @@ data Model {
   offer: Side? = none,
   outcome: Outcome? = none,
   claimant: Side? = none,
+  active: Side? = none,  // whom the latest step made active
   earlier: List<Position> = [],
   quiet_moves: Int = 0,  // Harbor Lights has no promotions.
 }
@@ -67,6 +70,7 @@ fn take_step(pair: Pairing, edit model: Model, edit rng: random.Rng) {
   player = if side is :white { pair.white } else { pair.black }
   is_open = model.outcome is none
   is_waiting = is_open and side != model.position.turn
+  model.active = none
   match rng.below(14) {
     0..=4 => {
       move = pick_move(edit rng, model.position) else return
@@ -79,7 +83,7 @@ fn take_step(pair: Pairing, edit model: Model, edit rng: random.Rng) {
       is_done = accepts(player, Server.turns.send(pair.id, ply, move, "", plans))
       expect is_done == (is_open and not is_waiting)
       if not is_done { return }
-      model.plans[Int(side)] = plans
+      (model.plans[Int(side)], model.active) = (plans, side)
       model.make(move, is_reply: false)
     }
     5..=7 => {
@@ -97,11 +101,13 @@ fn take_step(pair: Pairing, edit model: Model, edit rng: random.Rng) {
     10 => {
       expect accepts(player, Server.endings.play_on(pair.id, ply)) == is_open
       model.offer = none
+      if is_open { model.active = side }
     }
     11 => {
       is_done = accepts(player, Server.endings.agree_to_draw(pair.id, ply))
       expect is_done == (is_open and model.offer == side.other())
       if is_done {
+        model.active = side
         (model.outcome, model.offer, model.plans) = (:drawn, none, [[], []])
       }
     }
@@ -110,10 +116,11 @@ fn take_step(pair: Pairing, edit model: Model, edit rng: random.Rng) {
         == (model.ground() is not none)
       ground = model.ground() else return
       (model.outcome, model.offer, model.plans) = (:draw_claimed(ground), none, [[], []])
-      model.claimant = side
+      (model.claimant, model.active) = (side, side)
     }
     else => {
       expect accepts(player, Server.endings.ask_for_draw(pair.id, ply)) == is_open
+      if is_open { model.active = side }
       if model.offer == side.other() {
         (model.outcome, model.offer, model.plans) = (:drawn, none, [[], []])
       } else if is_open {
@@ -144,6 +151,14 @@ fn compare(pair: Pairing, model: Model) {
   }
 }
 
+// `active_in` has the minute in which each side was last active, in any game.
+fn compare_activity(pair: Pairing, model: Model, began: Moment, active_in: [Int]) {
+  for side, player in [pair.white, pair.black] {
+    expect told(player, pair).map(at => (at - began + 30s) / 1m)
+      == if model.outcome is none { some(active_in[1 - side]) } else { none }
+  }
+}
+
 // Both games have the same players and rulebook, so a reply that strayed into the other would show.
 test "two games go as the model says, across a restart" (seed: u32) with scenarios {
   set_time_limit(5m)
@@ -158,10 +173,15 @@ test "two games go as the model says, across a restart" (seed: u32) with scenari
       models[0].make(board.move(name), is_reply: false)
     }
 
+    began = Moment.from_ms(checkpoint().at)
+    var active_in = [0, 0]
     for step in 0..60 {
+      wait_until(began + 1m * (step + 1))
       which = rng.below(2)
       take_step(pairs[which], edit models[which], edit rng)
       compare(pairs[which], models[which])
+      if models[which].active is some(side) { active_in[Int(side)] = step + 1 }
+      for i in 0..2 { compare_activity(pairs[i], models[i], began, active_in) }
       if step == 30 {
         kill()
         start([])
