@@ -120,6 +120,12 @@ pub fn game_to_view(db: State, user: User, id: Str) -> (Game, List<Turn>) {
 
 // When the user's opponent in this game was last active. Nobody gets that once the game is over.
 pub fn opponent_active_at(db: State, user: User, id: Str) -> Moment? {
+  claim if succeeds and result is not none {
+    db.games.row(id) is some(shared) and shared.outcome is none and any side: Side {
+      user.id == shared.player(side) and result == db.active_at(shared.player(side.other()))
+    }
+  }
+
   saved = game(db, user, id)
   if saved.outcome is none { db.active_at(saved.opponent_of(user.id)) } else { none }
 }

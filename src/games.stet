@@ -93,6 +93,14 @@ export query my_latest_results(user: User, db: State) -> List<Game> {
 
 export query get(user: User, db: State, now: Now, id: Text) -> Record {
   claim if succeeds and result.game.outcome is none { result.game.my_side is not none }
+  claim if succeeds and db.games.row(id) is some(found) {
+    result.opponent_active_at
+      == if found.outcome is none and result.game.my_side is some(side) {
+        db.active_at(found.player(side.other()))
+      } else {
+        none
+      }
+  }
 
   (saved, turns) = access.game_to_view(db, user, id)
   Record {

@@ -13,6 +13,9 @@ import server/http
 import server/private_rows
 import server/saved_state
 import ./access
+import ./challenges
+import ./endings
+import ./leave
 import ./people
 import ./play_rules
 import ./reply_rules
@@ -47,6 +50,26 @@ claim never uses vault.Vault.look except [
   reply_rules.due_replies_are_played,
   reply_rules.replies_leave_no_trace,
   soundness.test_all_rows,
+]
+
+// No other route, clock or mail can find out when a member was last active.
+claim never uses state.State.active_at except [access.opponent_active_at]
+
+// Nothing else makes a member active.
+claim never uses state.State.mark_active except [
+  turns.send,
+  endings.resign,
+  endings.ask_for_draw,
+  endings.agree_to_draw,
+  endings.play_on,
+  endings.claim_draw,
+  endings.claim_win,
+  endings.call_off,
+  challenges.send,
+  challenges.accept,
+  challenges.remove,
+  leave.begin,
+  leave.end,
 ]
 
 fn main() {

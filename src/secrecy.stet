@@ -109,6 +109,7 @@ pub fn a_move_looks_the_same(
     identical(db.games.row(asked.0), bare.games.row(asked.0))
       and identical(db.reminders.row(asked.0), bare.reminders.row(asked.0))
       and identical(db.turns.row(asked), bare.turns.row(asked))
+      and identical(db.active_at(asked.0), bare.active_at(asked.0))
       and identical(db.names, bare.names)
       and identical(db.wants_mail, bare.wants_mail)
       and identical(db.rulebooks, bare.rulebooks)

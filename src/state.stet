@@ -42,7 +42,9 @@ pub type State {
   pub turns: store.Table<(Text, Int), Turn> = store.Table(),  // by game id and ply
   pub absences: store.Table<Text, Absences> = store.Table(),  // by user id
   pub reminders: store.Table<Text, Reminder, store.InMemory, ReminderIndexes> = store.Table(),
-  last_active: store.Table<Text, Moment> = store.Table(),  // by user id
+
+  // By user id. It's private, since the claims in main.stet can't see a field being used.
+  last_active: store.Table<Text, Moment> = store.Table(),
   vault: Vault = Vault(),
 }
 
@@ -57,6 +59,7 @@ pub fn State.put_envelope(edit self, id: Str, take sealed: Private<Envelope>) {
 
 pub fn State.remove_envelope(edit self, id: Str) { @vault.remove(id) }
 
+// main.stet lists the code that may call this, and the next.
 pub fn State.active_at(self, user_id: Str) -> Moment? { @last_active.get(user_id) }
 
 // For a member who is doing something in a game, or with a challenge or their leave. Their
