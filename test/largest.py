@@ -87,6 +87,8 @@ def play_out(players, rulebook_id):
     records = [player.call("games/get", id=game_id) for player in players]
     assert [len(record["turns"]) for record in records] == [PLIES, PLIES]
     assert [len(record["my_plans"]) for record in records] == [0, 5]
+    last_moved = [records[0]["turns"][ply]["played_at"] for ply in (-1, -2)]
+    assert [record["opponent_active_at"] for record in records] == last_moved
     return game_id
 
 
