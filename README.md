@@ -26,27 +26,33 @@ Open http://127.0.0.1:8081 and sign in. In the Library, choose **Invent a game**
 - **Letters of different alphabets are different,** however alike they look. "Ann" with a Cyrillic А is another name than "Ann", and the same goes for titles.
 
 ## What's proved, and what's tested
-Each sentence on the left is proved of the server, for calls that return. The proofs trust Stet's libraries to store the rows and to say who is signed in.
+The left column is proved of the server, for calls that return. The proofs trust Stet's libraries to store the rows and to say who is signed in. What they say of saved data holds for every change, including any that's added later. What they say is accepted or shown holds for today's routes.
+
+These are only tested, wherever they come into a rule:
+- **The page:** what it shows, and that its buttons send what the member picked.
+- **Accounts and mail,** including who is made an organizer.
+- **Which names and titles count as the same, or as unreadable.** Some characters that don't show get past that, as REVIEWS.md says.
 
 | Proved | Only tested |
 |-|-|
-| **Moves.** A move is legal exactly when the piece's leaps and slides allow it and it leaves the mover's protected piece safe. It moves that piece alone, and promotes it as the rulebook says. The list of moves has every legal move, and no other | That share/laws.stet, which those claims follow, means what NOTES.md does. Moves are compared with a separate model on random games, and with the known move counts of Los Alamos chess. That the page draws the list |
-| **Games.** Every saved move is legal, replies included, and the board changes only by those moves. A player's legal move is accepted on their turn, with up to five legal replies to different answers. Each side always has exactly one protected piece, which can't be captured. A game begins as both players agreed, keeps their pace, and never changes once it's over | That a game's page shows its board and moves as they were saved |
-| **Endings.** A player loses for want of a move just when they have none. Nobody resigns for another. A draw takes both, or a claim that the record bears out, and an offer lapses at the next move. Agreeing either draws the game on the opponent's standing offer, or is refused and changes nothing. The waiting player alone can call a game off, after exactly 30 days, which in a paced game leave out the silent player's leave. Only a move starts those again. A player who may end a game isn't refused | Who is named as the winner, and the standings. That the "Agree" button makes that call, and says when the offer is gone |
-| **Claimed draws.** Either player's claim is accepted just when the present position has stood three times in the record, or its last 100 moves had no capture or promotion, and the game hasn't moved on. A refused one changes nothing | Fetching a game's record in order. That the page shows when a claim can be made, and words the ending |
-| **Clocks.** Nobody loses on time unless their opponent claims it, and their clock has run for the whole pace in this turn, leaving out their leave and the time that they're on record as disabled. From then on the claim is accepted, unless the game has moved on. A refused one changes nothing | That disabling and enabling a member are put on record. The deadline, the buttons and the order that the page shows. Clocks, leave and reminders are also compared with a model that ticks |
-| **Leave.** Only a member takes their own or ends it, and never for more days than they have left, or while on leave. Any whole number of those days is granted. Leave and disabling begin and end at the moment that they're saved, and are never backdated | Counting the days that are left, across a new year too. That opponents see when leave ends |
-| **Reminders.** One is only set as a turn begins | When it's mailed, and that it's mailed once at most |
-| **Last active.** A member's time is only set by a call of their own, to that call's moment, and is never removed. Only a move, a call about a draw or an ending, or one about a challenge or leave can set it. It's only fetched for their opponent in an unfinished game, so no deadline or wait depends on it, and that game's query gives it as it's saved. What may set and fetch it covers all the code outside src/state.stet, which holds the table | That each of those calls does set it, and that a refused one doesn't. That opponents learn nothing else of what was done. That it outlasts a restart, and that the page shows it and keeps up |
-| **Replies.** Nobody's move is made by someone else, unless it's a reply that they stored for exactly that position. A reply is played when its answer is given, and for no other, even if it's sent with a move and set off at once. The waiting player can add any legal one, up to five. Only its author can write one, or remove it before the game moves on. The rest are then thrown away | That the page sends the replies that were picked |
-| **Secrecy.** The queries for a game, the desk, the challenges, the library, the archive, the standings and leave give the same answers at any one time, in the same order, whether or not someone else has left replies. Apart from sending a move and checking the rules that src/main.stet lists, replies are only fetched for the player who is waiting. That covers all the code outside src/vault.stet, which holds the table and nothing else. Adding one or taking it back changes no other table of the club's. A move that sets none off saves the same game, record, reminder and times of activity as if neither player had any, and is never refused after the opponent's have been looked for | That no other route sends anything different, to an outsider with one game or two. That a reply which is played gives none of the others away. That leaving one doesn't affect the opponent's mail, or what Stet's libraries send. That looking at a game, offering a draw, taking leave or being refused takes no more work if the opponent has replies, judged by the memory that's used. Real time isn't tested, and nor is the work of a move or an ending, which uses the replies up |
-| **Rulebooks.** Only organizers change them. One that's published is playable, as NOTES.md has it, and its rules never change. None is published or brought back under a title that's unreadable, or that another published one has. A playable one with a readable, free title is published when an organizer asks, unless it has changed since they looked. The editor's list of problems is empty exactly when it's playable | Which titles count as the same or as unreadable, and the wording of each problem. That rulebooks which an earlier release published under one title can still be played. That the editor asks before a new size costs pieces, and how it counts them |
-| **Challenges.** Nobody sends one in another's name, or edits one. It's only accepted by a call that names its pace. Only its sender, its invitee, whoever accepts it or an organizer can remove it | That a valid one can be sent and accepted, that the page shows its pace, the limit of ten, and which ones go when a rulebook is retired or a member is disabled |
-| **Who sees what.** A game's query, the desk and the archive give an unfinished game only to its players. The library gives drafts only to organizers. A personal challenge is listed only for its two members | That those lists leave nothing out, and that no other route gives such rows away. Who sees email addresses |
+| **Moves.** A move is legal exactly when the piece's leaps and slides allow it and it leaves the mover's protected piece safe. It moves that piece alone, and promotes it as the rulebook says. The list of moves has every legal move, and no other | That the laws which the proofs follow, in share/laws.stet, mean what NOTES.md does. Moves are compared with a separate model on random games, and with the known move counts of Los Alamos chess |
+| **Games.** Every saved move is legal, replies included, and the board changes only by those moves. A player's legal move is accepted on their turn, with up to five legal replies to different answers. Each side always has exactly one protected piece, which can't be captured. A game keeps its pace, and never changes once it's over | That players are sent the board and the moves as they were saved |
+| **Challenges.** A game begins only when a challenge is accepted, with that challenge's rulebook, sides and pace. Only its invitee can accept a personal one, and whoever accepts has to name the pace. Nobody sends one in another's name, or edits one. Only its sender, its invitee, whoever accepts it or an organizer can remove it | That a challenge is saved with the rulebook, opponent, side and pace that its sender chose. That a valid one can be sent and accepted, the limit of ten, and which ones go when a rulebook is retired or a member is disabled |
+| **Endings.** A player loses for want of a move exactly when they have none. Nobody resigns for another. A draw needs both players, or a valid claim, and an offer lapses at the next move. Agreeing draws the game if the opponent's offer stands, and otherwise changes nothing. Only the waiting player can call a game off, once they've waited 30 days for a move. In a paced game, the opponent's leave doesn't count towards those. A player who may end a game isn't refused | Who is named as the winner, and the standings |
+| **Claimed draws.** Either player's claim is accepted exactly when the position has stood three times, or the last 100 moves had no capture or promotion. It's refused if the game has moved on since they looked, and a refusal changes nothing | Fetching the game's moves, in order, to judge the claim by |
+| **Clocks.** Nobody loses on time unless their clock has run for the whole pace in one turn, and their opponent claims the win. Their leave doesn't count, nor time that they're on record as disabled. From then on the claim is accepted, unless the game has moved on, and a refusal changes nothing | That disabling and enabling a member are put on record. Clocks, leave and reminders are also compared with a model that ticks |
+| **Leave.** Nobody takes or ends another member's leave. A member who isn't on leave is granted any whole number of the days that they have left, and no more. Neither leave nor disabling is ever backdated | Counting what's left of the year's 30 days, across a new year too. That opponents see when leave ends |
+| **Reminders.** A reminder is only created as a turn begins | When it's mailed, and that it's mailed once at most |
+| **Last active.** Only a member's own call sets their time, to that moment, and it's never removed. Only the code for moves, draws, endings, challenges and leave can set it. It's only fetched for their opponent in an unfinished game, who is sent it as it's saved. It changes no deadline, nor the day when a game can be called off | That each of those actions does count, and that a refused one doesn't. That opponents learn nothing of what was done. That the time outlasts a restart |
+| **Replies.** Nobody's move is made for them, unless it's a reply that they stored for exactly that position. A reply is played when its answer is given, and for no other. The waiting player can add any legal one, up to five. Only its author can write one or take it back. Those that aren't played are thrown away when the opponent answers or the game ends | |
+| **Secrecy.** A member is sent the same game, desk, challenges, library, archive, standings and leave, in the same order, whether or not someone else has left replies. Apart from playing a move and checking the club's rules, replies are only fetched for the player who is waiting. Adding one or taking it back changes nothing else in the club's tables. A move that sets off no reply saves the same game, moves, reminder and "Last active" as if neither player had any. No move is refused once the opponent's replies have been looked at, so nobody can try answers for free | That replies make no difference to any other route, to the opponent's mail, or to what Stet's libraries send. That a reply which is played gives none of the others away. That looking at a game, offering a draw, taking leave or being refused uses no more memory if the opponent has replies. How long a call takes isn't tested, and nor is the work of a move or an ending |
+| **Rulebooks.** Only organizers change them. A published one is playable, as NOTES.md has it, and its rules never change. None is published or brought back under a title that's unreadable, or that another published one has. A playable one with a readable, free title is published when an organizer asks, unless it has changed since they looked. The editor's list of problems is empty exactly when it's playable | The wording of each problem. That rulebooks which an earlier release published under one title can still be played |
+| **Who sees what.** Only its players can open an unfinished game, or have it on their desk. The archive is made from a list that has only finished games. The library gives drafts only to organizers. A personal challenge is listed only for its two members | That those lists leave nothing out, and that no other route gives such things away. Who sees email addresses |
+| **Settings.** Nobody can turn another member's mail on or off | That only an organizer sets someone else's name, and that a new name is readable and isn't another member's. Both are also checked as each change is saved |
 
-What the table says of saved data is proved for every mutation, including any that's added later. What it says is accepted or shown is proved of today's routes, and so is a reply that's set off at once. The rules in `State.rules` are also checked as each change is saved. Two of them are checked but not proved: that only an organizer sets someone else's name, and that a new name can be read and isn't another member's. Which names count as the same, for members and for pieces, is only tested. When a new release starts on older data, it checks each game's protected pieces, and that its replies are the waiting player's.
+The proofs of which code may fetch replies don't cover src/vault.stet, which holds their table. Those of which code may set or fetch "Last active" don't cover src/state.stet, which holds that one. The proof of a reply that's sent with a move and set off at once covers only today's route for moves.
 
-Only a member can turn their own mail on or off, which is proved. Otherwise accounts, mail and everything on the page are only tested. The tests include random games against a plain model, races, lost requests, restarts and failing disks.
+The rules in `State.rules` are also checked as each change is saved. When a new release starts on older data, it checks each game's protected pieces, and that its replies are the waiting player's. The tests include random games against a plain model, races, lost requests, restarts and failing disks.
 
 ## Finding your way
 - share/ has the board and the moves, which both the page and the server use. Start at moves.stet. laws.stet says what it's proved to do.
