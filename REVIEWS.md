@@ -29,3 +29,31 @@ The first is a question of wording. README.md or NOTES.md names the rest, and ea
 - **The page.** Double clicks, a move that arrives during "Resign", a move sent while offline, an opponent who is typed but not picked, two organizers editing one draft, a reload in the editor, and the longest name at 320 pixels.
 - **Mail, through a relay.** Long and odd names and addresses, a full mailbox and a refused one among good ones, and a restart while mail waited.
 - **Size.** A game of 3,000 moves and an archive of 15,000 games each opened in under 4 seconds.
+
+## 2027-01-08, a second look, at 6d8b793
+No code has changed since the review above, so its bug and its questions still stand. I looked where it didn't, and found one small bug, in the editor.
+
+### Bug: a double click on "Remove it" removes two kinds of piece
+- **Input.** In Chromium, an organizer chooses **Invent a game**, then **From the sample Harbor Lights**, and then the Tug. They double-click **Remove it**.
+- **The right answer** is that the Tug goes, and the Beacon, Gull and Herring stay. They never chose the Gull. A double click on **Add a piece** adds just one.
+- **What it did.** It removed the Gull too, with its steps and its places on the board, and gave no question or notice. Ctrl+Z brought nothing back, and **Save draft** saved a game of just Beacons and Herring. So a piece that hasn't been saved has to be drawn again. It happened every time, with the clicks 0.1 to 0.4 seconds apart. Double-clicking for the Gull cost the Herring in the same way.
+
+### For the owner to decide
+README.md names the first two.
+1. **A relay that hangs can cost a player their only warning.** When Bo's reminder was due, the relay dropped the call, stalled or refused the mail. It was well again an hour later, but he wasn't reminded, and lost on time. After a relay that was only down or busy, he was reminded.
+2. **An organizer can give a friend free time.** Bo was disabled with 25 hours left on his clock, and enabled 20 days later. His deadline moved by 20 days, he kept all 30 days of leave, and Ann's claim was refused.
+3. **Two organizers can't work on different pieces of one draft at once.** One changed the Tug and saved, while the other changed the Gull. The second was told "Rules kinds: This changed while you were editing", and had to choose **Keep mine** or **Use theirs** for all the pieces, without being shown what had changed. The setup is the same.
+4. **Two names that are written from right to left change places in the archive.** With דנה as White against יוסי, the column "White – Black" had Black's name on the left. With one such name, White's is on the left.
+5. **"Last active" goes by the reader's own clock.** On a device that was 5 days fast, an opponent who had just moved was "Last active 5 days ago". The deadline was still right.
+
+### What I tried
+All of it was on the built server, with Chromium for the page, apart from what's said to be in scenes.
+- **Accounts.** Inviting someone twice, inviting a member, joining while invited, used and withdrawn links, changing a password, and ADMIN_EMAIL set to a member's address. An organizer couldn't change an admin or an admin's invitation. Open tabs stopped showing drafts and games once their member was demoted or disabled.
+- **Secrecy.** New ids, response headers and the page's long poll gave no sign of a reply, even when the poll was forged. After Ann signed out, neither Back nor her other tab showed her replies. Nor did Bo see them when he signed in over her ended session.
+- **Upgrading.** I started this release on data from a25fe16, before paces, with tabs still open. Games, notes, a stored reply, a challenge and an unsent move all came through. Going back was refused, and lost nothing.
+- **Playing.** Double clicks and double taps on moves and answers sent nothing, even where **Send move** came under the pointer. I also tried Back during "Resign", jumping between two games with a move unsent, signing in again with one unsent, and nine tabs at once.
+- **Forms.** Changing or clearing an opponent after picking one, picking one who is then disabled, odd numbers of days of leave, the mail switch while offline, and a draft that changes during "Publish".
+- **The archive and the standings.** The standings matched my own count of 71 games. I sorted and searched the archive, and tried markup in names, titles and notes, and two far time zones.
+- **The server's clock, in scenes.** Setting it back during leave, and ten days forward and back, left the deadlines sound.
+- **Size.** A desk with 200 of the largest games and 600 challenges opened in 9 seconds, and so did a library of 200 rulebooks. People, with 1,061 accounts, took 1.
+- **Not tried: backing up and restoring.** `stet deploy docker` needs a tool that isn't installed here, so there was no out/backup.
