@@ -6,12 +6,25 @@ import ../../src/archive { Entry }
 import ./game_words
 import ./layout { Club }
 
-data Row { id: Text, players: Text, title: Text, verdict: Text, moves: Int, ended_at: Moment }
+// The table searches and sorts by `players`, and shows `white` and `black`.
+data Row {
+  id: Text,
+  white: Text,
+  black: Text,
+  players: Text,
+  title: Text,
+  verdict: Text,
+  moves: Int,
+  ended_at: Moment,
+}
+
 Row is fields.Fields
 
 fn Row.new(entry: Entry) -> Row {
   Row {
     id: entry.id,
+    white: entry.white,
+    black: entry.black,
     players: "{entry.white} – {entry.black}",
     title: entry.title,
     verdict: game_words.verdict(entry.outcome, entry.white, entry.black),
@@ -40,7 +53,9 @@ view ArchiveScreen() at "/archive" in Club {
     <DataTable table={@table} label="Finished games" empty="No game has been finished yet.">
       view cell(row, field) {
         match field {
-          "players" => <a class="row-link" href="/games/{row.id}">{row.players}</a>
+          "players" => <a class="row-link" href="/games/{row.id}">
+            <span>{row.white}</span> " – " <span>{row.black}</span>
+          </a>
           "ended_at" => <RelativeTime at={row.ended_at} is_past={true}/>
           else => "{@table.cell_text(row, field)}"
         }

@@ -1,9 +1,10 @@
+import calls { Edit }
 import test_tabs { BrowserTab, css }
 import server/scenarios { wait }
 import ../../share/samples
-import ../account { joined, signed_in }
+import ../account { UserName, joined, signed_in }
 import ../endings
-import ../games { black_wins, pair_up, white_wins }
+import ../games { black_wins, new_game, pair_up, white_wins }
 import ../main { play }
 import ../rulebooks { published }
 
@@ -61,5 +62,33 @@ test "a new club's archive and standings say that they're empty" {
   play(() => {
     tab = joined("ann").open_tab(each("/archive", "/standings"))
     expect tab.is_visible("No game has been finished yet.")
+  })
+}
+
+// Opens the archive once these two have finished a game.
+fn archive_of(white: UserName, black: UserName) -> BrowserTab {
+  pair = new_game()
+  _ = pair.white.send(Server.account.rename(Edit.of("ann", white)))
+  _ = pair.black.send(Server.account.rename(Edit.of("bo", black)))
+  pair.play_line(white_wins)
+  pair.white.open_tab("/archive")
+}
+
+fn is_left_of(tab: BrowserTab, name: Str, other: Str) -> Bool {
+  [left, right] = [name, other].map(it => tab.bounding_box(css(".row-link *", text: it))) else never
+  left.x + left.width < right.x
+}
+
+test "the archive has White's name on the left, and a search for either player finds the game" {
+  set_time_limit(5m)
+  play(() => {
+    (white, black): (UserName, UserName) = each(("דנה", "יוסי"), ("Ann", "יוסי"), ("דנה", "Bo"))
+    tab = archive_of(white, black)
+    expect is_left_of(tab, white, black)
+    for (typed, found) in [(white, 1), ("nobody", 0), (black, 1)] {
+      tab.type(css("input[type=search]"), typed)
+      wait(1s)
+      expect tab.count(css(".row-link")) == found
+    }
   })
 }
