@@ -109,7 +109,7 @@ test "someone who joins under a taken name can choose another, with the same cod
 }
 
 // Returns whether the name was accepted. A broken rule or a panic doesn't count as a refusal.
-fn may_rename(member: TestClient, name: UserName) -> Bool {
+pub fn may_rename(member: TestClient, name: UserName) -> Bool {
   change = Edit.of(member.send(Server.account.my_name()), name)
   _ = member.send(Server.account.rename(change)) catch refusal {
     expect refusal.kind is :invalid

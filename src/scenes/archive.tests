@@ -1,8 +1,7 @@
-import calls { Edit }
 import test_tabs { BrowserTab, css }
 import server/scenarios { wait }
 import ../../share/samples
-import ../account { UserName, joined, signed_in }
+import ../account { UserName, joined, may_rename, signed_in }
 import ../endings
 import ../games { black_wins, new_game, pair_up, white_wins }
 import ../main { play }
@@ -65,15 +64,6 @@ test "a new club's archive and standings say that they're empty" {
   })
 }
 
-// Opens the archive once these two have finished a game.
-fn archive_of(white: UserName, black: UserName) -> BrowserTab {
-  pair = new_game()
-  _ = pair.white.send(Server.account.rename(Edit.of("ann", white)))
-  _ = pair.black.send(Server.account.rename(Edit.of("bo", black)))
-  pair.play_line(white_wins)
-  pair.white.open_tab("/archive")
-}
-
 fn is_left_of(tab: BrowserTab, name: Str, other: Str) -> Bool {
   [left, right] = [name, other].map(it => tab.bounding_box(css(".row-link *", text: it))) else never
   left.x + left.width < right.x
@@ -83,12 +73,35 @@ test "the archive has White's name on the left, and a search for either player f
   set_time_limit(5m)
   play(() => {
     (white, black): (UserName, UserName) = each(("דנה", "יוסי"), ("Ann", "יוסי"), ("דנה", "Bo"))
-    tab = archive_of(white, black)
+    pair = new_game()
+    pair.play_line(white_wins)
+    expect may_rename(pair.white, white) and may_rename(pair.black, black)
+    tab = pair.white.open_tab("/archive")
     expect is_left_of(tab, white, black)
     for (typed, found) in [(white, 1), ("nobody", 0), (black, 1)] {
       tab.type(css("input[type=search]"), typed)
       wait(1s)
       expect tab.count(css(".row-link")) == found
+    }
+  })
+}
+
+// These run each way, or both ways, or take their direction from the text beside them.
+const names: [Str] = ["Ann", "דנה", "علی", "王伟", "Bo דנה", "علی Li", "12", "٣٤", "🙂"]
+
+test "White's name is on the left, whatever the two names are made of" {
+  set_time_limit(5m)
+  play(() => {
+    pair = new_game()
+    pair.play_line(white_wins)
+    tab = pair.white.open_tab("/archive")
+    for white in names {
+      for name in names {
+        black = "{name}!"
+        expect may_rename(pair.white, white) and may_rename(pair.black, black)
+        wait(1s)
+        expect is_left_of(tab, white, black)
+      }
     }
   })
 }
