@@ -54,7 +54,8 @@ view ArchiveScreen() at "/archive" in Club {
       view cell(row, field) {
         match field {
           "players" => <a class="row-link" href="/games/{row.id}">
-            <span>{row.white}</span> " – " <span>{row.black}</span>
+            // A browser would swap two names that run from right to left, unless each is isolated.
+            <bdi>{row.white}</bdi> " – " <bdi>{row.black}</bdi>
           </a>
           "ended_at" => <RelativeTime at={row.ended_at} is_past={true}/>
           else => "{@table.cell_text(row, field)}"
