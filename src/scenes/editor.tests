@@ -1,5 +1,5 @@
 import calls { Seen }
-import test_tabs { css }
+import test_tabs { BrowserTab, css }
 import server/scenarios { wait }
 import ../../share/samples
 import ../account { joined, signed_in }
@@ -104,5 +104,52 @@ test "unsaved work can be saved, whatever another organizer does to the draft, a
       and tab.is_visible("Leaps 2 by 1 in any direction.")
     expect admin.send(Server.rulebooks.list())
       .all(it => (it.id == id) == (it.design == samples.blank()))
+  })
+}
+
+type Presser = mouse | finger | enter | space
+
+// The second press goes where the first did, whatever is there by then.
+fn press_twice(tab: BrowserTab, label: Str, presser: Presser, gap: Duration) {
+  tab.focus(label)
+  tab.hover(label)
+  spot = tab.bounding_box(label)
+  for _ in 0..2 {
+    match presser {
+      :mouse => {
+        tab.pointer_down()
+        tab.pointer_up()
+      }
+      :finger => {
+        page = tab.bounding_box(css("body"))
+        (x, y) = (spot.x + spot.width / 2.0, spot.y + spot.height / 2.0)
+        tab.finger_down(css("body"), x - page.x, y - page.y)
+        tab.finger_up()
+      }
+      :enter | :space => tab.press(presser.name)
+    }
+
+    wait(gap)
+  }
+}
+
+test "pressing Remove it twice removes only the chosen piece" {
+  set_time_limit(5m)
+  play(() => {
+    admin = signed_in("admin")
+    (tab, presser) = (admin.open_tab("/library"), each(Presser.all))
+    if presser is :finger { tab.resize(390, 800) }
+    click_each(tab, ["Invent a game", "From the sample Harbor Lights", "Tug"])
+    press_twice(tab, "Remove it", presser, each(100ms, 400ms))
+    expect tab.texts(css(".kinds button")) == ["Beacon", "Gull", "Herring"]
+
+    tab.click("Save draft")
+    (was, saved) =
+      (samples.harbor_lights().rules, copy admin.send(Server.rulebooks.list())[0].design.rules)
+    expect saved.kinds == was.kinds.filter(it => it.name != "Tug")
+    expect saved.setup.pieces() == was.setup.pieces().filter(it => it.piece.emblem is not :anchor)
+
+    click_each(tab, ["Edit", "Gull", "Remove it"])
+    expect tab.texts(css(".kinds button")) == ["Beacon", "Herring"]
   })
 }
