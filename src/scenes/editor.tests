@@ -1,6 +1,7 @@
-import calls { Seen }
+import calls { Edit, Seen }
 import test_tabs { BrowserTab, css }
-import server/scenarios { wait }
+import server/scenarios { TestClient, wait }
+import ../../share/rules { Kind }
 import ../../share/samples
 import ../account { joined, signed_in }
 import ../main { play }
@@ -151,5 +152,50 @@ test "pressing Remove it twice removes only the chosen piece" {
 
     click_each(tab, ["Edit", "Gull", "Remove it"])
     expect tab.texts(css(".kinds button")) == ["Beacon", "Herring"]
+  })
+}
+
+// What may happen to the list of pieces while one of them is chosen.
+type Upset = removed | new_emblem | added_elsewhere | removed_elsewhere(Int) | reordered_elsewhere
+
+fn upset(tab: BrowserTab, other: TestClient, id: Str, what: Upset) {
+  was = other.send(Server.rulebooks.get_draft(id)) else never
+  var now = copy was
+  match what {
+    :removed => if tab.is_visible("Remove it") { tab.click("Remove it") }
+    :new_emblem => if tab.is_visible("Use the cat") { tab.click("Use the cat") }
+    :added_elsewhere => now.rules.kinds.insert(0, Kind { emblem: :cat, name: "Cat", steps: [] })
+    :removed_elsewhere(at) => _ = now.rules.kinds.remove(at)
+    :reordered_elsewhere => now.rules.kinds.reverse()
+  }
+
+  _ = other.send(Server.rulebooks.save(id, Edit.of(was, now)))
+  wait(1s)
+}
+
+test "however the pieces change, no other takes the place of the one that was chosen" {
+  set_time_limit(5m)
+  play(() => {
+    (admin, harbor, part) =
+      (signed_in("admin"), samples.harbor_lights(), each("Pieces", "Board and setup"))
+    tab = admin.open_tab("/")
+    upsets: List<Upset> = [:removed, :new_emblem, :added_elsewhere, :reordered_elsewhere]
+    for what in upsets + List.filled_by(4, at => Upset.removed_elsewhere(at)) {
+      for chosen in harbor.rules.kinds {
+        id = admin.send(Server.rulebooks.add(harbor))
+        tab.visit("/library/{id}/edit")
+        click_each(tab, [part, chosen.name])
+        upset(tab, admin, id, what)
+        listed = tab.texts(css(".kinds button"))
+        expect tab.texts(css(".kinds [aria-pressed=true]"))
+          == listed.filter(name => name == chosen.name)
+        if tab.is_visible("Remove it") {
+          tab.click("Remove it")
+          expect tab.texts(css(".kinds button")) == listed.filter(name => name != chosen.name)
+        }
+
+        tab.click("Save draft")
+      }
+    }
   })
 }
