@@ -62,6 +62,7 @@ This doesn't hold anything up, and says what the program does today.
 - To be published, a rulebook needs one protected piece on each side, neither under attack, and a first move for each side. Every piece has to be on the board, and of a kind that's in the game.
 - Titles are compared as members' names are, and one that couldn't be read as a name can't be published. Drafts and retired rulebooks hold no title against anyone. Bringing a rulebook back counts as publishing it, so one whose title is refused has to be copied to get another.
 - When a board changes size, each side's pieces keep their places from its own corner. If that would cost any, because they don't fit or two would share a square, the editor asks first and says how many. That can happen as a board grows, too. Canceling changes nothing.
+- The editor opens with the first piece chosen. If the chosen piece is removed, here or by another organizer's save, none is chosen until the organizer picks one. No press removes any other.
 - If a draft is published or deleted while an organizer is editing it, they can save their work as a new draft.
 - Retiring a rulebook removes its challenges and stops new ones. Its games go on.
 - A member may have 10 challenges waiting at once. Disabling a member removes the challenges from and to them, and leaves their games.

@@ -8,25 +8,27 @@ import ../token { Token }
 import ./edits
 
 pub view PiecesEditor(rules: Rules, on.change: Rules) {
-  var chosen = 0
+  var chosen = rules.kinds.first()?.emblem
 
-  <div class="workbench">
+  <div class="workbench" tabindex="-1">
     <div class="stack">
       <KindButtons rules={rules} chosen={edit @chosen}/>
       <button
         type="button"
         disabled={rules.kinds.size == max_kinds}
         on.click={
-          @chosen = rules.kinds.size
-          on.change(edits.add_kind(rules))
+          added = edits.add_kind(rules)
+          @chosen = added.kinds.last()?.emblem
+          on.change(added)
         }
       >
         <Icon name={icons.plus}/>"Add a piece"
       </button>
     </div>
-    if rules.kinds.get(@chosen) is some(kind) {
-      <div class="card columns" key={@chosen}>
-        <KindFields rules={rules} kind={kind} on.change={on.change(value)}/>
+    if rules.kinds.find_where(it => it.emblem == @chosen) is some(index) {
+      kind = rules.kinds[index]
+      <div class="card columns" key={index}>
+        <KindFields rules={rules} kind={kind} chosen={edit @chosen} on.change={on.change(value)}/>
         <StepsEditor kind={kind} on.change={on.change(edits.replace_kind(rules, value))}/>
       </div>
     } else {
@@ -35,14 +37,15 @@ pub view PiecesEditor(rules: Rules, on.change: Rules) {
   </div>
 }
 
-pub view KindButtons(rules: Rules, edit chosen: Int) {
+// A kind is chosen by its emblem, since another takes its place in the list when one is removed.
+pub view KindButtons(rules: Rules, edit chosen: Emblem?) {
   <div class="kinds" role="group" aria-label="Kinds of piece">
     for index, kind in rules.kinds key index {
       <button
         type="button"
         class="ghost"
-        aria-pressed={index == @chosen}
-        on.click={@chosen = index}
+        aria-pressed={kind.emblem == @chosen}
+        on.click={@chosen = kind.emblem}
       >
         <Token emblem={kind.emblem} is_protected={kind.emblem == rules.protected}/>
         if kind.name.is_blank() { "Unnamed" } else { {kind.name} }
@@ -51,7 +54,7 @@ pub view KindButtons(rules: Rules, edit chosen: Int) {
   </div>
 }
 
-view KindFields(rules: Rules, kind: Kind, on.change: Rules) {
+view KindFields(rules: Rules, kind: Kind, edit chosen: Emblem?, on.change: Rules) {
   live is_protected = kind.emblem == rules.protected
 
   fn rename(typed: Text) {
@@ -76,7 +79,10 @@ view KindFields(rules: Rules, kind: Kind, on.change: Rules) {
           aria-label="Use the {emblem.name}"
           aria-pressed={is_own}
           disabled={not is_own and rules.kind(emblem) is not none}
-          on.click={on.change(edits.change_emblem(rules, kind.emblem, emblem))}
+          on.click={
+            @chosen = emblem
+            on.change(edits.change_emblem(rules, kind.emblem, emblem))
+          }
         >
           <Token emblem={emblem} side={if is_own { :black } else { :white }}/>
         </button>

@@ -8,13 +8,13 @@ import ./edits
 import ./pieces { KindButtons }
 
 pub view SetupEditor(rules: Rules, on.change: Rules) {
-  var chosen = 0
+  var chosen = rules.kinds.first()?.emblem
   var side = Side.white
   var for_both_sides = true
   var size_in_question: (Length, Length)? = none
 
   fn press(square: Square) {
-    kind = rules.kinds.get(@chosen) else return
+    kind = rules.kinds.first_where(it => it.emblem == @chosen) else return
     piece = Piece { side: @side, emblem: kind.emblem }
     on.change(edits.toggle_piece(rules, square, piece, @for_both_sides))
   }
