@@ -1,7 +1,7 @@
 // Scenes get their users from `joined`, `signed_in` and `join_by_form`, and from people.tests.
 import test_tabs { BrowserTab, open_tab }
 import server/scenarios {
-  Checkpoint, Reply, TestClient, anonymous, as_user, becomes_true, checkpoint, last_as_reply,
+  Checkpoint, Reply, TestClient, anonymous, as_user, becomes_true, checkpoint, last_as_reply, wait,
 }
 import ./main { play }
 import ./people { invited }
@@ -135,5 +135,51 @@ test "a name can't pass for another's, be invisible, or add lines to a mail" wit
     // The last two need a joiner that doesn't show.
     honest: [UserName] = ["Ann Lée", "Annlee", "李安", "علی\u{200c}رضا", "Bo 🧑\u{200d}🌾"]
     for name in honest { expect may_rename(bo, name) }
+  })
+}
+
+type Way = renaming | joining | invitation
+
+// Whether the admin, or a newcomer with an address of this number, is given the name.
+fn is_given(way: Way, admin: TestClient, number: Int, name: UserName) -> Bool {
+  (who, since) = ("new-{number}", checkpoint())
+  call = match way {
+    :renaming => return may_rename(admin, name)
+    :invitation => Server.people.invite(name, "{who}@example.com", :member)
+    :joining => {
+      wait(1h, jumps: 1)  // One network may only ask for a few codes at a time.
+      _ = post_join(who, none)
+      Server.account.join(name, "{who}@example.com", "a-password", mailed_code(who, since))
+    }
+  }
+
+  (if way is :joining { anonymous() } else { copy admin }).send(call) catch refusal {
+    expect refusal.kind is :invalid and refusal.message.contains("name")
+    return false
+  }
+
+  true
+}
+
+test "nobody gets a name that's another's but for spaces and blanks, or one that's all blank"
+    with scenarios {
+  set_time_limit(5m)
+  play(() => {
+    (ann, cy, admin, way) = (joined("ann"), joined("cy"), signed_in("admin"), each(Way.all))
+    if way is :joining and not anyone_may_join { return }
+    expect may_rename(ann, "Ann") and may_rename(cy, "Cy Lee")
+    var tricks: List<UserName> = ["A nn", "CyLee", "Cy\u{2800}Lee", "Cy\u{3164}Lee"]
+    for blank in "\u{fff9}\u{fffc}\u{2800}\u{1d159}\u{13430}".chars {
+      tricks.extend(["Ann{blank}", "{blank}"])
+    }
+
+    honest: List<UserName> = ["Ann 2", "Ann 🙂", "Zoë Li", "O'Brien-Díaz", "王伟", "علی\u{200c}رضا"]
+    var given = List<UserName>()
+    for number, name in tricks + honest {
+      if is_given(way, admin, number, name) { given.push(name) }
+    }
+
+    expect given == honest
+    expect may_rename(cy, "CyLee")
   })
 }

@@ -4,6 +4,7 @@ import server/rules
 import server/saved_state
 import server/scenarios { TestClient }
 import server/store
+import ../share/rules as _ { KindName }
 import ../share/samples
 import ./account { join_by_form, joined, signed_in }
 import ./games { pair_up, white_wins }
@@ -115,6 +116,31 @@ test "a copy is saved under any title, but only published under a readable one o
     }
 
     _ = published(titled("H\u{430}rbor Lights"))  // That letter is Cyrillic.
+  })
+}
+
+// Harbor Lights under this title, with other names for its Tug and its Herring.
+pub fn renamed(title: design.Title, tug: KindName, herring: KindName = "Herring") -> Design {
+  var invention = titled(title)
+  (invention.rules.kinds[1].name, invention.rules.kinds[3].name) = (tug, herring)
+  invention
+}
+
+test "spaces and blanks don't make a title or a piece's name its own" with scenarios {
+  play(() => {
+    (admin, _) = (signed_in("admin"), published())
+    attempts: [(Design, Text?)] = [
+      (titled("HarborLights"), title_taken),
+      (titled("Harbor Lights\u{fff9}"), title_taken),
+      (titled("\u{2800}"), title_unreadable),
+      (renamed("Harbor Lights+", "Gull\u{2800}"), "Give each piece a different name."),
+      (renamed("Harbor Lights+", "\u{2800}"), "Give every piece a name."),
+      (renamed("Harbor Lights+", "Gull+", "♞"), none),
+    ]
+    for (invention, refusal) in attempts {
+      expect try_publishing(admin, admin.send(Server.rulebooks.add(invention)))
+        == (refusal, if refusal is none { Stage.published } else { Stage.draft })
+    }
   })
 }
 
