@@ -29,3 +29,35 @@ test "no spacing or hidden character disguises a name" (
   expect key(disguised) == "zoë li"
   expect not is_readable(hidden[0].text + spaces + hidden[1].text)
 }
+
+// Every character that NOTES.md says doesn't count. It's read from Unicode's lists of ranges, which
+// `key` doesn't use.
+fn blanks() -> Set<Int> {
+  var codes = Set.of([0x2800, 0xfffc, 0x1d159])
+  for property in ["White_Space", "Format", "Default_Ignorable_Code_Point", "Control"] {
+    for range in (unicode.property_ranges(property) else never).chunks(2) {
+      for code in range[0]..=range[1] { codes.add(code) }
+    }
+  }
+
+  codes
+}
+
+test "of all Unicode's characters, just the blanks can be added to a name and leave it the same" {
+  set_time_limit(5m)
+  blank = blanks()
+  var misjudged = List<Text>()
+  for code in 0..=0x10ffff {
+    char = Char.of(code) else continue
+    is_right = if blank.has(code) {
+      key("{char}Zoe{char}\u{308} {char}L{char}i{char}") == key("ZoëLi")
+        and not is_readable("{char}")
+    } else {
+      key("A{char}") != key("A")
+    }
+
+    if not is_right { misjudged.push(code.hex(4)) }
+  }
+
+  expect misjudged == []
+}
