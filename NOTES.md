@@ -40,11 +40,11 @@ This doesn't hold anything up, and says what the program does today.
 
 ### Rulebooks
 - Only an organizer can write, publish or retire a rulebook.
-- A rulebook is published only if it's playable, and then its rules never change.
+- A rulebook is published only if it's playable, and then its rules never change. One that's published stays playable, even if an earlier release let its pieces have names that are now refused.
 - No rulebook is published under a title that another published one has. Those that were published before this rule stay published, whatever their titles.
 
 ### Members
-- Nobody is given a name that another member has, since opponents are picked by name.
+- Nobody is given another member's name, however it's spaced or padded with characters that don't show, since opponents are picked by name. Names that were given before this rule stay.
 
 ### Who may see and do what
 | Who | Sees | Does |
@@ -60,7 +60,7 @@ This doesn't hold anything up, and says what the program does today.
 - White moves first. Black's steps are White's, seen from the other side of the table.
 - A piece may turn into another when it moves to the far rank. The protected piece never does, and nothing turns into it.
 - To be published, a rulebook needs one protected piece on each side, neither under attack, and a first move for each side. Every piece has to be on the board, and of a kind that's in the game.
-- Titles are compared as members' names are, and one that couldn't be read as a name can't be published. Drafts and retired rulebooks hold no title against anyone. Bringing a rulebook back counts as publishing it, so one whose title is refused has to be copied to get another.
+- Titles are compared as members' names are, and one that couldn't be read as a name can't be published. Drafts and retired rulebooks hold no title against anyone. Bringing a rulebook back counts as publishing it, so one whose title or pieces' names are refused has to be copied to get others.
 - When a board changes size, each side's pieces keep their places from its own corner. If that would cost any, because they don't fit or two would share a square, the editor asks first and says how many. That can happen as a board grows, too. Canceling changes nothing.
 - The editor opens with the first piece chosen. If the chosen piece is removed, here or by another organizer's save, none is chosen until the organizer picks one. No press removes any other.
 - If a draft is published or deleted while an organizer is editing it, they can save their work as a new draft.
@@ -86,5 +86,5 @@ This doesn't hold anything up, and says what the program does today.
 - A win is worth one point in the standings, and a draw half.
 - A member is mailed about a personal challenge, their turn, or a game's end. That includes one that a stored reply brings about as soon as they move. The mail waits five minutes, and isn't sent if they've answered or ended the game by then, or have turned mail off.
 - A player is reminded by mail when their running clock has 24 hours left, unless they've turned mail off. If an outage holds that up, it's sent late, unless the turn is over, the deadline has come or they've been disabled. It names the deadline, in UTC.
-- Names that differ only in case, in spacing or in characters that don't show count as the same, for members and for pieces. Letters of different alphabets are different, however alike they look. A member's name has to show, and can't have a line break, a control character or a mark that changes the direction of text.
+- Names that differ only in case or in blanks count as the same, for members and for pieces, and one with nothing but blanks is refused. The blanks are spaces, control and format characters, those that Unicode says to ignore by default, U+2800, U+FFFC, U+1D159, and the private U+10FE80 to U+10FEFF. Letters of different alphabets are different, however alike they look. A member's name can't have a line break, a control character or a mark that changes the direction of text.
 - An admin who is added by ADMIN_EMAIL is called "Admin", or "Admin 2" and so on if that's taken.

@@ -23,6 +23,7 @@ Open http://127.0.0.1:8081 and sign in. In the Library, choose **Invent a game**
 - **Only its two players see an unfinished game.** Not even an organizer can watch one.
 - **A member who only adds or takes back stored replies looks idle,** since "Last active" would otherwise give the replies away.
 - **A reply is one move deep,** and can't have replies of its own.
+- **A font may leave other characters blank** than those that NOTES.md lists, and a name that's padded with one can then pass for another. Names and titles that an earlier release let through stay as they are, even if they now count as the same.
 - **Letters of different alphabets are different,** however alike they look. "Ann" with a Cyrillic А is another name than "Ann", and the same goes for titles.
 
 ## What's proved, and what's tested
@@ -31,7 +32,7 @@ The left column is proved of the server, for calls that return. The proofs trust
 These are only tested, wherever they come into a rule:
 - **The page:** what it shows, and that its buttons send what the member picked.
 - **Accounts and mail,** including who is made an organizer.
-- **Which names and titles count as the same, or as unreadable.** Some characters that don't show get past that, as REVIEWS.md says.
+- **Which names and titles count as the same, or as unreadable.** Every Unicode character is tried.
 
 | Proved | Only tested |
 |-|-|
@@ -46,7 +47,7 @@ These are only tested, wherever they come into a rule:
 | **Last active.** Only a member's own call sets their time, to that moment, and it's never removed. Only the code for moves, draws, endings, challenges and leave can set it. It's only fetched for their opponent in an unfinished game, who is sent it as it's saved. It changes no deadline, nor the day when a game can be called off | That each of those actions does count, and that a refused one doesn't. That opponents learn nothing of what was done. That the time outlasts a restart |
 | **Replies.** Nobody's move is made for them, unless it's a reply that they stored for exactly that position. A reply is played when its answer is given, and for no other. The waiting player can add any legal one, up to five. Only its author can write one or take it back. Those that aren't played are thrown away when the opponent answers or the game ends | |
 | **Secrecy.** A member is sent the same game, desk, challenges, library, archive, standings and leave, in the same order, whether or not someone else has left replies. Apart from playing a move and checking the club's rules, replies are only fetched for the player who is waiting. Adding one or taking it back changes nothing else in the club's tables. A move that sets off no reply saves the same game, moves, reminder and "Last active" as if neither player had any. No move is refused once the opponent's replies have been looked at, so nobody can try answers for free | That replies make no difference to any other route, to the opponent's mail, or to what Stet's libraries send. That a reply which is played gives none of the others away. That looking at a game, offering a draw, taking leave or being refused uses no more memory if the opponent has replies. How long a call takes isn't tested, and nor is the work of a move or an ending |
-| **Rulebooks.** Only organizers change them. A published one is playable, as NOTES.md has it, and its rules never change. None is published or brought back under a title that's unreadable, or that another published one has. A playable one with a readable, free title is published when an organizer asks, unless it has changed since they looked. The editor's list of problems is empty exactly when it's playable | The wording of each problem. That rulebooks which an earlier release published under one title can still be played |
+| **Rulebooks.** Only organizers change them. One is only published or brought back if it's playable, as NOTES.md has it, and its rules then never change. None is published or brought back under a title that's unreadable, or that another published one has. A playable one with a readable, free title is published when an organizer asks, unless it has changed since they looked. The editor's list of problems is empty exactly when it's playable | The wording of each problem. That rulebooks which an earlier release published can still be played, whatever they and their pieces are called |
 | **Who sees what.** Only its players can open an unfinished game, or have it on their desk. The archive is made from a list that has only finished games. The library gives drafts only to organizers. A personal challenge is listed only for its two members | That those lists leave nothing out, and that no other route gives such things away. Who sees email addresses |
 | **Settings.** Nobody can turn another member's mail on or off | That only an organizer sets someone else's name, and that a new name is readable and isn't another member's. Both are also checked as each change is saved |
 

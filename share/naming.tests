@@ -26,7 +26,7 @@ test "no spacing or hidden character disguises a name" (
   parts: [Str] = ["", "z", "O", "e", "\u{308}", spaces, "Li", spaces]
   var disguised = ""
   for at, part in parts { disguised += part + hidden[at].text }
-  expect key(disguised) == "zoë li"
+  expect key(disguised) == "zoëli"
   expect not is_readable(hidden[0].text + spaces + hidden[1].text)
 }
 
@@ -34,6 +34,9 @@ test "no spacing or hidden character disguises a name" (
 // `key` doesn't use.
 fn blanks() -> Set<Int> {
   var codes = Set.of([0x2800, 0xfffc, 0x1d159])
+
+  // Stet's stand-ins for bytes that aren't text
+  for code in 0x10fe80..=0x10feff { codes.add(code) }
   for property in ["White_Space", "Format", "Default_Ignorable_Code_Point", "Control"] {
     for range in (unicode.property_ranges(property) else never).chunks(2) {
       for code in range[0]..=range[1] { codes.add(code) }

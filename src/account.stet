@@ -22,6 +22,7 @@ pub fn is_taken(db: State, user_id: Str, name: Str) -> Bool {
 }
 
 pub fn give_name(edit db: State, user_id: Str, name: UserName) {
+  if db.names.get(user_id) == name { return }  // One that an earlier release let through stays.
   if not naming.is_readable(name) {
     fail error.bad_request("That name has characters that don't show. Try typing it afresh.")
   }

@@ -125,6 +125,7 @@ test "a name can't pass for another's, be invisible, or add lines to a mail" wit
     expect may_rename(ann, "Ann Lee")
     tricks: [UserName] = [
       "Ann  Lee",
+      "Annlee",
       "Ann Lee\u{200b}",
       "\u{202e}eeL nnA",
       "\u{3164}",
@@ -133,7 +134,7 @@ test "a name can't pass for another's, be invisible, or add lines to a mail" wit
     expect tricks.filter(name => may_rename(bo, name)) == []
 
     // The last two need a joiner that doesn't show.
-    honest: [UserName] = ["Ann Lée", "Annlee", "李安", "علی\u{200c}رضا", "Bo 🧑\u{200d}🌾"]
+    honest: [UserName] = ["Ann Lée", "李安", "علی\u{200c}رضا", "Bo 🧑\u{200d}🌾"]
     for name in honest { expect may_rename(bo, name) }
   })
 }

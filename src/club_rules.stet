@@ -19,10 +19,16 @@ pub fn rulebooks_are_fixed(before: State, after: State) -> Bool {
   })
 }
 
+// Pieces' names were once compared less strictly, so one that's brought back is tested again.
 pub fn rulebooks_are_playable(before: State, after: State) -> Bool {
   after.rulebooks.all_changes(before.rulebooks, (_, old_row, new_row) => {
     now = new_row else return true
-    is_newly_out = now.stage is not :draft and (old_row?.stage else :draft) is :draft
+    is_newly_out = match old_row?.stage else :draft {
+      :draft => now.stage is not :draft
+      :retired => now.stage is :published
+      :published => false
+    }
+
     not is_newly_out or design.problems(now.design.rules).is_empty()
   })
 }

@@ -7,15 +7,16 @@ import server/scenarios { wait }
 import ../share/board { move }
 import ../share/moves
 import ../share/samples
-import ./account { signed_in }
+import ./account { may_rename, signed_in }
 import ./challenges
 import ./draws { seven_shuffles }
 import ./endings
+import ./games { Pairing, pair_up, white_wins }
 import ./main { play_after }
+import ./rulebooks { renamed, try_publishing }
 import ./scenes/last_active { last_active }
 import ./scenes/playing { open_both }
 import ./state
-import ./games { Pairing }
 
 // ## Before games had a pace
 
@@ -174,6 +175,86 @@ test "in an earlier release's game, a player isn't shown as active until they ne
       pair.play_line("b5a3")
       wait(3s)
       expect last_active(ann) == ["bo", "Last active now"] and last_active(bo) == []
+    },
+  )
+}
+
+// ## Before spaces and blanks were left out of names
+
+type LaxState {
+  names: store.Table<Text, Text> = store.Table(),
+  rulebooks: store.Table<Text, Rulebook> = store.Table(),
+  games: store.Table<Text, Game> = store.Table(),
+}
+
+LaxState is store.Tables
+
+LaxState is saved_state.Stored {
+  keeps_members = true
+  keeps_jobs = true
+
+  fn rules(_before: LaxState, _after: LaxState, edit _tx: saved_state.Tx) {}
+}
+
+const lax_names: [(Str, Str)] = [("ann", "Cy Lee"), ("bo", "CyLee"), ("cy", "\u{2800}")]
+
+// The club stopped a day ago, just as Ann and Bo began a game of the second rulebook.
+fn save_lax() {
+  earlier = saved_state.Database<LaxState>.new()
+  with saved_state.Store = earlier.open(state.store_options) {
+    password = members.hash_password("a-password", earlier)
+    earlier.change(rules.no_caller(), (db, tx) => {
+      var ids = List<Text>()
+      for (who, name) in lax_names {
+        member = members.add_account(edit tx, "{who}@example.com", password, earlier).to_member()
+        db.names.put(member.id, name)
+        ids.push(member.id)
+      }
+
+      twin = renamed("HarborLights", "Gull\u{2800}")
+      for (id, design) in [("harbor", samples.harbor_lights()), ("twin", copy twin)] {
+        db.rulebooks.put(id, Rulebook { design, inventor_id: "", stage: :published })
+      }
+
+      db.games.put("old", Game {
+        rulebook_id: "twin",
+        white_id: ids[0],
+        black_id: ids[1],
+        position: twin.rules.start(),
+        since: tx.now - 24h,
+        pace: 3,
+      })
+    })
+  }
+}
+
+test "an earlier release's names, titles and deadlines stay, and its rulebooks can be played"
+    with scenarios, test_tabs {
+  play_after(
+    () => save_lax(),
+    () => {
+      for (who, name) in lax_names {
+        expect signed_in(who).send(Server.account.my_name()) == name
+        expect may_rename(signed_in(who), name)
+      }
+
+      (ann, bo, admin) = (signed_in("ann"), signed_in("bo"), signed_in("admin"))
+      expect not may_rename(ann, "CyLee") and not may_rename(admin, "C yLee")
+      expect ann.send(Server.rulebooks.list()).map(it => "{it.design.name}: {it.stage.name}")
+        == ["HarborLights: published", "Harbor Lights: published"]
+      tab = ann.open_tab("/library/twin")
+      expect tab.is_visible("Play this game") and not tab.screen().contains("can't be played")
+
+      going = Pairing { white: ann, black: bo, id: "old" }
+      expect going.deadline() == going.record().game.since + 72h
+      for pair in [going, pair_up(ann, bo, "twin")] {
+        pair.play_line(white_wins)
+        expect pair.record().game.outcome == :stuck(:black)
+      }
+
+      expect try_publishing(admin, "twin") == (none, :published)
+      admin.send(Server.rulebooks.retire("twin"))
+      expect try_publishing(admin, "twin") == ("Give each piece a different name.", :retired)
     },
   )
 }

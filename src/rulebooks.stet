@@ -81,8 +81,9 @@ export mutation publish(staff: Staff, edit db: State, seen: Seen<Rulebook>) {
   id = seen.value.id
   saved = access.rulebook_to_manage(db, staff, id)
   seen.check_unchanged(shown(db, id, saved))
+  if saved.stage is :published { return }
   if design.problems(saved.design.rules).first() is some(problem) { fail calls.invalid(problem) }
-  if saved.stage is not :published { check_title(db, saved.design.name) }
+  check_title(db, saved.design.name)
   db.rulebooks.put(id, rows.Rulebook { ..saved, stage: :published })
 }
 

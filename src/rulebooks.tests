@@ -83,7 +83,7 @@ pub const title_taken =
 const title_unreadable = "That title has characters that don't show. Use another title."
 
 // Tries to publish a rulebook or bring it back. Gives the refusal, if any, and its stage afterward.
-fn try_publishing(organizer: TestClient, id: Str) -> (Text?, Stage) {
+pub fn try_publishing(organizer: TestClient, id: Str) -> (Text?, Stage) {
   var refusal: Text? = none
   seen = Seen.of(organizer.send(Server.rulebooks.get(id)))
   organizer.send(Server.rulebooks.publish(seen)) catch e {

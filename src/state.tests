@@ -103,7 +103,12 @@ test "a published rulebook never changes" {
 test "a published rulebook can be played" {
   var bare = rulebook(:published)
   bare.design.rules.kinds = []
-  expect broken_by("ann", role: :organizer, db => db.rulebooks.put("draft", bare))
+  var before = club()
+  if each(false, true) {
+    before.rulebooks.put("draft", Rulebook { ..bare, stage: :retired })
+  }
+
+  expect broken_by("ann", role: :organizer, before: before, db => db.rulebooks.put("draft", bare))
     == "a published rulebook can be played"
 }
 
