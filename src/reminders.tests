@@ -135,6 +135,30 @@ test "a reminder that an outage holds up is sent late, unless it's no longer of 
   })
 }
 
+// Bo's reminder is due in a minute.
+fn nearly_due() -> Match {
+  game = Match()
+  wait_until(game.day(2) - 1m)
+  game
+}
+
+test "a reminder that the relay drops or stalls on is sent again, until it's accepted" {
+  play(() => {
+    _ = nearly_due()
+    set_peer("smtp", each(:drop, :stall))
+    wait(1h)
+    since = checkpoint()
+    set_peer("smtp", :ok)
+    wait(2h)
+    accepted: [Text] = ["Your time in Harbor Lights with ann runs out on 2027-03-04 at 09:00 UTC"]
+    expect reminders_to("bo", since) == accepted
+    kill()
+    start([])
+    wait(days(1))
+    expect reminders_to("bo", since) == accepted
+  })
+}
+
 test "no crash or lost answer brings a second reminder" {
   set_time_limit(5m)
   play(() => {
