@@ -1,5 +1,5 @@
 import server/scenarios {
-  Checkpoint, checkpoint, kill, move_clock, set_peer, start, stored_rows, wait,
+  Checkpoint, PeerResponse, checkpoint, kill, move_clock, set_peer, start, stored_rows, wait,
 }
 import ./absences { Match }
 import ./clocks { days, wait_until }
@@ -156,6 +156,62 @@ test "a reminder that the relay drops or stalls on is sent again, until it's acc
     start([])
     wait(days(1))
     expect reminders_to("bo", since) == accepted
+  })
+}
+
+type Relay = well | down | deferring | dropping | stalling | refusing | barring
+
+table answer(relay: Relay) -> PeerResponse {
+  :well      => :ok
+  :down      => :down
+  :deferring => :status(451)
+  :dropping  => :drop
+  :stalling  => :stall
+  :refusing  => :status(550)
+  :barring   => :status(554)
+}
+
+// Each spell has room for one hourly try, even after one that stalled. Only a relay that's well,
+// dropping or stalling gets as far as hearing the mail.
+test "whatever the relay does, a reminder is tried hourly until it's accepted or refused for good" (
+  spells: [(Relay, Bool); 3],
+) {
+  set_time_limit(5m)
+  play(() => {
+    _ = nearly_due()
+    var is_settled = false
+    for (relay, is_killed) in spells[..] + [(Relay.well, false), (Relay.well, true)] {
+      since = checkpoint()
+      set_peer("smtp", answer(relay), optional: true)
+      if is_killed {
+        kill()
+        start([])
+      }
+
+      wait(75m)
+      heard = reminders_to("bo", since).size
+      match relay {
+        :well if not is_settled => expect heard == 1
+        :dropping | :stalling if not is_settled => expect 1 <= heard <= 2
+        else => expect heard == 0
+      }
+
+      is_settled = is_settled or relay is :well | :refusing | :barring
+    }
+  })
+}
+
+test "a server that keeps crashing as it sends a reminder tries again once an hour" {
+  play(() => {
+    (_, since) = (nearly_due(), checkpoint())
+    set_peer("smtp", :stall)
+    for _ in 0..18 {
+      wait(5m)
+      kill()
+      start([])
+    }
+
+    expect reminders_to("bo", since).size == 2
   })
 }
 
