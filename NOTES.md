@@ -24,7 +24,7 @@ This doesn't hold anything up, and says what the program does today.
 - Nobody loses on time unless their own clock has run for the whole agreed pace in one turn, and their opponent claims it.
 - A clock starts from nothing with each turn, also one that a stored reply begins. Only its player's leave, or their being disabled, stops it. Neither rescues a game whose deadline has come.
 - Only a member can take their own leave or end it early. Nobody is charged over 30 days for one calendar year (UTC).
-- A player is reminded once a turn at most.
+- A turn's reminder is repeated only while it isn't known to have been accepted.
 
 ### Stored replies
 - A reply stays hidden from everyone but its author until it's played. Nobody else can even tell that there is one.
@@ -85,6 +85,7 @@ This doesn't hold anything up, and says what the program does today.
 - If the opponent has no offer standing, whether it was withdrawn or has lapsed, "Agree" is refused and the player is told that the offer is gone. Two players who both press "Offer a draw" in one position draw.
 - A win is worth one point in the standings, and a draw half.
 - A member is mailed about a personal challenge, their turn, or a game's end. That includes one that a stored reply brings about as soon as they move. The mail waits five minutes, and isn't sent if they've answered or ended the game by then, or have turned mail off.
-- A player is reminded by mail when their running clock has 24 hours left, unless they've turned mail off. If an outage holds that up, it's sent late, unless the turn is over, the deadline has come or they've been disabled. It names the deadline, in UTC.
+- A player is reminded by mail when their running clock has 24 hours left, unless they've turned mail off. It names the deadline, in UTC.
+- A reminder that may or may not have got through, as after a dropped call, a stall or a crash, is tried again an hour later. One that the relay surely didn't take, being down or busy, is tried each minute. That stops once the relay accepts it or refuses it with a 5xx, or the turn is over, the deadline has come, or the player is disabled or turns mail off. A refusal of the server's own login doesn't stop it.
 - Names that differ only in case or in blanks count as the same, for members and for pieces, and one with nothing but blanks is refused. The blanks are spaces, control and format characters, those that Unicode says to ignore by default, U+2800, U+FFFC, U+1D159, and the private U+10FE80 to U+10FEFF. Letters of different alphabets are different, however alike they look. A member's name can't have a line break, a control character or a mark that changes the direction of text.
 - An admin who is added by ADMIN_EMAIL is called "Admin", or "Admin 2" and so on if that's taken.

@@ -17,7 +17,7 @@ Open http://127.0.0.1:8081 and sign in. In the Library, choose **Invent a game**
 - **Anyone who confirms an email address may join,** and nothing limits a member's games or the mail that they cause. Two accounts can finish tens of thousands of games in a minute, and those stay in the archive and the standings for good. The archive is sent whole, at about 200 bytes a game. If you fear abuse, go by invitation, by setting `anyone_may_join` to false in share/joining.stet, and disable offenders under **People**.
 - **With no clock, a player can still dodge a loss by going silent.** After 30 days the waiting player can call the game off, and it counts for nobody. Every game from before there were paces is like that.
 - **Clocks run while the server is down.** Only leave and disabling stop one.
-- **A reminder is lost rather than sent twice.** It's tried again while the mail relay is down or busy, but not if it may have got through, or if the relay refuses it.
+- **A reminder may come more than once.** It's sent again each hour until the mail relay is known to have accepted it. It's lost if the relay refuses it for good, as some do when they're over a sending limit.
 - **Organizers are trusted not to disable their opponents,** which would let them call those games off. Nor should they disable a friend, whose clocks would stop.
 - **Whoever runs the server is trusted with the replies,** even if they play. They can read them in its data, and its log shows who added one to which game.
 - **Only its two players see an unfinished game.** Not even an organizer can watch one.
@@ -43,7 +43,7 @@ These are only tested, wherever they come into a rule:
 | **Claimed draws.** Either player's claim is accepted exactly when the position has stood three times, or the last 100 moves had no capture or promotion. It's refused if the game has moved on since they looked, and a refusal changes nothing | Fetching the game's moves, in order, to judge the claim by |
 | **Clocks.** Nobody loses on time unless their clock has run for the whole pace in one turn, and their opponent claims the win. Their leave doesn't count, nor time that they're on record as disabled. From then on the claim is accepted, unless the game has moved on, and a refusal changes nothing | That disabling and enabling a member are put on record. Clocks, leave and reminders are also compared with a model that ticks |
 | **Leave.** Nobody takes or ends another member's leave. A member who isn't on leave is granted any whole number of the days that they have left, and no more. Neither leave nor disabling is ever backdated | Counting what's left of the year's 30 days, across a new year too. That opponents see when leave ends |
-| **Reminders.** A reminder is only created as a turn begins | When it's mailed, and that it's mailed once at most |
+| **Reminders.** A reminder is only created as a turn begins | When it's mailed, and that it's tried again until it's accepted, refused for good or of no use, and never after |
 | **Last active.** Only a member's own call sets their time, to that moment, and it's never removed. Only the code for moves, draws, endings, challenges and leave can set it. It's only fetched for their opponent in an unfinished game, who is sent it as it's saved. It changes no deadline, nor the day when a game can be called off | That each of those actions does count, and that a refused one doesn't. That opponents learn nothing of what was done. That the time outlasts a restart |
 | **Replies.** Nobody's move is made for them, unless it's a reply that they stored for exactly that position. A reply is played when its answer is given, and for no other. The waiting player can add any legal one, up to five. Only its author can write one or take it back. Those that aren't played are thrown away when the opponent answers or the game ends | |
 | **Secrecy.** A member is sent the same game, desk, challenges, library, archive, standings and leave, in the same order, whether or not someone else has left replies. Apart from playing a move and checking the club's rules, replies are only fetched for the player who is waiting. Adding one or taking it back changes nothing else in the club's tables. A move that sets off no reply saves the same game, moves, reminder and "Last active" as if neither player had any. No move is refused once the opponent's replies have been looked at, so nobody can try answers for free | That replies make no difference to any other route, to the opponent's mail, or to what Stet's libraries send. That a reply which is played gives none of the others away. That looking at a game, offering a draw, taking leave or being refused uses no more memory if the opponent has replies. How long a call takes isn't tested, and nor is the work of a move or an ending |

@@ -31,7 +31,7 @@ pub fn disablings_are_true(before: State, after: State, rank: Int, time: Moment)
   })
 }
 
-// Its row goes as its mail is queued, so no turn gets a second.
+// Its row goes as its mail is queued, so no turn's mail is queued twice.
 pub fn reminders_begin_with_turns(before: State, after: State) -> Bool {
   after.reminders.all_changes(before.reminders, (id, old_row, _) => {
     old_row is not none or after.games.get(id)?.position.ply != before.games.get(id)?.position.ply

@@ -57,30 +57,24 @@ fn send(mailer: Mailer, site_url: Href, job: jobs.Job<Notice>) {
   if time_left > 0s { fail jobs.again_in(time_left) }
 
   subject = news(database.state(), job.value) else return
-  jobs.require_sent(try_mail(mailer, site_url, job.value.member_id, subject) else return)
+  message = compose(mailer, site_url, job.value.member_id, subject) else return
+  with mail.Transport = mailer.relay { jobs.require_sent(mail.try_send("", message)) }
 }
 
-// Makes one try, or returns none if the member isn't to be mailed.
-pub fn try_mail(
-  mailer: Mailer,
-  site_url: Href,
-  member_id: Str,
-  subject: Str,
-) -> error.Verdict<Text>? {
+// Returns none if the member isn't to be mailed.
+pub fn compose(mailer: Mailer, site_url: Href, member_id: Str, subject: Str) -> smtp.Mail? {
   member = try database.members().get(member_id)
   if member.disabled or not wants_mail(database.state(), member.id) { return none }
   address =
     smtp.Address.parse_international(member.name) else fail jobs.give_up(error.other("bad address"))
 
   (desk, settings): (Href, Href) = ("{site_url}/", "{site_url}/account")
-  message = smtp.Mail {
+  smtp.Mail {
     sender: smtp.Mailbox { name: "Board Games by Post", address: mailer.sender },
     to: [smtp.Mailbox { name: "", address }],
     subject: subject.words().list().join(" "),
     text: "{subject}.\n\nIt's on your desk: {desk}\n\nTo stop these emails, go to {settings}\n",
   }
-
-  with mail.Transport = mailer.relay { mail.try_send("", message) }
 }
 
 // Returns none if there's no longer anything for the member to do or know.

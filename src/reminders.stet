@@ -1,8 +1,10 @@
 // The mail that tells a player that their clock has 24 hours left.
+import error
 import json { Json }
 import time
 import server/backend { Tx }
 import server/jobs
+import server/mail
 import ./clocks
 import ./mail_settings { Mailer }
 import ./notices
@@ -10,6 +12,7 @@ import ./rows { Game, Reminder }
 import ./state { State, database }
 
 const warning = 24h
+const repeat_after = 1h
 
 // A game's id, and the turn that the mail is about.
 data Warning { id: Text, ply: Int }
@@ -60,18 +63,33 @@ fn queue(edit db: State, edit tx: Tx, id: Str) {
   })
 }
 
-// Sends the mail until the server stops. A try that may have got through is never repeated.
+// Sends the mail until the server stops. `send` does the waiting, for up to the longest of `waits`.
+// A queue only counts a try that a crash cut short if it has a limit on tries.
 pub fn send_all() {
   (mailer, site_url) = (mail_settings.mailer(), mail_settings.site_url()) catch _ { return }
-  options = jobs.Options { give_up: :after_tries(1) }
-  Warnings {}.run_calls(database, :one_peer, job => send(mailer, site_url, job.value), options)
+  options = jobs.Options {
+    waits: [1s, repeat_after],
+    give_up: :after_tries(Int.max_value()),
+    max_concurrent: 8,
+  }
+
+  Warnings {}.run_calls(database, :exact, job => send(mailer, site_url, job), options)
 }
 
-fn send(mailer: Mailer, site_url: Href, wanted: Warning) {
-  (member_id, subject) = news(database.state(), wanted, Clock.now()) else return
-  verdict = notices.try_mail(mailer, site_url, member_id, subject) else return
-  if verdict is :retry(_) | :busy(_) { fail jobs.again_in(1m) }
-  jobs.require_sent(verdict)
+fn send(mailer: Mailer, site_url: Href, job: jobs.Job<Warning>) {
+  // The last try failed or was cut short, so it may have got through. This resets the count.
+  if job.earlier_tries > 0 { fail jobs.again_in(repeat_after) }
+
+  (member_id, subject) = news(database.state(), job.value, Clock.now()) else return
+  message = notices.compose(mailer, site_url, member_id, subject) else return
+
+  // `mail.try_send` won't do, since it has some permanent refusals tried again.
+  match mail.send(mailer.relay, message, mail.Options {}) {
+    :accepted(_) | :partly_accepted(_) => {}
+    :rejected(receipt) => fail jobs.give_up(error.other("the mail was refused ({receipt.code})"))
+    :outcome_unknown(_) => fail error.other("the relay didn't say whether it took the mail")
+    :retry(_) => fail jobs.again_in(1m)  // It wasn't taken, so trying soon can't send it twice.
+  }
 }
 
 // Gives whom to tell and what, unless it's too late. It names the deadline, which is still true if

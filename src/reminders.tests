@@ -9,6 +9,7 @@ import ./leave
 import ./main { play }
 import ./play_rules { after_line, set_pace }
 import ./replies { opening, plan }
+import ./people
 
 with scenarios
 
@@ -159,6 +160,26 @@ test "a reminder that the relay drops or stalls on is sent again, until it's acc
   })
 }
 
+test "a reminder isn't sent again once it's of no use" {
+  play(() => {
+    game = nearly_due()
+    set_peer("smtp", each(:drop, :stall))
+    wait(30m)
+    match each("a move", "a resignation", "mail off", "disabled", "the deadline") {
+      "a move" => game.pair.play_line("b5a3 d3c1")
+      "a resignation" => game.pair.white.send(Server.endings.resign(game.pair.id, 1))
+      "mail off" => game.pair.black.send(Server.notices.set_wanted(false))
+      "disabled" => game.pair.white.send(Server.people.set_disabled(game.bo_id, true))
+      else => wait_until(game.day(3))
+    }
+
+    since = checkpoint()
+    set_peer("smtp", :ok)
+    wait(3h)
+    expect reminders_to("bo", since) == []
+  })
+}
+
 type Relay = well | down | deferring | dropping | stalling | refusing | barring
 
 table answer(relay: Relay) -> PeerResponse {
@@ -215,20 +236,27 @@ test "a server that keeps crashing as it sends a reminder tries again once an ho
   })
 }
 
-test "no crash or lost answer brings a second reminder" {
+test "no crash or lost answer loses a reminder, or brings a second within the hour" {
   set_time_limit(5m)
   play(() => {
     pair = new_game(pace: 3)
     pair.play_line("c1d3")
     wait(6m)
+    move_clock(days(2) - 8m)
+    wait(3s)
     since = checkpoint()
     simulate(() => {
-      move_clock(days(2))
+      move_clock(2m)
       wait(5s)
     })
 
     wait(3m)
     expect reminders_to("bo", since).size <= 1
+    wait(90m, jumps: 10)
+    expect 1 <= reminders_to("bo", since).size <= 2
+    later = checkpoint()
+    wait(3h, jumps: 10)
+    expect reminders_to("bo", later) == []
   })
 }
 
