@@ -22,7 +22,7 @@ pub fn reminders_to(name: Str, since: Checkpoint) -> List<Text> {
 }
 
 // Bo is sent no reminder until this time, and then one.
-fn expect_reminder_at(due: Moment) {
+pub fn expect_reminder_at(due: Moment) {
   earlier = checkpoint()
   wait_until(due - 1s)
   expect reminders_to("bo", earlier) == []

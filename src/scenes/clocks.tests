@@ -13,7 +13,7 @@ import ./playing { open_both }
 with scenarios, test_tabs
 
 // A scene begins on March 1 at 9:00 AM.
-fn clock(tab: BrowserTab) -> List<Text> {
+pub fn clock(tab: BrowserTab) -> List<Text> {
   tab.texts(css(".clock")).map(line => line.replace("\u{202f}", " "))
 }
 

@@ -1,0 +1,96 @@
+import test_tabs
+import server/scenarios { checkpoint, kill, send_sigterm, start, wait }
+import ../absences { Match }
+import ../account { signed_in }
+import ../clocks { days, not_yet, wait_until, win_claimed }
+import ../endings
+import ../games { new_game }
+import ../leave { days_left }
+import ../main { play }
+import ../reminders { expect_reminder_at, reminders_to }
+import ./clocks as _ { clock }
+import ./playing { open_both }
+
+with scenarios, test_tabs
+
+fn be_down(from: Moment, until: Moment, stop: fn() = kill) {
+  wait_until(from)
+  stop()
+  wait_until(until)
+  start([])
+}
+
+// Bo's deadline is at this time, or up to an hour later.
+fn deadline_near(game: Match, earliest: Moment) -> Moment {
+  due = game.pair.deadline() else never
+  expect earliest <= due <= earliest + 1h
+  due
+}
+
+test "an outage moves the deadline and the reminder, and costs no leave" {
+  play(() => {
+    (game, since, is_killed) = (Match(), checkpoint(), each(true, false))
+    be_down(game.day(1), game.day(5), () => if is_killed { kill() } else { send_sigterm() })
+    expect win_claimed(game.pair, game.pair.white, 1) == not_yet
+    due = deadline_near(game, game.day(7))
+    (ann, bo) = open_both(game.pair)
+    expect clock(ann) == ["3 days a move. bo's deadline is Mar 8, 2027, 9:00 AM."]
+    expect clock(bo) == ["3 days a move. Your deadline is Mar 8, 2027, 9:00 AM."]
+    for tab in [ann, bo] { tab.close() }
+
+    start([])
+    expect game.pair.deadline() == due and days_left(game.pair.black) == 30
+    expect_reminder_at(due - 24h)
+    wait_until(due - 1s)
+    expect win_claimed(game.pair, game.pair.white, 1) == not_yet
+    wait_until(due)
+    expect win_claimed(game.pair, game.pair.white, 1) == "won"
+    expect reminders_to("bo", since)
+      == ["Your time in Harbor Lights with ann runs out on 2027-03-08 at 09:00 UTC"]
+  })
+}
+
+test "a short outage moves no deadline, and nor do idle days" {
+  play(() => {
+    game = Match()
+    if each(true, false) { be_down(game.day(1), game.day(1) + 30m) }
+    wait_until(game.day(3))
+    start([])
+    expect game.pair.deadline() == game.day(3)
+  })
+}
+
+test "an outage rescues no game whose time had run out" {
+  play(() => {
+    game = Match()
+    be_down(game.day(4), game.day(6))
+    expect win_claimed(game.pair, game.pair.white, 1) == "won"
+  })
+}
+
+test "leave runs on in an outage, and time that's both stops a clock once" {
+  play(() => {
+    game = Match()
+    wait_until(game.day(1))
+    game.pair.black.send(Server.leave.begin(2))
+    be_down(game.day(2), game.day(4))
+
+    // The leave began a moment after day 1.
+    _ = deadline_near(game, game.day(6) - 100ms)
+    expect days_left(game.pair.black) == 28
+  })
+}
+
+test "an outage doesn't put off the day when a game can be called off" {
+  play(() => {
+    pair = new_game(pace: each(some(3), none))
+    pair.play_line("c1d3")
+    began = pair.record().game.since
+    be_down(began + days(1), began + days(11))
+    wait_until(began + days(30) - 1m)
+    (ann, calling_off) = (signed_in("ann"), Server.endings.call_off(pair.id, 1))
+    expect ann.send(calling_off) fails e and e.message.contains("30 days")
+    wait_until(began + days(30))
+    ann.send(calling_off)
+  })
+}
