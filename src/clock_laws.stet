@@ -11,7 +11,8 @@ pub spec fn has_used_pace(db: State, played: Game, now: Moment) -> Bool {
   pace = played.pace else return false
   away = db.absences.row(played.player(played.position.turn)) else absences.Absences {}
   until = min(now, away.disabled_since else now)
-  time_run(away.leaves + away.disablings, played.since.micros(), until.micros()) >= pace * day
+  outages = db.outages.entries().map(((from, ended)) => Span { from, until: ended })
+  time_run(away.leaves + away.disablings + outages, played.since.micros(), until.micros()) >= pace * day
 }
 
 // Whether they've been silent for 30 days, which in a paced game leave out their leave.

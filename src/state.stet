@@ -42,6 +42,7 @@ pub type State {
   pub turns: store.Table<(Text, Int), Turn> = store.Table(),  // by game id and ply
   pub absences: store.Table<Text, Absences> = store.Table(),  // by user id
   pub reminders: store.Table<Text, Reminder, store.InMemory, ReminderIndexes> = store.Table(),
+  pub outages: store.Table<Moment, Moment> = store.Table(),  // when each ended, by when it began
 
   // By user id. It's private, since the claims in main.stet can't see a field being used.
   last_active: store.Table<Text, Moment> = store.Table(),
@@ -87,6 +88,7 @@ pub fn State.looks_unchanged(self, before: State) -> Bool {
     turns,
     absences,
     reminders,
+    outages,
     last_active,
     vault: _,
   } = self
@@ -99,6 +101,7 @@ pub fn State.looks_unchanged(self, before: State) -> Bool {
     and turns.all_changes(before.turns, (_, _, _) => false)
     and absences.all_changes(before.absences, (_, _, _) => false)
     and reminders.all_changes(before.reminders, (_, _, _) => false)
+    and outages.all_changes(before.outages, (_, _, _) => false)
     and last_active.all_changes(before.last_active, (_, _, _) => false)
 }
 
@@ -135,6 +138,7 @@ pub State is saved_state.Stored {
       turns: _,
       absences: _,
       reminders: _,
+      outages: _,
       last_active,
       vault: _,
     } = after

@@ -1,8 +1,8 @@
-// Plays random moves, leave and disabling against the server and against a plain model. The model
-// ticks each clock by half a day, where the server works its deadlines out from spans.
+// Plays random moves, leave, disabling and outages against the server and against a plain model.
+// The model ticks each clock by half a day, where the server works its deadlines out from spans.
 import random
 import time
-import server/scenarios { Checkpoint, checkpoint, move_clock, wait }
+import server/scenarios { Checkpoint, checkpoint, kill, move_clock, start, wait }
 import /share/board { move }
 import ../account { signed_in }
 import ../clocks { days }
@@ -33,12 +33,12 @@ data Timer { pace: Int, ply: Int = 0, run: Int = 0, silence: Int = 0 }
 
 data Model { now: Moment, members: List<Member>, timers: List<Timer> }
 
-fn Model.tick(edit self) {
+fn Model.tick(edit self, is_down: Bool = false) {
   for edit timer in @timers {
     edit mover = @members[timer.ply % 2]
     if mover.leave_ahead > 0 { continue }
     timer.silence += 1
-    if mover.is_disabled { continue }
+    if mover.is_disabled or is_down { continue }
     timer.run += 1
     if timer.run == 2 * (timer.pace - 1) { mover.reminders += 1 }
   }
@@ -105,7 +105,7 @@ fn compare(pairs: [Pairing], model: Model, since: Checkpoint) {
       expect (seen.is_out_of_time, seen.is_abandoned) == (ticks_left <= 0, timer.silence >= 60)
       if ticks_left <= 0 { continue }
 
-      // The scene's own steps take a few minutes in all.
+      // The scene's own steps take well under an hour in all.
       ticks_away = seen.deadline.map(it => (it - model.now + 6h) / 12h)
       expect ticks_away
         == if mover.is_disabled { none } else { some(mover.leave_ahead + ticks_left) }
@@ -136,6 +136,13 @@ test "clocks, leave and reminders go as the model says, across a new year" (seed
         model.tick()
         move_clock(12h)
         wait(3s)
+        if rng.below(8) == 0 {
+          model.tick(is_down: true)
+          kill()
+          move_clock(12h)
+          start([])
+          wait(1m)  // This makes up for the outage being reckoned to begin a few seconds early.
+        }
       }
 
       compare(pairs, model, since)

@@ -1,5 +1,5 @@
 import test_tabs
-import server/scenarios { checkpoint, kill, send_sigterm, start, wait }
+import server/scenarios { checkpoint, kill, power_loss, send_sigterm, start, wait }
 import ../absences { Match }
 import ../account { signed_in }
 import ../clocks { days, not_yet, wait_until, win_claimed }
@@ -47,6 +47,45 @@ test "an outage moves the deadline and the reminder, and costs no leave" {
     expect win_claimed(game.pair, game.pair.white, 1) == "won"
     expect reminders_to("bo", since)
       == ["Your time in Harbor Lights with ann runs out on 2027-03-08 at 09:00 UTC"]
+  })
+}
+
+type Spell = moment | minutes | nearly_an_hour | two_hours | half_a_day
+
+table length(spell: Spell) -> Duration {
+  :moment         => 1s
+  :minutes        => 14m
+  :nearly_an_hour => 1h - 1s
+  :two_hours      => 2h
+  :half_a_day     => 12h
+}
+
+type Stop = killed | stopped | unplugged
+
+// A spell up, and then a spell down. In all they're too short for Bo's time to run out.
+test "an outage of two hours stops a clock from up to an hour before it, and one under an hour doesn't" (
+  rounds: [(Spell, Stop, Spell); 5],
+) {
+  set_time_limit(5m)
+  play(() => {
+    game = Match()
+    var due = game.day(3)
+    for (up, how, down) in rounds {
+      wait(length(up))
+      match how {
+        :killed => kill()
+        :stopped => send_sigterm()
+        :unplugged => power_loss()
+      }
+
+      wait(length(down))
+      start([])
+      if length(down) < 1h {
+        expect game.pair.deadline() == due
+      } else {
+        due = deadline_near(game, due + length(down))
+      }
+    }
   })
 }
 
