@@ -3,8 +3,9 @@
 A *rulebook* is a game that an organizer has invented. A *game* is two members playing one. A *reply* is a move that a player stores for one *answer* by their opponent. A game's *pace* is its days a move, and a day is 24 hours.
 
 ## Open questions
-This doesn't hold anything up, and says what the program does today.
-- **Should adding a stored reply, or taking one back, make a member active?** It doesn't, though the ticket counts whatever they do in a game. An opponent who saw the time change, with nothing else to explain it, could tell that there's a reply, and the rules below forbid that. So a member who only tends their replies looks idle. A move counts, with replies or without.
+Neither holds anything up, and each says what the program does today.
+- **Is it an outage if the server keeps running, but nobody can use it?** It isn't, so clocks run while its network is cut, its disk is full or its machine is asleep. The ticket speaks of a server that's stopped or killed.
+- **Should a relay that's down or busy be tried only once an hour too?** It's still tried each minute, since that can't send a reminder twice, and gets it there sooner.
 
 ## Rules that must always hold
 ### Playing
@@ -22,8 +23,9 @@ This doesn't hold anything up, and says what the program does today.
 
 ### Clocks and leave
 - Nobody loses on time unless their own clock has run for the whole agreed pace in one turn, and their opponent claims it.
-- A clock starts from nothing with each turn, also one that a stored reply begins. Only its player's leave, or their being disabled, stops it. Neither rescues a game whose deadline has come.
-- Only a member can take their own leave or end it early. Nobody is charged over 30 days for one calendar year (UTC).
+- A clock starts from nothing with each turn, also one that a stored reply begins. Only its player's leave, their being disabled or an outage stops it. None rescues a game whose deadline had come by the time that it's reckoned to begin.
+- No clock runs during an outage of two hours or more, and one under an hour stops none. An outage is reckoned to begin up to an hour early, and never late.
+- Only a member can take their own leave or end it early. An outage costs no leave. Nobody is charged over 30 days for one calendar year (UTC).
 - A turn's reminder is repeated only while it isn't known to have been accepted.
 
 ### Stored replies
@@ -35,7 +37,7 @@ This doesn't hold anything up, and says what the program does today.
 
 ### Last active
 - When a member was last active is given only to their opponents in unfinished games. They get only the time, and never what was done or in which game.
-- Nothing that someone else does makes a member look active.
+- Nothing that someone else does makes a member look active. Nor does adding a stored reply or taking one back.
 - Being active elsewhere changes no deadline, and doesn't put off the day when a game can be called off.
 
 ### Rulebooks
@@ -75,6 +77,8 @@ This doesn't hold anything up, and says what the program does today.
 - From the deadline on, the waiting player may claim the win. Until they do, the late player may still do all that they could before.
 - Leave is taken in whole days, starts at once, and can't be taken while on leave. All of it is charged to the year in which it begins. Ending it early gives back the days not yet begun, and the first day always has.
 - A member on leave may still move, and their replies still play. Being disabled costs no leave, but leave that they're already on runs on and is charged. Time that's both stops their clock once.
+- An outage is a time when the server isn't running, or can't start. It's reckoned from the last time that the server noted being up, which it does every 15 minutes, and counts if that comes to 90 minutes. The first start on data from before this rule counts none.
+- Deadlines and unsent reminders move by an outage. A reminder that was accepted before it isn't sent again. Leave runs on meanwhile and is charged, and time that's both stops a clock once. An outage counts towards the 30 days before a game can be called off.
 - Either player may claim a draw if the present position has stood three times, with the same pieces on the same squares and the same side to move, or if the last 100 moves had no capture or promotion. The starting position counts, and so do replies that were played and the positions that they answered. If both grounds hold, the game is drawn by repetition.
 - An accepted claim ends the game as resigning does, with the same mail.
 - A game's page and its desk card give the pace and the deadline, supposing that any leave runs its full length, or say that a disabled player's clock is stopped. They show when the opponent's leave ends, in a game with no clock too, and when a claim can be made. A card also says what last happened, and whether that was a stored reply.

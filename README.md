@@ -16,12 +16,14 @@ Open http://127.0.0.1:8081 and sign in. In the Library, choose **Invent a game**
 ## Limits that a club should know
 - **Anyone who confirms an email address may join,** and nothing limits a member's games or the mail that they cause. Two accounts can finish tens of thousands of games in a minute, and those stay in the archive and the standings for good. The archive is sent whole, at about 200 bytes a game. If you fear abuse, go by invitation, by setting `anyone_may_join` to false in share/joining.stet, and disable offenders under **People**.
 - **With no clock, a player can still dodge a loss by going silent.** After 30 days the waiting player can call the game off, and it counts for nobody. Every game from before there were paces is like that.
-- **Clocks run while the server is down.** Only leave and disabling stop one.
+- **Clocks stop for an outage of two hours or more, but only if the server itself was down.** They run while it's up and out of reach, or its machine is asleep, so stop it if that will last. Restoring a backup counts the time since it was made as an outage.
 - **A reminder may come more than once.** It's sent again each hour until the mail relay is known to have accepted it. It's lost if the relay refuses it for good, as some do when they're over a sending limit.
 - **Organizers are trusted not to disable their opponents,** which would let them call those games off. Nor should they disable a friend, whose clocks would stop.
 - **Whoever runs the server is trusted with the replies,** even if they play. They can read them in its data, and its log shows who added one to which game.
 - **Only its two players see an unfinished game.** Not even an organizer can watch one.
 - **A member who only adds or takes back stored replies looks idle,** since "Last active" would otherwise give the replies away.
+- **Two organizers who change one draft's pieces or setup at once must choose one version.** Their changes aren't merged.
+- **Times such as "2 days ago" go by the reader's own clock,** so they're wrong on a device whose clock is. Deadlines go by the server's.
 - **A reply is one move deep,** and can't have replies of its own.
 - **A font may leave other characters blank** than those that NOTES.md lists, and a name that's padded with one can then pass for another. Names and titles that an earlier release let through stay as they are, even if they now count as the same.
 - **Letters of different alphabets are different,** however alike they look. "Ann" with a Cyrillic А is another name than "Ann", and the same goes for titles.
@@ -41,7 +43,7 @@ These are only tested, wherever they come into a rule:
 | **Challenges.** A game begins only when a challenge is accepted, with that challenge's rulebook, sides and pace. Only its invitee can accept a personal one, and whoever accepts has to name the pace. Nobody sends one in another's name, or edits one. Only its sender, its invitee, whoever accepts it or an organizer can remove it | That a challenge is saved with the rulebook, opponent, side and pace that its sender chose. That a valid one can be sent and accepted, the limit of ten, and which ones go when a rulebook is retired or a member is disabled |
 | **Endings.** A player loses for want of a move exactly when they have none. Nobody resigns for another. A draw needs both players, or a valid claim, and an offer lapses at the next move. Agreeing draws the game if the opponent's offer stands, and otherwise changes nothing. Only the waiting player can call a game off, once they've waited 30 days for a move. In a paced game, the opponent's leave doesn't count towards those. A player who may end a game isn't refused | Who is named as the winner, and the standings |
 | **Claimed draws.** Either player's claim is accepted exactly when the position has stood three times, or the last 100 moves had no capture or promotion. It's refused if the game has moved on since they looked, and a refusal changes nothing | Fetching the game's moves, in order, to judge the claim by |
-| **Clocks.** Nobody loses on time unless their clock has run for the whole pace in one turn, and their opponent claims the win. Their leave doesn't count, nor time that they're on record as disabled. From then on the claim is accepted, unless the game has moved on, and a refusal changes nothing | That disabling and enabling a member are put on record. Clocks, leave and reminders are also compared with a model that ticks |
+| **Clocks.** Nobody loses on time unless their clock has run for the whole pace in one turn, and their opponent claims the win. Their leave doesn't count, nor time that they're on record as disabled, nor any outage on record. From then on the claim is accepted, unless the game has moved on, and a refusal changes nothing. An outage only goes on record as lasting an hour or more, from when the server last noted being up until that moment | That disabling and enabling a member are put on record. That every outage of two hours is, from at most an hour early, and none under an hour. Clocks, leave, outages and reminders are also compared with a model that ticks |
 | **Leave.** Nobody takes or ends another member's leave. A member who isn't on leave is granted any whole number of the days that they have left, and no more. Neither leave nor disabling is ever backdated | Counting what's left of the year's 30 days, across a new year too. That opponents see when leave ends |
 | **Reminders.** A reminder is only created as a turn begins | When it's mailed, and that it's tried again until it's accepted, refused for good or of no use, and never after |
 | **Last active.** Only a member's own call sets their time, to that moment, and it's never removed. Only the code for moves, draws, endings, challenges and leave can set it. It's only fetched for their opponent in an unfinished game, who is sent it as it's saved. It changes no deadline, nor the day when a game can be called off | That each of those actions does count, and that a refused one doesn't. That opponents learn nothing of what was done. That the time outlasts a restart |
@@ -72,6 +74,6 @@ For a hosting service, run `stet release --verify --target x86_64-linux-gnu` and
 - ADMIN_EMAIL and ADMIN_PASSWORD add an admin. Use an address that's yours, since its mail can reset the password. If no admin can sign in, a new address adds another.
 - SMTP is the mail relay's HOST:PORT, and SMTP_LOGIN is user:password@HOST if it needs a login. MAIL_FROM is the sender's address, and SITE_URL is where a mail's links lead.
 
-A tab that's open during an upgrade keeps its old page until it's reloaded. In one from before "Agree" had a call of its own, that button can still make an offer. One from before there were paces sends challenges with no clock, and is told to reload if it accepts one that has a pace. An earlier release won't start once this one has saved a pace, leave, a disabling, a claimed draw or anyone's activity, so back up before upgrading.
+A tab that's open during an upgrade keeps its old page until it's reloaded. In one from before "Agree" had a call of its own, that button can still make an offer. One from before there were paces sends challenges with no clock, and is told to reload if it accepts one that has a pace. An earlier release won't start once this one has run, so back up before upgrading. The time that the server is down for the upgrade to this release doesn't count as an outage.
 
-The log says that the `notices` queue is falling behind whenever a mail has waited two minutes. Each is meant to wait five, so only a longer wait is a fault.
+The log says that the `notices` queue is falling behind whenever a mail has waited two minutes. Each is meant to wait five, so only a longer wait is a fault. It says the same of `reminders` while one waits to be sent again.

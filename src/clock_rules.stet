@@ -1,5 +1,5 @@
 // What the rules in `State.rules` mean for clocks. Each function says whether a change has kept
-// one. None lets a change stop a clock in the past, so a deadline that has come stays.
+// one. Only an outage can stop a clock in the past.
 import ./absences { Absences, Span }
 import ./roles { Role }
 import ./state { State }
@@ -29,6 +29,14 @@ pub fn disablings_are_true(before: State, after: State, rank: Int, time: Moment)
         and now.disablings == was.disablings + [Span { from, until: time }]
     }
   })
+}
+
+// The hour is written out here, so that a slip in outages.stet can't change the rule too.
+pub fn outages_are_true(before: State, after: State, time: Moment) -> Bool {
+  (after.last_up == before.last_up or after.last_up == time)
+    and after.outages.all_changes(before.outages, (from, _, ended) => {
+      from == before.last_up and ended == time and time - from >= 1h
+    })
 }
 
 // Its row goes as its mail is queued, so no turn's mail is queued twice.

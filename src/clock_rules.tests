@@ -55,6 +55,32 @@ test "a disabled member's clock is stopped and started by an organizer, from now
   expect (broken is none) == (is_allowed and role is :organizer)
 }
 
+test "an outage runs from when the server was last up until now" {
+  var before = club()
+  before.outages.put(day(1), day(2))
+  before.last_up = day(4)
+  expect broken_by("", before: before, now: day(10), db => {
+    db.outages.put(day(4), day(10))
+    db.last_up = day(10)
+  }) is none
+
+  rule = "an outage runs from when the server was last up until now"
+  expect broken_by("", before: before, now: day(4) + 59m, db => {
+    db.outages.put(day(4), day(4) + 59m)
+  }) == rule
+
+  expect broken_by("", before: before, now: day(10), db => {
+    match each("early", "late", "short", "long", "forgotten", "backdated") {
+      "early" => db.outages.put(day(3), day(10))
+      "late" => db.outages.put(day(5), day(10))
+      "short" => db.outages.put(day(4), day(9))
+      "long" => db.outages.put(day(4), day(11))
+      "forgotten" => db.outages.remove(day(1))
+      else => db.last_up = day(3)
+    }
+  }) == rule
+}
+
 test "a reminder is only set as a turn begins" {
   (begun, reminder) = (after_line("c1d3"), Reminder { at: day(2) })
   expect broken_by("bo", before: begun, db => db.reminders.put("game", reminder))

@@ -1,5 +1,6 @@
 // The clock of the player who is to move. It isn't saved, but worked out from when their turn began
-// and when they've been away since. So it can't get out of step, or depend on a stored reply.
+// and when they or the server have been away since. So it can't get out of step, or depend on a
+// stored reply.
 import server/backend { Now }
 import ../share/game { patience }
 import ./absences { Span }
@@ -16,7 +17,8 @@ pub fn deadline(db: State, played: Game) -> Moment? {
 
   pace = try played.pace
   away = db.absences_of(played.player(played.position.turn))
-  due = runs_out(played.since, 24h * pace, away.leaves + away.disablings)
+  outages = db.outages.all().to_list().map(((from, until)) => Span { from, until })
+  due = runs_out(played.since, 24h * pace, away.leaves + away.disablings + outages)
   if away.disabled_since is some(stopped) and stopped < due { none } else { due }
 }
 

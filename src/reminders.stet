@@ -55,8 +55,15 @@ pub fn queue_all() {
 }
 
 fn queue(edit db: State, edit tx: Tx, id: Str) {
-  db.reminders.remove(id)
   played = db.games.get(id) else panic("a game is never removed")
+  at = due_at(db, played, tx.now)
+  is_due = at is some(due) and due <= tx.now
+  if not is_due {
+    _ = db.reminders.update(id, it => { it.at = at })  // An outage has put it off.
+    return
+  }
+
+  db.reminders.remove(id)
   Warnings {}.add(edit tx, played.player(played.position.turn), Warning {
     id,
     ply: played.position.ply,

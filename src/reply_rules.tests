@@ -62,12 +62,13 @@ test "a reply that's due is played" {
 test "a reply leaves no trace in other rows" {
   expect broken_by("ann", role: :organizer, before: waiting(), db => {
     db.remove_envelope("game")
-    match each("name", "mail", "rulebook", "challenge", "activity", "game") {
+    match each("name", "mail", "rulebook", "challenge", "activity", "pulse", "game") {
       "name" => db.names.put("ann", "Ann")
       "mail" => db.wants_mail.put("ann", false)
       "rulebook" => db.rulebooks.remove("draft")
       "challenge" => db.challenges.remove("new")
       "activity" => db.mark_active("ann", Moment.epoch())
+      "pulse" => db.last_up = Moment.epoch()
       else => _ = db.games.update("game", it => { it.draw_offered_by = :white })
     }
   }) == "a reply leaves no trace in other rows"

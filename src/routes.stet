@@ -9,6 +9,7 @@ import ./endings
 import ./games
 import ./leave
 import ./notices
+import ./outages
 import ./people
 import ./reminders
 import ./replies
@@ -42,6 +43,7 @@ pub fn add(edit router: backend.Router) {
   router.background(() => account_mail.send_codes(database))
   router.background(() => account_mail.send_links(database))
   router.background(() => notices.send_all())
+  router.background(() => outages.keep_pulse())
   router.background(() => reminders.queue_all())
   router.background(() => reminders.send_all())
 }

@@ -115,5 +115,7 @@ pub fn a_move_looks_the_same(
       and identical(db.rulebooks, bare.rulebooks)
       and identical(db.challenges, bare.challenges)
       and identical(db.absences, bare.absences)
+      and identical(db.outages, bare.outages)
+      and identical(db.last_up, bare.last_up)
   )
 }

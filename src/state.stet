@@ -43,6 +43,7 @@ pub type State {
   pub absences: store.Table<Text, Absences> = store.Table(),  // by user id
   pub reminders: store.Table<Text, Reminder, store.InMemory, ReminderIndexes> = store.Table(),
   pub outages: store.Table<Moment, Moment> = store.Table(),  // when each ended, by when it began
+  pub last_up: Moment? = none,  // the latest time at which the server is known to have been serving
 
   // By user id. It's private, since the claims in main.stet can't see a field being used.
   last_active: store.Table<Text, Moment> = store.Table(),
@@ -89,6 +90,7 @@ pub fn State.looks_unchanged(self, before: State) -> Bool {
     absences,
     reminders,
     outages,
+    last_up,
     last_active,
     vault: _,
   } = self
@@ -102,6 +104,7 @@ pub fn State.looks_unchanged(self, before: State) -> Bool {
     and absences.all_changes(before.absences, (_, _, _) => false)
     and reminders.all_changes(before.reminders, (_, _, _) => false)
     and outages.all_changes(before.outages, (_, _, _) => false)
+    and last_up == before.last_up
     and last_active.all_changes(before.last_active, (_, _, _) => false)
 }
 
@@ -139,6 +142,7 @@ pub State is saved_state.Stored {
       absences: _,
       reminders: _,
       outages: _,
+      last_up: _,
       last_active,
       vault: _,
     } = after
@@ -260,6 +264,12 @@ pub State is saved_state.Stored {
       clock_rules.disablings_are_true(before, after, tx.role, tx.now),
     )
     proved require are_timely
+
+    were_down = tx.keeps_rule(
+      "an outage runs from when the server was last up until now",
+      clock_rules.outages_are_true(before, after, tx.now),
+    )
+    proved require were_down
 
     once_a_turn = tx.keeps_rule(
       "a reminder is only set as a turn begins",

@@ -1,5 +1,8 @@
 import test_tabs
-import server/scenarios { checkpoint, kill, power_loss, send_sigterm, start, wait }
+import server/scenarios {
+  checkpoint, close, kill, listen_at, move_clock, power_loss, run_command, send_sigterm, start,
+  wait,
+}
 import ../absences { Match }
 import ../account { signed_in }
 import ../clocks { days, not_yet, wait_until, win_claimed }
@@ -89,6 +92,38 @@ test "an outage of two hours stops a clock from up to an hour before it, and one
   })
 }
 
+test "no crash or failing disk as the server comes back loses an outage, or counts it twice" {
+  set_time_limit(5m)
+  play(() => {
+    game = Match()
+    kill()
+    move_clock(days(4))
+    simulate(() => {
+      start([])
+      wait(1s)
+    })
+
+    start([])
+    _ = deadline_near(game, game.day(7))
+  })
+}
+
+test "starts that fail don't break an outage into short ones" {
+  play(() => {
+    game = Match()
+    kill()
+    listen_at("another program", scenarios.port)
+    for _ in 0..12 {
+      wait(30m)
+      expect run_command("").stderr.contains("the address is already in use")
+    }
+
+    close("another program")
+    start([])
+    _ = deadline_near(game, game.day(3) + 6h)
+  })
+}
+
 test "a short outage moves no deadline, and nor do idle days" {
   play(() => {
     game = Match()
@@ -96,6 +131,19 @@ test "a short outage moves no deadline, and nor do idle days" {
     wait_until(game.day(3))
     start([])
     expect game.pair.deadline() == game.day(3)
+  })
+}
+
+test "an outage counts after the server's clock was put forward and then set right" {
+  play(() => {
+    game = Match()
+    for step in [days(1), -days(1)] {
+      move_clock(step)
+      wait(5s)
+    }
+
+    be_down(game.began + 5h, game.day(1) + 5h)
+    _ = deadline_near(game, game.day(4))
   })
 }
 
