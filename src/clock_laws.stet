@@ -11,8 +11,12 @@ pub spec fn has_used_pace(db: State, played: Game, now: Moment) -> Bool {
   pace = played.pace else return false
   away = db.absences.row(played.player(played.position.turn)) else absences.Absences {}
   until = min(now, away.disabled_since else now)
-  outages = db.outages.entries().map(((from, ended)) => Span { from, until: ended })
-  time_run(away.leaves + away.disablings + outages, played.since.micros(), until.micros()) >= pace * day
+  stops = away.leaves + away.disablings + outages(db)
+  time_run(stops, played.since.micros(), until.micros()) >= pace * day
+}
+
+spec fn outages(db: State) -> [Span] {
+  db.outages.entries().map(((from, until)) => Span { from, until })
 }
 
 // Whether they've been silent for 30 days, which in a paced game leave out their leave.
@@ -46,4 +50,26 @@ pub proof fn stretch(stops: [Span], since: Int, from: Int, until: Int) {
   decreases max(0, until - from)
 
   if from < until { stretch(stops, since, from, until - 1) }
+}
+
+// However an outage falls, whoever loses on time has had the whole pace outside it.
+pub proof fn outages_cost_nothing(db: State, played: Game, now: Moment) {
+  spec (since, end) = (played.since.micros(), now.micros())
+  claim if has_used_pace(db, played, now) and played.pace is some(pace) {
+    every outage in outages(db) { end - since - overlap(outage, since, end) >= pace * day }
+  }
+
+  away = db.absences.row(played.player(played.position.turn)) else absences.Absences {}
+  stops = away.leaves + away.disablings + outages(db)
+  stretch(stops, since, min(now, away.disabled_since else now).micros(), end)
+  prove every outage in outages(db) {
+    time_run(stops, since, end) <= max(0, end - since - overlap(outage, since, end))
+  } by {
+    stretch(stops, since, max(outage.from.micros(), since), min(outage.until.micros(), end))
+    stretch(stops, since, min(outage.until.micros(), end), end)
+  }
+}
+
+spec fn overlap(span: Span, since: Int, until: Int) -> Int {
+  max(0, min(span.until.micros(), until) - max(span.from.micros(), since))
 }

@@ -1,5 +1,5 @@
-// Finding out when the server was down. One that's killed can't say so, and so it notes now and then
-// that it's up. The next start takes an outage to have begun at the latest of those times.
+// Finding out when the server was down. One that's killed can't say so, and so it notes now and
+// then that it's up. The next start takes an outage to have begun at the latest of those times.
 import server/backend { Tx }
 import server/jobs
 import server/rules

@@ -30,6 +30,7 @@ view RulebookScreen(id: Text) at "/library/{id}" in Club {
     if @rulebook.stage is :published { <ChallengeButton label="Play this game" rulebook_id={id}/> }
   </header>
   if not @rulebook.design.story.is_blank() { <p class="story">{@rulebook.design.story}</p> }
+
   // One that an earlier release published can be played, whatever its pieces are called.
   if @rulebook.stage is not :published { <Problems problems={@problems}/> }
   <Practice rules={@rules}/>
