@@ -59,7 +59,7 @@ The rules in `State.rules` are also checked as each change is saved. When a new 
 
 ## Finding your way
 - share/ has the board and the moves, which both the page and the server use. Start at moves.stet. laws.stet says what it's proved to do.
-- src/ is the server. state.stet lists the rules, access.stet says who may see what, and turns.stet plays moves and replies. clocks.stet works out deadlines, and clock_laws.stet says what it's proved to do. soundness.stet and secrecy.stet have the proofs that span several files.
+- src/ is the server. state.stet lists the rules, access.stet says who may see what, and turns.stet plays moves and replies. clocks.stet works out deadlines, and clock_laws.stet says what it's proved to do. outages.stet finds when the server was down. soundness.stet and secrecy.stet have the proofs that span several files.
 - site/src/ is the page, and src/scenes/ tests it against the real server.
 
 The page uses Stet's look, icons, data table, dialog, tabs, menus, toasts, tooltips, shortcuts, relative time and combobox. The boards are its own, since no part draws one. A game's moves are a plain list and not a data table, since they have only one order, and People is the starter's list.
