@@ -98,7 +98,9 @@ test "no crash or failing disk as the server comes back loses an outage, or coun
     game = Match()
     kill()
     move_clock(days(4))
-    simulate(() => {
+
+    // A date that jumps just then can't be told from an outage of another length.
+    simulate(except: [:clock_jump], () => {
       start([])
       wait(1s)
     })
