@@ -1,13 +1,13 @@
 // These scenes are about a member who is disabled, and leave.tests has those about leave.
 import server/scenarios { kill, start, wait }
-import ./account { signed_in }
 import ./clocks { days, due_after, not_yet, wait_until, win_claimed }
 import ./endings
-import ./games { Pairing, pair_up }
+import ./helpers/accounts { invited, signed_in }
+import ./helpers/library { published }
+import ./helpers/pairing { Pairing, pair_up }
 import ./leave { days_left }
 import ./main { play }
-import ./people { invited }
-import ./rulebooks { published }
+import ./people
 
 with scenarios
 

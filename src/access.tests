@@ -3,17 +3,17 @@ import server/access_test { Customer }
 import server/scenarios { anonymous, move_clock, wait }
 import server/two_worlds
 import ../share/board { move }
-import ./account { joined, signed_in }
 import ./challenges
-import ./draws { seven_shuffles }
-import ./games { new_game, pair_up }
+import ./endings
+import ./helpers/accounts { invited, joined, signed_in }
+import ./helpers/library { published, titled }
+import ./helpers/pairing { new_game, pair_up, plan, seven_shuffles }
 import ./leave
 import ./main { play }
-import ./people { invited }
-import ./replies { plan }
-import ./rulebooks { published, titled }
+import ./people
+import ./replies
+import ./rulebooks
 import ./turns
-import ./endings
 
 // This fails if a user can see or change what's another's, or use what's only for staff. It finds
 // each export by itself. What the club is meant to share is listed here.

@@ -1,11 +1,12 @@
 import json
 import tasks
 import server/scenarios { TestClient }
-import ./account { joined, signed_in }
-import ./main { play }
-import ./people { invited }
-import ./rulebooks { published, titled }
 import ./games
+import ./helpers/accounts { invited, joined, signed_in }
+import ./helpers/library { published, titled }
+import ./main { play }
+import ./people
+import ./rulebooks
 
 with scenarios
 

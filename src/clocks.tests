@@ -2,14 +2,15 @@ import tasks
 import server/scenarios { TestClient, checkpoint, wait }
 import ../share/board { move }
 import ./absences { Absences }
-import ./account { signed_in }
 import ./archive
 import ./endings
-import ./games { Pairing, new_game }
+import ./games
+import ./helpers/accounts { signed_in }
+import ./helpers/pairing { Pairing, new_game, opening, plan }
 import ./main { play }
 import ./notices { mail_to }
 import ./play_rules { after_line, set_pace }
-import ./replies { opening, plan }
+import ./replies
 import ./turns
 
 pub fn wait_until(time: Moment) { wait(time - Moment.from_ms(checkpoint().at)) }

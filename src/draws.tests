@@ -1,21 +1,9 @@
 import ../share/board { Emblem, move }
 import ../share/rules { Kind }
 import ../share/samples
+import ./helpers/pairing { ninety_nine_moves, seven_shuffles }
 
 const harbor = samples.harbor_lights().rules
-
-// Both Gulls go out and come back twice, but for Black's last move, which is a3b5.
-pub const seven_shuffles = "c1d3 b5a3 d3c1 a3b5 c1d3 b5a3 d3c1"
-
-// These capture nothing, and bring no position back. Then a1b2 is another such, and d2b1 captures.
-pub const ninety_nine_moves = """
-  c1b3 c4d3 b1c1 d3c2 c1b1 c2d1 b1c1 d4c3 a1b1 d1c2 b1a1 c2b1 c1d1 c3d2 d1c1 b1c2 c1b1 c2d1
-  b1c1 b5a3 c1b1 d1c2 b1c1 c2b1 c1d1 b1c2 a2b1 c2d3 a1a2 d2c1 b1c2 c1d2 d1a1 d2c1 a1b1 c1d2
-  b1c1 d2c3 c1a1 a3b1 b2c1 b1d2 a1b1 d2c4 b1a1 c3b2 a1b1 b2a1 b1b2 c4d2 a2a3 d2b1 a3a2 b1a3
-  c1d2 a3b1 c2d1 b1a3 b2b1 a1b2 b1a1 b2c1 a1b1 a3c2 b1a1 c1b2 a1b1 b2a1 b1c1 a1b2 d2c3 b2a1
-  c1b1 a1b2 b1a1 b2c1 a1b1 c1d2 b1a1 c2a3 a1b1 d2c1 b1a1 c1b2 a1b1 b2a1 b1c1 a1b2 c1c2 b2a1
-  c2b2 a3b1 d1c2 b1d2 a2a3 d2b1 a3a4 b1d2 b2b1
-  """
 
 fn ground_after(line: Str, rules: Rules = harbor) -> Ground? {
   var record = List<Turn>(), position = rules.start()

@@ -1,9 +1,10 @@
 import tasks
 import server/scenarios { wait }
-import ./account { joined, signed_in }
-import ./games { new_game }
+import ./games
+import ./helpers/accounts { joined, signed_in }
+import ./helpers/pairing { new_game, offer_gone, opening, plan }
 import ./main { play }
-import ./replies { opening, plan }
+import ./replies
 
 with scenarios
 
@@ -46,8 +47,6 @@ test "an offer of a draw can't be accepted once it's withdrawn, or after a move"
     expect pair.record().game.outcome is none and pair.record().game.draw_offered_by == :black
   })
 }
-
-pub const offer_gone = "That offer of a draw is gone."
 
 test "agreeing changes nothing unless the opponent's offer stands" {
   play(() => {

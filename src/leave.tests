@@ -1,13 +1,12 @@
 import tasks
 import time
 import server/scenarios { TestClient, wait }
-import ./account { joined, signed_in }
 import ./clocks { days, due_after, not_yet, wait_until, win_claimed }
 import ./endings
-import ./games { Pairing, new_game, pair_up }
+import ./helpers/accounts { joined, signed_in }
+import ./helpers/library { published }
+import ./helpers/pairing { Pairing, new_game, opening, pair_up }
 import ./main { play }
-import ./replies { opening }
-import ./rulebooks { published }
 
 with scenarios
 

@@ -1,14 +1,13 @@
 import test_tabs
 import server/scenarios { Checkpoint, checkpoint, last_as_reply, wait }
 import ../share/board { Side }
-import ./account { joined }
 import ./challenges
 import ./endings
-import ./games { new_game }
+import ./helpers/accounts { invited, joined }
+import ./helpers/library { published }
+import ./helpers/pairing { new_game, opening, plan }
 import ./main { play }
-import ./people { invited }
-import ./replies { opening, plan }
-import ./rulebooks { published }
+import ./replies
 
 with scenarios
 

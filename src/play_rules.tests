@@ -3,9 +3,8 @@ import server/private_rows { Private }
 import ../share/board { move }
 import ../share/samples
 import ./absences { Absences, Span }
-import ./draws { seven_shuffles }
 import ./envelope { Envelope, Reply }
-import ./replies { plan }
+import ./helpers/pairing { plan, seven_shuffles }
 import ./rows { Turn }
 import ./state { broken_by, club, game_between }
 

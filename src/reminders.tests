@@ -4,12 +4,12 @@ import server/scenarios {
 import ./absences { Match }
 import ./clocks { days, wait_until }
 import ./endings
-import ./games { new_game, pair_up }
+import ./helpers/pairing { new_game, opening, pair_up, plan }
 import ./leave
 import ./main { play }
-import ./play_rules { after_line, set_pace }
-import ./replies { opening, plan }
 import ./people
+import ./play_rules { after_line, set_pace }
+import ./replies
 
 with scenarios
 

@@ -2,21 +2,13 @@ import tasks
 import server/scenarios { anonymous, kill, start }
 import server/two_worlds
 import ../share/board { move }
-import ./account { joined, signed_in }
 import ./endings
-import ./games { Pairing, new_game }
+import ./helpers/accounts { joined, signed_in }
+import ./helpers/pairing { Pairing, new_game, opening, plan }
 import ./main { play }
 import ./turns
 
 with scenarios
-
-// Reads an answer and its reply, as in "b5a3 d3c5".
-pub fn plan(names: Str) -> Plan { Plan { answer: move(names[..4]), reply: move(names[5..]) } }
-
-// The call by which White opens with c1d3, and leaves these replies.
-pub fn opening(pair: Pairing, plans: [Str]) -> calls.ExportCall<()> {
-  Server.turns.send(pair.id, 0, move("c1d3"), "", plans.map(names => plan(names)))
-}
 
 test "the reply for the answer that's given is played, even after a restart" {
   play(() => {

@@ -7,13 +7,15 @@ import server/scenarios { wait }
 import ../share/board { move }
 import ../share/moves
 import ../share/samples
-import ./account { may_rename, signed_in }
+import ./account
 import ./challenges
-import ./draws { seven_shuffles }
 import ./endings
-import ./games { Pairing, pair_up, white_wins }
+import ./games
+import ./helpers/accounts { may_rename, signed_in }
+import ./helpers/library { renamed, try_publishing }
+import ./helpers/pairing { Pairing, pair_up, seven_shuffles, white_wins }
 import ./main { play_after }
-import ./rulebooks { renamed, try_publishing }
+import ./rulebooks
 import ./scenes/last_active { last_active }
 import ./scenes/playing { open_both }
 import ./state

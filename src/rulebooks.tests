@@ -4,24 +4,14 @@ import server/rules
 import server/saved_state
 import server/scenarios { TestClient }
 import server/store
-import ../share/rules as _ { KindName }
 import ../share/samples
-import ./account { join_by_form, joined, signed_in }
-import ./games { pair_up, white_wins }
-import ./main { play, play_after }
-import ./people { invited }
-import ./state
-
-// Has the admin publish a game, and returns its rulebook's id.
-pub fn published(invention: Design = samples.harbor_lights()) -> Text {
-  admin = signed_in("admin")
-  id = admin.send(Server.rulebooks.add(invention))
-  admin.send(Server.rulebooks.publish(Seen.of(admin.send(Server.rulebooks.get(id)))))
-  id
+import ./helpers/accounts { invited, join_by_form, joined, signed_in }
+import ./helpers/library {
+  published, renamed, title_taken, title_unreadable, titled, try_publishing,
 }
-
-// Harbor Lights under another title.
-pub fn titled(name: design.Title) -> Design { Design { ..samples.harbor_lights(), name } }
+import ./helpers/pairing { pair_up, white_wins }
+import ./main { play, play_after }
+import ./state
 
 test "a new club's library is empty, and a sign-out clears every tab" with scenarios, test_tabs {
   play(() => {
@@ -77,23 +67,6 @@ test "a published rulebook can't be edited or deleted" with scenarios {
   })
 }
 
-pub const title_taken =
-  "Another published game has that title. Use another title, or retire the other game."
-
-const title_unreadable = "That title has characters that don't show. Use another title."
-
-// Tries to publish a rulebook or bring it back. Gives the refusal, if any, and its stage afterward.
-pub fn try_publishing(organizer: TestClient, id: Str) -> (Text?, Stage) {
-  var refusal: Text? = none
-  seen = Seen.of(organizer.send(Server.rulebooks.get(id)))
-  organizer.send(Server.rulebooks.publish(seen)) catch e {
-    expect e.kind is :invalid
-    refusal = e.message
-  }
-
-  (refusal, organizer.send(Server.rulebooks.get(id)).stage)
-}
-
 test "a copy is saved under any title, but only published under a readable one of its own"
     with scenarios {
   play(() => {
@@ -117,13 +90,6 @@ test "a copy is saved under any title, but only published under a readable one o
 
     _ = published(titled("H\u{430}rbor Lights"))  // That letter is Cyrillic.
   })
-}
-
-// Harbor Lights under this title, with other names for its Tug and its Herring.
-pub fn renamed(title: design.Title, tug: KindName, herring: KindName = "Herring") -> Design {
-  var invention = titled(title)
-  (invention.rules.kinds[1].name, invention.rules.kinds[3].name) = (tug, herring)
-  invention
 }
 
 test "spaces and blanks don't make a title or a piece's name its own" with scenarios {

@@ -6,13 +6,13 @@ import server/saved_state
 import server/scenarios { anonymous, move_clock, wait }
 import server/two_worlds
 import ../share/board { move }
-import ./account { signed_in }
 import ./endings
 import ./envelope { Envelope }
-import ./games { Pairing, new_game, pair_up }
+import ./helpers/accounts { signed_in }
+import ./helpers/pairing { new_game, opening, plan, two_answered_games }
 import ./main { play }
 import ./play_rules { after_line, set_pace }
-import ./replies { opening, plan }
+import ./replies
 
 with scenarios
 
@@ -35,20 +35,6 @@ test "nobody else can tell that a waiting player has added a reply, or taken one
       () => pair.white.post_call(change),
     )
   })
-}
-
-// Ann has White against Bo in both. Her reply to his first move has been played, a minute later in
-// the second, so it's his move and neither game has an envelope.
-pub fn two_answered_games() -> [Pairing; 2] {
-  first = new_game()
-  pairs = [copy first, pair_up(first.white, first.black, first.record().game.rulebook_id)]
-  for pair in pairs {
-    pair.white.send(opening(pair, ["b5a3 d3c1"]))
-    pair.play_line("b5a3")
-    wait(1m)
-  }
-
-  pairs
 }
 
 test "a player with several games can't tell that one of them has a reply" {

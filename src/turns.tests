@@ -4,8 +4,8 @@ import ../share/board { move }
 import ../share/design { Design }
 import ../share/rules { Kind }
 import ../share/samples
-import ./account { joined, signed_in }
-import ./games { Pairing, black_wins, new_game }
+import ./helpers/accounts { joined, signed_in }
+import ./helpers/pairing { Pairing, black_wins, new_game }
 import ./main { play }
 import ./rulebooks
 

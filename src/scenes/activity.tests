@@ -4,32 +4,31 @@ import tasks
 import server/scenarios { TestClient, checkpoint, kill, start, wait }
 import /share/board { move }
 import ../absences { Match }
-import ../account { joined, signed_in }
+import ../account
 import ../challenges
 import ../clocks { days, due_after, wait_until, win_claimed }
-import ../draws { seven_shuffles }
 import ../endings
-import ../games { Pairing, new_game, pair_up }
+import ../games
+import ../helpers/accounts { invited, joined, signed_in }
+import ../helpers/library { published, titled }
+import ../helpers/pairing {
+  Pairing, new_game, opening, pair_up, plan, seven_shuffles, told_active_at,
+}
 import ../leave
 import ../main { play }
 import ../notices { mail_to }
-import ../people { invited }
-import ../replies { opening, plan }
-import ../rulebooks { published, titled }
+import ../people
+import ../replies
+import ../rulebooks
 import ../turns
 
 with scenarios
-
-// When the viewer is told that their opponent in this game was last active.
-pub fn told(viewer: TestClient, pair: Pairing) -> Moment? {
-  viewer.send(Server.games.get(pair.id)).opponent_active_at
-}
 
 // Whether that's since `act` began, and no later than its end.
 fn is_seen(viewer: TestClient, pair: Pairing, act: fn()) -> Bool {
   began = Moment.from_ms(checkpoint().at)
   act()
-  told(viewer, pair) is some(at) and began <= at <= Moment.from_ms(checkpoint().at + 1)
+  told_active_at(viewer, pair) is some(at) and began <= at <= Moment.from_ms(checkpoint().at + 1)
 }
 
 test "a member who is busy elsewhere is active, and still loses on time" {
@@ -47,7 +46,8 @@ test "a member who is busy elsewhere is active, and still loses on time" {
     moved_at = other.record().game.since
     expect game.pair.record() == games.Record { ..before, opponent_active_at: moved_at }
     wait_until(game.day(4))
-    expect told(ann, game.pair) == moved_at and due_after(game.pair, game.began) == days(3)
+    expect told_active_at(ann, game.pair) == moved_at
+      and due_after(game.pair, game.began) == days(3)
     expect win_claimed(game.pair, ann, 1) == "won"
   })
 }
@@ -92,7 +92,7 @@ test "accepting a challenge, answering an offer or ending a game counts, for the
     other.play_line("{seven_shuffles} a3b5")
     clients[2].send(Server.endings.ask_for_draw(other.id, 8))
     open_id = clients[2].send(Server.challenges.send(harbor, none, :white))
-    cy_active_at = told(clients[0], watched[1])
+    cy_active_at = told_active_at(clients[0], watched[1])
     wait(days(31))
     (ann, bo) = (signed_in("ann"), signed_in("bo"))
     expect is_seen(ann, watched[0], () => {
@@ -107,7 +107,7 @@ test "accepting a challenge, answering an offer or ending a game counts, for the
       })
     })
 
-    expect told(ann, watched[1]) == cy_active_at
+    expect told_active_at(ann, watched[1]) == cy_active_at
   })
 }
 
@@ -131,10 +131,10 @@ test "settings, refusals, an organizer's work and others' doings don't count, af
     bo.send(Server.people.set_disabled(cy_id, true))  // This removes that challenge.
     _ = bo.send(Server.rulebooks.add(titled("Another")))
     for is_disabled in [true, false] { admin.send(Server.people.set_disabled(bo_id, is_disabled)) }
-    expect told(ann, pair) == day_one
+    expect told_active_at(ann, pair) == day_one
     kill()
     start([])
-    expect told(ann, pair) == day_one
+    expect told_active_at(ann, pair) == day_one
   })
 }
 
@@ -146,12 +146,12 @@ test "a reply doesn't make its author active when it's added, taken back or play
     moved_at = pair.record().game.since
     wait(days(1))
     pair.white.send(Server.replies.add(pair.id, 1, plan("b5c3 d3c1")))
-    expect told(pair.black, pair) == moved_at
+    expect told_active_at(pair.black, pair) == moved_at
     pair.white.send(Server.replies.take_back(pair.id, 1, plan("b5c3 d3c1")))
-    expect told(pair.black, pair) == moved_at
+    expect told_active_at(pair.black, pair) == moved_at
     wait(days(2))
     expect is_seen(pair.white, pair, () => pair.play_line("b5a3"))
-    expect pair.line() == "c1d3 b5a3 d3c1" and told(pair.black, pair) == moved_at
+    expect pair.line() == "c1d3 b5a3 d3c1" and told_active_at(pair.black, pair) == moved_at
   })
 }
 
@@ -164,7 +164,7 @@ test "a finished game tells nobody, even while its players have another" {
 
     pair.white.send(Server.endings.resign(pair.id, 0))
     for viewer in [pair.white, pair.black, joined("cy"), signed_in("admin")] {
-      expect told(viewer, pair) is none
+      expect told_active_at(viewer, pair) is none
     }
   })
 }
@@ -176,7 +176,7 @@ test "a member who acts in several games at once is given the latest time in all
     simulate(only: [], () => {
       _ = tasks.map_index(3, i => bo.send(opening(pairs[i], [])))
       latest = pairs.map(pair => pair.record().game.since).max()
-      for pair in pairs { expect told(pair.black, pair) == latest }
+      for pair in pairs { expect told_active_at(pair.black, pair) == latest }
     })
   })
 }

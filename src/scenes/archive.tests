@@ -1,11 +1,12 @@
 import test_tabs { BrowserTab, css }
 import server/scenarios { wait }
 import ../../share/samples
-import ../account { UserName, joined, may_rename, signed_in }
+import ../account { UserName }
 import ../endings
-import ../games { black_wins, new_game, pair_up, white_wins }
+import ../helpers/accounts { joined, may_rename, signed_in }
+import ../helpers/library { published }
+import ../helpers/pairing { black_wins, new_game, pair_up, white_wins }
 import ../main { play }
-import ../rulebooks { published }
 
 with scenarios, test_tabs
 

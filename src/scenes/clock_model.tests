@@ -4,15 +4,16 @@ import random
 import time
 import server/scenarios { Checkpoint, checkpoint, kill, move_clock, start, wait }
 import /share/board { move }
-import ../account { signed_in }
 import ../clocks { days }
 import ../endings
-import ../games { Pairing, pair_up }
+import ../games
+import ../helpers/accounts { invited, signed_in }
+import ../helpers/library { published }
+import ../helpers/pairing { Pairing, pair_up }
 import ../leave { days_left }
 import ../main { play }
-import ../people { invited }
+import ../people
 import ../reminders { reminders_to }
-import ../rulebooks { published }
 import ../turns
 import ./model { accepts }
 

@@ -1,13 +1,12 @@
 import test_tabs { BrowserTab, css }
 import server/scenarios { becomes_true, move_clock, wait }
 import ../absences { Match }
-import ../account { joined, signed_in }
 import ../clocks { days, wait_until }
-import ../games { new_game, pair_up }
+import ../helpers/accounts { joined, signed_in }
+import ../helpers/library { published }
+import ../helpers/pairing { new_game, opening, pair_up }
 import ../leave
 import ../main { play }
-import ../replies { opening }
-import ../rulebooks { published }
 import ./playing { open_both }
 
 with scenarios, test_tabs

@@ -1,14 +1,15 @@
 import test_tabs { css }
 import server/scenarios { wait }
 import ../../share/samples
-import ../account { joined, signed_in }
 import ../challenges
 import ../endings
-import ../games { new_game, pair_up }
+import ../games
+import ../helpers/accounts { joined, signed_in }
+import ../helpers/library { published }
+import ../helpers/pairing { new_game, opening, pair_up, plan, two_answered_games }
 import ../main { play }
-import ../replies { opening, plan }
-import ../rulebooks { published }
-import ../secrecy { two_answered_games }
+import ../replies
+import ../rulebooks
 import ./helpers { click_each }
 
 with scenarios, test_tabs

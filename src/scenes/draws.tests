@@ -1,14 +1,12 @@
 import test_tabs { css }
 import server/scenarios { checkpoint, wait }
 import /share/board { move }
-import ../account { joined }
 import ../archive
-import ../draws { ninety_nine_moves, seven_shuffles }
 import ../endings
-import ../games { Pairing, new_game }
+import ../helpers/accounts { joined }
+import ../helpers/pairing { Pairing, new_game, ninety_nine_moves, plan, seven_shuffles }
 import ../main { play }
 import ../notices { mail_to }
-import ../replies { plan }
 import ../turns
 import ./playing { open_both }
 

@@ -3,9 +3,8 @@ import test_tabs { BrowserTab, css }
 import server/scenarios { TestClient, wait }
 import ../../share/rules { Kind }
 import ../../share/samples
-import ../account { joined, signed_in }
+import ../helpers/accounts { invited, joined, signed_in }
 import ../main { play }
-import ../people { invited }
 import ../rulebooks
 import ./helpers { click_each, pieces_shown, press_squares }
 

@@ -1,8 +1,7 @@
 import test_tabs { css }
 import server/scenarios { wait }
-import ../account { signed_in }
-import ../endings { offer_gone }
-import ../games { new_game }
+import ../helpers/accounts { signed_in }
+import ../helpers/pairing { new_game, offer_gone }
 import ../main { play }
 import ./helpers { click_each, pieces_shown }
 import ./playing { open_both }

@@ -1,14 +1,13 @@
 // The line on a game's page. activity.tests has what counts as being active.
 import test_tabs { BrowserTab, css }
 import server/scenarios { becomes_true, wait }
-import ../account { joined }
 import ../challenges
 import ../clocks { days }
 import ../endings
-import ../games { Pairing, new_game }
+import ../helpers/accounts { joined }
+import ../helpers/library { published }
+import ../helpers/pairing { Pairing, new_game, opening }
 import ../main { play }
-import ../replies { opening }
-import ../rulebooks { published }
 import ./helpers { click_each }
 import ./playing { open_both }
 

@@ -6,7 +6,7 @@ import ../../share/samples
 import ../account
 import ../challenges
 import ../endings
-import ../games { new_game, pair_up, white_wins }
+import ../helpers/pairing { new_game, pair_up, white_wins }
 import ../leave
 import ../main { play }
 

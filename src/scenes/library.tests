@@ -1,9 +1,10 @@
 import test_tabs { css }
 import server/scenarios
 import ../../share/samples
-import ../account { joined, signed_in }
+import ../helpers/accounts { joined, signed_in }
+import ../helpers/library { published, title_taken }
 import ../main { play }
-import ../rulebooks { published, title_taken }
+import ../rulebooks
 import ./helpers { click_each, pieces_shown, press_squares }
 
 with scenarios, test_tabs

@@ -8,14 +8,13 @@ import /share/game { Ground, Outcome, Plan }
 import /share/moves
 import /share/samples
 import ../clocks { wait_until }
-import ../draws { seven_shuffles }
 import ../endings
-import ../games { Pairing, new_game, pair_up }
+import ../games
+import ../helpers/pairing { Pairing, new_game, pair_up, seven_shuffles, told_active_at }
 import ../main { play }
 import ../notices { mail_to }
 import ../replies
 import ../turns
-import ./activity { told }
 
 const harbor = samples.harbor_lights().rules
 
@@ -154,7 +153,7 @@ fn compare(pair: Pairing, model: Model) {
 // `active_in` has the minute in which each side was last active, in any game.
 fn compare_activity(pair: Pairing, model: Model, began: Moment, active_in: [Int]) {
   for side, player in [pair.white, pair.black] {
-    expect told(player, pair).map(at => (at - began + 30s) / 1m)
+    expect told_active_at(player, pair).map(at => (at - began + 30s) / 1m)
       == if model.outcome is none { some(active_in[1 - side]) } else { none }
   }
 }

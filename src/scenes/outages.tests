@@ -4,10 +4,10 @@ import server/scenarios {
   wait,
 }
 import ../absences { Match }
-import ../account { signed_in }
 import ../clocks { days, not_yet, wait_until, win_claimed }
 import ../endings
-import ../games { new_game }
+import ../helpers/accounts { signed_in }
+import ../helpers/pairing { new_game }
 import ../leave { days_left }
 import ../main { play }
 import ../reminders { expect_reminder_at, reminders_to }

@@ -1,8 +1,7 @@
 import test_tabs { BrowserTab, css }
 import server/scenarios { wait }
-import ../games { Pairing, new_game }
+import ../helpers/pairing { Pairing, new_game, opening }
 import ../main { play }
-import ../replies { opening }
 import ./helpers { click_each, pieces_shown, press_squares }
 
 with scenarios, test_tabs

@@ -1,9 +1,8 @@
 import test_tabs { css }
 import server/scenarios { wait }
-import ../account { joined }
-import ../games { new_game }
+import ../helpers/accounts { joined }
+import ../helpers/pairing { new_game, opening }
 import ../main { play }
-import ../replies { opening }
 import ./helpers { pieces_shown }
 
 with scenarios, test_tabs

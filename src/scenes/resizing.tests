@@ -5,7 +5,7 @@ import server/scenarios { wait }
 import /share/board { Piece, square }
 import /share/design { Design }
 import /share/samples
-import ../account { signed_in }
+import ../helpers/accounts { signed_in }
 import ../main { play }
 import ../rulebooks
 import ./helpers { pieces_shown }

@@ -2,9 +2,8 @@
 import test_tabs { BrowserTab, css }
 import server/scenarios { wait }
 import /share/game { Plan }
-import ../games { new_game }
+import ../helpers/pairing { new_game, opening, plan }
 import ../main { play }
-import ../replies { opening, plan }
 import ./helpers { click_each }
 
 with scenarios, test_tabs

@@ -1,8 +1,8 @@
 import test_tabs { css }
 import server/scenarios
 import ../../share/samples
-import ../account { joined, signed_in }
-import ../games { new_game }
+import ../helpers/accounts { joined, signed_in }
+import ../helpers/pairing { new_game }
 import ../main { play }
 import ../rulebooks
 
