@@ -1,5 +1,5 @@
 // As state.tests does, these break each rule on purpose.
-import ./clocks { days }
+import ./helpers/timing { days }
 import ./play_rules { after_line, force }
 import ./rows { Reminder }
 import ./state { broken_by, club }

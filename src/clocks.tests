@@ -6,30 +6,13 @@ import ./archive
 import ./endings
 import ./games
 import ./helpers/accounts { signed_in }
-import ./helpers/pairing { Pairing, new_game, opening, plan }
+import ./helpers/mailbox { mail_to }
+import ./helpers/pairing { new_game, opening, plan }
+import ./helpers/timing { days, not_yet, wait_until, win_claimed }
 import ./main { play }
-import ./notices { mail_to }
 import ./play_rules { after_line, set_pace }
 import ./replies
 import ./turns
-
-pub fn wait_until(time: Moment) { wait(time - Moment.from_ms(checkpoint().at)) }
-
-// How long after `start` the game's deadline is, to the nearest second. A scene's calls take a
-// varying few milliseconds to arrive, so ties are left to the tests of plain functions.
-pub fn due_after(pair: Pairing, start: Moment) -> Duration? {
-  ((try pair.deadline()) - start + 500ms).round_down(1s)
-}
-
-pub fn days(count: Int) -> Duration { 24h * count }
-
-pub const not_yet = "Your opponent's time hasn't run out."
-
-// Returns what the member is told when they claim the win.
-pub fn win_claimed(pair: Pairing, member: TestClient, ply: Int) -> Text {
-  member.send(Server.endings.claim_win(pair.id, ply)) catch e { return e.message }
-  "won"
-}
 
 test "from the deadline on, the waiting player alone can claim the win" with scenarios {
   play(() => {

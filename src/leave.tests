@@ -1,16 +1,14 @@
 import tasks
 import time
 import server/scenarios { TestClient, wait }
-import ./clocks { days, due_after, not_yet, wait_until, win_claimed }
 import ./endings
 import ./helpers/accounts { joined, signed_in }
 import ./helpers/library { published }
 import ./helpers/pairing { Pairing, new_game, opening, pair_up }
+import ./helpers/timing { days, days_left, due_after, not_yet, wait_until, win_claimed }
 import ./main { play }
 
 with scenarios
-
-pub fn days_left(member: TestClient) -> Int { member.send(Server.leave.mine()).days_left }
 
 // Returns what the member is told when they ask for this many days.
 fn asked(member: TestClient, count: Int) -> Text {

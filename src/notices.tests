@@ -5,19 +5,12 @@ import ./challenges
 import ./endings
 import ./helpers/accounts { invited, joined }
 import ./helpers/library { published }
+import ./helpers/mailbox { mail_to }
 import ./helpers/pairing { new_game, opening, plan }
 import ./main { play }
 import ./replies
 
 with scenarios
-
-// The first line of the one mail that they've been sent, if any.
-pub fn mail_to(name: Str, since: Checkpoint) -> Text? {
-  to_them: Text = "MAIL {name}@example.com"
-  sent = since.outgoing_calls(to_them)
-  expect sent.size <= 1
-  if sent.is_empty() { none } else { Text(last_as_reply(sent).body.lines()[0]) }
-}
 
 test "after a quick exchange, only the player whose move it is gets a mail" {
   play(() => {

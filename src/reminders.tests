@@ -1,34 +1,18 @@
 import server/scenarios {
   Checkpoint, PeerResponse, checkpoint, kill, move_clock, set_peer, start, stored_rows, wait,
 }
-import ./absences { Match }
-import ./clocks { days, wait_until }
 import ./endings
+import ./helpers/mailbox { expect_reminder_at, reminders_to }
 import ./helpers/pairing { new_game, opening, pair_up, plan }
+import ./helpers/timing { TimedTurn, days, wait_until }
 import ./leave
 import ./main { play }
 import ./people
 import ./play_rules { after_line, set_pace }
 import ./replies
+import ./absences
 
 with scenarios
-
-// The subjects of the reminders that they've been sent.
-pub fn reminders_to(name: Str, since: Checkpoint) -> List<Text> {
-  to_them: Text = "MAIL {name}@example.com"
-  since.outgoing_calls(to_them)
-    .map(it => it.header("subject"))
-    .filter(it => it.starts_with("Your time"))
-}
-
-// Bo is sent no reminder until this time, and then one.
-pub fn expect_reminder_at(due: Moment) {
-  earlier = checkpoint()
-  wait_until(due - 1s)
-  expect reminders_to("bo", earlier) == []
-  wait(5s)
-  expect reminders_to("bo", earlier).size == 1
-}
 
 test "a player is reminded once, 24 hours before their deadline, whatever replies are left" {
   play(() => {
@@ -88,10 +72,10 @@ test "leave puts off each game's reminder, and brings no second one" {
 
 test "a disabled player's reminder waits for their clock" {
   play(() => {
-    (game, since) = (Match(), checkpoint())
-    game.set_disabled(true, on_day: 1)
-    game.set_disabled(false, on_day: 11)
-    expect_reminder_at(game.day(12))
+    (turn, since) = (TimedTurn(), checkpoint())
+    turn.set_disabled(true, on_day: 1)
+    turn.set_disabled(false, on_day: 11)
+    expect_reminder_at(turn.day(12))
     expect reminders_to("bo", since).size == 1
   })
 }
@@ -137,10 +121,10 @@ test "a reminder that an outage holds up is sent late, unless it's no longer of 
 }
 
 // Bo's reminder is due in a minute.
-fn nearly_due() -> Match {
-  game = Match()
-  wait_until(game.day(2) - 1m)
-  game
+fn nearly_due() -> TimedTurn {
+  turn = TimedTurn()
+  wait_until(turn.day(2) - 1m)
+  turn
 }
 
 test "a reminder that the relay drops or stalls on is sent again, until it's accepted" {
@@ -162,15 +146,15 @@ test "a reminder that the relay drops or stalls on is sent again, until it's acc
 
 test "a reminder isn't sent again once it's of no use" {
   play(() => {
-    game = nearly_due()
+    turn = nearly_due()
     set_peer("smtp", each(:drop, :stall))
     wait(30m)
     match each("a move", "a resignation", "mail off", "disabled", "the deadline") {
-      "a move" => game.pair.play_line("b5a3 d3c1")
-      "a resignation" => game.pair.white.send(Server.endings.resign(game.pair.id, 1))
-      "mail off" => game.pair.black.send(Server.notices.set_wanted(false))
-      "disabled" => game.pair.white.send(Server.people.set_disabled(game.bo_id, true))
-      else => wait_until(game.day(3))
+      "a move" => turn.pair.play_line("b5a3 d3c1")
+      "a resignation" => turn.pair.white.send(Server.endings.resign(turn.pair.id, 1))
+      "mail off" => turn.pair.black.send(Server.notices.set_wanted(false))
+      "disabled" => turn.pair.white.send(Server.people.set_disabled(turn.bo_id, true))
+      else => wait_until(turn.day(3))
     }
 
     since = checkpoint()

@@ -13,11 +13,10 @@ import ./endings
 import ./games
 import ./helpers/accounts { may_rename, signed_in }
 import ./helpers/library { renamed, try_publishing }
+import ./helpers/pages { last_active_shown, open_both }
 import ./helpers/pairing { Pairing, pair_up, seven_shuffles, white_wins }
 import ./main { play_after }
 import ./rulebooks
-import ./scenes/last_active { last_active }
-import ./scenes/playing { open_both }
 import ./state
 
 // ## Before games had a pace
@@ -173,10 +172,12 @@ test "in an earlier release's game, a player isn't shown as active until they ne
     () => {
       pair = Pairing { white: signed_in("ann"), black: signed_in("bo"), id: "old" }
       (ann, bo) = open_both(pair)
-      expect bo.is_visible("Your move") and last_active(ann) == [] and last_active(bo) == []
+      expect bo.is_visible("Your move")
+        and last_active_shown(ann) == []
+        and last_active_shown(bo) == []
       pair.play_line("b5a3")
       wait(3s)
-      expect last_active(ann) == ["bo", "Last active now"] and last_active(bo) == []
+      expect last_active_shown(ann) == ["bo", "Last active now"] and last_active_shown(bo) == []
     },
   )
 }

@@ -3,20 +3,20 @@ import calls { Edit }
 import tasks
 import server/scenarios { TestClient, checkpoint, kill, start, wait }
 import /share/board { move }
-import ../absences { Match }
 import ../account
 import ../challenges
-import ../clocks { days, due_after, wait_until, win_claimed }
 import ../endings
 import ../games
 import ../helpers/accounts { invited, joined, signed_in }
 import ../helpers/library { published, titled }
+import ../helpers/mailbox { mail_to }
 import ../helpers/pairing {
   Pairing, new_game, opening, pair_up, plan, seven_shuffles, told_active_at,
 }
+import ../helpers/timing { TimedTurn, days, due_after, wait_until, win_claimed }
 import ../leave
 import ../main { play }
-import ../notices { mail_to }
+import ../notices
 import ../people
 import ../replies
 import ../rulebooks
@@ -33,22 +33,22 @@ fn is_seen(viewer: TestClient, pair: Pairing, act: fn()) -> Bool {
 
 test "a member who is busy elsewhere is active, and still loses on time" {
   play(() => {
-    game = Match()
-    (ann, bo) = (game.pair.white, game.pair.black)
+    turn = TimedTurn()
+    (ann, bo) = (turn.pair.white, turn.pair.black)
     other = pair_up(bo, joined("cy"), published(titled("Elsewhere")))
-    wait_until(game.day(2))
-    (before, since) = (game.pair.record(), checkpoint())
+    wait_until(turn.day(2))
+    (before, since) = (turn.pair.record(), checkpoint())
     other.play_line("c1d3")
     wait(1h)
     expect mail_to("ann", since) is none
 
     // The time is all that's new to her.
     moved_at = other.record().game.since
-    expect game.pair.record() == games.Record { ..before, opponent_active_at: moved_at }
-    wait_until(game.day(4))
-    expect told_active_at(ann, game.pair) == moved_at
-      and due_after(game.pair, game.began) == days(3)
-    expect win_claimed(game.pair, ann, 1) == "won"
+    expect turn.pair.record() == games.Record { ..before, opponent_active_at: moved_at }
+    wait_until(turn.day(4))
+    expect told_active_at(ann, turn.pair) == moved_at
+      and due_after(turn.pair, turn.began) == days(3)
+    expect win_claimed(turn.pair, ann, 1) == "won"
   })
 }
 

@@ -4,16 +4,16 @@ import random
 import time
 import server/scenarios { Checkpoint, checkpoint, kill, move_clock, start, wait }
 import /share/board { move }
-import ../clocks { days }
 import ../endings
 import ../games
 import ../helpers/accounts { invited, signed_in }
 import ../helpers/library { published }
+import ../helpers/mailbox { reminders_to }
 import ../helpers/pairing { Pairing, pair_up }
-import ../leave { days_left }
+import ../helpers/timing { days, days_left }
+import ../leave
 import ../main { play }
 import ../people
-import ../reminders { reminders_to }
 import ../turns
 import ./model { accepts }
 

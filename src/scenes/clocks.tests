@@ -1,20 +1,14 @@
 import test_tabs { BrowserTab, css }
 import server/scenarios { becomes_true, move_clock, wait }
-import ../absences { Match }
-import ../clocks { days, wait_until }
 import ../helpers/accounts { joined, signed_in }
 import ../helpers/library { published }
+import ../helpers/pages { clock_shown, open_both }
 import ../helpers/pairing { new_game, opening, pair_up }
+import ../helpers/timing { TimedTurn, days, wait_until }
 import ../leave
 import ../main { play }
-import ./playing { open_both }
 
 with scenarios, test_tabs
-
-// A scene begins on March 1 at 9:00 AM.
-pub fn clock(tab: BrowserTab) -> List<Text> {
-  tab.texts(css(".clock")).map(line => line.replace("\u{202f}", " "))
-}
 
 test "the page and the desk give the deadline, and the claim appears with no reload" {
   play(() => {
@@ -24,17 +18,17 @@ test "the page and the desk give the deadline, and the claim appears with no rel
     wait_until((pair.deadline() else never) - 10s)
     ((ann, bo), desks) = (open_both(pair), [pair.white.open_tab("/"), pair.black.open_tab("/")])
     for tab in [ann, desks[0]] {
-      expect clock(tab) == ["3 days a move. bo's deadline is Mar 5, 2027, 9:00 AM."]
+      expect clock_shown(tab) == ["3 days a move. bo's deadline is Mar 5, 2027, 9:00 AM."]
     }
 
     for tab in [bo, desks[1]] {
-      expect clock(tab) == ["3 days a move. Your deadline is Mar 5, 2027, 9:00 AM."]
+      expect clock_shown(tab) == ["3 days a move. Your deadline is Mar 5, 2027, 9:00 AM."]
     }
 
     wait_until((pair.deadline() else never) - 1s)
     expect not ann.is_visible("Claim the win") and desks[0].count(css(".badge")) == 0
     wait(4s)
-    expect clock(bo) == ["3 days a move. Your time ran out on Mar 5, 2027, 9:00 AM."]
+    expect clock_shown(bo) == ["3 days a move. Your time ran out on Mar 5, 2027, 9:00 AM."]
     expect bo.is_visible("ann can claim the win. Until then, you can still move.")
     expect not bo.is_visible("Claim the win")
     expect desks.flat_map(tab => tab.texts(css(".badge")))
@@ -43,7 +37,7 @@ test "the page and the desk give the deadline, and the claim appears with no rel
     ann.click("Claim the win")
     wait(3s)
     expect bo.texts(css(".result :is(h2, p)")) == ["ann won", "bo ran out of time."]
-    expect clock(bo) == [] and not bo.received_text().contains(`"reply":`)
+    expect clock_shown(bo) == [] and not bo.received_text().contains(`"reply":`)
   })
 }
 
@@ -60,7 +54,7 @@ test "a claim from a page that shows an earlier position is refused, and its but
     ann.set_network(:ok)
     wait(3s)
     expect ann.is_visible("A move has been made since you looked. Check the board, and try again.")
-    expect clock(ann) == ["3 days a move. bo's deadline is Mar 10, 2027, 9:00 AM."]
+    expect clock_shown(ann) == ["3 days a move. bo's deadline is Mar 10, 2027, 9:00 AM."]
     expect not ann.is_visible("Claim the win")
   })
 }
@@ -99,26 +93,26 @@ test "opponents see when leave ends, whoever's turn it is, and a deadline that a
     pair.black.send(Server.leave.begin(10))
     tab = pair.white.open_tab(each("/", "/games/{pair.id}"))
     away = "bo is on leave until Mar 11, 2027, 9:00 AM."
-    expect clock(tab) == ["7 days a move. Your deadline is Mar 8, 2027, 9:00 AM.", away]
+    expect clock_shown(tab) == ["7 days a move. Your deadline is Mar 8, 2027, 9:00 AM.", away]
     pair.play_line("c1d3")
     wait(3s)
-    expect clock(tab) == ["7 days a move. bo's deadline is Mar 18, 2027, 9:00 AM.", away]
+    expect clock_shown(tab) == ["7 days a move. bo's deadline is Mar 18, 2027, 9:00 AM.", away]
     move_clock(days(10))
     wait(3s)
-    expect clock(tab) == ["7 days a move. bo's deadline is Mar 18, 2027, 9:00 AM."]
+    expect clock_shown(tab) == ["7 days a move. bo's deadline is Mar 18, 2027, 9:00 AM."]
   })
 }
 
 test "a disabled player's clock is shown as stopped, and a game with no clock says so" {
   play(() => {
-    game = Match()
-    ann = game.pair.white
-    unpaced = pair_up(ann, joined("cy"), game.pair.record().game.rulebook_id)
-    game.set_disabled(true, on_day: 1)
+    turn = TimedTurn()
+    ann = turn.pair.white
+    unpaced = pair_up(ann, joined("cy"), turn.pair.record().game.rulebook_id)
+    turn.set_disabled(true, on_day: 1)
     stopped = "3 days a move. bo's clock is stopped."
-    expect clock(ann.open_tab("/")) == ["No clock.", stopped]
-    expect clock(ann.open_tab("/games/{game.pair.id}")) == [stopped]
-    expect clock(ann.open_tab("/games/{unpaced.id}")) == ["No clock."]
+    expect clock_shown(ann.open_tab("/")) == ["No clock.", stopped]
+    expect clock_shown(ann.open_tab("/games/{turn.pair.id}")) == [stopped]
+    expect clock_shown(ann.open_tab("/games/{unpaced.id}")) == ["No clock."]
   })
 }
 

@@ -6,11 +6,11 @@ import ../endings
 import ../games
 import ../helpers/accounts { joined, signed_in }
 import ../helpers/library { published }
+import ../helpers/pages { click_each }
 import ../helpers/pairing { new_game, opening, pair_up, plan, two_answered_games }
 import ../main { play }
 import ../replies
 import ../rulebooks
-import ./helpers { click_each }
 
 with scenarios, test_tabs
 

@@ -4,11 +4,11 @@ import /share/board { move }
 import ../archive
 import ../endings
 import ../helpers/accounts { joined }
+import ../helpers/mailbox { mail_to }
+import ../helpers/pages { open_both }
 import ../helpers/pairing { Pairing, new_game, ninety_nine_moves, plan, seven_shuffles }
 import ../main { play }
-import ../notices { mail_to }
 import ../turns
-import ./playing { open_both }
 
 with scenarios, test_tabs
 

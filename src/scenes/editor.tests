@@ -4,9 +4,9 @@ import server/scenarios { TestClient, wait }
 import ../../share/rules { Kind }
 import ../../share/samples
 import ../helpers/accounts { invited, joined, signed_in }
+import ../helpers/pages { click_each, pieces_shown, press_squares }
 import ../main { play }
 import ../rulebooks
-import ./helpers { click_each, pieces_shown, press_squares }
 
 with scenarios, test_tabs
 

@@ -1,10 +1,9 @@
 import test_tabs { css }
 import server/scenarios { wait }
 import ../helpers/accounts { signed_in }
+import ../helpers/pages { click_each, open_both, pieces_shown }
 import ../helpers/pairing { new_game, offer_gone }
 import ../main { play }
-import ./helpers { click_each, pieces_shown }
-import ./playing { open_both }
 
 with scenarios, test_tabs
 

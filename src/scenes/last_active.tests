@@ -2,21 +2,15 @@
 import test_tabs { BrowserTab, css }
 import server/scenarios { becomes_true, wait }
 import ../challenges
-import ../clocks { days }
 import ../endings
 import ../helpers/accounts { joined }
 import ../helpers/library { published }
+import ../helpers/pages { click_each, last_active_shown, open_both }
 import ../helpers/pairing { Pairing, new_game, opening }
+import ../helpers/timing { days }
 import ../main { play }
-import ./helpers { click_each }
-import ./playing { open_both }
 
 with scenarios, test_tabs
-
-// Each line comes after the name that it's by.
-pub fn last_active(tab: BrowserTab) -> List<Text> {
-  tab.texts(css(".seat:has(.last-active) :is(strong, .last-active)"))
-}
 
 fn moment_given(tab: BrowserTab) -> Text? {
   tab.attribute(css(".last-active time"), "title")?.replace("\u{202f}", " ")
@@ -30,15 +24,15 @@ test "each page says when the opponent was last active, and keeps up with no rel
     black.send(Server.challenges.accept(id))
     wait(days(2))
     (ann, bo) = open_both(Pairing { white, black, id })
-    expect last_active(ann) == ["bo", "Last active 2 days ago"]
-    expect last_active(bo) == ["ann", "Last active 3 days ago"]
+    expect last_active_shown(ann) == ["bo", "Last active 2 days ago"]
+    expect last_active_shown(bo) == ["ann", "Last active 3 days ago"]
 
     click_each(ann, ["Gull c1–d3", "Send move"])
-    expect becomes_true(3s, () => last_active(bo) == ["ann", "Last active now"])
+    expect becomes_true(3s, () => last_active_shown(bo) == ["ann", "Last active now"])
     expect moment_given(bo) == "Mar 4, 2027, 9:00 AM"
-    expect last_active(ann) == ["bo", "Last active 2 days ago"]
+    expect last_active_shown(ann) == ["bo", "Last active 2 days ago"]
     wait(5m + 30s)
-    expect last_active(bo) == ["ann", "Last active 5 minutes ago"]
+    expect last_active_shown(bo) == ["ann", "Last active 5 minutes ago"]
   })
 }
 
@@ -51,7 +45,7 @@ test "news of the opponent's activity leaves an unsent move as it was" {
     ann.type(css(".composer input"), "Still there?")
     _ = pair.black.send(Server.challenges.send(pair.record().game.rulebook_id, none, :white))
     wait(3s)
-    expect last_active(ann) == ["bo", "Last active now"]
+    expect last_active_shown(ann) == ["bo", "Last active now"]
     ann.click("Send move")
     expect pair.record().turns.map(it => it.note) == ["Still there?"]
     expect pair.record().my_plans.size == 1
@@ -67,7 +61,7 @@ test "a stored reply that plays itself leaves the line as it was" {
     bo = pair.black.open_tab("/games/{pair.id}")
     click_each(bo, ["Gull b5–a3", "Send move"])
     expect bo.is_visible("ann's stored reply played Gull d3–c1.")
-    expect last_active(bo) == ["ann", "Last active 3 days ago"]
+    expect last_active_shown(bo) == ["ann", "Last active 3 days ago"]
   })
 }
 
@@ -78,7 +72,7 @@ test "the line goes when the game ends" {
     pair.white.send(Server.endings.resign(pair.id, 0))
     wait(3s)
     for tab in [ann, bo, joined("cy").open_tab("/games/{pair.id}")] {
-      expect tab.is_visible("bo won") and last_active(tab) == []
+      expect tab.is_visible("bo won") and last_active_shown(tab) == []
     }
   })
 }

@@ -3,9 +3,9 @@ import server/scenarios
 import ../../share/samples
 import ../helpers/accounts { joined, signed_in }
 import ../helpers/library { published, title_taken }
+import ../helpers/pages { click_each, pieces_shown, press_squares }
 import ../main { play }
 import ../rulebooks
-import ./helpers { click_each, pieces_shown, press_squares }
 
 with scenarios, test_tabs
 

@@ -7,12 +7,12 @@ import /share/board { Move, Position, Side }
 import /share/game { Ground, Outcome, Plan }
 import /share/moves
 import /share/samples
-import ../clocks { wait_until }
 import ../endings
 import ../games
+import ../helpers/mailbox { mail_to }
 import ../helpers/pairing { Pairing, new_game, pair_up, seven_shuffles, told_active_at }
+import ../helpers/timing { wait_until }
 import ../main { play }
-import ../notices { mail_to }
 import ../replies
 import ../turns
 

@@ -3,16 +3,14 @@ import server/scenarios {
   checkpoint, close, kill, listen_at, move_clock, power_loss, run_command, send_sigterm, start,
   wait,
 }
-import ../absences { Match }
-import ../clocks { days, not_yet, wait_until, win_claimed }
 import ../endings
 import ../helpers/accounts { signed_in }
+import ../helpers/mailbox { expect_reminder_at, reminders_to }
+import ../helpers/pages { clock_shown, open_both }
 import ../helpers/pairing { new_game }
-import ../leave { days_left }
+import ../helpers/timing { TimedTurn, days, days_left, not_yet, wait_until, win_claimed }
+import ../leave
 import ../main { play }
-import ../reminders { expect_reminder_at, reminders_to }
-import ./clocks as _ { clock }
-import ./playing { open_both }
 
 with scenarios, test_tabs
 
@@ -24,30 +22,30 @@ fn be_down(from: Moment, until: Moment, stop: fn() = kill) {
 }
 
 // Bo's deadline is at this time, or up to an hour later.
-fn deadline_near(game: Match, earliest: Moment) -> Moment {
-  due = game.pair.deadline() else never
+fn deadline_near(turn: TimedTurn, earliest: Moment) -> Moment {
+  due = turn.pair.deadline() else never
   expect earliest <= due <= earliest + 1h
   due
 }
 
 test "an outage moves the deadline and the reminder, and costs no leave" {
   play(() => {
-    (game, since, is_killed) = (Match(), checkpoint(), each(true, false))
-    be_down(game.day(1), game.day(5), () => if is_killed { kill() } else { send_sigterm() })
-    expect win_claimed(game.pair, game.pair.white, 1) == not_yet
-    due = deadline_near(game, game.day(7))
-    (ann, bo) = open_both(game.pair)
-    expect clock(ann) == ["3 days a move. bo's deadline is Mar 8, 2027, 9:00 AM."]
-    expect clock(bo) == ["3 days a move. Your deadline is Mar 8, 2027, 9:00 AM."]
+    (turn, since, is_killed) = (TimedTurn(), checkpoint(), each(true, false))
+    be_down(turn.day(1), turn.day(5), () => if is_killed { kill() } else { send_sigterm() })
+    expect win_claimed(turn.pair, turn.pair.white, 1) == not_yet
+    due = deadline_near(turn, turn.day(7))
+    (ann, bo) = open_both(turn.pair)
+    expect clock_shown(ann) == ["3 days a move. bo's deadline is Mar 8, 2027, 9:00 AM."]
+    expect clock_shown(bo) == ["3 days a move. Your deadline is Mar 8, 2027, 9:00 AM."]
     for tab in [ann, bo] { tab.close() }
 
     start([])
-    expect game.pair.deadline() == due and days_left(game.pair.black) == 30
+    expect turn.pair.deadline() == due and days_left(turn.pair.black) == 30
     expect_reminder_at(due - 24h)
     wait_until(due - 1s)
-    expect win_claimed(game.pair, game.pair.white, 1) == not_yet
+    expect win_claimed(turn.pair, turn.pair.white, 1) == not_yet
     wait_until(due)
-    expect win_claimed(game.pair, game.pair.white, 1) == "won"
+    expect win_claimed(turn.pair, turn.pair.white, 1) == "won"
     expect reminders_to("bo", since)
       == ["Your time in Harbor Lights with ann runs out on 2027-03-08 at 09:00 UTC"]
   })
@@ -71,8 +69,8 @@ test "an outage of two hours stops a clock from up to an hour before it, and one
 ) {
   set_time_limit(5m)
   play(() => {
-    game = Match()
-    var due = game.day(3)
+    turn = TimedTurn()
+    var due = turn.day(3)
     for (up, how, down) in rounds {
       wait(length(up))
       match how {
@@ -84,9 +82,9 @@ test "an outage of two hours stops a clock from up to an hour before it, and one
       wait(length(down))
       start([])
       if length(down) < 1h {
-        expect game.pair.deadline() == due
+        expect turn.pair.deadline() == due
       } else {
-        due = deadline_near(game, due + length(down))
+        due = deadline_near(turn, due + length(down))
       }
     }
   })
@@ -95,7 +93,7 @@ test "an outage of two hours stops a clock from up to an hour before it, and one
 test "no crash or failing disk as the server comes back loses an outage, or counts it twice" {
   set_time_limit(5m)
   play(() => {
-    game = Match()
+    turn = TimedTurn()
     kill()
     move_clock(days(4))
 
@@ -106,13 +104,13 @@ test "no crash or failing disk as the server comes back loses an outage, or coun
     })
 
     start([])
-    _ = deadline_near(game, game.day(7))
+    _ = deadline_near(turn, turn.day(7))
   })
 }
 
 test "starts that fail don't break an outage into short ones" {
   play(() => {
-    game = Match()
+    turn = TimedTurn()
     kill()
     listen_at("another program", scenarios.port)
     for _ in 0..12 {
@@ -122,51 +120,51 @@ test "starts that fail don't break an outage into short ones" {
 
     close("another program")
     start([])
-    _ = deadline_near(game, game.day(3) + 6h)
+    _ = deadline_near(turn, turn.day(3) + 6h)
   })
 }
 
 test "a short outage moves no deadline, and nor do idle days" {
   play(() => {
-    game = Match()
-    if each(true, false) { be_down(game.day(1), game.day(1) + 30m) }
-    wait_until(game.day(3))
+    turn = TimedTurn()
+    if each(true, false) { be_down(turn.day(1), turn.day(1) + 30m) }
+    wait_until(turn.day(3))
     start([])
-    expect game.pair.deadline() == game.day(3)
+    expect turn.pair.deadline() == turn.day(3)
   })
 }
 
 test "an outage counts after the server's clock was put forward and then set right" {
   play(() => {
-    game = Match()
+    turn = TimedTurn()
     for step in [days(1), -days(1)] {
       move_clock(step)
       wait(5s)
     }
 
-    be_down(game.began + 5h, game.day(1) + 5h)
-    _ = deadline_near(game, game.day(4))
+    be_down(turn.began + 5h, turn.day(1) + 5h)
+    _ = deadline_near(turn, turn.day(4))
   })
 }
 
 test "an outage rescues no game whose time had run out" {
   play(() => {
-    game = Match()
-    be_down(game.day(4), game.day(6))
-    expect win_claimed(game.pair, game.pair.white, 1) == "won"
+    turn = TimedTurn()
+    be_down(turn.day(4), turn.day(6))
+    expect win_claimed(turn.pair, turn.pair.white, 1) == "won"
   })
 }
 
 test "leave runs on in an outage, and time that's both stops a clock once" {
   play(() => {
-    game = Match()
-    wait_until(game.day(1))
-    game.pair.black.send(Server.leave.begin(2))
-    be_down(game.day(2), game.day(4))
+    turn = TimedTurn()
+    wait_until(turn.day(1))
+    turn.pair.black.send(Server.leave.begin(2))
+    be_down(turn.day(2), turn.day(4))
 
     // The leave began a moment after day 1.
-    _ = deadline_near(game, game.day(6) - 100ms)
-    expect days_left(game.pair.black) == 28
+    _ = deadline_near(turn, turn.day(6) - 100ms)
+    expect days_left(turn.pair.black) == 28
   })
 }
 

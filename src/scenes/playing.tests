@@ -1,14 +1,10 @@
 import test_tabs { BrowserTab, css }
 import server/scenarios { wait }
-import ../helpers/pairing { Pairing, new_game, opening }
+import ../helpers/pages { click_each, open_both, pieces_shown, press_squares }
+import ../helpers/pairing { new_game, opening }
 import ../main { play }
-import ./helpers { click_each, pieces_shown, press_squares }
 
 with scenarios, test_tabs
-
-pub fn open_both(pair: Pairing) -> (BrowserTab, BrowserTab) {
-  (pair.white.open_tab("/games/{pair.id}"), pair.black.open_tab("/games/{pair.id}"))
-}
 
 fn sealed(tab: BrowserTab) -> List<Text> { tab.texts(css(".envelope li > span")) }
 

@@ -1,9 +1,9 @@
 import test_tabs { css }
 import server/scenarios { wait }
 import ../helpers/accounts { joined }
+import ../helpers/pages { pieces_shown }
 import ../helpers/pairing { new_game, opening }
 import ../main { play }
-import ./helpers { pieces_shown }
 
 with scenarios, test_tabs
 

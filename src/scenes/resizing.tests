@@ -6,9 +6,9 @@ import /share/board { Piece, square }
 import /share/design { Design }
 import /share/samples
 import ../helpers/accounts { signed_in }
+import ../helpers/pages { pieces_shown }
 import ../main { play }
 import ../rulebooks
-import ./helpers { pieces_shown }
 
 with scenarios, test_tabs
 

@@ -2,9 +2,9 @@
 import test_tabs { BrowserTab, css }
 import server/scenarios { wait }
 import /share/game { Plan }
+import ../helpers/pages { click_each }
 import ../helpers/pairing { new_game, opening, plan }
 import ../main { play }
-import ./helpers { click_each }
 
 with scenarios, test_tabs
 
