@@ -1,8 +1,7 @@
 // As state.tests does, these break each rule on purpose.
+import ./helpers/by_hand { after_line, broken_by, club, force }
 import ./helpers/timing { days }
-import ./play_rules { after_line, force }
 import ./rows { Reminder }
-import ./state { broken_by, club }
 
 fn day(count: Int) -> Moment { Moment.epoch() + days(count) }
 

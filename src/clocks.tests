@@ -6,11 +6,11 @@ import ./archive
 import ./endings
 import ./games
 import ./helpers/accounts { signed_in }
+import ./helpers/by_hand { after_line, set_pace }
 import ./helpers/mailbox { mail_to }
 import ./helpers/pairing { new_game, opening, plan }
 import ./helpers/timing { days, not_yet, wait_until, win_claimed }
 import ./main { play }
-import ./play_rules { after_line, set_pace }
 import ./replies
 import ./turns
 

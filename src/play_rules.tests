@@ -4,30 +4,11 @@ import ../share/board { move }
 import ../share/samples
 import ./absences { Absences, Span }
 import ./envelope { Envelope, Reply }
-import ./helpers/pairing { plan, seven_shuffles }
+import ./helpers/by_hand {
+  after_line, broken_by, end, force, game_between, leave_reply, set_clock, set_pace,
+}
+import ./helpers/pairing { seven_shuffles }
 import ./rows { Turn }
-import ./state { broken_by, club, game_between }
-
-// Ann has White and Bo has Black, and they've played these moves.
-pub fn after_line(line: Str) -> State {
-  var db = club()
-  db.games.insert("game", game_between("ann", "bo"))
-  for name in line.words() { force(edit db, name) }
-  db
-}
-
-// Records a move and makes it, with no checks.
-pub fn force(edit db: State, name: Str, is_reply: Bool = false) {
-  var played = db.games.get("game") else never
-  turn = Turn { faced: played.position, move: move(name), played_at: Moment.epoch(), is_reply }
-  db.turns.put(("game", played.position.ply), turn)
-  played.position = moves.after(samples.harbor_lights().rules, played.position, move(name))
-  db.games.put("game", played)
-}
-
-pub fn end(edit db: State, outcome: Outcome?) {
-  _ = db.games.update("game", it => { it.outcome = outcome })
-}
 
 test "every move is legal" {
   expect broken_by("ann", before: after_line(""), db => force(edit db, "c1d3")) is none
@@ -80,10 +61,6 @@ test "what has been played stands" {
   ) == rule
 }
 
-pub fn set_pace(edit db: State, pace: game.Pace?) {
-  _ = db.games.update("game", it => { it.pace = pace })
-}
-
 test "a game's pace never changes" {
   var paced = after_line("")
   set_pace(edit paced, 7)
@@ -118,10 +95,6 @@ test "a draw is claimed only on the ground that the record gives" {
   expect broken_by("cy", before: repeated, db => end(edit db, claimed)) == rule
   expect broken_by("ann", before: repeated, db => end(edit db, :draw_claimed(:fifty_moves))) == rule
   expect broken_by("ann", before: after_line(seven_shuffles), db => end(edit db, claimed)) == rule
-}
-
-fn set_clock(edit db: State, since: Moment) {
-  _ = db.games.update("game", it => { it.since = since })
 }
 
 // Bo is to move, and has been for this long.
@@ -203,13 +176,6 @@ test "an offer of a draw lapses at the next move" {
   _ = offered.games.update("game", it => { it.draw_offered_by = :black })
   expect broken_by("ann", before: offered, db => force(edit db, "c1d3"))
     == "an offer of a draw lapses at the next move"
-}
-
-// Stores d3c5 as a reply for the position that these moves lead to.
-pub fn leave_reply(edit db: State, owner: Str, line: Str) {
-  written_for = (after_line(line).games.get("game") else never).position
-  reply = Reply { plan: plan("b5a3 d3c5"), written_for }
-  db.put_envelope("game", Private(owner, Envelope { replies: [reply] }))
 }
 
 // Whether Bo's answer of b5a3 may be followed by this reply in Ann's name.

@@ -1,16 +1,16 @@
 import server/scenarios {
   Checkpoint, PeerResponse, checkpoint, kill, move_clock, set_peer, start, stored_rows, wait,
 }
+import ./absences
 import ./endings
+import ./helpers/by_hand { after_line, set_pace }
 import ./helpers/mailbox { expect_reminder_at, reminders_to }
 import ./helpers/pairing { new_game, opening, pair_up, plan }
 import ./helpers/timing { TimedTurn, days, wait_until }
 import ./leave
 import ./main { play }
 import ./people
-import ./play_rules { after_line, set_pace }
 import ./replies
-import ./absences
 
 with scenarios
 

@@ -1,7 +1,6 @@
 // As state.tests does, these break each rule on purpose.
+import ./helpers/by_hand { after_line, broken_by, end, force, leave_reply }
 import ./helpers/pairing { plan }
-import ./play_rules { after_line, end, force, leave_reply }
-import ./state { broken_by }
 
 // Ann has played c1d3, and will meet b5a3 with d3c5.
 fn waiting() -> State {

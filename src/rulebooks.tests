@@ -6,9 +6,7 @@ import server/scenarios { TestClient }
 import server/store
 import ../share/samples
 import ./helpers/accounts { invited, join_by_form, joined, signed_in }
-import ./helpers/library {
-  published, renamed, title_taken, title_unreadable, titled, try_publishing,
-}
+import ./helpers/library { published, renamed, title_taken, title_unreadable, titled, try_publishing }
 import ./helpers/pairing { pair_up, white_wins }
 import ./main { play, play_after }
 import ./state

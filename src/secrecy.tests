@@ -9,9 +9,9 @@ import ../share/board { move }
 import ./endings
 import ./envelope { Envelope }
 import ./helpers/accounts { signed_in }
+import ./helpers/by_hand { after_line, set_pace }
 import ./helpers/pairing { new_game, opening, plan, two_answered_games }
 import ./main { play }
-import ./play_rules { after_line, set_pace }
 import ./replies
 
 with scenarios

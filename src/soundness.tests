@@ -1,6 +1,6 @@
 // No mutation makes such rows, so these spoil them by hand.
 import ../share/board { Piece, square }
-import ./play_rules { after_line, end, leave_reply }
+import ./helpers/by_hand { after_line, end, leave_reply }
 
 // Spoils a game in which Ann has played c1d3.
 fn passes_after(spoil: fn(edit State)) -> Bool {

@@ -1,49 +1,11 @@
 // These tests break each rule in `State.rules` on purpose. The mutations never do, so nothing else
 // would notice if a rule were weakened or removed.
 import ../share/samples
+import ./helpers/by_hand { broken_by, challenge_from, club, game_between, rulebook }
 import ./rows { Stage }
 
-// Ann has a draft and a published rulebook, and has challenged Bo.
-pub fn club() -> State {
-  var sample = State {}
-  sample.rulebooks.insert("draft", rulebook(:draft))
-  sample.rulebooks.insert("harbor", rulebook(:published))
-  sample.challenges.insert("new", challenge_from("ann"))
-  sample
-}
-
-fn challenge_from(author_id: Str) -> Challenge {
-  Challenge {
-    rulebook_id: "harbor",
-    author_id,
-    author_side: :white,
-    invitee_id: "bo",
-    sent_at: Moment.epoch(),
-  }
-}
-
-pub fn game_between(white_id: Str, black_id: Str) -> Game {
-  position = samples.harbor_lights().rules.start()
-  Game { rulebook_id: "harbor", white_id, black_id, position, since: Moment.epoch() }
-}
-
-fn rulebook(stage: Stage) -> Rulebook {
-  Rulebook { design: samples.harbor_lights(), inventor_id: "ann", stage }
-}
-
-// Returns the name of the first rule that this edit breaks, if any.
-pub fn broken_by(
-  user_id: Str,
-  role: Role = :member,
-  before: State = club(),
-  now: Moment = Moment.epoch(),
-  make_edit: fn(edit State),
-) -> Text? {
-  var after = copy before, tx = saved_state.fake_tx(user_id, now, role.rank())
-  make_edit(edit after)
-  saved_state.run_rules(before, after, edit tx)
-  tx.broken_rule.map(rule => "{rule.text()}")
-}
+// This is here, and not in helpers/, since no other module can build a State.
+pub fn empty_club() -> State { State {} }
 
 test "only an organizer can set someone else's name" {
   expect broken_by("ann", db => db.names.put("ann", "Ann")) is none
