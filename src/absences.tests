@@ -2,7 +2,8 @@
 import server/scenarios { kill, start, wait }
 import ./endings
 import ./helpers/accounts { signed_in }
-import ./helpers/timing { TimedTurn, days, days_left, due_after, not_yet, wait_until, win_claimed }
+import ./helpers/refusals { not_yet, refusal }
+import ./helpers/timing { TimedTurn, days, days_left, due_after, wait_until }
 import ./leave
 import ./main { play }
 
@@ -19,9 +20,9 @@ test "a member's clock stops while they're disabled, at no cost in leave" {
     start([])
     expect due_after(turn.pair, turn.began) == days(13) and days_left(signed_in("bo")) == 30
     wait_until(turn.day(13) - 1s)
-    expect win_claimed(turn.pair, turn.pair.white, 1) == not_yet
+    expect refusal(turn.pair.white, Server.endings.claim_win(turn.pair.id, 1)) == not_yet
     wait_until(turn.pair.deadline() else never)
-    expect win_claimed(turn.pair, turn.pair.white, 1) == "won"
+    expect refusal(turn.pair.white, Server.endings.claim_win(turn.pair.id, 1)) is none
   })
 }
 
@@ -33,7 +34,7 @@ test "a member who stays disabled doesn't lose on time, but their game can be ca
     (ann, calling_off) = (signed_in("ann"), Server.endings.call_off(turn.pair.id, 1))
     expect ann.send(calling_off) fails e and e.message.contains("30 days")
     wait_until(turn.day(30))
-    expect win_claimed(turn.pair, ann, 1) == not_yet
+    expect refusal(ann, Server.endings.claim_win(turn.pair.id, 1)) == not_yet
     ann.send(calling_off)
   })
 }
@@ -42,7 +43,7 @@ test "being disabled rescues no game whose deadline has come" {
   play(() => {
     turn = TimedTurn()
     turn.set_disabled(true, on_day: 3)
-    expect win_claimed(turn.pair, turn.pair.white, 1) == "won"
+    expect refusal(turn.pair.white, Server.endings.claim_win(turn.pair.id, 1)) is none
   })
 }
 

@@ -2,7 +2,10 @@ import test_tabs { BrowserTab, open_tab }
 import server/scenarios {
   Checkpoint, Reply, TestClient, anonymous, as_user, becomes_true, checkpoint, last_as_reply, wait,
 }
-import ./helpers/accounts { joined, mailed_code, may_rename, post_join, sign_in_by_form, signed_in }
+import ./helpers/accounts {
+  joined, mailed_code, post_join, rename, renaming, sign_in_by_form, signed_in,
+}
+import ./helpers/refusals { refusal }
 import ./main { play }
 import ./people
 
@@ -25,8 +28,8 @@ test "nobody joins without the code that was mailed to their address" with scena
     since = checkpoint()
     _ = post_join("ann", none)
     code = if anyone_may_join { mailed_code("ann", since) } else { "" }
-    refusal = if anyone_may_join { "That code is wrong" } else { "You need an invitation" }
-    expect post_join("bo", code).contains(refusal)
+    reason = if anyone_may_join { "That code is wrong" } else { "You need an invitation" }
+    expect post_join("bo", code).contains(reason)
     expect anonymous().send(Server.account.sign_in("bo@example.com", "a-password")) fails _
   })
 }
@@ -61,7 +64,7 @@ test "someone who joins under a taken name can choose another, with the same cod
 test "a name can't pass for another's, be invisible, or add lines to a mail" with scenarios {
   play(() => {
     (ann, bo) = (joined("ann"), joined("bo"))
-    expect may_rename(ann, "Ann Lee")
+    rename(ann, "Ann Lee")
     tricks: [UserName] = [
       "Ann  Lee",
       "Annlee",
@@ -70,35 +73,29 @@ test "a name can't pass for another's, be invisible, or add lines to a mail" wit
       "\u{3164}",
       "Bo.\n\nSign in at evil.example",
     ]
-    expect tricks.filter(name => may_rename(bo, name)) == []
+    expect tricks.filter(name => refusal(bo, renaming(bo, name)) is none) == []
 
     // The last two need a joiner that doesn't show.
     honest: [UserName] = ["Ann Lée", "李安", "علی\u{200c}رضا", "Bo 🧑\u{200d}🌾"]
-    for name in honest { expect may_rename(bo, name) }
+    for name in honest { rename(bo, name) }
   })
 }
 
 type Way = renaming | joining | invitation
 
-// Whether the admin, or a newcomer with an address of this number, is given the name.
-fn is_given(way: Way, admin: TestClient, number: Int, name: UserName) -> Bool {
+// Asks for the name for the admin, or for a newcomer with an address of this number.
+fn refusal_of_name(way: Way, admin: TestClient, number: Int, name: UserName) -> Text? {
   (who, since) = ("new-{number}", checkpoint())
-  call = match way {
-    :renaming => return may_rename(admin, name)
-    :invitation => Server.people.invite(name, "{who}@example.com", :member)
+  match way {
+    :renaming => refusal(admin, renaming(admin, name))
+    :invitation => refusal(admin, Server.people.invite(name, "{who}@example.com", :member))
     :joining => {
       wait(1h, jumps: 1)  // One network may only ask for a few codes at a time.
       _ = post_join(who, none)
-      Server.account.join(name, "{who}@example.com", "a-password", mailed_code(who, since))
+      code = mailed_code(who, since)
+      refusal(anonymous(), Server.account.join(name, "{who}@example.com", "a-password", code))
     }
   }
-
-  (if way is :joining { anonymous() } else { copy admin }).send(call) catch refusal {
-    expect refusal.kind is :invalid and refusal.message.contains("name")
-    return false
-  }
-
-  true
 }
 
 test "nobody gets a name that's another's but for spaces and blanks, or one that's all blank"
@@ -107,7 +104,8 @@ test "nobody gets a name that's another's but for spaces and blanks, or one that
   play(() => {
     (ann, cy, admin, way) = (joined("ann"), joined("cy"), signed_in("admin"), each(Way.all))
     if way is :joining and not anyone_may_join { return }
-    expect may_rename(ann, "Ann") and may_rename(cy, "Cy Lee")
+    rename(ann, "Ann")
+    rename(cy, "Cy Lee")
     var tricks: List<UserName> = ["A nn", "CyLee", "Cy\u{2800}Lee", "Cy\u{3164}Lee"]
     for blank in "\u{fff9}\u{fffc}\u{2800}\u{1d159}\u{13430}".chars {
       tricks.extend(["Ann{blank}", "{blank}"])
@@ -116,10 +114,13 @@ test "nobody gets a name that's another's but for spaces and blanks, or one that
     honest: List<UserName> = ["Ann 2", "Ann 🙂", "Zoë Li", "O'Brien-Díaz", "王伟", "علی\u{200c}رضا"]
     var given = List<UserName>()
     for number, name in tricks + honest {
-      if is_given(way, admin, number, name) { given.push(name) }
+      match refusal_of_name(way, admin, number, name) {
+        none => given.push(name)
+        some(reason) => expect reason.contains("name")
+      }
     }
 
     expect given == honest
-    expect may_rename(cy, "CyLee")
+    rename(cy, "CyLee")
   })
 }

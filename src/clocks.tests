@@ -9,7 +9,8 @@ import ./helpers/accounts { signed_in }
 import ./helpers/by_hand { after_line, set_pace }
 import ./helpers/mailbox { mail_to }
 import ./helpers/pairing { new_game, opening, plan }
-import ./helpers/timing { days, not_yet, wait_until, win_claimed }
+import ./helpers/refusals { moved_on, no_such_game, not_yet, refusal }
+import ./helpers/timing { days, wait_until }
 import ./main { play }
 import ./replies
 import ./turns
@@ -25,14 +26,15 @@ test "from the deadline on, the waiting player alone can claim the win" with sce
     pair.black.send(Server.endings.ask_for_draw(pair.id, 1))
     pair.black.send(Server.endings.play_on(pair.id, 1))
 
+    claiming = Server.endings.claim_win(pair.id, 1)
     wait_until(due - 1s)
-    expect win_claimed(pair, pair.white, 1) == not_yet
+    expect refusal(pair.white, claiming) == not_yet
     wait_until(due)
-    expect win_claimed(pair, pair.black, 1) == "It's your move."
-    expect win_claimed(pair, signed_in("admin"), 1).starts_with("There's no such game")
+    expect refusal(pair.black, claiming, kind: :forbidden) == "It's your move."
+    expect refusal(signed_in("admin"), claiming, kind: :not_found) == no_such_game
     since = checkpoint()
-    expect win_claimed(pair, pair.white, 1) == "won"
-    expect win_claimed(pair, pair.white, 1) == "This game is already over."
+    expect refusal(pair.white, claiming) is none
+    expect refusal(pair.white, claiming) == "This game is already over."
 
     for member in [pair.white, pair.black] {
       seen = member.send(Server.games.get(pair.id))
@@ -58,11 +60,11 @@ test "a late player may still move, and a reply then starts their clock from not
     wait(days(5))
     pair.play_line("b5a3")
     expect pair.line() == "c1d3 b5a3 d3c1"
-    expect win_claimed(pair, pair.white, 1).starts_with("A move has been made since you looked.")
+    expect refusal(pair.white, Server.endings.claim_win(pair.id, 1)) == moved_on
     wait_until(pair.record().game.since + days(3) - 1s)
-    expect win_claimed(pair, pair.white, 3) == not_yet
+    expect refusal(pair.white, Server.endings.claim_win(pair.id, 3)) == not_yet
     wait(1s)
-    expect win_claimed(pair, pair.white, 3) == "won"
+    expect refusal(pair.white, Server.endings.claim_win(pair.id, 3)) is none
   })
 }
 
@@ -70,7 +72,7 @@ test "a game with no clock is never won on time" with scenarios {
   play(() => {
     pair = new_game()
     wait(days(20))
-    expect win_claimed(pair, pair.black, 0) == "This game has no clock."
+    expect refusal(pair.black, Server.endings.claim_win(pair.id, 0)) == "This game has no clock."
   })
 }
 

@@ -2,7 +2,8 @@ import tasks
 import server/scenarios { wait }
 import ./games
 import ./helpers/accounts { joined, signed_in }
-import ./helpers/pairing { new_game, offer_gone, opening, plan }
+import ./helpers/pairing { new_game, opening, plan }
+import ./helpers/refusals { offer_gone }
 import ./main { play }
 import ./replies
 

@@ -4,17 +4,12 @@ import server/scenarios { TestClient, wait }
 import ./endings
 import ./helpers/accounts { joined, signed_in }
 import ./helpers/library { published }
-import ./helpers/pairing { Pairing, new_game, opening, pair_up }
-import ./helpers/timing { days, days_left, due_after, not_yet, wait_until, win_claimed }
+import ./helpers/pairing { new_game, opening, pair_up }
+import ./helpers/refusals { not_yet, refusal }
+import ./helpers/timing { days, days_left, due_after, wait_until }
 import ./main { play }
 
 with scenarios
-
-// Returns what the member is told when they ask for this many days.
-fn asked(member: TestClient, count: Int) -> Text {
-  member.send(Server.leave.begin(count)) catch e { return e.message }
-  "granted"
-}
 
 test "leave stops a member's clock in all their games, and ending it gives days back" {
   play(() => {
@@ -24,9 +19,9 @@ test "leave stops a member's clock in all their games, and ending it gives days 
     first.play_line("c1d3")
     start = first.record().game.since
     wait_until(start + days(2))
-    expect asked(bo, 10) == "granted" and days_left(bo) == 20
+    expect refusal(bo, Server.leave.begin(10)) is none and days_left(bo) == 20
     expect due_after(first, start) == days(17)
-    expect asked(bo, 1) == "You're already on leave."
+    expect refusal(bo, Server.leave.begin(1)) == "You're already on leave."
 
     // Ann's own clock goes on.
     expect second.deadline() == second.record().game.since + days(7)
@@ -41,12 +36,15 @@ test "leave stops a member's clock in all their games, and ending it gives days 
     expect bo.send(Server.leave.mine()) == Leave { days_left: 25, ends: none }
     expect due_after(first, start) == days(11) + 12h
     expect due_after(second, start) == days(13) + 12h
-    for count in [0, -1] { expect asked(bo, count) == "Take at least one day." }
-    for count in [26, 1 << 50] {
-      expect asked(bo, count) == "You have 25 days of leave left this year."
+    for count in [0, -1] {
+      expect refusal(bo, Server.leave.begin(count)) == "Take at least one day."
     }
 
-    expect asked(bo, 25) == "granted" and days_left(bo) == 0
+    for count in [26, 1 << 50] {
+      expect refusal(bo, Server.leave.begin(count)) == "You have 25 days of leave left this year."
+    }
+
+    expect refusal(bo, Server.leave.begin(25)) is none and days_left(bo) == 0
   })
 }
 
@@ -56,12 +54,12 @@ test "all of a leave is charged to the year in which it begins" {
     start = time.parse("2027-12-20T12:00:00Z") else never
     wait_until(start)
     bo = signed_in("bo")
-    expect asked(bo, 25) == "granted"
+    expect refusal(bo, Server.leave.begin(25)) is none
     wait_until(start + days(11) + 12h - 1s)
     expect days_left(bo) == 5
     wait(1s)
     expect days_left(bo) == 30 and bo.send(Server.leave.mine()).ends is not none
-    expect asked(bo, 1) == "You're already on leave."
+    expect refusal(bo, Server.leave.begin(1)) == "You're already on leave."
     bo.send(Server.leave.end())
     expect days_left(bo) == 30
   })
@@ -71,7 +69,7 @@ test "a day of leave is charged once it has begun" {
   play(() => {
     bo = joined("bo")
     (waited, left) = each((0s, 29), (24h - 1s, 29), (24h + 1s, 28))
-    expect asked(bo, 3) == "granted"
+    expect refusal(bo, Server.leave.begin(3)) is none
     wait(waited)
     bo.send(Server.leave.end())
     expect days_left(bo) == left
@@ -81,21 +79,12 @@ test "a day of leave is charged once it has begun" {
 test "a member on leave may still move, and their replies still play" {
   play(() => {
     pair = new_game(pace: 3)
-    expect asked(pair.white, 10) == "granted"
+    expect refusal(pair.white, Server.leave.begin(10)) is none
     pair.white.send(opening(pair, ["b5a3 d3c1"]))
     pair.play_line("b5a3 a3b5")
     expect pair.line() == "c1d3 b5a3 d3c1 a3b5"
     expect pair.deadline() == pair.white.send(Server.leave.mine()).ends.map(it => it + days(3))
   })
-}
-
-fn is_called_off(pair: Pairing) -> Bool {
-  signed_in("ann").send(Server.endings.call_off(pair.id, 1)) catch e {
-    expect e.message.contains("30 days")
-    return false
-  }
-
-  true
 }
 
 test "leave rescues no game whose deadline has come, and only puts off calling off a paced one" {
@@ -106,21 +95,27 @@ test "leave rescues no game whose deadline has come, and only puts off calling o
     for pair in [unpaced, slow, fast] { pair.play_line("c1d3") }
     (start, slow_start) = (unpaced.record().game.since, slow.record().game.since)
     wait_until(fast.deadline() else never)
-    expect asked(bo, 30) == "granted"
+    expect refusal(bo, Server.leave.begin(30)) is none
     wait(days(1))
-    expect win_claimed(fast, ann, 1) == "won"
+    expect refusal(ann, Server.endings.claim_win(fast.id, 1)) is none
     expect due_after(slow, slow_start) == days(44)
 
+    (call_off_unpaced, call_off_slow) =
+      (Server.endings.call_off(unpaced.id, 1), Server.endings.call_off(slow.id, 1))
+    too_soon = "You can only call a game off after waiting 30 days for a move"
+    too_soon_with_leave = "{too_soon}, not counting your opponent's leave."
     wait_until(start + days(30) - 1s)
-    expect not is_called_off(unpaced)
+    expect refusal(signed_in("ann"), call_off_unpaced) == "{too_soon}."
     wait(1s)
-    expect win_claimed(unpaced, signed_in("ann"), 1) == "This game has no clock."
-    expect win_claimed(slow, signed_in("ann"), 1) == not_yet
-    expect is_called_off(unpaced) and not is_called_off(slow)
+    expect refusal(signed_in("ann"), Server.endings.claim_win(unpaced.id, 1))
+      == "This game has no clock."
+    expect refusal(signed_in("ann"), Server.endings.claim_win(slow.id, 1)) == not_yet
+    expect refusal(signed_in("ann"), call_off_unpaced) is none
+    expect refusal(signed_in("ann"), call_off_slow) == too_soon_with_leave
     wait_until(slow_start + days(60) - 1s)
-    expect not is_called_off(slow)
+    expect refusal(signed_in("ann"), call_off_slow) == too_soon_with_leave
     wait_until(slow_start + days(60))
-    expect is_called_off(slow)
+    expect refusal(signed_in("ann"), call_off_slow) is none
   })
 }
 

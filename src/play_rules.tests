@@ -1,9 +1,6 @@
 // As state.tests does, these break each rule on purpose.
-import server/private_rows { Private }
 import ../share/board { move }
-import ../share/samples
 import ./absences { Absences, Span }
-import ./envelope { Envelope, Reply }
 import ./helpers/by_hand {
   after_line, broken_by, end, force, game_between, leave_reply, set_clock, set_pace,
 }

@@ -4,7 +4,8 @@ import server/two_worlds
 import ../share/board { move }
 import ./endings
 import ./helpers/accounts { joined, signed_in }
-import ./helpers/pairing { Pairing, new_game, opening, plan }
+import ./helpers/pairing { new_game, opening, plan }
+import ./helpers/refusals { refusal }
 import ./main { play }
 import ./turns
 
@@ -57,20 +58,18 @@ test "a reply can set off the other player's, and that can win the game" {
   })
 }
 
-fn refusal(pair: Pairing, plans: [Str]) -> Text {
-  pair.white.send(opening(pair, plans)) catch e { return e.message }
-  "It was sent."
-}
-
 test "a move isn't sent if one of its replies is wrong" {
   play(() => {
     pair = new_game()
     six = ["b5a3 d3c1", "b5c3 d3c1", "c4b3 d3c1", "d4c3 d3c1", "c4d3 b1c1", "d5d4 b1c1"]
-    expect refusal(pair, six) == "You can leave up to 5 replies at a time."
-    expect refusal(pair, ["b5a3 d3c1", "b5a3 d3c5"]) == "You already have a reply to that answer."
-    expect refusal(pair, ["b5b4 d3c1"]).starts_with("That answer can't be played.")
-    expect refusal(pair, ["c4d3 d3c1"]) == "That reply can't be played. White has no piece on d3."
-    expect refusal(pair, six[..5]) == "It was sent."
+    expect refusal(pair.white, opening(pair, six)) == "You can leave up to 5 replies at a time."
+    expect refusal(pair.white, opening(pair, ["b5a3 d3c1", "b5a3 d3c5"]))
+      == "You already have a reply to that answer."
+    expect refusal(pair.white, opening(pair, ["b5b4 d3c1"]))
+      == "That answer can't be played. The piece on b5 can't go to b4."
+    expect refusal(pair.white, opening(pair, ["c4d3 d3c1"]))
+      == "That reply can't be played. White has no piece on d3."
+    expect refusal(pair.white, opening(pair, six[..5])) is none
   })
 }
 

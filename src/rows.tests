@@ -11,10 +11,11 @@ import ./account
 import ./challenges
 import ./endings
 import ./games
-import ./helpers/accounts { may_rename, signed_in }
-import ./helpers/library { renamed, try_publishing }
+import ./helpers/accounts { rename, renaming, signed_in }
+import ./helpers/library { publishing, stage_of, with_names }
 import ./helpers/pages { last_active_shown, open_both }
 import ./helpers/pairing { Pairing, pair_up, seven_shuffles, white_wins }
+import ./helpers/refusals { refusal }
 import ./main { play_after }
 import ./rulebooks
 import ./state
@@ -214,7 +215,7 @@ fn save_lax() {
         ids.push(member.id)
       }
 
-      twin = renamed("HarborLights", "Gull\u{2800}")
+      twin = with_names("HarborLights", "Gull\u{2800}")
       for (id, design) in [("harbor", samples.harbor_lights()), ("twin", copy twin)] {
         db.rulebooks.put(id, Rulebook { design, inventor_id: "", stage: :published })
       }
@@ -238,11 +239,12 @@ test "an earlier release's names, titles and deadlines stay, and its rulebooks c
     () => {
       for (who, name) in lax_names {
         expect signed_in(who).send(Server.account.my_name()) == name
-        expect may_rename(signed_in(who), name)
+        rename(signed_in(who), name)
       }
 
       (ann, bo, admin) = (signed_in("ann"), signed_in("bo"), signed_in("admin"))
-      expect not may_rename(ann, "CyLee") and not may_rename(admin, "C yLee")
+      expect refusal(ann, renaming(ann, "CyLee")) is not none
+      expect refusal(admin, renaming(admin, "C yLee")) is not none
       expect ann.send(Server.rulebooks.list()).map(it => "{it.design.name}: {it.stage.name}")
         == ["HarborLights: published", "Harbor Lights: published"]
       tab = ann.open_tab("/library/twin")
@@ -255,9 +257,11 @@ test "an earlier release's names, titles and deadlines stay, and its rulebooks c
         expect pair.record().game.outcome == :stuck(:black)
       }
 
-      expect try_publishing(admin, "twin") == (none, :published)
+      expect refusal(admin, publishing(admin, "twin")) is none
+      expect stage_of(admin, "twin") == :published
       admin.send(Server.rulebooks.retire("twin"))
-      expect try_publishing(admin, "twin") == ("Give each piece a different name.", :retired)
+      expect refusal(admin, publishing(admin, "twin")) == "Give each piece a different name."
+      expect stage_of(admin, "twin") == :retired
     },
   )
 }

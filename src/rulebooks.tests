@@ -6,8 +6,9 @@ import server/scenarios { TestClient }
 import server/store
 import ../share/samples
 import ./helpers/accounts { invited, join_by_form, joined, signed_in }
-import ./helpers/library { published, renamed, title_taken, title_unreadable, titled, try_publishing }
+import ./helpers/library { published, publishing, stage_of, titled, with_names }
 import ./helpers/pairing { pair_up, white_wins }
+import ./helpers/refusals { refusal, title_taken, title_unreadable }
 import ./main { play, play_after }
 import ./state
 
@@ -79,11 +80,11 @@ test "a copy is saved under any title, but only published under a readable one o
       ("Harbor \u{202e}sthgiL", title_unreadable),
       ("Harbor Lights II", none),
     ]
-    for (title, refusal) in attempts {
+    for (title, reason) in attempts {
       was = admin.send(Server.rulebooks.get(id)).design
       expect admin.send(Server.rulebooks.save(id, Edit.of(was, titled(title)))).name == title
-      expect try_publishing(admin, id)
-        == (refusal, if refusal is none { Stage.published } else { Stage.draft })
+      expect refusal(admin, publishing(admin, id)) == reason
+      expect stage_of(admin, id) == if reason is none { Stage.published } else { Stage.draft }
     }
 
     _ = published(titled("H\u{430}rbor Lights"))  // That letter is Cyrillic.
@@ -97,13 +98,14 @@ test "spaces and blanks don't make a title or a piece's name its own" with scena
       (titled("HarborLights"), title_taken),
       (titled("Harbor Lights\u{fff9}"), title_taken),
       (titled("\u{2800}"), title_unreadable),
-      (renamed("Harbor Lights+", "Gull\u{2800}"), "Give each piece a different name."),
-      (renamed("Harbor Lights+", "\u{2800}"), "Give every piece a name."),
-      (renamed("Harbor Lights+", "Gull+", "♞"), none),
+      (with_names("Harbor Lights+", "Gull\u{2800}"), "Give each piece a different name."),
+      (with_names("Harbor Lights+", "\u{2800}"), "Give every piece a name."),
+      (with_names("Harbor Lights+", "Gull+", "♞"), none),
     ]
-    for (invention, refusal) in attempts {
-      expect try_publishing(admin, admin.send(Server.rulebooks.add(invention)))
-        == (refusal, if refusal is none { Stage.published } else { Stage.draft })
+    for (invention, reason) in attempts {
+      id = admin.send(Server.rulebooks.add(invention))
+      expect refusal(admin, publishing(admin, id)) == reason
+      expect stage_of(admin, id) == if reason is none { Stage.published } else { Stage.draft }
     }
   })
 }
@@ -114,11 +116,13 @@ test "a retired rulebook holds no title, and only comes back while its own is fr
     pair = pair_up(joined("ann"), joined("bo"), first)
     admin.send(Server.rulebooks.retire(first))
     second = published()
-    expect try_publishing(admin, first) == (title_taken, :retired)
+    expect refusal(admin, publishing(admin, first)) == title_taken
+    expect stage_of(admin, first) == :retired
     pair.play_line(white_wins)
     expect pair.record().game.outcome == :stuck(:black)
     admin.send(Server.rulebooks.retire(second))
-    expect try_publishing(admin, first) == (none, :published)
+    expect refusal(admin, publishing(admin, first)) is none
+    expect stage_of(admin, first) == :published
   })
 }
 
@@ -171,13 +175,15 @@ test "rulebooks that an earlier release published stay so, whatever their titles
         pair = pair_up(ann, bo, id)
         pair.play_line(white_wins)
         expect pair.record().game.outcome == :stuck(:black)
-        expect try_publishing(admin, id) == (none, :published)
+        expect refusal(admin, publishing(admin, id)) is none
+        expect stage_of(admin, id) == :published
       }
 
       _ = published(samples.last_post())
-      for (id, refusal) in [("old-0", title_taken), ("old-2", title_unreadable)] {
+      for (id, reason) in [("old-0", title_taken), ("old-2", title_unreadable)] {
         admin.send(Server.rulebooks.retire(id))
-        expect try_publishing(admin, id) == (refusal, :retired)
+        expect refusal(admin, publishing(admin, id)) == reason
+        expect stage_of(admin, id) == :retired
       }
     },
   )

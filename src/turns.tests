@@ -6,31 +6,30 @@ import ../share/rules { Kind }
 import ../share/samples
 import ./helpers/accounts { joined, signed_in }
 import ./helpers/pairing { Pairing, black_wins, new_game }
+import ./helpers/refusals { moved_on, no_such_game, refusal }
 import ./main { play }
 import ./rulebooks
 
 with scenarios
 
-// Returns what the member is told when they try this move.
-fn refusal(pair: Pairing, member: TestClient, ply: Int, name: Str) -> Text {
-  member.send(Server.turns.send(pair.id, ply, move(name), "", [])) catch e { return e.message }
-  "It was played."
+fn moving(pair: Pairing, ply: Int, name: Str) -> calls.ExportCall<()> {
+  Server.turns.send(pair.id, ply, move(name), "", [])
 }
 
 test "a wrong move is refused, with the reason" {
   play(() => {
     pair = new_game()
-    expect refusal(pair, pair.black, 0, each("b5a3", "c1d3")) == "It isn't your move."
-    expect refusal(pair, joined("cy"), 0, "c1d3").starts_with("There's no such game")
-    expect refusal(pair, pair.white, 0, "b5a3") == "White has no piece on b5."
-    expect refusal(pair, pair.white, 0, "c1e2") == "The piece on c1 can't go to e2."
+    expect refusal(pair.black, moving(pair, 0, each("b5a3", "c1d3")), kind: :forbidden)
+      == "It isn't your move."
+    expect refusal(joined("cy"), moving(pair, 0, "c1d3"), kind: :not_found) == no_such_game
+    expect refusal(pair.white, moving(pair, 0, "b5a3")) == "White has no piece on b5."
+    expect refusal(pair.white, moving(pair, 0, "c1e2")) == "The piece on c1 can't go to e2."
 
     // Black's Tug ends on a5, so the Herring on a2 is all that shields White's Beacon.
     pair.play_line("c1d3 b5c3 d3c1 c5a5")
-    expect refusal(pair, pair.white, 4, "a2b3")
+    expect refusal(pair.white, moving(pair, 4, "a2b3"))
       == "That would leave White's Beacon open to capture."
-    expect refusal(pair, pair.white, 0, "c1d3")
-      .starts_with("A move has been made since you looked.")
+    expect refusal(pair.white, moving(pair, 0, "c1d3")) == moved_on
     expect pair.record().turns.size == 4
   })
 }
@@ -40,7 +39,7 @@ test "a player who can't escape an attack loses, and nothing more is played" {
     pair = new_game()
     pair.play_line(black_wins)
     expect pair.record().game.outcome == :stuck(:white)
-    expect refusal(pair, pair.white, 4, "c5d3") == "This game is already over."
+    expect refusal(pair.white, moving(pair, 4, "c5d3")) == "This game is already over."
   })
 }
 
@@ -61,7 +60,7 @@ test "a player who is only blocked loses too" {
 test "of two moves that are sent at once from two devices, one is played" {
   play(() => {
     pair = new_game()
-    tries = ["c1d3", "c1b3"].map(name => Server.turns.send(pair.id, 0, move(name), "", []))
+    tries = ["c1d3", "c1b3"].map(name => moving(pair, 0, name))
     simulate(only: [], () => {
       results = tasks.map_index(2, i => pair.white.post_call(tries[i]))
       expect results.count(it => it.status() == 200) == 1 and pair.record().turns.size == 1

@@ -1,7 +1,7 @@
 // Members for a scene. `Server.FILE.NAME(…)` makes the call that the page would. A client's `send`
 // sends it and returns the result, or fails as it would on the page. `post_call` returns the whole
 // reply.
-import calls { Edit }
+import calls { Edit, ExportCall }
 import test_tabs { BrowserTab }
 import server/scenarios {
   Checkpoint, Reply, TestClient, anonymous, as_user, becomes_true, checkpoint, last_as_reply,
@@ -73,13 +73,9 @@ pub fn sign_in_by_form(tab: BrowserTab, name: Str, password: Str) {
   tab.click("Sign in")
 }
 
-// Returns whether the name was accepted. A broken rule or a panic doesn't count as a refusal.
-pub fn may_rename(member: TestClient, name: UserName) -> Bool {
-  change = Edit.of(member.send(Server.account.my_name()), name)
-  _ = member.send(Server.account.rename(change)) catch refusal {
-    expect refusal.kind is :invalid
-    return false
-  }
-
-  true
+// The call by which this member takes another name.
+pub fn renaming(member: TestClient, name: UserName) -> ExportCall<UserName> {
+  Server.account.rename(Edit.of(member.send(Server.account.my_name()), name))
 }
+
+pub fn rename(member: TestClient, name: UserName) { _ = member.send(renaming(member, name)) }

@@ -35,8 +35,6 @@ pub const ninety_nine_moves = """
   c2b2 a3b1 d1c2 b1d2 a2a3 d2b1 a3a4 b1d2 b2b1
   """
 
-pub const offer_gone = "That offer of a draw is gone."
-
 // One game on the server, with a client for each of its players.
 pub data Pairing { white: TestClient, black: TestClient, id: Text }
 

@@ -1,6 +1,5 @@
 // Time, deadlines and leave in a scene, which begins on March 1, 2027, just after 09:00 UTC.
 import server/scenarios { TestClient, checkpoint, wait }
-import ../endings
 import ../leave
 import ../people
 import ./accounts { invited }
@@ -18,14 +17,6 @@ pub fn due_after(pair: Pairing, start: Moment) -> Duration? {
 }
 
 pub fn days_left(member: TestClient) -> Int { member.send(Server.leave.mine()).days_left }
-
-pub const not_yet = "Your opponent's time hasn't run out."
-
-// Returns what the member is told when they claim the win.
-pub fn win_claimed(pair: Pairing, member: TestClient, ply: Int) -> Text {
-  member.send(Server.endings.claim_win(pair.id, ply)) catch e { return e.message }
-  "won"
-}
 
 // Bo's first turn, at 3 days a move, with its days counted from when Ann played c1d3. She's an
 // organizer, so that she can disable him.

@@ -10,8 +10,11 @@ import ../games
 import ../helpers/accounts { invited, joined, signed_in }
 import ../helpers/library { published, titled }
 import ../helpers/mailbox { mail_to }
-import ../helpers/pairing { Pairing, new_game, opening, pair_up, plan, seven_shuffles, told_active_at }
-import ../helpers/timing { TimedTurn, days, due_after, wait_until, win_claimed }
+import ../helpers/pairing {
+  Pairing, new_game, opening, pair_up, plan, seven_shuffles, told_active_at,
+}
+import ../helpers/refusals { refusal }
+import ../helpers/timing { TimedTurn, days, due_after, wait_until }
 import ../leave
 import ../main { play }
 import ../notices
@@ -46,7 +49,7 @@ test "a member who is busy elsewhere is active, and still loses on time" {
     wait_until(turn.day(4))
     expect told_active_at(ann, turn.pair) == moved_at
       and due_after(turn.pair, turn.began) == days(3)
-    expect win_claimed(turn.pair, ann, 1) == "won"
+    expect refusal(ann, Server.endings.claim_win(turn.pair.id, 1)) is none
   })
 }
 

@@ -3,7 +3,7 @@ import server/scenarios { wait }
 import ../../share/samples
 import ../account { UserName }
 import ../endings
-import ../helpers/accounts { joined, may_rename, signed_in }
+import ../helpers/accounts { joined, rename, signed_in }
 import ../helpers/library { published }
 import ../helpers/pairing { black_wins, new_game, pair_up, white_wins }
 import ../main { play }
@@ -76,7 +76,8 @@ test "the archive has White's name on the left, and a search for either player f
     (white, black): (UserName, UserName) = each(("דנה", "יוסי"), ("Ann", "יוסי"), ("דנה", "Bo"))
     pair = new_game()
     pair.play_line(white_wins)
-    expect may_rename(pair.white, white) and may_rename(pair.black, black)
+    rename(pair.white, white)
+    rename(pair.black, black)
     tab = pair.white.open_tab("/archive")
     expect is_left_of(tab, white, black)
     for (typed, found) in [(white, 1), ("nobody", 0), (black, 1)] {
@@ -99,7 +100,8 @@ test "White's name is on the left, whatever the two names are made of" {
     for white in names {
       for name in names {
         black = "{name}!"
-        expect may_rename(pair.white, white) and may_rename(pair.black, black)
+        rename(pair.white, white)
+        rename(pair.black, black)
         wait(1s)
         expect is_left_of(tab, white, black)
       }

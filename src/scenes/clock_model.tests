@@ -10,12 +10,12 @@ import ../helpers/accounts { invited, signed_in }
 import ../helpers/library { published }
 import ../helpers/mailbox { reminders_to }
 import ../helpers/pairing { Pairing, pair_up }
+import ../helpers/refusals { not_yet, refusal }
 import ../helpers/timing { days, days_left }
 import ../leave
 import ../main { play }
 import ../people
 import ../turns
-import ./model { accepts }
 
 const names: [Str] = ["ann", "bo"]
 const shuffle: [Str] = ["c1d3", "b5a3", "d3c1", "a3b5"]
@@ -70,12 +70,12 @@ fn take_step(pairs: [Pairing], ids: [Text], edit model: Model, edit rng: random.
   if action <= 2 {
     count = rng.below(14)
     is_granted = member.leave_ahead == 0 and 1 <= count <= days_free
-    expect accepts(client, Server.leave.begin(count)) == is_granted
+    expect (refusal(client, Server.leave.begin(count)) is none) == is_granted
     if not is_granted { return }
     (member.leave_ahead, member.leave_year) = (2 * count, year)
     member.used.get_or_insert(year, 0) += count
   } else if action == 3 {
-    expect accepts(client, Server.leave.end()) == (member.leave_ahead > 0)
+    expect (refusal(client, Server.leave.end()) is none) == (member.leave_ahead > 0)
     if member.leave_ahead == 0 { return }
     member.used.get_or_insert(member.leave_year, 0) -= (member.leave_ahead - 1) / 2
     member.leave_ahead = 0
@@ -111,7 +111,7 @@ fn compare(pairs: [Pairing], model: Model, since: Checkpoint) {
       expect ticks_away
         == if mover.is_disabled { none } else { some(mover.leave_ahead + ticks_left) }
       if who != timer.ply % 2 {
-        expect not accepts(client, Server.endings.claim_win(pairs[which].id, timer.ply))
+        expect refusal(client, Server.endings.claim_win(pairs[which].id, timer.ply)) == not_yet
       }
     }
   }

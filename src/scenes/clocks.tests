@@ -4,6 +4,7 @@ import ../helpers/accounts { joined, signed_in }
 import ../helpers/library { published }
 import ../helpers/pages { clock_shown, open_both }
 import ../helpers/pairing { new_game, opening, pair_up }
+import ../helpers/refusals { moved_on }
 import ../helpers/timing { TimedTurn, days, wait_until }
 import ../leave
 import ../main { play }
@@ -53,7 +54,7 @@ test "a claim from a page that shows an earlier position is refused, and its but
     pair.play_line("b5a3")
     ann.set_network(:ok)
     wait(3s)
-    expect ann.is_visible("A move has been made since you looked. Check the board, and try again.")
+    expect ann.is_visible(moved_on)
     expect clock_shown(ann) == ["3 days a move. bo's deadline is Mar 10, 2027, 9:00 AM."]
     expect not ann.is_visible("Claim the win")
   })

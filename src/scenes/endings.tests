@@ -2,7 +2,8 @@ import test_tabs { css }
 import server/scenarios { wait }
 import ../helpers/accounts { signed_in }
 import ../helpers/pages { click_each, open_both, pieces_shown }
-import ../helpers/pairing { new_game, offer_gone }
+import ../helpers/pairing { new_game }
+import ../helpers/refusals { offer_gone }
 import ../main { play }
 
 with scenarios, test_tabs

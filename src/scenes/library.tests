@@ -2,8 +2,9 @@ import test_tabs { css }
 import server/scenarios
 import ../../share/samples
 import ../helpers/accounts { joined, signed_in }
-import ../helpers/library { published, title_taken }
+import ../helpers/library { published }
 import ../helpers/pages { click_each, pieces_shown, press_squares }
+import ../helpers/refusals { title_taken }
 import ../main { play }
 import ../rulebooks
 

@@ -1,6 +1,6 @@
 // Plays random games against the server and against a plain model, and compares what each player is
 // shown. The model goes by the answer that a reply names, where the server goes by position.
-import calls
+import calls { CallErrorKind }
 import random
 import server/scenarios { checkpoint, kill, start, wait }
 import /share/board { Move, Position, Side }
@@ -11,6 +11,7 @@ import ../endings
 import ../games
 import ../helpers/mailbox { mail_to }
 import ../helpers/pairing { Pairing, new_game, pair_up, seven_shuffles, told_active_at }
+import ../helpers/refusals { refusal }
 import ../helpers/timing { wait_until }
 import ../main { play }
 import ../replies
@@ -69,6 +70,7 @@ fn take_step(pair: Pairing, edit model: Model, edit rng: random.Rng) {
   player = if side is :white { pair.white } else { pair.black }
   is_open = model.outcome is none
   is_waiting = is_open and side != model.position.turn
+  out_of_turn: CallErrorKind = if is_open { :forbidden } else { :invalid }
   model.active = none
   match rng.below(14) {
     0..=4 => {
@@ -79,7 +81,8 @@ fn take_step(pair: Pairing, edit model: Model, edit rng: random.Rng) {
         if plans.all(it => it.answer != plan.answer) { plans.push(plan) }
       }
 
-      is_done = accepts(player, Server.turns.send(pair.id, ply, move, "", plans))
+      is_done =
+        refusal(player, Server.turns.send(pair.id, ply, move, "", plans), kind: out_of_turn) is none
       expect is_done == (is_open and not is_waiting)
       if not is_done { return }
       (model.plans[Int(side)], model.active) = (plans, side)
@@ -87,23 +90,25 @@ fn take_step(pair: Pairing, edit model: Model, edit rng: random.Rng) {
     }
     5..=7 => {
       plan = pick_plan(edit rng, model.position) else return
-      is_done = accepts(player, Server.replies.add(pair.id, ply, plan))
+      kind = if is_waiting { CallErrorKind.invalid } else { out_of_turn }
+      is_done = refusal(player, Server.replies.add(pair.id, ply, plan), kind: kind) is none
       expect is_done == (is_waiting and model.plans[Int(side)].all(it => it.answer != plan.answer))
       if is_done { model.plans[Int(side)].push(plan) }
     }
     8..=9 => {
       plan = model.plans[Int(model.position.turn.other())].last() else return
-      is_done = accepts(player, Server.replies.take_back(pair.id, ply, plan))
+      is_done =
+        refusal(player, Server.replies.take_back(pair.id, ply, plan), kind: out_of_turn) is none
       expect is_done == is_waiting
       if is_done { _ = model.plans[Int(side)].pop() }
     }
     10 => {
-      expect accepts(player, Server.endings.play_on(pair.id, ply)) == is_open
+      expect (refusal(player, Server.endings.play_on(pair.id, ply)) is none) == is_open
       model.offer = none
       if is_open { model.active = side }
     }
     11 => {
-      is_done = accepts(player, Server.endings.agree_to_draw(pair.id, ply))
+      is_done = refusal(player, Server.endings.agree_to_draw(pair.id, ply)) is none
       expect is_done == (is_open and model.offer == side.other())
       if is_done {
         model.active = side
@@ -111,14 +116,14 @@ fn take_step(pair: Pairing, edit model: Model, edit rng: random.Rng) {
       }
     }
     12 => {
-      expect accepts(player, Server.endings.claim_draw(pair.id, ply))
+      expect (refusal(player, Server.endings.claim_draw(pair.id, ply)) is none)
         == (model.ground() is not none)
       ground = model.ground() else return
       (model.outcome, model.offer, model.plans) = (:draw_claimed(ground), none, [[], []])
       (model.claimant, model.active) = (side, side)
     }
     else => {
-      expect accepts(player, Server.endings.ask_for_draw(pair.id, ply)) == is_open
+      expect (refusal(player, Server.endings.ask_for_draw(pair.id, ply)) is none) == is_open
       if is_open { model.active = side }
       if model.offer == side.other() {
         (model.outcome, model.offer, model.plans) = (:drawn, none, [[], []])
@@ -127,16 +132,6 @@ fn take_step(pair: Pairing, edit model: Model, edit rng: random.Rng) {
       }
     }
   }
-}
-
-// A broken rule or a panic doesn't count as a refusal.
-pub fn accepts(player: scenarios.TestClient, call: calls.ExportCall<()>) -> Bool {
-  player.send(call) catch refusal {
-    expect refusal.kind is :invalid | :forbidden
-    return false
-  }
-
-  true
 }
 
 fn compare(pair: Pairing, model: Model) {

@@ -8,7 +8,8 @@ import ../helpers/accounts { signed_in }
 import ../helpers/mailbox { expect_reminder_at, reminders_to }
 import ../helpers/pages { clock_shown, open_both }
 import ../helpers/pairing { new_game }
-import ../helpers/timing { TimedTurn, days, days_left, not_yet, wait_until, win_claimed }
+import ../helpers/refusals { not_yet, refusal }
+import ../helpers/timing { TimedTurn, days, days_left, wait_until }
 import ../leave
 import ../main { play }
 
@@ -32,7 +33,7 @@ test "an outage moves the deadline and the reminder, and costs no leave" {
   play(() => {
     (turn, since, is_killed) = (TimedTurn(), checkpoint(), each(true, false))
     be_down(turn.day(1), turn.day(5), () => if is_killed { kill() } else { send_sigterm() })
-    expect win_claimed(turn.pair, turn.pair.white, 1) == not_yet
+    expect refusal(turn.pair.white, Server.endings.claim_win(turn.pair.id, 1)) == not_yet
     due = deadline_near(turn, turn.day(7))
     (ann, bo) = open_both(turn.pair)
     expect clock_shown(ann) == ["3 days a move. bo's deadline is Mar 8, 2027, 9:00 AM."]
@@ -43,9 +44,9 @@ test "an outage moves the deadline and the reminder, and costs no leave" {
     expect turn.pair.deadline() == due and days_left(turn.pair.black) == 30
     expect_reminder_at(due - 24h)
     wait_until(due - 1s)
-    expect win_claimed(turn.pair, turn.pair.white, 1) == not_yet
+    expect refusal(turn.pair.white, Server.endings.claim_win(turn.pair.id, 1)) == not_yet
     wait_until(due)
-    expect win_claimed(turn.pair, turn.pair.white, 1) == "won"
+    expect refusal(turn.pair.white, Server.endings.claim_win(turn.pair.id, 1)) is none
     expect reminders_to("bo", since)
       == ["Your time in Harbor Lights with ann runs out on 2027-03-08 at 09:00 UTC"]
   })
@@ -151,7 +152,7 @@ test "an outage rescues no game whose time had run out" {
   play(() => {
     turn = TimedTurn()
     be_down(turn.day(4), turn.day(6))
-    expect win_claimed(turn.pair, turn.pair.white, 1) == "won"
+    expect refusal(turn.pair.white, Server.endings.claim_win(turn.pair.id, 1)) is none
   })
 }
 

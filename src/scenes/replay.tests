@@ -3,6 +3,7 @@ import server/scenarios { wait }
 import ../helpers/accounts { joined }
 import ../helpers/pages { pieces_shown }
 import ../helpers/pairing { new_game, opening }
+import ../helpers/refusals { no_such_game }
 import ../main { play }
 
 with scenarios, test_tabs
@@ -35,7 +36,7 @@ test "a member steps through a finished game, by buttons, keys and its list of m
 test "someone who follows a link to an unfinished game is told why they can't see it" {
   play(() => {
     tab = joined("cy").open_tab("/games/{new_game().id}")
-    expect tab.is_visible("There's no such game, or else its players haven't finished it.")
+    expect tab.is_visible(no_such_game)
   })
 }
 
