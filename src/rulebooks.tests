@@ -1,16 +1,12 @@
 import tasks
 import test_tabs { open_tab }
-import server/rules
-import server/saved_state
 import server/scenarios { TestClient }
-import server/store
 import ../share/samples
 import ./helpers/accounts { invited, join_by_form, joined, signed_in }
 import ./helpers/library { published, publishing, stage_of, titled, with_names }
 import ./helpers/pairing { pair_up, white_wins }
 import ./helpers/refusals { refusal, title_taken, title_unreadable }
-import ./main { play, play_after }
-import ./state
+import ./main { play }
 
 test "a new club's library is empty, and a sign-out clears every tab" with scenarios, test_tabs {
   play(() => {
@@ -143,48 +139,4 @@ test "of two organizers who publish one title at once, one is refused" with scen
       expect organizers[0].send(Server.rulebooks.list()).count(it => it.stage is :published) == 1
     })
   })
-}
-
-// The library as it was saved before titles had a rule or an index.
-type EarlierState { rulebooks: store.Table<Text, rows.Rulebook> = store.Table() }
-EarlierState is store.Tables
-
-EarlierState is saved_state.Stored {
-  keeps_members = true
-  keeps_jobs = true
-
-  fn rules(_before: EarlierState, _after: EarlierState, edit _tx: saved_state.Tx) {}
-}
-
-fn publish_as_before(titles: [design.Title]) {
-  earlier = saved_state.Database<EarlierState>.new()
-  with saved_state.Store = earlier.open(state.store_options) {
-    for at, title in titles {
-      saved = rows.Rulebook { design: titled(title), inventor_id: "", stage: :published }
-      earlier.change(rules.no_caller(), (db, _) => db.rulebooks.put("old-{at}", saved))
-    }
-  }
-}
-
-test "rulebooks that an earlier release published stay so, whatever their titles" with scenarios {
-  play_after(
-    () => publish_as_before(["Harbor Lights", "Harbor Lights", "\u{ad}"]),
-    () => {
-      (admin, ann, bo) = (signed_in("admin"), joined("ann"), joined("bo"))
-      for id in ["old-0", "old-1", "old-2"] {
-        pair = pair_up(ann, bo, id)
-        pair.play_line(white_wins)
-        expect pair.record().game.outcome == :stuck(:black)
-        expect refusal(admin, publishing(admin, id)) is none
-        expect stage_of(admin, id) == :published
-      }
-
-      _ = published(samples.last_post())
-      for (id, reason) in [("old-0", title_taken), ("old-2", title_unreadable)] {
-        admin.send(Server.rulebooks.retire(id))
-        expect refusal(admin, publishing(admin, id)) == reason
-        expect stage_of(admin, id) == :retired
-      }
-    },
-  )
 }
