@@ -1,5 +1,5 @@
 import test_tabs
-import server/scenarios { Checkpoint, checkpoint, last_as_reply, wait }
+import server/scenarios { PeerResponse, checkpoint, set_peer, wait }
 import ../share/board { Side }
 import ./challenges
 import ./endings
@@ -96,6 +96,28 @@ test "members hear of a challenge, of their first move, and of a resignation" {
     wait(6m)
     expect mail_to("bo", later) == "Your game of Harbor Lights with ann is over."
     expect mail_to("ann", later) is none
+  })
+}
+
+test "a notice outlasts a sick relay and is then sent once, unless its address was refused" {
+  play(() => {
+    pair = new_game()
+    sickness: PeerResponse = each(:down, :drop, :stall, :status(451), :status(554), :status(550))
+    pair.play_line("c1d3")
+    set_peer("smtp", sickness)
+    wait(30m)
+    since = checkpoint()
+    set_peer("smtp", :ok, optional: true)
+    expected: Text? = if sickness is :status(550) {
+      none
+    } else {
+      "It's your move in Harbor Lights with ann."
+    }
+
+    for pause in [20m, 24h] {
+      wait(pause)
+      expect mail_to("bo", since) == expected
+    }
   })
 }
 

@@ -1,6 +1,7 @@
-import test_tabs { open_tab }
+import test_tabs { css }
 import server/scenarios { TestClient, anonymous, checkpoint, start }
-import ./helpers/accounts { id_of, invited, mailed_code, signed_in }
+import ./helpers/accounts { id_of, invited, joined, mailed_code, signed_in }
+import ./helpers/refusals { refusal }
 import ./main { play }
 import ./people
 import ./reset
@@ -22,6 +23,20 @@ test "an admin invites someone as an organizer, demotes them, and disables them"
     expect ann.send(Server.people.list()) fails e and e.kind is :forbidden
     office.click("Disable ann@example.com")
     expect ann.send(Server.people.list()) fails e and e.kind is :signed_out
+  })
+}
+
+test "deleting an invitation ends its link, and frees its address and its name"
+    with scenarios, test_tabs {
+  play(() => {
+    (admin, since) = (signed_in("admin"), checkpoint())
+    admin.send(Server.people.invite("cy", "cy@example.com", :member))
+    (code, office) = (mailed_code("cy", since), admin.open_tab("/people"))
+    expect office.count(css(".list li")) == 2
+    office.click("Delete cy@example.com")
+    expect office.count(css(".list li")) == 1 and not office.screen().contains("cy@example.com")
+    expect refusal(anonymous(), Server.reset.set_password(code, "a-password")) is not none
+    expect joined("cy").send(Server.account.my_name()) == "cy"
   })
 }
 

@@ -100,6 +100,18 @@ test "only the waiting player can add a reply or take one back" {
   })
 }
 
+test "taking one reply back twice leaves the other to be played" {
+  play(() => {
+    pair = new_game()
+    pair.white.send(opening(pair, ["b5a3 d3c5", "b5c3 b2c3"]))
+    taking_back = Server.replies.take_back(pair.id, 1, plan("b5a3 d3c5"))
+    expect refusal(pair.white, taking_back) is none
+    expect refusal(pair.white, taking_back) == "You've already taken that reply back."
+    pair.play_line("b5c3")
+    expect pair.line() == "c1d3 b5c3 b2c3"
+  })
+}
+
 test "a reply that's taken back just as the answer comes is either played or taken back" {
   play(() => {
     pair = new_game()

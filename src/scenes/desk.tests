@@ -1,11 +1,12 @@
 import test_tabs { css }
-import server/scenarios { wait }
+import server/scenarios { checkpoint, wait }
 import ../../share/samples
 import ../challenges
 import ../endings
 import ../games
-import ../helpers/accounts { joined, signed_in }
+import ../helpers/accounts { invited, joined, signed_in }
 import ../helpers/library { published }
+import ../helpers/mailbox { mail_to }
 import ../helpers/pages { click_each }
 import ../helpers/pairing { new_game, opening, pair_up, plan, two_answered_games }
 import ../main { play }
@@ -41,6 +42,23 @@ test "a member challenges another by name, who accepts" {
     wait(2s)
     expect bo.address().starts_with("/games/")
     expect ann.texts(css("#waiting :is(h3, p)")) == ["Hedgerow with bo", "Move 1, as Black"]
+  })
+}
+
+test "a challenge that's declined at once leaves both desks, and nobody is mailed" {
+  play(() => {
+    (ann, (bo, bo_id), harbor) = (joined("ann"), invited("bo"), published())
+    (desks, since) = ([ann.open_tab("/"), bo.open_tab("/")], checkpoint())
+    nothing_waiting = "Nobody is looking for a game right now."
+    _ = ann.send(Server.challenges.send(harbor, bo_id, :white))
+    wait(4m)
+    for desk in desks { expect not desk.is_visible(nothing_waiting) }
+    desks[1].click("Decline Harbor Lights from ann")
+    wait(2s)
+    for desk in desks { expect desk.is_visible(nothing_waiting) }
+    wait(10m)
+    for member in [ann, bo] { expect member.send(Server.games.mine()).is_empty() }
+    expect mail_to("ann", since) is none and mail_to("bo", since) is none
   })
 }
 

@@ -50,6 +50,25 @@ test "an organizer changes what's protected and promoted, and removes a piece" {
   })
 }
 
+test "a ninth kind of piece can't be added until one is removed" {
+  play(() => {
+    tab = signed_in("admin").open_tab("/library")
+    click_each(tab, ["Invent a game", "From the sample Harbor Lights"])
+    for _ in 0..4 {
+      tab.click("Add a piece")
+      wait(1s)
+    }
+
+    expect tab.texts(css(".kinds button"))
+      == ["Beacon", "Tug", "Gull", "Herring", "Unnamed", "Unnamed", "Unnamed", "Unnamed"]
+    expect tab.is_disabled("Add a piece") and tab.is_visible("Never moves.")
+    expect tab.is_visible("This can't be played yet. Give every piece a name.")
+    tab.click("Remove it")
+    expect tab.count(css(".kinds button")) == 7 and tab.is_enabled("Add a piece")
+    expect tab.is_visible("Choose a piece to work on.")
+  })
+}
+
 test "a step to one side is drawn on that side" {
   play(() => {
     tab = signed_in("admin").open_tab("/library")

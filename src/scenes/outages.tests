@@ -52,6 +52,20 @@ test "an outage moves the deadline and the reminder, and costs no leave" {
   })
 }
 
+test "an outage brings no second reminder, and adds nothing to the next turn" {
+  play(() => {
+    turn = TimedTurn()
+    expect_reminder_at(turn.day(2))
+    since = checkpoint()
+    be_down(turn.day(2) + 12h, turn.day(6) + 12h)
+    _ = deadline_near(turn, turn.day(7))
+    wait_until(turn.day(7) - 1h)
+    turn.pair.play_line("b5a3")
+    expect reminders_to("bo", since) == []
+    expect turn.pair.deadline() == turn.pair.record().game.since + days(3)
+  })
+}
+
 type Spell = moment | minutes | nearly_an_hour | two_hours | half_a_day
 
 table length(spell: Spell) -> Duration {

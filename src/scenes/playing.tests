@@ -81,6 +81,19 @@ test "a waiting player adds a reply and takes one back" {
   })
 }
 
+test "a player who expects an answer that would beat them is told, and has no reply to pick" {
+  play(() => {
+    pair = new_game()
+    pair.play_line("c1b3 b5a3 b3c5")
+    ann = pair.white.open_tab("/games/{pair.id}")
+    click_each(ann, ["Leave a reply", "Gull a3–c2"])
+    expect ann.is_visible("You'd have no legal move, and would lose.")
+    expect ann.is_visible("This hasn't been played.") and ann.count(css(".choices button")) == 0
+    ann.click("Never mind")
+    expect ann.is_visible("0 of 5 used") and not ann.is_visible("This hasn't been played.")
+  })
+}
+
 test "a player with five replies isn't offered a sixth" {
   play(() => {
     pair = new_game()
