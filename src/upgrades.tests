@@ -1,11 +1,13 @@
 // Starts the server on data as earlier releases saved it, from the oldest. Each release has its own
 // types here, with the shapes that it saved, so don't merge them or bring them up to date. One that
 // comes from rows.stet hasn't changed since. Before changing it there, copy it here.
+import json { Json }
 import test_tabs
+import server/jobs
 import server/members
 import server/rules
 import server/saved_state
-import server/scenarios { wait }
+import server/scenarios { Checkpoint, wait }
 import server/store
 import ../share/board { Position, Side, move }
 import ../share/design { Design }
@@ -28,7 +30,7 @@ import ./state
 
 // Opens the store as a release whose state was an S, and adds an account for each of `who`. `fill`
 // is given their ids, and saves the rest.
-fn save_as<S: saved_state.Stored>(who: [Str], fill: pure fn(edit S, edit saved_state.Tx, [Text])) {
+fn save_as<S: saved_state.Stored>(who: [Str], fill: fn(edit S, edit saved_state.Tx, [Text])) {
   earlier = saved_state.Database<S>.new()
   with saved_state.Store = earlier.open(state.store_options) {
     password = members.hash_password("a-password", earlier)
@@ -306,6 +308,78 @@ test "an earlier release's names, titles and deadlines stay, and its rulebooks c
       admin.send(Server.rulebooks.retire("twin"))
       expect refusal(admin, publishing(admin, "twin")) == "Give each piece a different name."
       expect stage_of(admin, "twin") == :retired
+    },
+  )
+}
+
+// ## Before the mail's code was tidied
+
+data NoticeBeforeTidying { member_id: Text, id: Text }
+NoticeBeforeTidying is Json { is_saved = true }
+
+data NoticesBeforeTidying {}
+
+NoticesBeforeTidying is jobs.Queue {
+  name = "notices"
+  Value = NoticeBeforeTidying
+}
+
+data ReminderBeforeTidying { id: Text, ply: Int }
+ReminderBeforeTidying is Json { is_saved = true }
+
+data RemindersBeforeTidying {}
+
+RemindersBeforeTidying is jobs.Queue {
+  name = "reminders"
+  Value = ReminderBeforeTidying
+}
+
+type StateBeforeTidying {
+  names: store.Table<Text, Text> = store.Table(),
+  rulebooks: store.Table<Text, Rulebook> = store.Table(),
+  games: store.Table<Text, Game> = store.Table(),
+}
+
+StateBeforeTidying is store.Tables
+
+StateBeforeTidying is saved_state.Stored {
+  keeps_members = true
+  keeps_jobs = true
+
+  fn rules(_before: StateBeforeTidying, _after: StateBeforeTidying, edit _tx: saved_state.Tx) {}
+}
+
+// Ann has had the first move for two days of her three, and each queue has a mail for her.
+fn save_before_tidying() {
+  save_as<StateBeforeTidying>(players, (db, tx, ids) => {
+    for at, name in players { db.names.put(ids[at], name) }
+    harbor = samples.harbor_lights()
+    db.rulebooks.put("harbor", in_library(harbor))
+    db.games.put("old", Game {
+      rulebook_id: "harbor",
+      white_id: ids[0],
+      black_id: ids[1],
+      position: harbor.rules.start(),
+      since: tx.now - 48h,
+      pace: 3,
+    })
+
+    notice = NoticeBeforeTidying { member_id: ids[0], id: "old" }
+    NoticesBeforeTidying {}.add(edit tx, "{ids[0]} old", notice)
+    RemindersBeforeTidying {}.add(edit tx, ids[0], ReminderBeforeTidying { id: "old", ply: 0 })
+  })
+}
+
+test "mail that an earlier release left waiting is sent" with scenarios {
+  play_after(
+    () => save_before_tidying(),
+    () => {
+      wait(6m)
+      expect Checkpoint {}.outgoing_calls("MAIL ann@example.com").map(it => it.header("subject"))
+        == [
+          "Your time in Harbor Lights with bo runs out on 2027-03-02 at 09:00 UTC",
+          "It's your move in Harbor Lights with bo",
+        ]
     },
   )
 }
