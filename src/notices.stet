@@ -48,27 +48,27 @@ fn owner(member_id: Str, id: Str) -> Text { "{member_id} {id}" }
 
 // Sends the notices until the server stops. account_mail.stet logs what's wrong with the settings.
 pub fn send_all() {
-  (mailer, site_url) = (mail_settings.mailer(), mail_settings.site_url()) catch _ { return }
-  Notices {}.run_calls(database, :one_peer, job => send(mailer, site_url, job))
+  mailer = mail_settings.mailer() catch _ { return }
+  Notices {}.run_calls(database, :one_peer, job => send(mailer, job))
 }
 
-fn send(mailer: Mailer, site_url: Href, job: jobs.Job<Notice>) {
+fn send(mailer: Mailer, job: jobs.Job<Notice>) {
   time_left = job.added_at + delay - Clock.now()
   if time_left > 0s { fail jobs.again_in(time_left) }
 
   subject = news(database.state(), job.value) else return
-  message = compose(mailer, site_url, job.value.member_id, subject) else return
+  message = compose(mailer, job.value.member_id, subject) else return
   with mail.Transport = mailer.relay { jobs.require_sent(mail.try_send("", message)) }
 }
 
 // Returns none if the member isn't to be mailed.
-pub fn compose(mailer: Mailer, site_url: Href, member_id: Str, subject: Str) -> smtp.Mail? {
+pub fn compose(mailer: Mailer, member_id: Str, subject: Str) -> smtp.Mail? {
   member = try database.members().get(member_id)
   if member.disabled or not wants_mail(database.state(), member.id) { return none }
   address =
     smtp.Address.parse_international(member.name) else fail jobs.give_up(error.other("bad address"))
 
-  (desk, settings): (Href, Href) = ("{site_url}/", "{site_url}/account")
+  (desk, settings): (Href, Href) = ("{mailer.site_url}/", "{mailer.site_url}/account")
   smtp.Mail {
     sender: smtp.Mailbox { name: "Board Games by Post", address: mailer.sender },
     to: [smtp.Mailbox { name: "", address }],

@@ -73,22 +73,22 @@ fn queue(edit db: State, edit tx: Tx, id: Str) {
 // Sends the mail until the server stops. `send` does the waiting, for up to the longest of `waits`.
 // A queue only counts a try that a crash cut short if it has a limit on tries.
 pub fn send_all() {
-  (mailer, site_url) = (mail_settings.mailer(), mail_settings.site_url()) catch _ { return }
+  mailer = mail_settings.mailer() catch _ { return }
   options = jobs.Options {
     waits: [1s, repeat_after],
     give_up: :after_tries(Int.max_value()),
     max_concurrent: 8,
   }
 
-  Warnings {}.run_calls(database, :exact, job => send(mailer, site_url, job), options)
+  Warnings {}.run_calls(database, :exact, job => send(mailer, job), options)
 }
 
-fn send(mailer: Mailer, site_url: Href, job: jobs.Job<Warning>) {
+fn send(mailer: Mailer, job: jobs.Job<Warning>) {
   // The last try failed or was cut short, so it may have got through. This resets the count.
   if job.earlier_tries > 0 { fail jobs.again_in(repeat_after) }
 
   (member_id, subject) = news(database.state(), job.value, Clock.now()) else return
-  message = notices.compose(mailer, site_url, member_id, subject) else return
+  message = notices.compose(mailer, member_id, subject) else return
 
   // `mail.try_send` won't do, since it has some permanent refusals tried again.
   match mail.send(mailer.relay, message, mail.Options {}) {
