@@ -2,7 +2,9 @@ import test_tabs { BrowserTab, open_tab }
 import server/scenarios {
   Checkpoint, Reply, TestClient, anonymous, as_user, becomes_true, checkpoint, last_as_reply, wait,
 }
-import ./helpers/accounts { joined, mailed_code, post_join, rename, renaming, sign_in_by_form, signed_in }
+import ./helpers/accounts {
+  joined, mailed_code, post_join, rename, renaming, sign_in_by_form, signed_in,
+}
 import ./helpers/refusals { refusal }
 import ./main { play }
 import ./people

@@ -7,7 +7,7 @@ import ../share/board { Side }
 import ../share/game { Pace }
 import ./access
 import ./account { name_of }
-import ./notices
+import ./notice_queue
 import ./reminders
 import ./rows
 import ./state { State, database }
@@ -88,7 +88,7 @@ export mutation send(
   })
 
   db.mark_active(user.id, tx.now)
-  if invitee_id is some(member_id) { notices.tell(edit tx, member_id, id) }
+  if invitee_id is some(member_id) { notice_queue.tell(edit tx, member_id, id) }
   id
 }
 
@@ -120,8 +120,8 @@ export mutation accept(user: User, edit db: State, edit tx: Tx, id: Text, pace: 
   db.games.insert(id, begun)
   db.mark_active(user.id, tx.now)
   reminders.reset(edit db, id, begun, tx.now)
-  notices.tell(edit tx, white_id, id)
-  notices.cancel(edit tx, black_id, id)
+  notice_queue.tell(edit tx, white_id, id)
+  notice_queue.cancel(edit tx, black_id, id)
 }
 
 // Its author withdraws it, or its invitee declines it.

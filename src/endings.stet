@@ -7,7 +7,7 @@ import ./access
 import ./clock_laws
 import ./clocks
 import ./draws
-import ./notices
+import ./notice_queue
 import ./rows { Game }
 import ./state { State }
 
@@ -122,6 +122,6 @@ fn finish(edit db: State, edit tx: Tx, id: Str, current: Game, outcome: Outcome)
   db.remove_envelope(id)
   db.reminders.remove(id)
   db.mark_active(tx.user_id, tx.now)
-  notices.tell(edit tx, current.opponent_of(tx.user_id), id)
-  notices.cancel(edit tx, tx.user_id, id)
+  notice_queue.tell(edit tx, current.opponent_of(tx.user_id), id)
+  notice_queue.cancel(edit tx, tx.user_id, id)
 }

@@ -15,7 +15,11 @@ import web
 import server/mail
 
 // Start a link with `site_url`, as in "{mailer.site_url}/items/{id}", which escapes the values.
-pub type Mailer { pub readonly relay: mail.Relay, pub readonly sender: smtp.Address, pub readonly site_url: Href }
+pub type Mailer {
+  pub readonly relay: mail.Relay,
+  pub readonly sender: smtp.Address,
+  pub readonly site_url: Href,
+}
 
 // Fails if a setting is missing or wrong, with a message that names it.
 pub fn mailer() -> Mailer {

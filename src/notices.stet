@@ -1,29 +1,7 @@
-// Mail that tells a member of a challenge, of their turn, or of how a game ended.
-import error
-import json { Json }
-import smtp
-import server/backend { Tx, User }
-import server/jobs
-import server/mail
-import ../share/board { Side }
-import ./account { name_of }
-import ./mail_settings { Mailer }
-import ./rows { Game }
-import ./state { State, database }
-
-// Two members who are both at the board don't need a mail for every move.
-const delay = 5m
-
-// `id` is a challenge's or a game's. What to say is worked out when the mail is due.
-data Notice { member_id: Text, id: Text }
-Notice is Json { is_saved = true }
-
-data Notices {}
-
-Notices is jobs.Queue {
-  name = "notices"
-  Value = Notice
-}
+// A member's switch for mail about games, which covers reminders too. notice_queue.stet sends the
+// notices. This file's name is in its calls' addresses, which a tab keeps through an upgrade.
+import server/backend { User }
+import ./state { State }
 
 export query are_wanted(user: User, db: State) -> Bool { wants_mail(db, user.id) }
 
@@ -31,66 +9,4 @@ export mutation set_wanted(user: User, edit db: State, is_wanted: Bool) {
   db.wants_mail.put(user.id, is_wanted)
 }
 
-fn wants_mail(db: State, member_id: Str) -> Bool { db.wants_mail.get(member_id) else true }
-
-// This replaces any notice about the same game that the member hasn't been sent yet.
-pub inline fn tell(edit tx: Tx, member_id: Str, id: Str) {
-  cancel(edit tx, member_id, id)
-  Notices {}.add(edit tx, owner(member_id, id), Notice { member_id, id })
-}
-
-// For a member who has just acted, and so knows how the game stands.
-pub inline fn cancel(edit tx: Tx, member_id: Str, id: Str) {
-  Notices {}.remove_for(edit tx, owner(member_id, id))
-}
-
-fn owner(member_id: Str, id: Str) -> Text { "{member_id} {id}" }
-
-// Sends the notices until the server stops. account_mail.stet logs what's wrong with the settings.
-pub fn send_all() {
-  mailer = mail_settings.mailer() catch _ { return }
-  Notices {}.run_calls(database, :one_peer, job => send(mailer, job))
-}
-
-fn send(mailer: Mailer, job: jobs.Job<Notice>) {
-  time_left = job.added_at + delay - Clock.now()
-  if time_left > 0s { fail jobs.again_in(time_left) }
-
-  subject = news(database.state(), job.value) else return
-  message = compose(mailer, job.value.member_id, subject) else return
-  with mail.Transport = mailer.relay { jobs.require_sent(mail.try_send("", message)) }
-}
-
-// Returns none if the member isn't to be mailed.
-pub fn compose(mailer: Mailer, member_id: Str, subject: Str) -> smtp.Mail? {
-  member = try database.members().get(member_id)
-  if member.disabled or not wants_mail(database.state(), member.id) { return none }
-  address =
-    smtp.Address.parse_international(member.name) else fail jobs.give_up(error.other("bad address"))
-
-  (desk, settings): (Href, Href) = ("{mailer.site_url}/", "{mailer.site_url}/account")
-  smtp.Mail {
-    sender: smtp.Mailbox { name: "Board Games by Post", address: mailer.sender },
-    to: [smtp.Mailbox { name: "", address }],
-    subject: subject.words().list().join(" "),
-    text: "{subject}.\n\nIt's on your desk: {desk}\n\nTo stop these emails, go to {settings}\n",
-  }
-}
-
-// Returns none if there's no longer anything for the member to do or know.
-fn news(db: State, notice: Notice) -> Text? {
-  if db.challenges.get(notice.id) is some(challenge) {
-    return "{name_of(db, challenge.author_id)} challenges you to {db.design_of(challenge.rulebook_id).name}"
-  }
-
-  game = try db.games.get(notice.id)
-  side = try game.side_of(notice.member_id)
-  which = game_name(db, game, side)
-  if game.outcome is not none { return "Your game of {which} is over" }
-  if game.position.turn == side { "It's your move in {which}" } else { none }
-}
-
-// What a mail calls a game, to the player on this side.
-pub fn game_name(db: State, game: Game, side: Side) -> Text {
-  "{db.design_of(game.rulebook_id).name} with {name_of(db, game.player(side.other()))}"
-}
+pub fn wants_mail(db: State, member_id: Str) -> Bool { db.wants_mail.get(member_id) else true }

@@ -1,7 +1,9 @@
 // As state.tests does, these break each rule on purpose.
 import ../share/board { move }
 import ./absences { Absences, Span }
-import ./helpers/by_hand { after_line, broken_by, end, force, game_between, leave_reply, set_clock, set_pace }
+import ./helpers/by_hand {
+  after_line, broken_by, end, force, game_between, leave_reply, set_clock, set_pace,
+}
 import ./helpers/pairing { seven_shuffles }
 import ./rows { Turn }
 

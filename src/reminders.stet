@@ -6,8 +6,8 @@ import server/backend { Tx }
 import server/jobs
 import server/mail
 import ./clocks
+import ./game_mail
 import ./mail_settings { Mailer }
-import ./notices
 import ./rows { Game, Reminder }
 import ./state { State, database }
 
@@ -88,7 +88,7 @@ fn send(mailer: Mailer, job: jobs.Job<Warning>) {
   if job.earlier_tries > 0 { fail jobs.again_in(repeat_after) }
 
   (member_id, subject) = news(database.state(), job.value, Clock.now()) else return
-  message = notices.compose(mailer, member_id, subject) else return
+  message = game_mail.compose(mailer, member_id, subject) else return
 
   // `mail.try_send` won't do, since it has some permanent refusals tried again.
   match mail.send(mailer.relay, message, mail.Options {}) {
@@ -110,5 +110,5 @@ fn news(db: State, wanted: Warning, now: Moment) -> (Text, Text)? {
 
   (side, at) = (played.position.turn, time.time_of_day(deadline))
   when = "{time.date(deadline)} at {at.hour.zero_pad(2)}:{at.minute.zero_pad(2)} UTC"
-  (played.player(side), "Your time in {notices.game_name(db, played, side)} runs out on {when}")
+  (played.player(side), "Your time in {game_mail.game_name(db, played, side)} runs out on {when}")
 }

@@ -9,6 +9,7 @@ import ./helpers/pairing { new_game, opening, pair_up, plan }
 import ./helpers/timing { TimedTurn, days, wait_until }
 import ./leave
 import ./main { play }
+import ./notices
 import ./people
 import ./replies
 

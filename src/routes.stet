@@ -8,6 +8,7 @@ import ./challenges
 import ./endings
 import ./games
 import ./leave
+import ./notice_queue
 import ./notices
 import ./outages
 import ./people
@@ -42,7 +43,7 @@ pub fn add(edit router: backend.Router) {
   backend.add_sign_out(edit router, database)
   router.background(() => account_mail.send_codes(database))
   router.background(() => account_mail.send_links(database))
-  router.background(() => notices.send_all())
+  router.background(() => notice_queue.send_all())
   router.background(() => outages.keep_pulse())
   router.background(() => reminders.queue_all())
   router.background(() => reminders.send_all())

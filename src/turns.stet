@@ -9,7 +9,7 @@ import ../share/rules { Rules }
 import ../share/wards
 import ./access
 import ./envelope { Envelope }
-import ./notices
+import ./notice_queue
 import ./reminders
 import ./rows { Game, Turn }
 import ./state { State }
@@ -107,11 +107,11 @@ export mutation send(
   db.games.put(id, current)
   db.mark_active(user.id, tx.now)
   reminders.reset(edit db, id, current, tx.now)
-  notices.tell(edit tx, current.opponent_of(user.id), id)
+  notice_queue.tell(edit tx, current.opponent_of(user.id), id)
   if was_answered {
-    notices.tell(edit tx, user.id, id)
+    notice_queue.tell(edit tx, user.id, id)
   } else {
-    notices.cancel(edit tx, user.id, id)
+    notice_queue.cancel(edit tx, user.id, id)
   }
 }
 

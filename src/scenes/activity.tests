@@ -10,7 +10,9 @@ import ../games
 import ../helpers/accounts { invited, joined, signed_in }
 import ../helpers/library { published, titled }
 import ../helpers/mailbox { mail_to }
-import ../helpers/pairing { Pairing, new_game, opening, pair_up, plan, seven_shuffles, told_active_at }
+import ../helpers/pairing {
+  Pairing, new_game, opening, pair_up, plan, seven_shuffles, told_active_at,
+}
 import ../helpers/refusals { refusal }
 import ../helpers/timing { TimedTurn, days, due_after, wait_until }
 import ../leave
