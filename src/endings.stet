@@ -8,6 +8,7 @@ import ./clock_laws
 import ./clocks
 import ./draws
 import ./notice_queue
+import ./reminders
 import ./rows { Game }
 import ./state { State }
 
@@ -118,9 +119,10 @@ export mutation call_off(user: User, edit db: State, edit tx: Tx, id: Text, ply:
 }
 
 fn finish(edit db: State, edit tx: Tx, id: Str, current: Game, outcome: Outcome) {
-  db.games.put(id, Game { ..current, outcome, since: tx.now, draw_offered_by: none })
+  ended = Game { ..current, outcome, since: tx.now, draw_offered_by: none }
+  reminders.reset(edit db, id, ended, tx.now)
+  db.games.put(id, ended)
   db.remove_envelope(id)
-  db.reminders.remove(id)
   db.mark_active(tx.user_id, tx.now)
   notice_queue.tell(edit tx, current.opponent_of(tx.user_id), id)
   notice_queue.cancel(edit tx, tx.user_id, id)
