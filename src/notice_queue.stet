@@ -1,6 +1,5 @@
 // A notice is the mail that tells a member of a challenge, of their turn, or of a game's end. One
-// that fails is tried again in the usual way for Stet's queues, which `stet doc JOBS.retries`
-// gives.
+// that fails is tried again in the usual way for a queue (`stet doc JOBS.retries`).
 import json { Json }
 import server/backend { Tx }
 import server/jobs

@@ -1,4 +1,5 @@
-// The mail that tells a player that their clock has 24 hours left.
+// A reminder is the mail that tells a player that their clock has 24 hours left. It's a `Reminder`
+// in its table until it's due, and then a `QueuedReminder` until it's been sent.
 import error
 import json { Json }
 import time
@@ -11,19 +12,9 @@ import ./mail_settings { Mailer }
 import ./rows { Game, Reminder }
 import ./state { State, database }
 
-const warning = 24h
-const repeat_after = 1h
+// ## When a reminder is due
 
-// A game's id, and the turn that the mail is about.
-data Warning { id: Text, ply: Int }
-Warning is Json { is_saved = true }
-
-data Warnings {}
-
-Warnings is jobs.Queue {
-  name = "reminders"
-  Value = Warning
-}
+const before_deadline = 24h
 
 // For a game in which a turn has just begun, or which has ended.
 pub fn reset(edit db: State, id: Str, played: Game, now: Moment) {
@@ -45,7 +36,7 @@ pub fn reschedule(edit db: State, member_id: Str, now: Moment) {
 
 // One that was overdue when leave began waits for the clock to run again.
 fn due_at(db: State, played: Game, now: Moment) -> Moment? {
-  due = (try clocks.deadline(db, played)) - warning
+  due = (try clocks.deadline(db, played)) - before_deadline
   ends = db.absences_of(played.player(played.position.turn)).leave_ends(now) else return due
   max(due, ends)
 }
@@ -64,30 +55,55 @@ fn queue(edit db: State, edit tx: Tx, id: Str) {
   }
 
   db.reminders.remove(id)
-  Warnings {}.add(edit tx, played.player(played.position.turn), Warning {
+  Reminders {}.add(edit tx, played.player(played.position.turn), QueuedReminder {
     id,
     ply: played.position.ply,
   })
 }
 
-// Sends the mail until the server stops. `send` does the waiting, for up to the longest of `waits`.
-// A queue only counts a try that a crash cut short if it has a limit on tries.
+// ## Sending it
+
+// A game's id, and the turn that the mail is about.
+data QueuedReminder { id: Text, ply: Int }
+QueuedReminder is Json { is_saved = true }
+
+data Reminders {}
+
+Reminders is jobs.Queue {
+  name = "reminders"
+  Value = QueuedReminder
+}
+
+// How long the next try waits. Trying soon after one that surely wasn't taken can't send it twice.
+const wait_if_not_taken = 1m
+const wait_if_unsure = 1h
+
+// Sends the reminders until the server stops. account_mail.stet logs any bad setting.
+//
+// A try that fails, runs out of time or is cut short by a crash may have got through, so an hour
+// has to follow it. A crash can't ask for that, so it's the next try that does. It finds the last
+// one counted in `earlier_tries`, and puts itself off by `again_in`, which clears the count.
 pub fn send_all() {
   mailer = mail_settings.mailer() catch _ { return }
   options = jobs.Options {
-    waits: [1s, repeat_after],
+    // This never gives up. But only a queue with a limit counts a try that a crash cut short.
     give_up: :after_tries(Int.max_value()),
+
+    // After a failure, the next try begins in a second. The hour is only here because `again_in`
+    // can't wait longer than the longest of these.
+    waits: [1s, wait_if_unsure],
     max_concurrent: 8,
   }
 
-  Warnings {}.run_calls(database, :exact, job => send(mailer, job), options)
+  Reminders {}.run_calls(database, :exact, job => {
+    may_have_got_through = job.earlier_tries > 0
+    if may_have_got_through { fail jobs.again_in(wait_if_unsure) }
+    send(mailer, job.value)
+  }, options)
 }
 
-fn send(mailer: Mailer, job: jobs.Job<Warning>) {
-  // The last try failed or was cut short, so it may have got through. This resets the count.
-  if job.earlier_tries > 0 { fail jobs.again_in(repeat_after) }
-
-  (member_id, subject) = news(database.state(), job.value, Clock.now()) else return
+fn send(mailer: Mailer, queued: QueuedReminder) {
+  (member_id, subject) = news(database.state(), queued, Clock.now()) else return
   message = game_mail.compose(mailer, member_id, subject) else return
 
   // `mail.try_send` won't do, since it has some permanent refusals tried again.
@@ -95,16 +111,16 @@ fn send(mailer: Mailer, job: jobs.Job<Warning>) {
     :accepted(_) | :partly_accepted(_) => {}
     :rejected(receipt) => fail jobs.give_up(error.other("the mail was refused ({receipt.code})"))
     :outcome_unknown(_) => fail error.other("the relay didn't say whether it took the mail")
-    :retry(_) => fail jobs.again_in(1m)  // It wasn't taken, so trying soon can't send it twice.
+    :retry(_) => fail jobs.again_in(wait_if_not_taken)
   }
 }
 
 // Gives whom to tell and what, unless it's too late. It names the deadline, which is still true if
 // the mail was held up.
-fn news(db: State, wanted: Warning, now: Moment) -> (Text, Text)? {
-  played = try db.games.get(wanted.id)
+fn news(db: State, queued: QueuedReminder, now: Moment) -> (Text, Text)? {
+  played = try db.games.get(queued.id)
   deadline = try clocks.deadline(db, played)
-  if played.outcome is not none or played.position.ply != wanted.ply or now >= deadline {
+  if played.outcome is not none or played.position.ply != queued.ply or now >= deadline {
     return none
   }
 

@@ -99,7 +99,7 @@ test "nobody is reminded with mail turned off, with no clock, or once the game i
   })
 }
 
-test "a reminder that an outage holds up is sent late, unless it's no longer of use" {
+test "a reminder that waits while the relay is down is sent late, unless it's no longer of use" {
   play(() => {
     pair = new_game(pace: 3)
     pair.play_line("c1d3")
