@@ -1,5 +1,5 @@
-// As state.tests does, these break each rule on purpose.
-import ./helpers/by_hand { after_line, broken_by, club, force }
+// These break each rule on purpose. No mutation does, so nothing else would notice a rule weakened.
+import ./helpers/by_hand { after_line, broken_by, club, end, force, game_between, set_clock }
 import ./helpers/timing { days }
 import ./rows { Reminder }
 
@@ -7,6 +7,20 @@ fn day(count: Int) -> Moment { Moment.epoch() + days(count) }
 
 fn spans(bounds: [(Int, Int)]) -> List<Span> {
   bounds.map(((from, until)) => Span { from: day(from), until: day(until) })
+}
+
+test "a game's clock runs from its start, its last move or its end" {
+  rule = "a game's clock runs from its start, its last move or its end"
+  (begun, later) = (after_line("c1d3"), Moment.epoch() + 1h)
+  expect broken_by("bo", before: begun, now: later, db => set_clock(edit db, later)) == rule
+  expect broken_by("ann", before: begun, db => set_clock(edit db, Moment.epoch() - 1h)) == rule
+  expect broken_by("bo", before: begun, now: later, db => force(edit db, "b5a3")) == rule
+  expect broken_by("bo", before: begun, now: later, db => end(edit db, :resigned(:black))) == rule
+  expect broken_by("bo", now: later, db => db.games.put("new", game_between("ann", "bo"))) == rule
+  expect broken_by("bo", before: begun, now: later, db => {
+    force(edit db, "b5a3")
+    set_clock(edit db, later)
+  }) is none
 }
 
 // Whether this member may change Bo's leave like this on day 10.

@@ -1,17 +1,57 @@
-// What the rules in `State.rules` mean for rulebooks and challenges. Each function says whether a
-// change has kept one.
+// The rules for rulebooks and challenges. `keep_all` lists them, and each function after it says
+// whether a change has kept one.
+import server/saved_state { Tx }
 import ../share/design
 import ../share/naming
 import ./roles { Role }
 import ./state { State }
 
+pub fn keep_all(before: State, after: State, edit tx: Tx) {
+  by_organizer = tx.keeps_rule(
+    "only an organizer can change a rulebook",
+    organizers_write_rulebooks(before, after, tx.role),
+  )
+  proved require by_organizer
+
+  is_fixed = tx.keeps_rule("a published rulebook never changes", rulebooks_are_fixed(before, after))
+  proved require is_fixed
+
+  is_playable =
+    tx.keeps_rule("a published rulebook can be played", rulebooks_are_playable(before, after))
+  proved require is_playable
+
+  has_own_title = tx.keeps_rule(
+    "a rulebook is published under a title that can be read, and told from every other",
+    titles_are_distinct(before, after),
+  )
+  proved require has_own_title
+
+  in_own_name = tx.keeps_rule(
+    "nobody sends a challenge in someone else's name",
+    challenges_are_own(before, after, tx.user_id),
+  )
+  proved require in_own_name
+
+  do_stand = tx.keeps_rule(
+    "a challenge is never edited, or removed by a bystander",
+    challenges_stand(before, after, tx.user_id, tx.role),
+  )
+  proved require do_stand
+
+  by_consent = tx.keeps_rule(
+    "a game begins as both players agreed",
+    games_begin_as_agreed(before, after, tx.user_id),
+  )
+  proved require by_consent
+}
+
 // ## Rulebooks
 
-pub fn organizers_write_rulebooks(before: State, after: State, rank: Int) -> Bool {
+fn organizers_write_rulebooks(before: State, after: State, rank: Int) -> Bool {
   after.rulebooks.all_changes(before.rulebooks, (_, _, _) => rank >= Role.organizer.rank())
 }
 
-pub fn rulebooks_are_fixed(before: State, after: State) -> Bool {
+fn rulebooks_are_fixed(before: State, after: State) -> Bool {
   after.rulebooks.all_changes(before.rulebooks, (_, old_row, new_row) => {
     was = old_row else return true
     if was.stage is :draft { return true }
@@ -20,7 +60,7 @@ pub fn rulebooks_are_fixed(before: State, after: State) -> Bool {
 }
 
 // Pieces' names were once compared less strictly, so one that's brought back is tested again.
-pub fn rulebooks_are_playable(before: State, after: State) -> Bool {
+fn rulebooks_are_playable(before: State, after: State) -> Bool {
   after.rulebooks.all_changes(before.rulebooks, (_, old_row, new_row) => {
     now = new_row else return true
     is_newly_out = match old_row?.stage else :draft {
@@ -34,7 +74,7 @@ pub fn rulebooks_are_playable(before: State, after: State) -> Bool {
 }
 
 // A rulebook that's already published keeps its title, whatever that is.
-pub fn titles_are_distinct(before: State, after: State) -> Bool {
+fn titles_are_distinct(before: State, after: State) -> Bool {
   after.rulebooks.all_changes(before.rulebooks, (_, old_row, new_row) => {
     now = new_row else return true
     if now.stage is not :published or old_row?.stage == :published { return true }
@@ -45,7 +85,7 @@ pub fn titles_are_distinct(before: State, after: State) -> Bool {
 
 // ## Challenges
 
-pub fn challenges_are_own(before: State, after: State, user_id: Str) -> Bool {
+fn challenges_are_own(before: State, after: State, user_id: Str) -> Bool {
   after.challenges.all_changes(before.challenges, (_, _, new_row) => {
     new_row is none or new_row?.author_id == user_id
   })
@@ -53,7 +93,7 @@ pub fn challenges_are_own(before: State, after: State, user_id: Str) -> Bool {
 
 // It's never edited, so whoever accepts one gets the game that they were shown. Organizers remove
 // challenges when they retire a rulebook or disable a member.
-pub fn challenges_stand(before: State, after: State, user_id: Str, rank: Int) -> Bool {
+fn challenges_stand(before: State, after: State, user_id: Str, rank: Int) -> Bool {
   after.challenges.all_changes(before.challenges, (id, old_row, new_row) => {
     was = old_row else return true
     is_accepted = after.games.has(id) and not before.games.has(id)
@@ -62,7 +102,7 @@ pub fn challenges_stand(before: State, after: State, user_id: Str, rank: Int) ->
   })
 }
 
-pub fn games_begin_as_agreed(before: State, after: State, user_id: Str) -> Bool {
+fn games_begin_as_agreed(before: State, after: State, user_id: Str) -> Bool {
   after.games.all_changes(before.games, (id, old_row, new_row) => {
     (none, some(game)) = (old_row, new_row) else return true
     challenge = before.challenges.get(id) else return false

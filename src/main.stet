@@ -16,6 +16,7 @@ import ./access
 import ./challenges
 import ./endings
 import ./leave
+import ./member_rules
 import ./outages
 import ./people
 import ./play_rules
@@ -55,6 +56,10 @@ claim never uses vault.Vault.look except [
 
 // No other route, clock or mail can find out when a member was last active.
 claim never uses state.State.active_at except [access.opponent_active_at]
+
+// Only the rules may look at all those times, and of the rules, only the one about them.
+claim never uses state.State.activity_table except [state.State.rules]
+claim never uses state.State.activity_table except [member_rules.activity_is_own]
 
 // Nothing else makes a member active.
 claim never uses state.State.mark_active except [

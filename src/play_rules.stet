@@ -1,7 +1,8 @@
-// What the rules in `State.rules` mean for games under way. Each public function says whether a
+// The rules for moves and endings. `keep_all` lists them, and the functions after it say whether a
 // change has kept one.
 import server/backend { Now }
 import server/private_rows
+import server/saved_state { Tx }
 import ../share/board { Position }
 import ../share/game { Outcome }
 import ../share/moves
@@ -11,11 +12,40 @@ import ./draws
 import ./rows { Game, Turn }
 import ./state { State }
 
+pub fn keep_all(before: State, after: State, edit tx: Tx) {
+  is_legal = tx.keeps_rule("every move is legal", moves_are_legal(before, after))
+  proved require is_legal
+
+  by_mover =
+    tx.keeps_rule("every move is its player's own", moves_are_own(before, after, tx.user_id))
+  proved require by_mover
+
+  on_record =
+    tx.keeps_rule("the board follows the moves on record", boards_follow_record(before, after))
+  proved require on_record
+
+  stands = tx.keeps_rule("what has been played stands", history_is_fixed(before, after))
+  proved require stands
+
+  stuck_loses =
+    tx.keeps_rule("a player with no legal move loses", stuck_players_lose(before, after))
+  proved require stuck_loses
+
+  ends_fairly = tx.keeps_rule(
+    "nobody gives up a game for someone else",
+    endings_are_fair(before, after, tx.user_id, tx.now),
+  )
+  proved require ends_fairly
+
+  lapses = tx.keeps_rule("an offer of a draw lapses at the next move", offers_lapse(before, after))
+  proved require lapses
+}
+
 pub fn rules_of(db: State, played: Game) -> Rules? {
   db.rulebooks.get(played.rulebook_id)?.design.rules
 }
 
-pub fn moves_are_legal(before: State, after: State) -> Bool {
+fn moves_are_legal(before: State, after: State) -> Bool {
   after.turns.all_changes(before.turns, ((id, _), _, new_row) => {
     turn = new_row else return true
     played = before.games.get(id) else return false
@@ -44,7 +74,7 @@ fn was_left(db: State, id: Str, player_id: Str, turn: Turn) -> Bool {
 
 // Each board is where the new moves lead, and no move is recorded beyond that. One change
 // can have three: a move, the reply to it, and the reply to that.
-pub fn boards_follow_record(before: State, after: State) -> Bool {
+fn boards_follow_record(before: State, after: State) -> Bool {
   are_explained = after.games.all_changes(before.games, (id, old_row, new_row) => {
     (some(was), some(now)) = (old_row, new_row) else return true
     if now.position == was.position { return true }
@@ -69,7 +99,7 @@ fn next_on_record(db: State, id: Str, rules: Rules, position: Position) -> Posit
 }
 
 // `boards_follow_record` already keeps earlier moves from changing.
-pub fn history_is_fixed(before: State, after: State) -> Bool {
+fn history_is_fixed(before: State, after: State) -> Bool {
   after.games.all_changes(before.games, (_, old_row, new_row) => {
     was = old_row else return true
     now = new_row else return false
@@ -81,7 +111,7 @@ pub fn history_is_fixed(before: State, after: State) -> Bool {
   })
 }
 
-pub fn stuck_players_lose(before: State, after: State) -> Bool {
+fn stuck_players_lose(before: State, after: State) -> Bool {
   after.games.all_changes(before.games, (_, old_row, new_row) => {
     (some(was), some(now)) = (old_row, new_row) else return true
     if now.position.ply == was.position.ply { return now.outcome is not some(:stuck(_)) }
@@ -95,7 +125,7 @@ pub fn stuck_players_lose(before: State, after: State) -> Bool {
 }
 
 // The wait is written out here, so that a slip in `patience` can't change the rule too.
-pub fn endings_are_fair(before: State, after: State, user_id: Str, time: Now) -> Bool {
+fn endings_are_fair(before: State, after: State, user_id: Str, time: Now) -> Bool {
   after.games.all_changes(before.games, (id, old_row, new_row) => {
     (some(was), some(now)) = (old_row, new_row) else return true
     side = was.side_of(user_id) else return false
@@ -121,15 +151,7 @@ pub fn has_moved_on(was: Game, now: Game) -> Bool {
   now.position.ply != was.position.ply or now.outcome is not none
 }
 
-// Otherwise a player could put off the end of the wait, or bring it forward.
-pub fn clocks_are_true(before: State, after: State, time: Moment) -> Bool {
-  after.games.all_changes(before.games, (_, old_row, new_row) => {
-    now = new_row else return true
-    now.since == if old_row is some(was) and not has_moved_on(was, now) { was.since } else { time }
-  })
-}
-
-pub fn offers_lapse(before: State, after: State) -> Bool {
+fn offers_lapse(before: State, after: State) -> Bool {
   after.games.all_changes(before.games, (_, old_row, new_row) => {
     (some(was), some(now)) = (old_row, new_row) else return true
     now.draw_offered_by is none or not has_moved_on(was, now)

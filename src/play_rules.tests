@@ -1,4 +1,4 @@
-// As state.tests does, these break each rule on purpose.
+// These break each rule on purpose. No mutation does, so nothing else would notice a rule weakened.
 import ../share/board { move }
 import ./absences { Absences, Span }
 import ./helpers/by_hand {
@@ -152,20 +152,6 @@ test "the silent player's leave puts off their loss on time, and the calling off
   })
 
   expect (broken is not none) == is_early
-}
-
-test "a game's clock runs from its start, its last move or its end" {
-  rule = "a game's clock runs from its start, its last move or its end"
-  (begun, later) = (after_line("c1d3"), Moment.epoch() + 1h)
-  expect broken_by("bo", before: begun, now: later, db => set_clock(edit db, later)) == rule
-  expect broken_by("ann", before: begun, db => set_clock(edit db, Moment.epoch() - 1h)) == rule
-  expect broken_by("bo", before: begun, now: later, db => force(edit db, "b5a3")) == rule
-  expect broken_by("bo", before: begun, now: later, db => end(edit db, :resigned(:black))) == rule
-  expect broken_by("bo", now: later, db => db.games.put("new", game_between("ann", "bo"))) == rule
-  expect broken_by("bo", before: begun, now: later, db => {
-    force(edit db, "b5a3")
-    set_clock(edit db, later)
-  }) is none
 }
 
 test "an offer of a draw lapses at the next move" {

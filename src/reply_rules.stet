@@ -1,10 +1,36 @@
-// What the rules in `State.rules` mean for stored replies. Each public function says whether a
-// change has kept one.
+// The rules for stored replies. `keep_all` lists them, but for one that `State.rules` names itself.
+// The functions after it say whether a change has kept one.
 import server/private_rows { Private }
+import server/saved_state { Tx }
 import ../share/moves
 import ./envelope { Envelope, Reply }
 import ./play_rules { has_moved_on, rules_of }
 import ./state { State }
+
+pub fn keep_all(before: State, after: State, edit tx: Tx) {
+  by_author =
+    tx.keeps_rule("only its author writes a reply", replies_are_own(before, after, tx.user_id))
+  proved require by_author
+
+  do_fit = tx.keeps_rule(
+    "a reply is written for the very next answer",
+    replies_fit(before, after, tx.user_id),
+  )
+  proved require do_fit
+
+  are_dropped = tx.keeps_rule(
+    "replies are thrown away when their game moves on",
+    spent_replies_are_dropped(before, after, tx.user_id),
+  )
+  proved require are_dropped
+
+  are_played = tx.keeps_rule("a reply that's due is played", due_replies_are_played(before, after))
+  proved require are_played
+
+  is_traceless =
+    tx.keeps_rule("a reply leaves no trace in other rows", replies_leave_no_trace(before, after))
+  proved require is_traceless
+}
 
 fn moved_on(before: State, after: State, id: Str) -> Bool {
   before.games.get(id) is some(was) and after.games.get(id) is some(now) and has_moved_on(was, now)

@@ -1,4 +1,4 @@
-// As state.tests does, these break each rule on purpose.
+// These break each rule on purpose. No mutation does, so nothing else would notice a rule weakened.
 import ./helpers/by_hand { after_line, broken_by, end, force, leave_reply }
 import ./helpers/pairing { plan }
 

@@ -10,6 +10,7 @@ import ./absences { Absences }
 import ./clock_rules
 import ./club_rules
 import ./envelope { Envelope }
+import ./member_rules
 import ./play_rules
 import ./reply_rules
 import ./roles { Role }
@@ -61,7 +62,9 @@ pub fn State.put_envelope(edit self, id: Str, take sealed: Private<Envelope>) {
 
 pub fn State.remove_envelope(edit self, id: Str) { @vault.remove(id) }
 
-// main.stet lists the code that may call this, and the next.
+// main.stet lists the code that may call this, and the next two.
+pub fn State.activity_table(self) -> read store.Table<Text, Moment> { @last_active }
+
 pub fn State.active_at(self, user_id: Str) -> Moment? { @last_active.get(user_id) }
 
 // For a member who is doing something in a game, or with a challenge or their leave. Their
@@ -133,8 +136,8 @@ pub State is saved_state.Stored {
   fn rules(before: State, after: State, edit tx: saved_state.Tx) {
     // A new table won't compile until it's listed here. Give it rules too.
     State {
-      names,
-      wants_mail,
+      names: _,
+      wants_mail: _,
       rulebooks: _,
       challenges: _,
       games: _,
@@ -143,181 +146,25 @@ pub State is saved_state.Stored {
       reminders: _,
       outages: _,
       last_up: _,
-      last_active,
+      last_active: _,
       vault: _,
     } = after
 
-    only_own_name = names.all_changes(before.names, (member_id, _, _) => member_id == tx.user_id)
-    tx.guard_rule(
-      "only an organizer can set someone else's name",
-      only_own_name or tx.role >= Role.organizer.rank(),
-    )
+    // This function has a `proved require` of its own, so it passes theirs on to every change.
+    member_rules.keep_all(before, after, edit tx)
+    club_rules.keep_all(before, after, edit tx)
+    play_rules.keep_all(before, after, edit tx)
+    clock_rules.keep_all(before, after, edit tx)
+    reply_rules.keep_all(before, after, edit tx)
 
-    are_distinct = names.all_changes(before.names, (_, _, new_row) => {
-      name = new_row else return true
-      naming.is_readable(name) and names.count_by(it => it.look, naming.key(name)) == 1
-    })
-
-    tx.guard_rule("a new name can be read, and told from every other", are_distinct)
-
-    own_choice = tx.keeps_rule(
-      "only a member turns their own mail on or off",
-      wants_mail.all_changes(before.wants_mail, (member_id, _, _) => member_id == tx.user_id),
-    )
-    proved require own_choice
-
-    own_activity = tx.keeps_rule(
-      "only a member makes themselves active, as of now",
-      last_active.all_changes(before.last_active, (member_id, _, new_row) => {
-        member_id == tx.user_id and new_row == tx.now
-      }),
-    )
-    proved require own_activity
-
-    by_organizer = tx.keeps_rule(
-      "only an organizer can change a rulebook",
-      club_rules.organizers_write_rulebooks(before, after, tx.role),
-    )
-    proved require by_organizer
-
-    is_fixed = tx.keeps_rule(
-      "a published rulebook never changes",
-      club_rules.rulebooks_are_fixed(before, after),
-    )
-    proved require is_fixed
-
-    is_playable = tx.keeps_rule(
-      "a published rulebook can be played",
-      club_rules.rulebooks_are_playable(before, after),
-    )
-    proved require is_playable
-
-    has_own_title = tx.keeps_rule(
-      "a rulebook is published under a title that can be read, and told from every other",
-      club_rules.titles_are_distinct(before, after),
-    )
-    proved require has_own_title
-
-    in_own_name = tx.keeps_rule(
-      "nobody sends a challenge in someone else's name",
-      club_rules.challenges_are_own(before, after, tx.user_id),
-    )
-    proved require in_own_name
-
-    do_stand = tx.keeps_rule(
-      "a challenge is never edited, or removed by a bystander",
-      club_rules.challenges_stand(before, after, tx.user_id, tx.role),
-    )
-    proved require do_stand
-
-    by_consent = tx.keeps_rule(
-      "a game begins as both players agreed",
-      club_rules.games_begin_as_agreed(before, after, tx.user_id),
-    )
-    proved require by_consent
-
-    is_legal = tx.keeps_rule("every move is legal", play_rules.moves_are_legal(before, after))
-    proved require is_legal
-
-    by_mover = tx.keeps_rule(
-      "every move is its player's own",
-      play_rules.moves_are_own(before, after, tx.user_id),
-    )
-    proved require by_mover
-
-    on_record = tx.keeps_rule(
-      "the board follows the moves on record",
-      play_rules.boards_follow_record(before, after),
-    )
-    proved require on_record
-
-    stands =
-      tx.keeps_rule("what has been played stands", play_rules.history_is_fixed(before, after))
-    proved require stands
-
-    stuck_loses = tx.keeps_rule(
-      "a player with no legal move loses",
-      play_rules.stuck_players_lose(before, after),
-    )
-    proved require stuck_loses
-
-    ends_fairly = tx.keeps_rule(
-      "nobody gives up a game for someone else",
-      play_rules.endings_are_fair(before, after, tx.user_id, tx.now),
-    )
-    proved require ends_fairly
-
-    on_time = tx.keeps_rule(
-      "a game's clock runs from its start, its last move or its end",
-      play_rules.clocks_are_true(before, after, tx.now),
-    )
-    proved require on_time
-
-    own_leave = tx.keeps_rule(
-      "only a member takes their leave or ends it, from now and within their year's days",
-      clock_rules.leave_is_own(before, after, tx.user_id, tx.now),
-    )
-    proved require own_leave
-
-    are_timely = tx.keeps_rule(
-      "a disabled member's clock is stopped and started by an organizer, from now",
-      clock_rules.disablings_are_true(before, after, tx.role, tx.now),
-    )
-    proved require are_timely
-
-    were_down = tx.keeps_rule(
-      "an outage runs from when the server was last up until now",
-      clock_rules.outages_are_true(before, after, tx.now),
-    )
-    proved require were_down
-
-    once_a_turn = tx.keeps_rule(
-      "a reminder is only set as a turn begins",
-      clock_rules.reminders_begin_with_turns(before, after),
-    )
-    proved require once_a_turn
-
-    lapses = tx.keeps_rule(
-      "an offer of a draw lapses at the next move",
-      play_rules.offers_lapse(before, after),
-    )
-    proved require lapses
-
-    by_author = tx.keeps_rule(
-      "only its author writes a reply",
-      reply_rules.replies_are_own(before, after, tx.user_id),
-    )
-    proved require by_author
-
+    // Unlike those, this is only proved of a change to sound rows. A waiting player's envelope
+    // replaces any in that game, and it takes `is_sound` to know that the old one was theirs.
+    // `keeps_rule` can't take a condition, so its guard and its proof are written out.
     are_kept = reply_rules.replies_are_kept(before, after, tx.user_id)
     tx.guard_rule("a reply is kept until its game moves on", are_kept)
     if not tx.skips_proof {
       proved require if is_sound(before) { are_kept }
     }
-
-    do_fit = tx.keeps_rule(
-      "a reply is written for the very next answer",
-      reply_rules.replies_fit(before, after, tx.user_id),
-    )
-    proved require do_fit
-
-    are_dropped = tx.keeps_rule(
-      "replies are thrown away when their game moves on",
-      reply_rules.spent_replies_are_dropped(before, after, tx.user_id),
-    )
-    proved require are_dropped
-
-    are_played = tx.keeps_rule(
-      "a reply that's due is played",
-      reply_rules.due_replies_are_played(before, after),
-    )
-    proved require are_played
-
-    is_traceless = tx.keeps_rule(
-      "a reply leaves no trace in other rows",
-      reply_rules.replies_leave_no_trace(before, after),
-    )
-    proved require is_traceless
   }
 
   // Every change is proved to keep the rows sound, so they only need testing when a new release
