@@ -7,7 +7,7 @@ import ../../src/leave
 import ./boards { Thumbnail }
 import ./challenge_views { ChallengeButton, ChallengeRow }
 import ./game_clock { ClockLines }
-import ./game_words { move_number, player }
+import ./game_words { is_my_turn, move_number, player }
 import ./layout { Club }
 import ./leave_card
 
@@ -17,9 +17,9 @@ view DeskScreen() at "/" in Club {
   live offers = await Server.challenges.list()
   live own_leave = await Server.leave.mine()
   live to_answer = @playing
-    .filter(game => game.my_side == game.position.turn)
+    .filter(game => is_my_turn(game))
     .sorted_by(game => (game.prospects.deadline is none, game.prospects.deadline else game.since))
-  live waiting = @playing.filter(game => game.my_side != game.position.turn)
+  live waiting = @playing.filter(game => not is_my_turn(game))
 
   <title>
     {if @to_answer.is_empty() { "Your desk" } else { "({@to_answer.size}) Your desk" }}
@@ -61,7 +61,7 @@ view GameTiles(title: Str, listed: [Game], ...section) {
     <ul class="tiles">
       for game in listed {
         side = game.my_side else continue
-        <li class="card tile" class.postcard={side == game.position.turn and game.outcome is none}>
+        <li class="card tile" class.postcard={is_my_turn(game)}>
           <Thumbnail rules={game.rules} board={game.position.board} near={side}/>
           <div>
             <h3><a href="/games/{game.id}">"{game.title} with {player(game, side.other())}"</a></h3>
@@ -80,7 +80,7 @@ view GameTiles(title: Str, listed: [Game], ...section) {
             }
             if game.prospects.is_out_of_time {
               <span class="badge warning">
-                if side == game.position.turn {
+                if is_my_turn(game) {
                   "Your opponent can claim the win"
                 } else {
                   "You can claim the win"

@@ -1,10 +1,19 @@
-// How the screens speak of a game.
+// How the screens speak of a game, and of whose move it is.
 import ../../share/board { Side }
 import ../../share/game { Outcome, Pace }
 import ../../src/games { Game }
 
 pub fn player(game: Game, side: Side) -> Text {
   if side is :white { game.white } else { game.black }
+}
+
+pub fn opponent(game: Game) -> Text {
+  if game.my_side == :white { game.black } else { game.white }
+}
+
+// Whether the game is waiting for the reader. A finished one waits for nobody.
+pub fn is_my_turn(game: Game) -> Bool {
+  game.outcome is none and game.my_side == game.position.turn
 }
 
 // White's move and Black's share a number.
@@ -38,14 +47,11 @@ pub fn ending(game: Game, outcome: Outcome) -> Text {
 pub fn latest_event(game: Game) -> Text {
   if game.outcome is some(outcome) and outcome is not :stuck(_) { return "The game ended" }
   if game.position.ply == 0 { return "The game began" }
-  match (game.my_side != game.position.turn, game.is_after_reply) {
+  last_mover = game.position.turn.other()
+  match (game.my_side == last_mover, game.is_after_reply) {
     (true, true) => "Your stored reply was played"
     (true, false) => "You moved"
     (false, true) => "{opponent(game)}'s stored reply was played"
     (false, false) => "{opponent(game)} moved"
   }
-}
-
-pub fn opponent(game: Game) -> Text {
-  if game.my_side == :white { game.black } else { game.white }
 }

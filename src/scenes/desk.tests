@@ -189,5 +189,7 @@ test "a card says that a stored reply ended its game" {
     pair.play_line("b5a3")
     expect small_print(pair.black)
       == ["bo was left with no legal move.", "ann's stored reply was played now"]
+    expect small_print(pair.white)
+      == ["bo was left with no legal move.", "Your stored reply was played now"]
   })
 }

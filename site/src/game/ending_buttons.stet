@@ -4,11 +4,11 @@ import /share/board { Side }
 import /share/game { patience_days }
 import /src/endings
 import /src/games { Game }
-import ../game_words { opponent }
+import ../game_words { is_my_turn, opponent }
 
 pub view EndingButtons(game: Game, my_side: Side) {
   live ply = game.position.ply
-  live is_waiting = game.position.turn != my_side
+  live is_waiting = not is_my_turn(game)
 
   fn resign() {
     detail = "{opponent(game)} will win."

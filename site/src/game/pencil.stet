@@ -5,6 +5,7 @@ import /share/game { Note, Plan }
 import /share/moves
 import /src/games { Record }
 import /src/replies
+import ../game_words
 
 // What the next move that's picked will be.
 pub type Wanted = own_move | answer | reply_to(Move)
@@ -16,7 +17,7 @@ pub helper pencil(record: Record) {
   var planning: Wanted? = none
 
   live game = record.game
-  pub live is_my_turn = @game.outcome is none and @game.my_side == @game.position.turn
+  pub live is_my_turn = game_words.is_my_turn(@game)
   pub live plans = if @is_my_turn { @unsent_plans } else { record.my_plans }
   pub live wanted: Wanted? = if @is_my_turn and @move is none { :own_move } else { @planning }
 
