@@ -6,7 +6,7 @@ h1 a:hover { text-decoration: underline }
 
 /* A dashed edge shows that the board has a move on it that hasn't been played. */
 .penciled :global(.board) { outline: 2px dashed var(--primary-text); outline-offset: 3px }
-.reminder { margin: 0; color: var(--primary-text); font-weight: 600; text-align: center }
+.penciled-caption { margin: 0; color: var(--primary-text); font-weight: 600; text-align: center }
 
 @media (min-width: 52.01rem) and (min-height: 40rem) {
   .board-side { position: sticky; top: 4.5rem }

@@ -6,6 +6,7 @@ import ./game/ending_buttons { EndingButtons }
 import ./game/history { Caption, Jump, LatestMoves, ScoreSheet, Stepper }
 import ./game/pencil { pencil }
 import ./game/postcard { Postcard }
+import ./game/prompts { Prompts }
 import ./game/status { Result, Seat }
 import ./game_clock { ClockLines }
 import ./layout { Club }
@@ -53,7 +54,7 @@ view GameTable(record: Record) {
         />
         <Seat game={@game} side={@near}/>
         if @is_penciled {
-          <Reminder is_own_move={@draft.is_my_turn}/>
+          <PenciledCaption is_own_move={@draft.is_my_turn}/>
         } else {
           <Stepper ply={@shown_ply} last_ply={record.turns.size} on.go={@shown_ply = value}/>
           <Caption record={record} history={@past} ply={@shown_ply - 1}/>
@@ -68,6 +69,7 @@ view GameTable(record: Record) {
           <Postcard game={@game} draft={@draft}>
             <LatestMoves record={record} history={@past}/>
           </Postcard>
+          <Prompts game={@game} my_side={@near}/>
           <EndingButtons game={@game} my_side={@near}/>
         } else {
           <div class="card row">
@@ -89,8 +91,9 @@ view GameTable(record: Record) {
   </div>
 }
 
-view Reminder(is_own_move: Bool) {
-  <p class="reminder">
+// Goes under a board that shows a move which is only penciled in.
+view PenciledCaption(is_own_move: Bool) {
+  <p class="penciled-caption">
     if is_own_move { "Your move hasn't been sent yet." } else { "This hasn't been played." }
   </p>
 }
