@@ -1,13 +1,11 @@
 // The first screen has a member's games, and the challenges that concern them.
 import icons { Icon }
-import widgets/relative_time { RelativeTime }
 import ../../src/challenges
 import ../../src/games { Game }
 import ../../src/leave
-import ./boards { Thumbnail }
 import ./challenge_views { ChallengeButton, ChallengeRow }
-import ./game_clock { ClockLines }
-import ./game_words { is_my_turn, move_number, player }
+import ./game_tile { GameTile }
+import ./game_words { is_my_turn }
 import ./layout { Club }
 import ./leave_card
 
@@ -40,8 +38,8 @@ view DeskScreen() at "/" in Club {
       </p>
     </div>
   }
-  <GameTiles title="Your move" listed={@to_answer} id="to-answer"/>
-  <GameTiles title="Waiting for an answer" listed={@waiting} id="waiting"/>
+  <GameSection title="Your move" listed={@to_answer} id="to-answer"/>
+  <GameSection title="Waiting for an answer" listed={@waiting} id="waiting"/>
   <section>
     <h2>"Challenges"</h2>
     if @offers.is_empty() {
@@ -51,48 +49,15 @@ view DeskScreen() at "/" in Club {
       for challenge in @offers { <ChallengeRow challenge={challenge}/> }
     </ul>
   </section>
-  <GameTiles title="Latest results" listed={@finished} id="finished"/>
+  <GameSection title="Latest results" listed={@finished} id="finished"/>
 }
 
-view GameTiles(title: Str, listed: [Game], ...section) {
+view GameSection(title: Str, listed: [Game], ...section) {
   if listed.is_empty() { return }
   <section ...>
     <h2>{title}</h2>
     <ul class="tiles">
-      for game in listed {
-        side = game.my_side else continue
-        <li class="card tile" class.postcard={is_my_turn(game)}>
-          <Thumbnail rules={game.rules} board={game.position.board} near={side}/>
-          <div>
-            <h3><a href="/games/{game.id}">"{game.title} with {player(game, side.other())}"</a></h3>
-            if game.outcome is some(outcome) {
-              <p>{game_words.verdict(outcome, game.white, game.black)}</p>
-              <small>{game_words.ending(game, outcome)}</small>
-            } else {
-              <p>"Move {move_number(game.position.ply)}, as {side.label}"</p>
-              <ClockLines game={game}/>
-            }
-            <small class="muted">
-              "{game_words.latest_event(game)} " <RelativeTime at={game.since} is_past={true}/>
-            </small>
-            if game.draw_offered_by == side.other() {
-              <span class="badge warning">"Draw offered"</span>
-            }
-            if game.prospects.is_out_of_time {
-              <span class="badge warning">
-                if is_my_turn(game) {
-                  "Your opponent can claim the win"
-                } else {
-                  "You can claim the win"
-                }
-              </span>
-            }
-            if game.prospects.draw_ground is not none {
-              <span class="badge warning">"A draw can be claimed"</span>
-            }
-          </div>
-        </li>
-      }
+      for game in listed { <GameTile game={game}/> }
     </ul>
   </section>
 }
