@@ -1,5 +1,5 @@
 import tasks
-import server/scenarios { TestClient, checkpoint, wait }
+import server/scenarios { checkpoint, wait }
 import ../share/board { move }
 import ./absences { Absences }
 import ./archive

@@ -1,4 +1,4 @@
-import server/scenarios { TestClient }
+import server/scenarios
 import ./helpers/accounts { joined, signed_in }
 import ./helpers/pairing { new_game, white_wins }
 import ./main { play }

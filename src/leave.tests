@@ -1,6 +1,6 @@
 import tasks
 import time
-import server/scenarios { TestClient, wait }
+import server/scenarios { wait }
 import ./endings
 import ./helpers/accounts { joined, signed_in }
 import ./helpers/library { published }

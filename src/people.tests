@@ -1,5 +1,5 @@
 import test_tabs { css }
-import server/scenarios { TestClient, anonymous, checkpoint, start }
+import server/scenarios { anonymous, checkpoint, start }
 import ./helpers/accounts { id_of, invited, joined, mailed_code, signed_in }
 import ./helpers/refusals { refusal }
 import ./main { play }

@@ -1,5 +1,5 @@
 import server/scenarios {
-  Checkpoint, PeerResponse, checkpoint, kill, move_clock, set_peer, start, stored_rows, wait,
+  PeerResponse, checkpoint, kill, move_clock, set_peer, start, stored_rows, wait,
 }
 import ./absences
 import ./endings

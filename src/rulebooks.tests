@@ -1,6 +1,6 @@
 import tasks
 import test_tabs { open_tab }
-import server/scenarios { TestClient }
+import server/scenarios
 import ../share/samples
 import ./helpers/accounts { invited, join_by_form, joined, signed_in }
 import ./helpers/library { published, publishing, stage_of, titled, with_names }

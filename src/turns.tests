@@ -1,5 +1,5 @@
 import tasks
-import server/scenarios { TestClient }
+import server/scenarios
 import ../share/board { move }
 import ../share/design { Design }
 import ../share/rules { Kind }

@@ -1,4 +1,4 @@
-import test_tabs { BrowserTab, css }
+import test_tabs { css }
 import server/scenarios { becomes_true, move_clock, wait }
 import ../helpers/accounts { joined, signed_in }
 import ../helpers/library { published }
