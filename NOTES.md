@@ -55,7 +55,7 @@ An indented line gives today's details of the rule above it. A ticket may change
 
 ### Rulebooks
 - Only an organizer can write, publish or retire a rulebook.
-- A rulebook is published only if it's playable, and then its rules never change. One that's published stays published and playable, even if an earlier release let it have a title or pieces' names that are now refused.
+- A rulebook is published only if it's playable, and then its rules never change. One that an earlier release published stays in the library and can be played, even if its title or its pieces' names would now be refused.
   - To be playable, it needs one protected piece on each side, neither under attack, and a first move for each side. Every piece has to be on the board, and of a kind that's in the game.
   - Bringing a retired rulebook back counts as publishing it, so one whose title or pieces' names are refused has to be copied to get others.
 
